@@ -1,0 +1,63 @@
+// The life of one stem. Its age sets the date of its bunch, and what it eats sets the weight.
+import ./food { Appetite, milligrams_per_kg }
+import ./plot { Spot }
+
+// These ages are in weeks.
+pub const grown_age = 16
+pub const flowering_age = 32
+pub const harvest_age = 52
+
+// A shoot that's moved stands still for this many weeks.
+pub const moving_setback = 6
+
+// A stem spends this much on its own trunk and leaves. That's why two thin stems bear less than
+// one stout one.
+pub const trunk_kg = 20
+pub const max_bunch_kg = 48
+
+pub type BunchKg = Int where 1 <= it <= max_bunch_kg
+
+pub table Stage | label: Str | hunger: Int {
+  shoot         | "Shoot"    | 2
+  growing       | "Growing"  | 3
+  fruiting      | "Fruiting" | 4
+}
+
+pub type Fate = living | harvested(week: Int) | mulched(week: Int)
+
+pub data Stem {
+  parent: Int?,  // Only the stems that founded the garden have none.
+  clump: Int,
+  spot: Spot,
+  sprouted: Int,
+  due: Int,  // The week of its harvest.
+  eaten: Int = 0,
+  shoot_count: Int = 0,
+  is_kept: Bool = false,
+  fate: Fate = :living,
+} where eaten >= 0
+
+pub fn Stem.is_living(self) -> Bool { @fate is :living }
+
+pub fn Stem.lives_in(self, clump: Int) -> Bool { @clump == clump and @is_living() }
+
+// How many weeks it has grown for, which leaves out the setback from a move.
+pub fn Stem.age(self, week: Int) -> Int { week - (@due - harvest_age) }
+
+pub fn Stem.stage(self, week: Int) -> Stage {
+  age = @age(week)
+  if age < grown_age { :shoot } else if age < flowering_age { :growing } else { :fruiting }
+}
+
+pub fn Stem.size_kg(self) -> Int { @eaten / milligrams_per_kg }
+
+// Even a new shoot pulls as if it weighed 8 kg, and no stem as if it weighed over 100.
+pub fn Stem.appetite(self, week: Int) -> Appetite { @stage(week).hunger * min(8 + @size_kg(), 100) }
+
+pub fn Stem.bunch_kg(self) -> BunchKg { (@size_kg() - trunk_kg).clamp(1, max_bunch_kg) }
+
+// A stem that's as large and as far along as another is at least as hungry.
+pub proof fn appetite_follows_size_and_stage(small: Stem, large: Stem, week: Int) {
+  require small.eaten <= large.eaten and small.due >= large.due
+  claim small.appetite(week) <= large.appetite(week)
+}

@@ -1,0 +1,25 @@
+fn sprouted_in_week_10(kg: Int) -> Stem {
+  spot = Spot { x: 500, y: 500 }
+  Stem { parent: 0, clump: 0, spot, sprouted: 10, due: 62, eaten: kg * milligrams_per_kg }
+}
+
+test "a stem is a shoot for 16 weeks, and flowers at 32" {
+  stem = sprouted_in_week_10(0)
+  expect stem.stage(10) == :shoot and stem.stage(25) == :shoot
+  expect stem.stage(26) == :growing and stem.stage(41) == :growing
+  expect stem.stage(42) == :fruiting
+}
+
+test "appetite grows with size and with stage" {
+  expect sprouted_in_week_10(0).appetite(10) == 16
+  expect sprouted_in_week_10(12).appetite(10) == 40
+  expect sprouted_in_week_10(12).appetite(30) == 60
+  expect sprouted_in_week_10(12).appetite(50) == 80
+  expect sprouted_in_week_10(500).appetite(50) == 400
+}
+
+test "the bunch is what's left after the trunk, within limits" {
+  expect sprouted_in_week_10(50).bunch_kg() == 30
+  expect sprouted_in_week_10(5).bunch_kg() == 1
+  expect sprouted_in_week_10(500).bunch_kg() == 48
+}
