@@ -29,3 +29,23 @@ pub proof fn an_extra_stem_costs(food: Food, appetite: Appetite, total: Int, ext
   require appetite <= total <= (max_stems - 1) * max_appetite
   claim share(food, appetite, total + extra) < share(food, appetite, total)
 }
+
+// The shares come to the whole of the food, less under a milligram of rounding for each stem.
+pub proof fn shares_add_up(food: Food, appetites: [Appetite]) {
+  require appetites.size > 0
+
+  spec total = appetites.sum(appetite => Int(appetite))
+  claim food - appetites.size < appetites.sum(appetite => food * appetite / total) <= food
+
+  rounding_adds_up(food, appetites, total)
+}
+
+proof fn rounding_adds_up(food: Food, appetites: [Appetite], total: Int) {
+  require total > 0
+
+  spec shares = appetites.sum(appetite => food * appetite / total)
+  spec exact = food * appetites.sum(appetite => Int(appetite))
+  claim shares * total <= exact <= shares * total + appetites.size * (total - 1)
+
+  if appetites.size > 0 { rounding_adds_up(food, appetites[1..], total) }
+}

@@ -1,0 +1,141 @@
+// Every stem that the garden has ever had, and every bunch. Only this file can change them, so the
+// garden's three rules are kept here. A stem's id is its position in `stems`.
+import ./food { Food, max_stems }
+import ./plot { Spot }
+import ./stem { BunchKg, Stem, harvest_age, moving_setback }
+
+pub data Bunch { stem: Int, week: Int, kg: BunchKg }
+
+pub type Family {
+  pub readonly stems: List<Stem> = [],
+  pub readonly bunches: List<Bunch> = [],
+  pub readonly founder_count: Int = 0,
+}
+  // Every stem but the founders has one parent, which came before it.
+  claim 0 <= @founder_count <= @stems.size
+  claim every id, stem in @stems {
+    if stem.parent is some(parent) { 0 <= parent < id } else { id < @founder_count }
+  }
+  // No stem yields two bunches, and one that has yielded is dead.
+  claim every later in 0..@bunches.size {
+    every earlier in 0..later { @bunches[earlier].stem != @bunches[later].stem }
+  }
+  claim every bunch in @bunches {
+    0 <= bunch.stem < @stems.size and @stems[bunch.stem].fate == :harvested(bunch.week)
+  }
+  claim every clump: Int { @stems.count(stem => stem.lives_in(clump)) <= max_stems }
+  claim every method { keeps_history(old @stems, @stems) }
+
+// No stem is forgotten or given another parent, and the dead stay as they are.
+spec fn keeps_history(before: [Stem], after: [Stem]) -> Bool {
+  before.size <= after.size and every id, stem in before {
+    after[id].parent == stem.parent and (stem.is_living() or after[id] == stem)
+  }
+}
+
+pub fn Family.new() -> Family { Family {} }
+
+pub fn Family.has_room_in(self, clump: Int) -> Bool {
+  @stems.count(stem => stem.lives_in(clump)) < max_stems
+}
+
+// The ids of a clump's living stems, from the first to have sprouted.
+pub fn Family.living_in(self, clump: Int) -> List<Int> {
+  var ids = List<Int>()
+  for id, stem in @stems {
+    if stem.lives_in(clump) { ids.push(id) }
+  }
+
+  ids
+}
+
+// Plants one of the first stems, which has to be done before any shoot comes up.
+pub fn Family.plant_founder(edit self, clump: Int, spot: Spot, sprouted: Int) {
+  require @stems.size == @founder_count and @has_room_in(clump)
+
+  @stems.push(Stem { parent: none, clump, spot, sprouted, due: sprouted + harvest_age })
+  @founder_count += 1
+}
+
+pub fn Family.sprout(edit self, parent: Int, spot: Spot, week: Int) {
+  require 0 <= parent < @stems.size and @stems[parent].is_living()
+  require @has_room_in(@stems[parent].clump)
+  claim @stems.size == old @stems.size + 1 and @stems[old @stems.size].parent == parent
+
+  @stems[parent].shoot_count += 1
+  clump = @stems[parent].clump
+  @stems.push(Stem { parent, clump, spot, sprouted: week, due: week + harvest_age })
+}
+
+pub fn Family.total_appetite(self, clump: Int, week: Int) -> Int {
+  @stems.sum(stem => if stem.lives_in(clump) { Int(stem.appetite(week)) } else { 0 })
+}
+
+// Divides a week's food among a clump's living stems, by their appetites.
+pub fn Family.feed(edit self, clump: Int, week: Int, ration: Food) {
+  spec appetites = (old self).total_appetite(clump, week)
+  claim @stems.size == old @stems.size
+  claim every id, stem in old @stems {
+    @stems[id].eaten - stem.eaten
+      == if stem.lives_in(clump) { ration * stem.appetite(week) / appetites } else { 0 }
+  }
+
+  total = @total_appetite(clump, week)
+  for edit stem in @stems {
+    if stem.lives_in(clump) { stem.eaten += food.share(ration, stem.appetite(week), total) }
+  }
+}
+
+// Cuts the bunch of every living stem that's due, which kills the stem.
+pub fn Family.harvest(edit self, week: Int) {
+  for id in 0..@stems.size {
+    if @stems[id].is_living() and @stems[id].due <= week { @cut_bunch(id, week) }
+  }
+}
+
+fn Family.cut_bunch(edit self, id: Int, week: Int) {
+  proved require 0 <= id < @stems.size and @stems[id].is_living()
+  claim @bunches == old @bunches + [Bunch { stem: id, week, kg: old @stems[id].bunch_kg() }]
+
+  @stems[id].fate = :harvested(week)
+  @bunches.push(Bunch { stem: id, week, kg: @stems[id].bunch_kg() })
+}
+
+pub fn Family.keep(edit self, id: Int) {
+  require 0 <= id < @stems.size and @stems[id].is_living()
+
+  @stems[id].is_kept = true
+}
+
+pub fn Family.mulch(edit self, id: Int, week: Int) {
+  require 0 <= id < @stems.size and @stems[id].is_living()
+
+  @stems[id].fate = :mulched(week)
+}
+
+pub fn Family.transplant(edit self, id: Int, clump: Int, spot: Spot) {
+  require 0 <= id < @stems.size and @stems[id].is_living() and @has_room_in(clump)
+
+  stem = @stems[id]
+  @stems[id] = Stem { ..stem, clump, spot, due: stem.due + moving_setback, is_kept: true }
+}
+
+// A stem, its parent, and so on back to a founder.
+pub fn Family.lineage(self, id: Int) -> List<Int> {
+  require 0 <= id < @stems.size
+  claim result.size > 0 and result[0] == id and result[result.size - 1] < @founder_count
+  claim every at in 1..result.size { @stems[result[at - 1]].parent == result[at] }
+
+  var line: List<Int> = [id], eldest = id
+  while @stems[eldest].parent is some(parent) {
+    invariant 0 <= eldest < @stems.size and line.size > 0 and line[line.size - 1] == eldest
+    invariant every at in 1..line.size {
+      0 <= line[at - 1] < @stems.size and @stems[line[at - 1]].parent == line[at]
+    }
+
+    line.push(parent)
+    eldest = parent
+  }
+
+  line
+}
