@@ -1,0 +1,62 @@
+const here = Spot { x: 1000, y: 600 }
+
+fn even_soil(fertility: Fertility) -> Soil {
+  Soil { cells: List.filled(columns * rows, Cell { natural: fertility, fertility }) }
+}
+
+fn farmed(weeks: Int) -> Soil {
+  var soil = even_soil(8000)
+  for _ in 0..weeks { soil.weather(RootMap([here])) }
+  soil
+}
+
+expect even_soil(8000).ground(here, []) == Ground { richness: 80, crowding: 0 }
+expect Ground { richness: 80, crowding: 25 }.worth() == 60
+expect even_soil(0).ration(here, RootMap([here]), 100) == min_food
+
+test "every seed makes a hillside that's richer at its foot" (seed: Int) {
+  cells = Soil(seed).cells
+  top = cells[..3 * columns].sum(cell => Int(cell.natural))
+  expect top < cells[cells.size - 3 * columns..].sum(cell => Int(cell.natural))
+}
+
+test "a nearer neighbor takes more, and a far one takes nothing" {
+  crowding = [0, 150, 300, 450].map(gap => {
+    even_soil(8000).ground(here, [Spot { x: 1000 + gap, y: 600 }]).crowding
+  })
+
+  expect crowding[0] == 50 and 50 > crowding[1] > crowding[2] > 0 and crowding[3] == 0
+}
+
+test "a neighbor cuts a clump's food, and rain adds to it" {
+  soil = even_soil(8000)
+  alone = soil.ration(here, RootMap([here]), 100)
+  expect soil.ration(here, RootMap([here, Spot { x: 1200, y: 600 }]), 100) < alone
+  expect soil.ration(here, RootMap([here]), 120) == alone * 120 / 100
+}
+
+test "roots tire the soil under them, so the next step is fresher" {
+  soil = farmed(100)
+  richness = [0, 90, 600].map(gap => soil.ground(Spot { x: 1000 + gap, y: 600 }, []).richness)
+  expect richness[0] < richness[1] < richness[2] == 80
+}
+
+test "rested soil recovers" {
+  var soil = farmed(100)
+  expect soil.ground(here, []).richness < 50
+  for _ in 0..300 { soil.weather(RootMap([])) }
+  expect soil.ground(here, []).richness >= 78
+}
+
+test "mulch gives back some of the food that grew it, and never all" (spot: Spot) {
+  var plain = even_soil(5000), mulched = even_soil(5000), gain = 0
+  mulched.add_mulch(spot, 10 * milligrams_per_kg)
+  map = RootMap([spot])
+  for _ in 0..260 {
+    gain += mulched.ration(spot, map, 120) - plain.ration(spot, map, 120)
+    plain.weather(map)
+    mulched.weather(map)
+  }
+
+  expect 0 < gain < 10 * milligrams_per_kg
+}
