@@ -1,0 +1,58 @@
+const middle = Spot { x: 1000, y: 600 }
+
+fn left_alone(seed: Int, spots: [Spot], weeks: Int) -> Garden {
+  var garden = Garden(seed, 0, spots)
+  for _ in 0..weeks { garden.grow() }
+  garden
+}
+
+test "a stem has three shoots by the time it flowers, each a stride away" (seed: Int) {
+  var garden = Garden(seed, 0, [middle])
+  while garden.stem(0).stage(garden.week) != :fruiting { garden.grow() }
+  shoots = garden.family.stems[1..]
+  expect shoots.size == 3 and shoots.all(shoot => shoot.parent == 0)
+  expect shoots.all(shoot => shoot.stage(garden.week) == :shoot)
+  expect shoots.all(shoot => 0.7 < middle.meters_to(shoot.spot) < 1.1)
+  expect Set.of(shoots.map(shoot => middle.direction_to(shoot.spot))).size == 3
+}
+
+test "when the mother is harvested, the clump steps to its next stem" {
+  var garden = Garden(1, 0, [middle])
+  due = garden.stem(0).due
+  while garden.week <= due {
+    expect garden.clumps[0].center() == middle
+    garden.grow()
+  }
+
+  expect garden.family.bunches.map(bunch => (bunch.stem, bunch.week)) == [(0, due)]
+  expect garden.clumps[0].steps == [Step { week: due + 1, spot: garden.stem(1).spot }]
+}
+
+test "every bunch is cut a year after its stem sprouted" (seed: u8) {
+  garden = left_alone(seed, [middle], 120)
+  expect garden.family.bunches.size > 3
+  expect garden.family.bunches.all(bunch => bunch.week == garden.stem(bunch.stem).sprouted + 52)
+}
+
+test "a clump in a corner still sprouts" (seed: u8) {
+  expect left_alone(seed, [Spot { x: 50, y: 50 }], 20).stem(0).shoot_count == 3
+}
+
+test "each week, the stems eat their clump's ration between them" {
+  var garden = Garden(3, 0, [middle, Spot { x: 1200, y: 600 }])
+  for _ in 0..150 {
+    ration = garden.ration(1, RootMap(garden.centers()))
+    before = garden.family.stems.sum(stem => if stem.clump == 1 { stem.eaten } else { 0 })
+    garden.grow()
+    eaten = garden.family.stems.sum(stem => if stem.clump == 1 { stem.eaten } else { 0 }) - before
+    expect ration - 9 < eaten <= ration
+  }
+}
+
+test "a clump ends with its last stem" {
+  var garden = Garden(1, 0, [middle])
+  garden.family.mulch(0, 0)
+  garden.follow_mothers()
+  garden.grow()
+  expect garden.clumps[0].ended == 0 and garden.living_clumps().is_empty()
+}
