@@ -26,7 +26,7 @@ test "a shoot that's been mulched eats nothing, and never fruits" {
   family.mulch(2, 0)
   family.feed(0, 0, 50_000_000)
   family.harvest(100)
-  expect family.bunches.map(bunch => (bunch.stem, Int(bunch.kg))) == [(0, 30), (1, 1)]
+  expect family.bunches.map(bunch => (bunch.stem, Int(bunch.kg))) == [(0, 36), (1, 1)]
 }
 
 test "a stem yields when it's due, and only once" {

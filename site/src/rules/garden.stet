@@ -17,6 +17,7 @@ pub data Garden { seed: Int, week: Int, soil: Soil, family: Family, clumps: List
 pub fn Garden.new(seed: Int, week: Int, spots: [Spot]) -> Garden {
   var rng = random.new(seed), family = Family()
   for id, spot in spots {
+    // allow(slow-guard): There are only a dozen founders to count.
     family.plant_founder(id, spot, week - rng.between(grown_age, flowering_age - 4))
   }
 

@@ -21,7 +21,7 @@ const full_grip = 100
 const tiring_weeks = 45
 
 // Each week, a square makes up one part in this many of what it has lost.
-const resting_weeks = 80
+const resting_weeks = 60
 
 // A kilo of stem puts back less than it took out, so it never pays to grow a shoot for mulch.
 const fertility_per_mulch_kg = 250
@@ -87,7 +87,7 @@ fn RootMap.hold(self, root: Root) -> Int { root.grip * root.grip / @grips[root.c
 // depend on how many stems the clump has.
 pub fn Soil.ration(self, center: Spot, map: RootMap, percent: Int) -> Food {
   drawn = roots_from(center).sum(root => @cells[root.cell].fertility * map.hold(root))
-  max(drawn * percent / 160, min_food)
+  max(drawn * percent / 150, min_food)
 }
 
 // Plays a week of tiring and resting.

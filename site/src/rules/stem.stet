@@ -12,7 +12,7 @@ pub const moving_setback = 6
 
 // A stem spends this much on its own trunk and leaves. That's why two thin stems bear less than
 // one stout one.
-pub const trunk_kg = 20
+pub const trunk_kg = 14
 pub const max_bunch_kg = 48
 
 pub type BunchKg = Int where 1 <= it <= max_bunch_kg
@@ -54,7 +54,10 @@ pub fn Stem.size_kg(self) -> Int { @eaten / milligrams_per_kg }
 // Even a new shoot pulls as if it weighed 8 kg, and no stem as if it weighed over 100.
 pub fn Stem.appetite(self, week: Int) -> Appetite { @stage(week).hunger * min(8 + @size_kg(), 100) }
 
-pub fn Stem.bunch_kg(self) -> BunchKg { (@size_kg() - trunk_kg).clamp(1, max_bunch_kg) }
+// Even a starved stem puts a quarter of its food into fruit.
+pub fn Stem.bunch_kg(self) -> BunchKg {
+  max(@size_kg() - trunk_kg, @size_kg() / 4).clamp(1, max_bunch_kg)
+}
 
 // A stem that's as large and as far along as another is at least as hungry.
 pub proof fn appetite_follows_size_and_stage(small: Stem, large: Stem, week: Int) {

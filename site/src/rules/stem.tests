@@ -19,7 +19,8 @@ test "appetite grows with size and with stage" {
 }
 
 test "the bunch is what's left after the trunk, within limits" {
-  expect sprouted_in_week_10(50).bunch_kg() == 30
-  expect sprouted_in_week_10(5).bunch_kg() == 1
+  expect sprouted_in_week_10(50).bunch_kg() == 36
+  expect sprouted_in_week_10(16).bunch_kg() == 4
+  expect sprouted_in_week_10(2).bunch_kg() == 1
   expect sprouted_in_week_10(500).bunch_kg() == 48
 }

@@ -1,0 +1,30 @@
+// The garden as the player finds it, after two years in Keza's care.
+import random
+import ./calendar
+import ./garden { Garden }
+import ./plot { Spot }
+import ./tending
+
+// The old clumps huddle on the west side, and leave the east to walk into or to plant.
+const founders: List<(Int, Int)> = [
+  (250, 260), (580, 220), (930, 300), (330, 620), (660, 560),
+  (1050, 660), (260, 1000), (620, 940), (960, 1040), (1400, 420), (1430, 900),
+]
+
+// Keza leaves the choices of the last few weeks to the player.
+const weeks_left_undone = 5
+
+pub fn open(seed: Int) -> Garden {
+  var rng = random.stream(seed, -1)
+  spots =
+    founders.map(((x, y)) => Spot { x: x + rng.between(-50, 50), y: y + rng.between(-50, 50) })
+  var garden = Garden(seed, -2 * calendar.weeks_in_year, spots)
+  while garden.week < 0 {
+    garden.grow()
+    if garden.week < -weeks_left_undone {
+      for clump in garden.living_clumps() { tending.tend_like_keza(edit garden, clump) }
+    }
+  }
+
+  garden
+}

@@ -1,0 +1,109 @@
+import ./stem
+
+const middle = Spot { x: 1000, y: 600 }
+const far_off = Spot { x: 400, y: 400 }
+
+// One clump, whose founder has just flowered. Its shoots are stems 1, 2 and 3.
+fn at_flowering() -> Garden {
+  var garden = Garden(7, 0, [middle])
+  while waiting_clumps(garden).is_empty() { garden.grow() }
+  garden
+}
+
+fn after(moves: [Move], weeks: Int = 0) -> Garden {
+  var garden = at_flowering()
+  for move in moves + List.filled(weeks, Move.wait) { expect play(edit garden, move) }
+  garden
+}
+
+test "a choice comes up when a stem flowers" {
+  garden = at_flowering()
+  expect garden.stem(0).age(garden.week) == stem.flowering_age
+  expect candidates(garden, 0) == [1, 2, 3]
+}
+
+test "choosing a shoot mulches its undecided sisters, and spares one that was kept" {
+  expect after([:choose(2)]).family.living_in(0) == [0, 2]
+  expect after([:keep(1), :choose(2)]).family.living_in(0) == [0, 1, 2]
+  expect waiting_clumps(after([:keep(1)])) == [0]
+  expect waiting_clumps(after([:keep(1), :choose(1)])).is_empty()
+}
+
+test "the clump walks to the shoot that was chosen" {
+  id = each(1..=3)
+  garden = after([:choose(id)], weeks: 21)
+  expect garden.clumps[0].steps.map(step => step.spot) == [at_flowering().stem(id).spot]
+}
+
+test "each shoot that's kept takes weight from the mother" {
+  eaten = [
+    [:mulch(1), :mulch(2), :mulch(3)],
+    [:choose(3)],
+    [:keep(2), :choose(3)],
+    List<Move>(),
+  ].map(moves => after(moves, weeks: 21).stem(0).eaten)
+  expect eaten[0] > eaten[1] > eaten[2] > eaten[3]
+}
+
+test "mulch feeds the soil" {
+  richness =
+    [after([]), after([:mulch(1)])].map(it => it.soil.cells.sum(cell => Int(cell.fertility)))
+  expect richness[0] < richness[1]
+}
+
+test "a shoot that's moved starts a clump of its own" {
+  garden = after([:transplant(1, far_off)])
+  expect garden.centers() == [middle, far_off] and garden.mother_of(1) == 1
+  expect garden.stem(1).parent == 0 and garden.stem(1).due == garden.stem(1).sprouted + 58
+  expect candidates(garden, 0) == [2, 3]
+}
+
+test "a move that makes no sense changes nothing" {
+  before = after([:mulch(3), :transplant(2, far_off)])
+  moves: List<Move> = [
+    :mulch(0), :mulch(3), :keep(3), :choose(3), :keep(2), :keep(-1), :choose(99),
+    :transplant(2, Spot { x: 1800, y: 400 }), :transplant(1, Spot { x: 599, y: 400 }),
+    :ask_keza(2, true),
+  ]
+  for move in moves {
+    var garden = copy before
+    expect not play(edit garden, move) and garden == before
+  }
+
+  expect is_allowed(before, :transplant(1, Spot { x: 600, y: 400 }))
+}
+
+test "a shoot that has grown up can't be moved" {
+  weeks = 16 - at_flowering().stem(1).age(at_flowering().week)
+  expect can_transplant(after([], weeks: weeks - 1), 1)
+  garden = after([], weeks: weeks)
+  expect not can_transplant(garden, 1) and can_transplant(garden, 3)
+}
+
+test "Keza picks the shoot on the best ground" {
+  var garden = at_flowering()
+  for neighbor in [1, 3] {
+    spot = garden.stem(neighbor).spot
+    away = Spot { x: 3 * spot.x - 2 * middle.x, y: 3 * spot.y - 2 * middle.y }
+    garden.clumps.push(Clump { planted: Step { week: 0, spot: away } })
+  }
+
+  tend_like_keza(edit garden, 0)
+  expect garden.family.living_in(0) == [0, 2]
+}
+
+test "Keza thins a thicket back to one line, and never lets it die" (neglect: u8) {
+  var garden = after([], weeks: Int(neglect) % 100)
+  expect play(edit garden, :ask_keza(0, true))
+  for _ in 0..120 {
+    expect play(edit garden, :wait)
+    expect waiting_clumps(garden).is_empty() and garden.clumps[0].is_living()
+  }
+
+  expect garden.family.living_in(0).size <= 5
+}
+
+test "nothing can be done once the five years are up" {
+  var garden = after([], weeks: 260 - at_flowering().week)
+  expect not play(edit garden, :wait) and garden.week == 260
+}
