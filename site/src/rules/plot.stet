@@ -1,4 +1,5 @@
 // Places on the hillside, in centimeters from its north-west corner. North is uphill.
+import json { Json }
 
 pub const width = 2200
 pub const depth = 1300
@@ -8,6 +9,8 @@ pub const margin = 50
 
 pub data Spot { x: Int, y: Int }
   where margin <= x <= width - margin and margin <= y <= depth - margin
+
+pub Spot is Json
 
 // Returns none for a place that's off the plot.
 pub fn Spot.at(x: Int, y: Int) -> Spot? {

@@ -1,4 +1,5 @@
 // What the gardener can do, and when it's allowed.
+import json { Json }
 import ./calendar
 import ./clump { Clump, Step }
 import ./garden { Garden }
@@ -14,6 +15,8 @@ pub type Move =
   | transplant(stem: Int, to: Spot)
   | ask_keza(clump: Int, is_helped: Bool)
   | wait
+
+pub Move is Json
 
 // Whether a stem is alive and has yet to flower.
 pub fn is_young(garden: Garden, id: Int) -> Bool {
@@ -89,8 +92,18 @@ pub fn play(edit garden: Garden, move: Move) -> Bool {
 }
 
 pub fn choose(edit garden: Garden, id: Int) {
-  for sister in undecided_sisters(garden, id) { mulch(edit garden, sister) }
+  for sister in undecided_sisters(garden, id) { clear(edit garden, sister) }
   garden.family.keep(id)
+}
+
+// A stem that's passed over goes with any undecided shoots of its own, or they'd need choosing
+// next.
+fn clear(edit garden: Garden, id: Int) {
+  for other in garden.family.living_in(garden.stem(id).clump) {
+    if garden.stem(other).parent == id and is_undecided(garden, other) { mulch(edit garden, other) }
+  }
+
+  mulch(edit garden, id)
 }
 
 fn mulch(edit garden: Garden, id: Int) {
@@ -119,6 +132,6 @@ pub fn tend_like_keza(edit garden: Garden, clump: Int) {
 
   best = shoots.max_by(id => garden.ground(garden.stem(id).spot, clump).worth())
   for id in shoots {
-    if id == best and not has_successor { garden.family.keep(id) } else { mulch(edit garden, id) }
+    if id == best and not has_successor { garden.family.keep(id) } else { clear(edit garden, id) }
   }
 }

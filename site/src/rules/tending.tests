@@ -29,6 +29,14 @@ test "choosing a shoot mulches its undecided sisters, and spares one that was ke
   expect waiting_clumps(after([:keep(1), :choose(1)])).is_empty()
 }
 
+test "a late choice also clears the shoots of the sisters that it passes over" {
+  var garden = after([], weeks: 15)
+  expect garden.stem(1).shoot_count > 0
+  expect play(edit garden, :choose(3))
+  expect waiting_clumps(garden).is_empty()
+  expect garden.family.living_in(0).all(id => garden.stem(id).parent != 1)
+}
+
 test "the clump walks to the shoot that was chosen" {
   id = each(1..=3)
   garden = after([:choose(id)], weeks: 21)

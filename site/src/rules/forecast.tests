@@ -1,0 +1,58 @@
+import ./opening
+import ./plot { Spot }
+
+fn with_kezas_help(take garden: Garden, weeks: Int) -> Garden {
+  for clump in garden.living_clumps() { _ = tending.play(edit garden, :ask_keza(clump, true)) }
+  for _ in 0..weeks { _ = tending.play(edit garden, :wait) }
+  garden
+}
+
+fn first_choice(garden: Garden) -> List<Int> {
+  tending.candidates(garden, tending.waiting_clumps(garden)[0])
+}
+
+test "the forecast has a bunch for each settled stem, and none for an undecided one" {
+  garden = opening.open(1)
+  forecast = of(garden)
+  for id, stem in garden.family.stems {
+    is_settled = stem.is_living() and not tending.is_undecided(garden, id)
+    expect (forecast.kg_of(id) is not none) == is_settled
+  }
+}
+
+test "it comes true to the kilo, if Keza makes the choices" {
+  garden = opening.open(each(1..=3))
+  later = with_kezas_help(garden, horizon)
+  forecast = of(garden)
+  expect forecast.bunches.all(bunch => later.family.bunches.has(bunch))
+
+  // No undecided shoot is due this soon.
+  expect forecast.loads[..28] == market.loads(later.family.bunches, 28)
+}
+
+test "a shoot's prospect comes true once it's chosen" {
+  var garden = opening.open(1)
+  shoot = first_choice(garden)[each(0..3)]
+  kg = prospect(garden, shoot).kg
+  expect tending.play(edit garden, :choose(shoot))
+  bunch = Bunch { stem: shoot, week: garden.stem(shoot).due, kg }
+  expect with_kezas_help(garden, horizon).family.bunches.has(bunch)
+}
+
+test "a lone bunch fills one load, and none of it is brewed" {
+  var garden = Garden(7, 0, [Spot { x: 1000, y: 600 }])
+  while tending.waiting_clumps(garden).is_empty() { garden.grow() }
+  found = prospect(garden, 3)
+  expect 25 <= found.kg <= 48 and found.more_full_loads == 1 and found.more_brewed == 0
+}
+
+test "it reaches a shoot that's moved in the week that it sprouts" {
+  var garden = Garden(7, 0, [Spot { x: 1000, y: 600 }])
+  while garden.family.stems.size == 1 { garden.grow() }
+  expect tending.play(edit garden, :transplant(1, Spot { x: 400, y: 400 }))
+  expect of(garden).kg_of(1) is not none
+}
+
+test "no load is forecast past the end of the game" {
+  expect of(with_kezas_help(opening.open(1), 250)).loads.size == 260
+}
