@@ -1,6 +1,11 @@
 import ./views/ground { SoilDefinitions }
+import ./views/header { Header }
 import ./views/hillside { Hillside }
 
 view Page() {
-  <main><SoilDefinitions/><Hillside/></main>
+  <div class="game">
+    <SoilDefinitions/>
+    <Header/>
+    <main><Hillside/></main>
+  </div>
 }

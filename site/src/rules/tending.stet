@@ -1,5 +1,6 @@
 // What the gardener can do, and when it's allowed.
 import json { Json }
+import ./stem { flowering_age }
 import ./calendar
 import ./clump { Clump, Step }
 import ./garden { Garden }
@@ -52,6 +53,13 @@ pub fn candidates(garden: Garden, clump: Int) -> List<Int> {
 
 pub fn waiting_clumps(garden: Garden) -> List<Int> {
   garden.living_clumps().filter(clump => not candidates(garden, clump).is_empty())
+}
+
+// The waiting clumps in which a stem has flowered this very week.
+pub fn new_choices(garden: Garden) -> List<Int> {
+  waiting_clumps(garden).filter(clump => {
+    garden.family.living_in(clump).any(id => garden.stem(id).age(garden.week) == flowering_age)
+  })
 }
 
 pub fn undecided_sisters(garden: Garden, id: Int) -> List<Int> {

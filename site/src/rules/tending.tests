@@ -1,5 +1,3 @@
-import ./stem
-
 const middle = Spot { x: 1000, y: 600 }
 const far_off = Spot { x: 400, y: 400 }
 
@@ -18,8 +16,9 @@ fn after(moves: [Move], weeks: Int = 0) -> Garden {
 
 test "a choice comes up when a stem flowers" {
   garden = at_flowering()
-  expect garden.stem(0).age(garden.week) == stem.flowering_age
+  expect garden.stem(0).age(garden.week) == 32
   expect candidates(garden, 0) == [1, 2, 3]
+  expect new_choices(garden) == [0] and new_choices(after([:wait])).is_empty()
 }
 
 test "choosing a shoot mulches its undecided sisters, and spares one that was kept" {

@@ -1,6 +1,7 @@
 // The garden as it stands this week.
 import ../game
 import ../rules/calendar
+import ./bicycle { Bicycle }
 import ./camera
 import ./ground { SoilMap }
 import ./plant { Plant, Remains }
@@ -26,6 +27,7 @@ pub view Hillside() {
       }
     </g>
     <Stems/>
+    if game.loads.last() is some(load) { <Bicycle week={game.garden.week} load={load}/> }
     <Rain season={@season}/>
   </svg>
 }

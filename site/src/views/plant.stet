@@ -3,6 +3,9 @@ import ../rules/stem { Stem, flowering_age, harvest_age }
 
 const trunk_height = 62
 
+pub const hand_outline = "M0 2C-8 3-12-1-11-8C-8-6-8-3-6-3C-6-6-5-8-4-9C-2-7-2-4 0-3"
+  + "C2-4 2-7 4-9C5-8 6-6 6-3C8-3 8-6 11-8C12-1 8 3 0 2Z"
+
 // A stem gains height with age, and with food.
 fn scale(stem: Stem, week: Int) -> F64 {
   0.26
@@ -82,7 +85,7 @@ view Bunch(weeks: Int, kg: Int) {
       class="hand"
       fill="hsl({@hue} 82% 56%)"
       transform="translate(19 {13 + 7 * hand}) scale({(1.15 - 0.08 * F64(hand)).to_fixed(2)})"
-      d="M0 2C-8 3-12-1-11-8C-8-6-8-3-6-3C-6-6-5-8-4-9C-2-7-2-4 0-3C2-4 2-7 4-9C5-8 6-6 6-3C8-3 8-6 11-8C12-1 8 3 0 2Z"
+      d={hand_outline}
     />
   }
 }
