@@ -1,3 +1,5 @@
+import widgets/tooltips
+import ./views/clump_panel { ClumpPanel }
 import ./views/ground { SoilDefinitions }
 import ./views/header { Header }
 import ./views/hillside { Hillside }
@@ -7,5 +9,7 @@ view Page() {
     <SoilDefinitions/>
     <Header/>
     <main><Hillside/></main>
+    <ClumpPanel/>
+    <tooltips.Tooltips/>
   </div>
 }

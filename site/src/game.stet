@@ -2,7 +2,9 @@
 import ./rules/calendar
 import ./rules/market
 import ./rules/opening
+import ./rules/tags
 import ./rules/tending { Move }
+import ./selection
 
 // Everyone starts on the same hillside, and later games are drawn by chance.
 pub const first_seed = 2
@@ -14,12 +16,23 @@ pub var is_growing = false
 
 pub live is_over = @garden.week >= calendar.last_week
 pub live waiting = if @is_over { List<Int>() } else { tending.waiting_clumps(@garden) }
+pub live tags = tags.of(@garden.family)
 pub live loads = market.loads(@garden.family.bunches, @garden.week)
 pub live totals = market.totals(@loads)
 
 pub fn play(move: Move) {
   @is_growing = false
-  _ = tending.play(edit @garden, move)
+  make(move)
+}
+
+fn make(move: Move) {
+  looking_at = selection.clump
+  if not tending.play(edit @garden, move) { return }
+  if move == :wait {
+    selection.pick(tending.new_choices(@garden).first() else looking_at)
+  } else {
+    selection.go_to_work(looking_at)
+  }
 }
 
 pub fn start_or_stop_growing() { @is_growing = not @is_growing and not @is_over }
@@ -28,7 +41,7 @@ task grow_until_the_next_choice {
   run while @is_growing
 
   loop {
-    _ = tending.play(edit @garden, :wait)
+    make(:wait)
     if @is_over or not tending.new_choices(@garden).is_empty() { break }
     await sleep(time_per_week)
   }

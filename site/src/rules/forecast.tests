@@ -39,11 +39,11 @@ test "a shoot's prospect comes true once it's chosen" {
   expect with_kezas_help(garden, horizon).family.bunches.has(bunch)
 }
 
-test "a lone bunch fills one load, and none of it is brewed" {
+test "a bunch from a clump with no neighbors fills two loads, and none of it is brewed" {
   var garden = Garden(7, 0, [Spot { x: 1000, y: 600 }])
   while tending.waiting_clumps(garden).is_empty() { garden.grow() }
   found = prospect(garden, 3)
-  expect 25 <= found.kg <= 48 and found.more_full_loads == 1 and found.more_brewed == 0
+  expect 50 <= found.kg <= 56 and found.more_full_loads == 2 and found.more_brewed == 0
 }
 
 test "it reaches a shoot that's moved in the week that it sprouts" {

@@ -23,6 +23,9 @@ const tiring_weeks = 45
 // Each week, a square makes up one part in this many of what it has lost.
 const resting_weeks = 60
 
+// This is tuned so that a well-kept clump bears about a load and a half.
+const leanness = 160
+
 // A kilo of stem puts back less than it took out, so it never pays to grow a shoot for mulch.
 const fertility_per_mulch_kg = 250
 
@@ -87,7 +90,7 @@ fn RootMap.hold(self, root: Root) -> Int { root.grip * root.grip / @grips[root.c
 // depend on how many stems the clump has.
 pub fn Soil.ration(self, center: Spot, map: RootMap, percent: Int) -> Food {
   drawn = roots_from(center).sum(root => @cells[root.cell].fertility * map.hold(root))
-  max(drawn * percent / 150, min_food)
+  max(drawn * percent / leanness, min_food)
 }
 
 // Plays a week of tiring and resting.

@@ -32,7 +32,7 @@ test "a neighbor cuts a clump's food, and rain adds to it" {
   soil = even_soil(8000)
   alone = soil.ration(here, RootMap([here]), 100)
   expect soil.ration(here, RootMap([here, Spot { x: 1200, y: 600 }]), 100) < alone
-  expect soil.ration(here, RootMap([here]), 300) == 2 * soil.ration(here, RootMap([here]), 150)
+  expect soil.ration(here, RootMap([here]), 320) == 2 * soil.ration(here, RootMap([here]), 160)
 }
 
 test "roots tire the soil under them, so the next step is fresher" {

@@ -13,7 +13,7 @@ pub const moving_setback = 6
 // A stem spends this much on its own trunk and leaves. That's why two thin stems bear less than
 // one stout one.
 pub const trunk_kg = 14
-pub const max_bunch_kg = 48
+pub const max_bunch_kg = 56
 
 pub type BunchKg = Int where 1 <= it <= max_bunch_kg
 

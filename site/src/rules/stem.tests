@@ -22,5 +22,5 @@ test "the bunch is what's left after the trunk, within limits" {
   expect sprouted_in_week_10(50).bunch_kg() == 36
   expect sprouted_in_week_10(16).bunch_kg() == 4
   expect sprouted_in_week_10(2).bunch_kg() == 1
-  expect sprouted_in_week_10(500).bunch_kg() == 48
+  expect sprouted_in_week_10(500).bunch_kg() == 56
 }

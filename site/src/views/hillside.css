@@ -7,3 +7,13 @@
   stroke-linecap: round;
   opacity: 0.8;
 }
+.reach { fill: #fff; fill-opacity: 0.12; stroke: #fff; stroke-width: 5 }
+
+.marker { cursor: pointer; outline: none }
+.marker ellipse { fill: transparent }
+.marker rect { fill: #2a160c; fill-opacity: 0.6; stroke-width: 3 }
+.marker text { font-size: 15px; font-weight: 650; text-anchor: middle; fill: #fff }
+.marker:hover rect, .marker[aria-pressed="true"] rect { fill-opacity: 1; stroke: #fff }
+.marker:focus-visible rect { stroke: #53c7ff; stroke-width: 5 }
+.marker.waiting rect { fill: var(--banana); fill-opacity: 1 }
+.marker.waiting text { fill: #2b1d05 }

@@ -1,6 +1,9 @@
 // The garden as it stands this week.
 import ../game
 import ../rules/calendar
+import ../rules/clump
+import ../rules/soil
+import ../selection
 import ./bicycle { Bicycle }
 import ./camera
 import ./ground { SoilMap }
@@ -9,6 +12,7 @@ import ./scenery { Backdrop, Rain }
 
 pub view Hillside() {
   live season = calendar.season(game.garden.week)
+  live selected = game.garden.clumps[selection.clump]
 
   <svg
     class="hillside"
@@ -25,8 +29,17 @@ pub view Hillside() {
           points={ground.points(game.garden.clumps[id].trail(game.garden.week))}
         />
       }
+      if @selected.is_living() {
+        <circle
+          class="reach"
+          cx={@selected.center().x}
+          cy={@selected.center().y}
+          r={soil.root_reach}
+        />
+      }
     </g>
     <Stems/>
+    for id in game.garden.living_clumps() { <Marker id={id}/> }
     if game.loads.last() is some(load) { <Bicycle week={game.garden.week} load={load}/> }
     <Rain season={@season}/>
   </svg>
@@ -51,4 +64,28 @@ view Stems() {
       }
     </g>
   }
+}
+
+// A clump's name, which is yellow while it waits for a choice. The whole plant can be clicked.
+view Marker(id: Int) {
+  live name = clump.name(id)
+  live is_waiting = game.waiting.has(id)
+  live half_width = 12 + 4 * @name.size
+
+  <g
+    class="marker"
+    class.waiting={@is_waiting}
+    transform={camera.standing_at(game.garden.clumps[id].center())}
+    role="button"
+    tabindex="0"
+    aria-label={if @is_waiting { "{@name}, waiting for a choice" } else { @name }}
+    aria-pressed={id == selection.clump}
+    on.click={selection.pick(id)}
+    on.keydown.enter={selection.pick(id)}
+    on.keydown.space.prevent={selection.pick(id)}
+  >
+    <ellipse cy="-25" rx="58" ry="65"/>
+    <rect x={-@half_width} y="14" width={2 * @half_width} height="23" rx="11.500"/>
+    <text y="31">{@name}</text>
+  </g>
 }

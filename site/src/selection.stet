@@ -1,0 +1,30 @@
+// What the player is looking at.
+import ./game
+
+var picked_clump: Int? = none
+
+// Until one is picked, it's the first that needs a choice.
+pub live clump: Int = if @picked_clump is some(id) and id < game.garden.clumps.size {
+  id
+} else {
+  game.waiting.first() else 0
+}
+
+pub fn pick(id: Int) { @picked_clump = id }
+
+// Goes to the next living clump, or to the one before.
+pub fn step(is_forward: Bool) {
+  (living, current) = (game.garden.living_clumps(), @clump)
+  next = if is_forward {
+    living.first_where(id => id > current) else living.first()
+  } else {
+    living.last_where(id => id < current) else living.last()
+  }
+
+  if next is some(id) { pick(id) }
+}
+
+// Stays on a clump for as long as it needs a choice, and then goes to another that does.
+pub fn go_to_work(from: Int) {
+  pick(if game.waiting.has(from) { from } else { game.waiting.first() else from })
+}

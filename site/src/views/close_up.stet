@@ -1,0 +1,71 @@
+// One clump from above, with the ground and the neighbors that its shoots would meet.
+import ../game
+import ../rules/clump
+import ../rules/soil
+import ../rules/tending
+import ./ground { SoilMap }
+
+// These are centimeters of ground.
+const width = 760
+const height = 310
+
+pub view CloseUp(id: Int) {
+  live center = game.garden.clumps[id].center()
+
+  <svg
+    class="close-up"
+    viewBox="{@center.x - width / 2} {@center.y - height / 2} {width} {height}"
+    role="img"
+    aria-label="{clump.name(id)} from above, with north at the top"
+  >
+    <SoilMap soil={game.garden.soil}/>
+    for other in game.garden.living_clumps() {
+      if other != id { <Neighbor id={other}/> }
+    }
+    <polyline class="trail" points={ground.points(game.garden.clumps[id].trail(game.garden.week))}/>
+    for stem in game.garden.family.living_in(id) { <Runner id={stem}/> }
+    for stem in game.garden.family.living_in(id) { <Crown id={stem}/> }
+    <text class="north" x={@center.x + width / 2 - 40} y={@center.y - height / 2 + 32}>"↑ N"</text>
+  </svg>
+}
+
+view Neighbor(id: Int) {
+  live center = game.garden.clumps[id].center()
+
+  <circle class="roots" cx={@center.x} cy={@center.y} r={soil.root_reach}/>
+  <circle class="neighbor" cx={@center.x} cy={@center.y} r="14"/>
+  <text x={@center.x} y={@center.y - 24}>{clump.name(id)}</text>
+}
+
+// The line from a stem to its parent, while that's alive.
+view Runner(id: Int) {
+  stem = game.garden.stem(id)
+  parent = game.garden.stem(stem.parent else return)
+
+  if parent.lives_in(stem.clump) {
+    <line x1={parent.spot.x} y1={parent.spot.y} x2={stem.spot.x} y2={stem.spot.y}/>
+  }
+}
+
+view Crown(id: Int) {
+  live stem = game.garden.stem(id)
+  live stage = @stem.stage(game.garden.week)
+  live leaf_length = 34 + min(@stem.size_kg(), 40)
+
+  <g
+    class="crown {@stage.name}"
+    class.undecided={tending.is_undecided(game.garden, id)}
+    transform="translate({@stem.spot.x} {@stem.spot.y})"
+  >
+    for leaf in 0..6 {
+      <ellipse
+        cx={@leaf_length / 2}
+        rx={@leaf_length / 2}
+        ry={@leaf_length / 5}
+        transform="rotate({leaf * 60 + id * 17})"
+      />
+    }
+    <circle r="24"/>
+    <text y="8">{game.tags[id].text()}</text>
+  </g>
+}

@@ -1,0 +1,38 @@
+// The selected clump: where it stands, how it divides its food, and what can be done with it.
+import icons { Icon }
+import ../game
+import ../rules/clump
+import ../selection
+import ./close_up { CloseUp }
+import ./food_bar { FoodBar }
+
+pub view ClumpPanel() {
+  live id = selection.clump
+
+  <aside aria-label="The selected clump">
+    <Heading id={@id}/>
+    if game.garden.clumps[@id].is_living() {
+      <CloseUp id={@id}/>
+      <FoodBar clump={@id}/>
+    } else {
+      <p class="empty">"This clump has died out. Its trail is still on the map."</p>
+    }
+  </aside>
+}
+
+view Heading(id: Int) {
+  live meters = game.garden.clumps[id].meters_walked(game.garden.week)
+
+  <header>
+    <hgroup>
+      <h2>{clump.name(id)}</h2>
+      <p>"“{clump.meaning(id)}” · has walked {@meters.to_fixed(1)} m"</p>
+    </hgroup>
+    <button class="ghost icon" aria-label="Previous clump" on.click={selection.step(false)}>
+      <Icon name={icons.chevron_left}/>
+    </button>
+    <button class="ghost icon" aria-label="Next clump" on.click={selection.step(true)}>
+      <Icon name={icons.chevron_right}/>
+    </button>
+  </header>
+}

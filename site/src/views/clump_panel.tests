@@ -1,0 +1,35 @@
+import test_tabs { css, open_tab }
+import ../helpers { garden_after, text_of }
+
+with test_tabs
+
+test "the page opens on the first clump that needs a choice" {
+  tab = open_tab("/")
+  expect text_of(tab, "aside h2") == "Imvura"
+  expect tab.texts(css(".crown")) == ["5A", "6A", "6B", "6C"]
+}
+
+test "a clump can be picked on the hillside, or stepped to" {
+  tab = open_tab("/")
+  tab.click("Amahoro")
+  expect text_of(tab, "aside h2") == "Amahoro"
+  tab.click("Previous clump")
+  expect text_of(tab, "aside h2") == "Agaseke"
+  tab.click("Next clump")
+  tab.click("Next clump")
+  expect text_of(tab, "aside h2") == "Izuba"
+}
+
+test "the food bar says what each stem then eats" {
+  tab = open_tab("/")
+  (now, next) = (garden_after([]), garden_after([:wait]))
+  ids = now.family.living_in(2)
+  meals = ids.map(id => F64(next.stem(id).eaten - now.stem(id).eaten))
+  total = meals.sum()
+  expect text_of(tab, ".food h3") == "This week's {(total / 1e6).to_fixed(1)} kg of food goes to"
+  for at, share in tab.texts(css(".food li")) {
+    expect share.ends_with(" {(100.0 * meals[at] / total).to_fixed(0)}%")
+  }
+
+  expect tab.count(css(".food li")) == 4
+}
