@@ -28,10 +28,10 @@ pub fn play(move: Move) {
 fn make(move: Move) {
   looking_at = selection.clump
   if not tending.play(edit @garden, move) { return }
-  if move == :wait {
-    selection.pick(tending.new_choices(@garden).first() else looking_at)
-  } else {
-    selection.go_to_work(looking_at)
+  match move {
+    :wait => selection.pick(tending.new_choices(@garden).first() else looking_at)
+    :choose(_) => selection.go_to_work(looking_at)
+    else => selection.pick(looking_at)
   }
 }
 

@@ -44,6 +44,8 @@ pub fn Stem.lives_in(self, clump: Int) -> Bool { @clump == clump and @is_living(
 // How many weeks it has grown for, which leaves out the setback from a move.
 pub fn Stem.age(self, week: Int) -> Int { week - (@due - harvest_age) }
 
+pub fn Stem.flowering_week(self) -> Int { @due - harvest_age + flowering_age }
+
 pub fn Stem.stage(self, week: Int) -> Stage {
   age = @age(week)
   if age < grown_age { :shoot } else if age < flowering_age { :growing } else { :fruiting }

@@ -1,6 +1,5 @@
 // What the gardener can do, and when it's allowed.
 import json { Json }
-import ./stem { flowering_age }
 import ./calendar
 import ./clump { Clump, Step }
 import ./garden { Garden }
@@ -58,7 +57,7 @@ pub fn waiting_clumps(garden: Garden) -> List<Int> {
 // The waiting clumps in which a stem has flowered this very week.
 pub fn new_choices(garden: Garden) -> List<Int> {
   waiting_clumps(garden).filter(clump => {
-    garden.family.living_in(clump).any(id => garden.stem(id).age(garden.week) == flowering_age)
+    garden.family.living_in(clump).any(id => garden.stem(id).flowering_week() == garden.week)
   })
 }
 

@@ -1,5 +1,6 @@
 // The selected clump: where it stands, how it divides its food, and what can be done with it.
 import icons { Icon }
+import ./stem_list { StemList }
 import ../game
 import ../rules/clump
 import ../selection
@@ -14,6 +15,7 @@ pub view ClumpPanel() {
     if game.garden.clumps[@id].is_living() {
       <CloseUp id={@id}/>
       <FoodBar clump={@id}/>
+      <StemList clump={@id}/>
     } else {
       <p class="empty">"This clump has died out. Its trail is still on the map."</p>
     }

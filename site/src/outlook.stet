@@ -1,0 +1,20 @@
+// The forecasts that the page shows.
+import ./game
+import ./rules/forecast { Prospect }
+import ./rules/tending
+import ./selection
+
+pub live forecast = forecast.of(game.garden)
+
+// The selected clump's undecided stems.
+pub live undecided = game.garden.family.living_in(selection.clump)
+  .filter(id => { not game.is_over and tending.is_undecided(game.garden, id) })
+
+// Each of these plays a year ahead, so they wait until time stands still.
+pub live prospects = if game.is_growing {
+  List<Prospect>()
+} else {
+  @undecided.map(id => forecast.prospect(game.garden, id))
+}
+
+pub fn prospect_of(stem: Int) -> Prospect? { @prospects.first_where(it => it.stem == stem) }

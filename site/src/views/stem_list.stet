@@ -1,0 +1,123 @@
+// The selected clump's stems: a card for each that's undecided, and a line for each other one.
+import ../game
+import ../outlook
+import ../rules/calendar
+import ../rules/forecast { Prospect }
+import ../rules/tending { Move }
+
+pub view StemList(clump: Int) {
+  live settled = game.garden.family.living_in(clump).filter(id => not outlook.undecided.has(id))
+
+  <p class="prompt" class.waiting={game.waiting.has(clump)}>{prompt(clump)}</p>
+  <ul class="stems" tabindex="-1">
+    for id in outlook.undecided { <ShootCard id={id}/> }
+    for id in @settled { <SettledStem id={id}/> }
+  </ul>
+}
+
+fn prompt(clump: Int) -> Text {
+  garden = game.garden
+  if game.is_over { return "These stems are still standing." }
+  if tending.candidates(garden, clump).first() is some(id) {
+    parent = garden.stem(id).parent else panic("a candidate has a parent")
+    return "Which shoot will succeed {game.tags[parent].text()}?"
+  }
+
+  young = garden.family.living_in(clump).filter(id => tending.is_young(garden, id))
+  week = young.map(id => garden.stem(id).flowering_week()).min()
+    else return "No shoots are left, so this clump will end with its harvest."
+  "The next stem here flowers on {calendar.date(week)}."
+}
+
+// The next clump's buttons appear in the same place, so the second half of a double click has to
+// be ignored.
+view MoveButton(move: Move, children: view(), ...button) {
+  <button on.click={if event.click_count <= 1 { game.play(move) }} ...>
+    children()
+  </button>
+}
+
+view ShootCard(id: Int) {
+  live garden = game.garden
+  live stem = @garden.stem(id)
+  live tag = game.tags[id].text()
+  live way = @garden.clumps[@stem.clump].center().direction_to(@stem.spot)
+  live ground = @garden.ground(@stem.spot, @stem.clump)
+
+  <li class="shoot-card">
+    <b class="tag undecided">{@tag}</b>
+    <div class="facts">
+      <p class="harvest"><strong>{calendar.date(@stem.due)}</strong> <Weight id={id}/></p>
+      <p class="ground">
+        "{@stem.age(@garden.week)} wk old · {@way.label} · soil {@ground.richness}%"
+        if @ground.crowding > 0 { " · crowding {@ground.crowding}%" }
+      </p>
+    </div>
+    <div class="buttons">
+      <MoveButton
+        move={:choose(id)}
+        class="small primary"
+        aria-label="Choose {@tag}"
+        data-tip="Keep it, and mulch its undecided sisters"
+      >
+        "Choose"
+      </MoveButton>
+      <MoveButton
+        move={:keep(id)}
+        class="small ghost"
+        aria-label="Keep {@tag}"
+        data-tip="Keep it, and decide on its sisters separately"
+      >
+        "Keep"
+      </MoveButton>
+      <Tools id={id}/>
+      if outlook.prospect_of(id) is some(prospect) { <Verdict prospect={prospect}/> }
+    </div>
+  </li>
+}
+
+view Weight(id: Int) {
+  kg = outlook.forecast.kg_of(id) else (outlook.prospect_of(id) else return).kg
+
+  " · about {kg} kg"
+}
+
+view Verdict(prospect: Prospect) {
+  if game.garden.stem(prospect.stem).due >= calendar.last_week {
+    <span class="verdict">"after the end"</span>
+  } else if prospect.more_full_loads > 0 {
+    <span class="verdict good">
+      "+{prospect.more_full_loads.with_noun("full load", "full loads")}"
+    </span>
+  } else if prospect.more_brewed > 0 {
+    <span class="verdict glut">"{prospect.more_brewed} kg to beer"</span>
+  } else {
+    <span class="verdict">"part of a load"</span>
+  }
+}
+
+view SettledStem(id: Int) {
+  live stem = game.garden.stem(id)
+  live stage = @stem.stage(game.garden.week)
+
+  <li class="settled">
+    <b class="tag {@stage.name}">{game.tags[id].text()}</b>
+    <p>"{@stage.label}, due {calendar.date(@stem.due)}" <Weight id={id}/></p>
+    <div class="buttons"><Tools id={id}/></div>
+  </li>
+}
+
+view Tools(id: Int) {
+  live tag = game.tags[id].text()
+
+  if tending.is_allowed(game.garden, :mulch(id)) {
+    <MoveButton
+      move={:mulch(id)}
+      class="small ghost"
+      aria-label="Mulch {@tag}"
+      data-tip="Cut it up to feed the soil"
+    >
+      "Mulch"
+    </MoveButton>
+  }
+}

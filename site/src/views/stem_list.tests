@@ -1,0 +1,63 @@
+import test_tabs { css, open_tab }
+import ../helpers { garden_after, text_of, weeks }
+import ../rules/tending
+
+with test_tabs
+
+// Imvura is clump 2. Its shoots sprouted 15, 8 and 4 weeks before the game begins.
+test "each card gives a date a year after its shoot sprouted, and the way that it lies" {
+  tab = open_tab("/")
+  expect text_of(tab, ".prompt") == "Which shoot will succeed 5A?"
+  expect text_of(tab, ".harvest strong") == "23 Sep, year 1 | 11 Nov, year 1 | 9 Dec, year 1"
+  expect tab.texts(css(".shoot-card .ground")) == [
+    "15 wk old · south-west · soil 55%",
+    "8 wk old · east · soil 75%",
+    "4 wk old · north-west · soil 52%",
+  ]
+}
+
+test "a card's weight is that of the bunch that comes" {
+  tab = open_tab("/")
+  shoot = tending.candidates(garden_after([]), 2)[1]
+  later = garden_after(
+    [:choose(shoot)] + List.filled_by(11, id => tending.Move.ask_keza(id, true)) + weeks(50)
+  )
+  bunch = later.family.bunches.first_where(it => it.stem == shoot) else panic("it never fruited")
+  expect tab.texts(css(".harvest"))[1] == "11 Nov, year 1 · about {bunch.kg} kg"
+  expect tab.texts(css(".verdict"))[1] == "+{bunch.kg / 25} full load"
+}
+
+test "choosing clears the sisters, and goes on to the next clump that's waiting" {
+  tab = open_tab("/")
+  tab.click("Choose 6B")
+  expect text_of(tab, "aside h2") == "Igicu"
+  expect tab.texts(css(".marker.waiting")) == ["Igicu", "Umuseke"]
+  tab.click("Imvura")
+  expect tab.texts(css(".settled .tag")) == ["5A", "6B"] and tab.count(css(".shoot-card")) == 0
+  expect text_of(tab, ".prompt") == "The next stem here flowers on 24 Jun, year 1."
+}
+
+test "a double click chooses in only one clump" {
+  tab = open_tab("/")
+  tab.double_click("Choose 6A")
+  expect tab.count(css(".marker.waiting")) == 2
+}
+
+test "keeping one shoot leaves its sisters to be decided" {
+  tab = open_tab("/")
+  tab.click("Keep 6A")
+  expect tab.texts(css(".shoot-card .tag")) == ["6B", "6C"]
+  tab.click("Choose 6C")
+  tab.click("Imvura")
+  expect tab.texts(css(".settled .tag")) == ["5A", "6A", "6C"]
+}
+
+test "mulching every shoot is warned of, and ends the clump at its harvest" {
+  tab = open_tab("/")
+  for tag in ["6A", "6B", "6C"] { tab.click("Mulch {tag}") }
+  expect text_of(tab, "aside h2") == "Imvura"
+  expect text_of(tab, ".prompt") == "No shoots are left, so this clump will end with its harvest."
+  expect text_of(tab, ".food li") == "5A 100%"
+  for _ in 0..20 { tab.click("One week") }
+  expect tab.count(css(".marker")) == 10
+}
