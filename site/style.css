@@ -9,6 +9,7 @@
   --banana: #f2c527;
   --banana-ink: light-dark(#a87b00, #f2c527);
   --leaf: light-dark(#3d9142, #5cb560);
+  --short: light-dark(#b3cf83, #5d7443);
   --beer: light-dark(#a1456b, #d57ba0);
   --hollow: light-dark(#ebe3cb, #35312a);
 }
@@ -25,4 +26,5 @@ body { background: var(--paper) }
   padding: 0.6rem 1rem 1rem;
 }
 
-main { grid-area: main }
+main { grid-area: main; display: grid; grid-template-rows: minmax(0, 1fr) auto; gap: 0.6rem }
+main > * { min-width: 0 }

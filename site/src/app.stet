@@ -1,4 +1,5 @@
 import widgets/tooltips
+import ./views/year_ahead { YearAhead }
 import ./views/clump_panel { ClumpPanel }
 import ./views/ground { SoilDefinitions }
 import ./views/header { Header }
@@ -8,7 +9,7 @@ view Page() {
   <div class="game">
     <SoilDefinitions/>
     <Header/>
-    <main><Hillside/></main>
+    <main><Hillside/><YearAhead/></main>
     <ClumpPanel/>
     <tooltips.Tooltips/>
   </div>

@@ -17,4 +17,6 @@ pub live prospects = if game.is_growing {
   @undecided.map(id => forecast.prospect(game.garden, id))
 }
 
+pub live preview = @prospects.first_where(it => it.stem == selection.stem)
+
 pub fn prospect_of(stem: Int) -> Prospect? { @prospects.first_where(it => it.stem == stem) }

@@ -10,7 +10,15 @@ pub live clump: Int = if @picked_clump is some(id) and id < game.garden.clumps.s
   game.waiting.first() else 0
 }
 
-pub fn pick(id: Int) { @picked_clump = id }
+// The undecided stem whose card has the pointer or the focus.
+pub var stem: Int? = none
+
+pub fn pick(id: Int) {
+  @picked_clump = id
+  @stem = none
+}
+
+pub fn point_at(id: Int?) { @stem = id }
 
 // Goes to the next living clump, or to the one before.
 pub fn step(is_forward: Bool) {

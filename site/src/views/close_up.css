@@ -10,3 +10,4 @@ text { font-size: 22px; font-weight: 650; text-anchor: middle; fill: #fff }
 .crown.fruiting circle { fill: #8a2450 }
 .crown.undecided circle { fill: var(--banana); stroke: #3b2412 }
 .crown.undecided text { fill: #2b1d05 }
+.crown.lit circle { stroke: #fff; stroke-width: 7 }

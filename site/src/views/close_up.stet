@@ -3,6 +3,7 @@ import ../game
 import ../rules/clump
 import ../rules/soil
 import ../rules/tending
+import ../selection
 import ./ground { SoilMap }
 
 // These are centimeters of ground.
@@ -54,6 +55,7 @@ view Crown(id: Int) {
 
   <g
     class="crown {@stage.name}"
+    class.lit={selection.stem == id}
     class.undecided={tending.is_undecided(game.garden, id)}
     transform="translate({@stem.spot.x} {@stem.spot.y})"
   >

@@ -3,7 +3,8 @@ import ../game
 import ../outlook
 import ../rules/calendar
 import ../rules/forecast { Prospect }
-import ../rules/tending { Move }
+import ../rules/tending
+import ../selection
 
 pub view StemList(clump: Int) {
   live settled = game.garden.family.living_in(clump).filter(id => not outlook.undecided.has(id))
@@ -29,14 +30,6 @@ fn prompt(clump: Int) -> Text {
   "The next stem here flowers on {calendar.date(week)}."
 }
 
-// The next clump's buttons appear in the same place, so the second half of a double click has to
-// be ignored.
-view MoveButton(move: Move, children: view(), ...button) {
-  <button on.click={if event.click_count <= 1 { game.play(move) }} ...>
-    children()
-  </button>
-}
-
 view ShootCard(id: Int) {
   live garden = game.garden
   live stem = @garden.stem(id)
@@ -44,7 +37,13 @@ view ShootCard(id: Int) {
   live way = @garden.clumps[@stem.clump].center().direction_to(@stem.spot)
   live ground = @garden.ground(@stem.spot, @stem.clump)
 
-  <li class="shoot-card">
+  <li
+    class="shoot-card"
+    on.pointermove={selection.point_at(id)}
+    on.pointerleave={selection.point_at(none)}
+    on.focusin={selection.point_at(id)}
+    on.focusout={selection.point_at(none)}
+  >
     <b class="tag undecided">{@tag}</b>
     <div class="facts">
       <p class="harvest"><strong>{calendar.date(@stem.due)}</strong> <Weight id={id}/></p>
@@ -54,22 +53,22 @@ view ShootCard(id: Int) {
       </p>
     </div>
     <div class="buttons">
-      <MoveButton
-        move={:choose(id)}
+      <button
+        on.click={game.play(:choose(id))}
         class="small primary"
         aria-label="Choose {@tag}"
         data-tip="Keep it, and mulch its undecided sisters"
       >
         "Choose"
-      </MoveButton>
-      <MoveButton
-        move={:keep(id)}
+      </button>
+      <button
+        on.click={game.play(:keep(id))}
         class="small ghost"
         aria-label="Keep {@tag}"
         data-tip="Keep it, and decide on its sisters separately"
       >
         "Keep"
-      </MoveButton>
+      </button>
       <Tools id={id}/>
       if outlook.prospect_of(id) is some(prospect) { <Verdict prospect={prospect}/> }
     </div>
@@ -111,13 +110,13 @@ view Tools(id: Int) {
   live tag = game.tags[id].text()
 
   if tending.is_allowed(game.garden, :mulch(id)) {
-    <MoveButton
-      move={:mulch(id)}
+    <button
+      on.click={game.play(:mulch(id))}
       class="small ghost"
       aria-label="Mulch {@tag}"
       data-tip="Cut it up to feed the soil"
     >
       "Mulch"
-    </MoveButton>
+    </button>
   }
 }

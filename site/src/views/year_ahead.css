@@ -1,0 +1,33 @@
+.year-ahead {
+  padding: 0.5rem 0.75rem 0.2rem;
+  background: var(--card);
+  border: 1px solid var(--border);
+  border-radius: 12px;
+}
+header { display: flex; flex-wrap: wrap; align-items: baseline; justify-content: space-between; gap: 0 1rem }
+h2 { margin: 0; font: 650 1.05rem var(--font-heading) }
+.scroller { overflow-x: auto }
+svg { display: block; width: 100%; min-width: 42rem }
+
+.legend { display: flex; flex-wrap: wrap; gap: 0 1rem; margin: 0; padding: 0; list-style: none }
+.legend li { margin: 0; font-size: 0.75rem; color: var(--muted-foreground) }
+.legend i { display: inline-block; width: 0.7em; height: 0.9em; margin-inline-end: 0.4em; border-radius: 2px }
+
+.hollow { fill: var(--hollow) }
+.full { fill: var(--leaf); background: var(--leaf) }
+.short { fill: var(--short); background: var(--short) }
+.beer { fill: var(--beer); background: var(--beer) }
+.gained { fill: var(--banana) }
+.cut { fill: #fff }
+.past { opacity: 0.45 }
+.season { fill: #e3b15c }
+.season.long_rains, .season.short_rains { fill: #63a7d6 }
+
+text { font-size: 12px; fill: var(--muted-foreground) }
+.now { stroke: var(--foreground); stroke-width: 1.5 }
+.now-label { text-anchor: middle; fill: var(--foreground) }
+.pin { pointer-events: none }
+.pin path { stroke: var(--banana-ink); stroke-width: 1.5; stroke-dasharray: 3 2 }
+.pin circle { fill: var(--banana); stroke-width: 2 }
+.pin.lit circle { stroke: var(--foreground) }
+.pin text { font-size: 11px; font-weight: 700; text-anchor: middle; fill: #2b1d05 }

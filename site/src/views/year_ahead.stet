@@ -1,0 +1,120 @@
+// The bicycle's loads from a few weeks ago to a year ahead, with a pin at each shoot's harvest.
+import ../game
+import ../outlook
+import ../rules/calendar
+import ../rules/clump
+import ../rules/market { Load, full_load_kg }
+import ../selection
+
+const weeks_behind = 3
+const weeks_shown = 62
+const column = 14
+const floor = 112
+const pixels_per_kg = 2
+
+fn left_of(week: Int) -> Int { (week - game.garden.week + weeks_behind) * column }
+
+pub view YearAhead() {
+  live loads = outlook.forecast.loads
+  live first = game.garden.week - weeks_behind
+
+  <section class="year-ahead">
+    <header>
+      <h2>"The year ahead"</h2>
+      <Legend/>
+    </header>
+    <div class="scroller">
+      <svg viewBox="0 0 {weeks_shown * column} 140" role="img" aria-label="Loads in the year ahead">
+        for week in max(@first, 0)..min(@first + weeks_shown, @loads.size) {
+          <Week week={week} load={@loads[week]}/>
+        }
+        <path class="now" d="M{left_of(game.garden.week)} 30V{floor + 8}"/>
+        <text class="now-label" x={left_of(game.garden.week)} y="24">"now"</text>
+        for at, id in outlook.undecided key id { <Pin id={id} is_raised={at % 2 == 1}/> }
+      </svg>
+    </div>
+  </section>
+}
+
+pub view Legend() {
+  <ul class="legend">
+    <li><i class="full"></i>"Full load, {full_load_kg} kg"</li>
+    <li><i class="short"></i>"Short"</li>
+    <li><i class="beer"></i>"Overripe, brewed as beer"</li>
+  </ul>
+}
+
+view Week(week: Int, load: Load) {
+  live with_shoot = outlook.preview?.forecast.loads[week].carried else 0
+  live brewed = outlook.preview?.forecast.loads[week].brewed else load.brewed
+
+  <g
+    class="week"
+    class.past={week < game.garden.week}
+    transform="translate({left_of(week)} 0)"
+    data-tip={describe(week, load)}
+  >
+    <Bar class="hollow" kg={full_load_kg}/>
+    if @with_shoot > load.carried { <Bar class="gained" kg={@with_shoot}/> }
+    <Bar class={if load.is_full() { "carried full" } else { "carried short" }} kg={load.carried}/>
+    if @brewed > 0 {
+      height = min(2 + @brewed / 3, 12)
+      <rect
+        class="beer"
+        x="1"
+        y={floor - 2 - full_load_kg * pixels_per_kg - height}
+        width={column - 2}
+        height={height}
+        rx="2"
+      />
+    }
+    if load.cut > 0 {
+      <circle class="cut" cx={column / 2} cy={floor - 7} r="2.500"/>
+    }
+    <rect class="season {calendar.season(week).name}" y={floor + 3} width={column} height="4"/>
+    if calendar.starts_month(week) {
+      <text x="1" y={floor + 22}>{calendar.month(week).label}</text>
+    }
+  </g>
+}
+
+view Bar(kg: Int, ...rect) {
+  <rect
+    x="1"
+    y={floor - kg * pixels_per_kg}
+    width={column - 2}
+    height={kg * pixels_per_kg}
+    rx="2"
+    ...
+  />
+}
+
+pub fn describe(week: Int, load: Load) -> Text {
+  var words = "{calendar.date(week)}: {load.carried} kg to market."
+  for bunch in game.garden.family.bunches + outlook.forecast.bunches {
+    if bunch.week == week {
+      words += " {clump.name(game.garden.stem(bunch.stem).clump)} gives {bunch.kg} kg."
+    }
+  }
+
+  if load.brewed > 0 { words += " {load.brewed} kg goes to beer." }
+  words
+}
+
+// Sisters can be due only a week apart, so their pins take turns to stand taller.
+view Pin(id: Int, is_raised: Bool) {
+  live due = game.garden.stem(id).due
+  live top = if is_raised { 13 } else { 34 }
+
+  if @due < calendar.last_week {
+    <g
+      class="pin"
+      class.lit={selection.stem == id}
+      transform="translate({left_of(@due) + column / 2} 0)"
+    >
+      <path d="M0 {@top}V{floor}"/>
+      <circle cy={@top} r="12"/>
+      <text y={@top + 4}>{game.tags[id].text()}</text>
+    </g>
+  }
+}

@@ -1,0 +1,42 @@
+import test_tabs { BrowserTab, css, open_tab }
+import ../helpers { garden_after, weeks }
+import ../rules/market
+import ../rules/tending { Move }
+
+with test_tabs
+
+fn bar_kg(tab: BrowserTab, week: Int, bar: Str) -> Int {
+  selector = css(".week:nth-of-type({week + 1}) .{bar}")
+  if tab.count(selector) == 0 { return 0 }
+  (tab.attribute(selector, "height")?.to_int() else panic("a bar has no height")) / 2
+}
+
+test "the bars are the loads that then come" {
+  tab = open_tab("/")
+  later = garden_after(List.filled_by(11, id => Move.ask_keza(id, true)) + weeks(30))
+  for week, load in market.loads(later.family.bunches, 30) {
+    expect bar_kg(tab, week, "carried") == load.carried
+    expect tab.count(css(".week:nth-of-type({week + 1}) .beer")) == min(load.brewed, 1)
+  }
+}
+
+test "a pin stands at each shoot's week" {
+  tab = open_tab("/")
+  for at, due in [37, 44, 48] {
+    pin = css(".pin", text: ["6A", "6B", "6C"][at])
+    week = tab.attribute(css(".week:nth-of-type({due + 1})"), "transform")
+    expect week == "translate({(due + 3) * 14} 0)"
+    expect tab.attribute(pin, "transform") == "translate({(due + 3) * 14 + 7} 0)"
+  }
+}
+
+test "pointing at a card shows its bunch in the calendar, and choosing it puts it there" {
+  tab = open_tab("/")
+  expect bar_kg(tab, 44, "carried") == 0 and bar_kg(tab, 44, "gained") == 0
+  tab.hover("Choose 6B")
+  expect [43, 44, 45, 46].map(week => bar_kg(tab, week, "gained")) == [0, 25, 20, 0]
+  tab.click("Choose 6B")
+  expect [43, 44, 45, 46].map(week => bar_kg(tab, week, "carried")) == [0, 25, 20, 0]
+  expect tab.attribute(css(".week:nth-of-type(45)"), "data-tip")
+    == "11 Nov, year 1: 25 kg to market. Imvura gives 45 kg."
+}
