@@ -21,7 +21,7 @@ pub live loads = market.loads(@garden.family.bunches, @garden.week)
 pub live totals = market.totals(@loads)
 
 pub fn play(move: Move) {
-  @is_growing = false
+  pause()
   make(move)
 }
 
@@ -34,6 +34,8 @@ fn make(move: Move) {
     else => selection.pick(looking_at)
   }
 }
+
+pub fn pause() { @is_growing = false }
 
 pub fn start_or_stop_growing() { @is_growing = not @is_growing and not @is_over }
 

@@ -1,5 +1,6 @@
 // What the player is looking at.
 import ./game
+import ./planting
 
 var picked_clump: Int? = none
 
@@ -13,9 +14,11 @@ pub live clump: Int = if @picked_clump is some(id) and id < game.garden.clumps.s
 // The undecided stem whose card has the pointer or the focus.
 pub var stem: Int? = none
 
+// Every move ends by picking a clump, so a half-made plan to plant never outlives its shoot.
 pub fn pick(id: Int) {
   @picked_clump = id
   @stem = none
+  planting.cancel()
 }
 
 pub fn point_at(id: Int?) { @stem = id }

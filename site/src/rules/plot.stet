@@ -17,6 +17,10 @@ pub fn Spot.at(x: Int, y: Int) -> Spot? {
   if margin <= x <= width - margin and margin <= y <= depth - margin { Spot { x, y } } else { none }
 }
 
+pub fn Spot.nearest(x: Int, y: Int) -> Spot {
+  Spot { x: x.clamp(margin, width - margin), y: y.clamp(margin, depth - margin) }
+}
+
 pub fn Spot.squared_distance(self, other: Spot) -> Int {
   (@x - other.x) * (@x - other.x) + (@y - other.y) * (@y - other.y)
 }

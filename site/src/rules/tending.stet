@@ -42,6 +42,16 @@ pub fn can_plant_at(garden: Garden, spot: Spot) -> Bool {
   not garden.centers().any(center => center.is_within(planting_gap, spot))
 }
 
+// It tries a spot in every second meter, and returns none if they're all taken.
+pub fn best_open_spot(garden: Garden) -> Spot? {
+  var spots = List<Spot>()
+  for x in 100..plot.width by 200 {
+    for y in 50..plot.depth by 200 { spots.push(Spot { x, y }) }
+  }
+
+  spots.filter(spot => can_plant_at(garden, spot)).max_by(spot => garden.ground(spot, none).worth())
+}
+
 // The undecided stems of a clump whose parents will have no more shoots, so that it's time to pick.
 pub fn candidates(garden: Garden, clump: Int) -> List<Int> {
   garden.family.living_in(clump).filter(id => {

@@ -17,3 +17,11 @@ pub fn y(spot: Spot) -> F64 { top + F64(spot.y) * down }
 
 // The transform for something that stands upright at a spot.
 pub fn standing_at(spot: Spot) -> Text { "translate({x(spot).to_fixed(1)} {y(spot).to_fixed(1)})" }
+
+// The spot that's nearest to a point, which is given in fractions of the picture's sides.
+pub fn spot_at(from_left: F64, from_top: F64) -> Spot {
+  Spot.nearest(
+    ((from_left * width - left) / across).to_int_clamped(0, plot.width),
+    ((from_top * height - top) / down).to_int_clamped(0, plot.depth),
+  )
+}

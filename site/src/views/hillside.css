@@ -1,4 +1,7 @@
-.hillside { display: block; width: 100% }
+/* The picture is as large as fits, and keeps its shape so that the pointer maps onto the plot. */
+.stage { container-type: size; height: 100%; display: grid; place-items: center }
+.frame { position: relative; width: min(100cqw, 100cqh * 12 / 7) }
+.hillside { display: block; width: 100%; border-radius: 12px; user-select: none }
 .trail {
   fill: none;
   stroke: #fff6dc;

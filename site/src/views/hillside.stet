@@ -1,5 +1,6 @@
 // The garden as it stands this week.
 import ../game
+import ../planting
 import ../rules/calendar
 import ../rules/clump
 import ../rules/soil
@@ -8,9 +9,22 @@ import ./bicycle { Bicycle }
 import ./camera
 import ./ground { SoilMap }
 import ./plant { Plant, Remains }
+import ./planting_view { PlantingBar, PlantingLayer }
 import ./scenery { Backdrop, Rain }
 
 pub view Hillside() {
+  <div class="stage">
+    <div class="frame">
+      <Scene/>
+      if planting.plan is some(plan) {
+        <PlantingLayer plan={plan} key={plan.stem}/>
+        <PlantingBar plan={plan}/>
+      }
+    </div>
+  </div>
+}
+
+view Scene() {
   live season = calendar.season(game.garden.week)
   live selected = game.garden.clumps[selection.clump]
 
@@ -29,7 +43,7 @@ pub view Hillside() {
           points={ground.points(game.garden.clumps[id].trail(game.garden.week))}
         />
       }
-      if @selected.is_living() {
+      if @selected.is_living() and planting.plan is none {
         <circle
           class="reach"
           cx={@selected.center().x}

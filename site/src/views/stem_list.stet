@@ -1,6 +1,7 @@
 // The selected clump's stems: a card for each that's undecided, and a line for each other one.
 import ../game
 import ../outlook
+import ../planting
 import ../rules/calendar
 import ../rules/forecast { Prospect }
 import ../rules/tending
@@ -109,6 +110,16 @@ view SettledStem(id: Int) {
 view Tools(id: Int) {
   live tag = game.tags[id].text()
 
+  if not game.is_over and tending.can_transplant(game.garden, id) {
+    <button
+      class="small ghost"
+      aria-label="Move {@tag}"
+      data-tip="Start a new clump with it"
+      on.click={planting.begin(id)}
+    >
+      "Move"
+    </button>
+  }
   if tending.is_allowed(game.garden, :mulch(id)) {
     <button
       on.click={game.play(:mulch(id))}

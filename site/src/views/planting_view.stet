@@ -1,0 +1,79 @@
+// What shows over the hillside while a shoot is being moved.
+import ../game
+import ../planting { Plan }
+import ../rules/calendar
+import ../rules/soil
+import ../rules/stem { moving_setback }
+import ../rules/tending
+import ./camera
+import ./plant { Plant }
+
+// It covers the whole picture, so that no clump can be picked through it.
+pub view PlantingLayer(plan: Plan) {
+  var is_dragging = false
+
+  fn aim(event: PointerEvent) {
+    planting.aim_at(camera.spot_at(event.x / event.width, event.y / event.height))
+  }
+
+  <svg
+    id="planting"
+    viewBox="0 0 {camera.width} {camera.height}"
+    role="application"
+    aria-label="Where to plant. The arrow keys move the shoot, and Enter plants it."
+    tabindex="0"
+    autofocus
+    on.pointerdown={
+      @is_dragging = true
+      aim(event)
+    }
+    on.pointermove={if @is_dragging { aim(event) }}
+    on.pointerup={@is_dragging = false}
+    on.pointercancel={@is_dragging = false}
+    on.keydown.up.prevent={planting.nudge(:north)}
+    on.keydown.down.prevent={planting.nudge(:south)}
+    on.keydown.left.prevent={planting.nudge(:west)}
+    on.keydown.right.prevent={planting.nudge(:east)}
+    on.keydown.enter.prevent={planting.plant()}
+  >
+    <g transform={camera.on_the_ground}>
+      <g class="taken" clip-path="url(#plot-edge)">
+        for at, center in game.garden.centers() key at {
+          <circle cx={center.x} cy={center.y} r={tending.planting_gap}/>
+        }
+      </g>
+      <circle
+        class="reach"
+        class.free={planting.is_spot_free}
+        cx={plan.spot.x}
+        cy={plan.spot.y}
+        r={soil.root_reach}
+      />
+    </g>
+    <g transform={camera.standing_at(plan.spot)}>
+      <Plant stem={game.garden.stem(plan.stem)} week={game.garden.week}/>
+    </g>
+  </svg>
+}
+
+pub view PlantingBar(plan: Plan) {
+  live ground = game.garden.ground(plan.spot, none)
+  live due = game.garden.stem(plan.stem).due + moving_setback
+
+  <div class="planting-bar">
+    <p>
+      <strong>"Point to a new home for {game.tags[plan.stem].text()}."</strong>
+      <span role="status">
+        if planting.is_spot_free {
+          "Soil {@ground.richness}%, crowding {@ground.crowding}%. It would fruit on {calendar.date(@due)}."
+        } else {
+          "That's within {tending.planting_gap / 100} m of another clump."
+        }
+      </span>
+    </p>
+    <button on.click={planting.cancel()}>"Cancel"</button>
+    <button class="primary" disabled={not planting.is_spot_free} on.click={planting.plant()}>
+      "Plant here"
+    </button>
+  </div>
+}

@@ -1,0 +1,62 @@
+import test_tabs { BrowserTab, css, open_tab, role }
+import ../helpers { text_of }
+
+with test_tabs
+
+// The place is in the picture's own units, of which there are 1200 by 700.
+fn press_at(tab: BrowserTab, x: F64, y: F64) {
+  tab.point_at(css("#planting"), x, y)
+  tab.pointer_down()
+  tab.pointer_up()
+}
+
+fn place_of(tab: BrowserTab, clump: Str) -> List<F64> {
+  transform = tab.attribute(css(".marker", text: clump), "transform") else panic("no such clump")
+  transform["translate(".size..transform.size - 1].words()
+    .list()
+    .filter_map(word => word.to_float())
+}
+
+test "a shoot is planted where the player points, and fruits six weeks later" {
+  tab = open_tab("/")
+  tab.click("Move 6B")
+  press_at(tab, 1050.0, 400.0)
+  expect tab.has_text(css(".planting-bar"), "It would fruit on 23 Dec, year 1.")
+  tab.click("Plant here")
+  expect tab.texts(css(".shoot-card .tag")) == ["6A", "6C"]
+  place = place_of(tab, "Inyange")
+  expect (place[0] - 1050.0).abs() < 2.0 and (place[1] - 400.0).abs() < 2.0
+  tab.click("Inyange")
+  expect text_of(tab, ".settled p").starts_with("Shoot, due 23 Dec, year 1")
+  expect not tab.is_visible("Move 6B")
+}
+
+test "a spot beside another clump is refused" {
+  tab = open_tab("/")
+  place = place_of(tab, "Ubuki")
+  tab.click("Move 6B")
+  press_at(tab, place[0] + 60.0, place[1])
+  expect tab.is_visible("That's within 2 m of another clump.") and tab.is_disabled("Plant here")
+  tab.press("enter")
+  expect tab.count(css(".marker")) == 11 and tab.is_visible("Plant here")
+}
+
+test "the keyboard can plant too" {
+  tab = open_tab("/")
+  tab.click("Move 6A")
+  tab.press("enter")
+  start = place_of(tab, "Inyange")
+
+  other = open_tab("/", browser: "another")
+  other.click("Move 6A")
+  other.press("left")
+  other.press("enter")
+  expect place_of(other, "Inyange") == [start[0] - 15.0, start[1]]
+}
+
+test "a move is dropped by Cancel, or by doing anything else" {
+  tab = open_tab("/")
+  tab.click("Move 6A")
+  tab.click(each("Cancel", "Mulch 6A", "Choose 6B", "One week", "Grow on", "Next clump"))
+  expect not tab.is_visible("Plant here") and tab.count(css(".marker")) == 11
+}
