@@ -1,7 +1,9 @@
 // The game that's being played, and the passing of its weeks.
+import storage
+import extra/undo
 import ./rules/calendar
+import ./rules/diary { Diary }
 import ./rules/market
-import ./rules/opening
 import ./rules/tags
 import ./rules/tending { Move }
 import ./selection
@@ -11,7 +13,13 @@ pub const first_seed = 2
 
 const time_per_week = 300ms
 
-pub var garden = opening.open(first_seed)
+live saved =
+  storage.slot("garden", Diary { seed: first_seed }, on.outside_change: follow_other_tab())
+
+// The garden is always what the diary replays to. It's kept so that a move needn't replay it all.
+pub var diary = @saved.value
+pub var garden = @diary.replay()
+pub var history = undo.History<Diary>.new(max_steps: 200)
 pub var is_growing = false
 
 pub live is_over = @garden.week >= calendar.last_week
@@ -20,14 +28,19 @@ pub live tags = tags.of(@garden.family)
 pub live loads = market.loads(@garden.family.bunches, @garden.week)
 pub live totals = market.totals(@loads)
 
+// Makes a move as one step for Undo.
 pub fn play(move: Move) {
   pause()
+  if not tending.is_allowed(@garden, move) { return }
+  @history.record(@diary)
   make(move)
 }
 
 fn make(move: Move) {
   looking_at = selection.clump
   if not tending.play(edit @garden, move) { return }
+  @diary.moves.push(move)
+  @saved.set(@diary)
   match move {
     :wait => selection.pick(tending.new_choices(@garden).first() else looking_at)
     :choose(_) => selection.go_to_work(looking_at)
@@ -39,14 +52,43 @@ pub fn pause() { @is_growing = false }
 
 pub fn start_or_stop_growing() { @is_growing = not @is_growing and not @is_over }
 
+// All the weeks of one run are a single step for Undo.
 task grow_until_the_next_choice {
   run while @is_growing
 
+  @history.record(@diary)
   loop {
     make(:wait)
     if @is_over or not tending.new_choices(@garden).is_empty() { break }
     await sleep(time_per_week)
   }
 
-  @is_growing = false
+  pause()
+}
+
+pub fn take_back() {
+  if @history.undo(edit @diary) { save_and_replay() }
+}
+
+pub fn start_over(seed: Int) {
+  @history.record(@diary)
+  @diary = Diary { seed }
+  save_and_replay()
+}
+
+fn follow_other_tab() {
+  @history.clear()
+  @diary = @saved.value
+  replay()
+}
+
+fn save_and_replay() {
+  @saved.set(@diary)
+  replay()
+}
+
+fn replay() {
+  pause()
+  @garden = @diary.replay()
+  selection.reset()
 }

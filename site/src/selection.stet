@@ -21,6 +21,9 @@ pub fn pick(id: Int) {
   planting.cancel()
 }
 
+// Goes back to the first clump that needs a choice.
+pub fn reset() { pick(game.waiting.first() else @clump) }
+
 pub fn point_at(id: Int?) { @stem = id }
 
 // Goes to the next living clump, or to the one before.

@@ -1,9 +1,11 @@
 // The date, the score, and the buttons that move time.
 import icons { Icon }
+import ./start_over { StartOver }
 import ../game
 import ../rules/calendar
 
 pub view Header() {
+  var is_starting_over = false
   live week = game.garden.week
   live season = calendar.season(@week)
 
@@ -25,10 +27,31 @@ pub view Header() {
       </div>
     </dl>
     <div class="controls">
+      <button
+        class="ghost icon"
+        aria-label="Start over"
+        data-tip="Start over"
+        on.click={
+          game.pause()
+          @is_starting_over = true
+        }
+      >
+        <Icon name={icons.sprout}/>
+      </button>
+      <button
+        class="ghost icon"
+        aria-label="Undo"
+        data-tip="Undo"
+        disabled={not game.history.can_undo()}
+        on.click={game.take_back()}
+      >
+        <Icon name={icons.undo_2}/>
+      </button>
       <button disabled={game.is_over} on.click={game.play(:wait)}>"One week"</button>
       <GrowButton/>
     </div>
   </header>
+  if @is_starting_over { <StartOver on.close={@is_starting_over = false}/> }
 }
 
 // It stands out only when no clump is waiting for a choice.

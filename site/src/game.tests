@@ -1,0 +1,98 @@
+import test_tabs { css, open_tab, wait }
+import ./helpers { text_of }
+
+with test_tabs
+
+const first_day = "7 Jan, year 1 of 5"
+
+test "a reload brings the garden back as it was" {
+  tab = open_tab("/")
+  tab.click("Move 6A")
+  tab.click("Plant here")
+  tab.click("Choose 6B")
+  for _ in 0..3 { tab.click("One week") }
+  tab.click("Inyange")
+  before = text_of(tab, "main, aside, #date, #score")
+  tab.reload()
+  tab.click("Inyange")
+  expect text_of(tab, "main, aside, #date, #score") == before
+}
+
+test "Undo takes back a choice, and goes back to its clump" {
+  tab = open_tab("/")
+  before = tab.screen()
+  expect tab.is_disabled("Undo")
+  tab.click("Choose 6B")
+  tab.click("Undo")
+  expect tab.screen() == before
+  tab.reload()
+  expect tab.screen() == before
+}
+
+test "Undo takes back a planting, even while its clump is selected" {
+  tab = open_tab("/")
+  tab.click("Move 6A")
+  tab.click("Plant here")
+  tab.click("Inyange")
+  tab.click("Undo")
+  expect text_of(tab, "aside h2") == "Imvura" and tab.count(css(".shoot-card")) == 3
+}
+
+test "Undo stops a run of weeks, and takes back all of it" {
+  tab = open_tab("/")
+
+  // Stems flower in weeks 6 and 9, so a run between them lasts three weeks.
+  for _ in 0..6 { tab.click("One week") }
+  tab.click("Grow on")
+  wait(400ms)
+  expect tab.is_visible("Pause") and text_of(tab, "#date") == "4 Mar, year 1 of 5"
+  tab.click("Undo")
+  wait(5s)
+  expect text_of(tab, "#date") == "18 Feb, year 1 of 5"
+}
+
+test "a second tab follows the first, and can't undo its work" {
+  (one, other) = (open_tab("/"), open_tab("/"))
+  other.click("One week")
+  other.click("Move 6C")
+  one.click("One week")
+  expect text_of(other, "#date") == "21 Jan, year 1 of 5"
+  expect other.is_disabled("Undo") and not other.is_visible("Plant here")
+}
+
+test "the game goes on when nothing can be saved" {
+  tab = open_tab("/")
+  tab.set_storage_full(true)
+  for _ in 0..2 { tab.click("One week") }
+  tab.click("Undo")
+  expect text_of(tab, "#date") == "14 Jan, year 1 of 5"
+}
+
+test "saved text that's damaged gives a fresh garden" {
+  tab = open_tab("/")
+  tab.store(:local, "garden", "\{")
+  tab.reload()
+  expect text_of(tab, "#date") == first_day and tab.is_enabled("Choose 6A")
+}
+
+test "saved moves that are impossible are passed over" {
+  tab = open_tab("/")
+  tab.store(:local, "garden", `{"seed":2,"moves":[{"mulch":9999},{"keep":-1},"wait"]}`)
+  tab.reload()
+  expect text_of(tab, "#date") == "14 Jan, year 1 of 5"
+}
+
+test "starting over asks first, and gives the same hillside or a new one" {
+  tab = open_tab("/")
+  opening = text_of(tab, "main, aside")
+  tab.click("One week")
+  tab.click("Start over")
+  tab.click("Keep playing")
+  expect text_of(tab, "#date") != first_day
+  tab.click("Start over")
+  tab.click("The same hillside")
+  expect text_of(tab, "#date") == first_day and text_of(tab, "main, aside") == opening
+  tab.click("Start over")
+  tab.click("A new hillside")
+  expect text_of(tab, "#date") == first_day and text_of(tab, "main, aside") != opening
+}
