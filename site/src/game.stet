@@ -28,13 +28,15 @@ pub live tags = tags.of(@garden.family)
 pub live loads = market.loads(@garden.family.bunches, @garden.week)
 pub live totals = market.totals(@loads)
 
-// Makes a move as one step for Undo.
-pub fn play(move: Move) {
+// Makes some moves as one step for Undo.
+pub fn play_all(moves: [Move]) {
   pause()
-  if not tending.is_allowed(@garden, move) { return }
+  if not moves.any(move => tending.is_allowed(@garden, move)) { return }
   @history.record(@diary)
-  make(move)
+  for move in moves { make(move) }
 }
+
+pub fn play(move: Move) { play_all([move]) }
 
 fn make(move: Move) {
   looking_at = selection.clump
@@ -43,7 +45,7 @@ fn make(move: Move) {
   @saved.set(@diary)
   match move {
     :wait => selection.pick(tending.new_choices(@garden).first() else looking_at)
-    :choose(_) => selection.go_to_work(looking_at)
+    :choose(_) | :ask_keza(_, true) => selection.go_to_work(looking_at)
     else => selection.pick(looking_at)
   }
 }

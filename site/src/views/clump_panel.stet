@@ -3,6 +3,7 @@ import icons { Icon }
 import ./stem_list { StemList }
 import ../game
 import ../rules/clump
+import ../rules/tending { Move }
 import ../selection
 import ./close_up { CloseUp }
 import ./food_bar { FoodBar }
@@ -16,6 +17,7 @@ pub view ClumpPanel() {
       <CloseUp id={@id}/>
       <FoodBar clump={@id}/>
       <StemList clump={@id}/>
+      if not game.is_over { <Keza id={@id}/> }
     } else {
       <p class="empty">"This clump has died out. Its trail is still on the map."</p>
     }
@@ -37,4 +39,32 @@ view Heading(id: Int) {
       <Icon name={icons.chevron_right}/>
     </button>
   </header>
+}
+
+view Keza(id: Int) {
+  live living = game.garden.living_clumps()
+  live has_all = @living.all(other => game.garden.clumps[other].is_helped)
+
+  <footer>
+    <p>"Your niece Keza can choose for you. She minds the soil, but never the calendar."</p>
+    <label>
+      <input
+        type="checkbox"
+        role="switch"
+        key={id}
+        checked={game.garden.clumps[id].is_helped}
+        on.change={game.play(:ask_keza(id, checked))}
+      />
+      "Keza tends this clump"
+    </label>
+    <button
+      class="small ghost"
+      on.click={
+        is_helped = not @has_all
+        game.play_all(@living.map(other => Move.ask_keza(other, is_helped)))
+      }
+    >
+      if @has_all { "Take them all back" } else { "Give her all" }
+    </button>
+  </footer>
 }

@@ -1,4 +1,4 @@
-import test_tabs { css, open_tab }
+import test_tabs { css, open_tab, wait }
 import ../helpers { garden_after, text_of }
 
 with test_tabs
@@ -32,4 +32,26 @@ test "the food bar says what each stem then eats" {
   }
 
   expect tab.count(css(".food li")) == 4
+}
+
+test "Keza makes a waiting choice at once, for the best soil" {
+  tab = open_tab("/")
+  tab.click("Keza tends this clump")
+  expect text_of(tab, "aside h2") == "Igicu" and not tab.is_checked("Keza tends this clump")
+  tab.click("Imvura")
+  expect tab.is_checked("Keza tends this clump")
+  expect tab.texts(css(".settled .tag")) == ["5A", "6B"]
+}
+
+test "with every clump in her care, time doesn't stop, and one Undo takes them all back" {
+  tab = open_tab("/")
+  tab.click("Give her all")
+  tab.click("Grow on")
+  wait(3s)
+  tab.click("Pause")
+  expect tab.count(css(".marker.helped")) == 11 and tab.count(css(".marker.waiting")) == 0
+  tab.click("Take them all back")
+  expect tab.count(css(".marker.helped")) == 0
+  for _ in 0..3 { tab.click("Undo") }
+  expect tab.count(css(".marker.helped")) == 0 and tab.count(css(".marker.waiting")) == 3
 }

@@ -20,3 +20,4 @@
 .marker:focus-visible rect { stroke: #53c7ff; stroke-width: 5 }
 .marker.waiting rect { fill: var(--banana); fill-opacity: 1 }
 .marker.waiting text { fill: #2b1d05 }
+.marker.helped rect { fill: #17557d; fill-opacity: 0.85 }

@@ -88,6 +88,7 @@ view Marker(id: Int) {
 
   <g
     class="marker"
+    class.helped={game.garden.clumps[id].is_helped}
     class.waiting={@is_waiting}
     transform={camera.standing_at(game.garden.clumps[id].center())}
     role="button"
