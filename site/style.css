@@ -28,3 +28,23 @@ body { background: var(--paper) }
 
 main { grid-area: main; display: grid; grid-template-rows: minmax(0, 1fr) auto; gap: 0.6rem }
 main > * { min-width: 0 }
+
+.pictures { display: grid; grid-template-rows: auto minmax(0, 1fr); gap: 0.5rem }
+.pictures > * { min-width: 0; margin: 0 }
+.pictures [role="tabpanel"] { min-height: 0; padding: 0 }
+
+.sheet {
+  height: 100%;
+  padding: 0.8rem 1rem;
+  overflow: auto;
+  background: var(--card);
+  border: 1px solid var(--border);
+  border-radius: 12px;
+}
+
+/* Both calendars of loads use these colors, and so does their legend. */
+.hollow { fill: var(--hollow) }
+:is(rect, i).full { fill: var(--leaf); background: var(--leaf) }
+:is(rect, i).short { fill: var(--short); background: var(--short) }
+.beer { fill: var(--beer); background: var(--beer) }
+.cut { fill: #fff }

@@ -3,13 +3,13 @@ import ./views/year_ahead { YearAhead }
 import ./views/clump_panel { ClumpPanel }
 import ./views/ground { SoilDefinitions }
 import ./views/header { Header }
-import ./views/hillside { Hillside }
+import ./views/pictures { Pictures }
 
 view Page() {
   <div class="game">
     <SoilDefinitions/>
     <Header/>
-    <main><Hillside/><YearAhead/></main>
+    <main><Pictures/><YearAhead/></main>
     <ClumpPanel/>
     <tooltips.Tooltips/>
   </div>

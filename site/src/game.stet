@@ -4,6 +4,7 @@ import extra/undo
 import ./rules/calendar
 import ./rules/diary { Diary }
 import ./rules/market
+import ./rules/opening
 import ./rules/tags
 import ./rules/tending { Move }
 import ./selection
@@ -27,6 +28,11 @@ pub live waiting = if @is_over { List<Int>() } else { tending.waiting_clumps(@ga
 pub live tags = tags.of(@garden.family)
 pub live loads = market.loads(@garden.family.bunches, @garden.week)
 pub live totals = market.totals(@loads)
+
+// Keza's game is played once for each seed, and not after every move.
+live seed = @diary.seed
+live kezas_loads = opening.kezas_loads(@seed)
+pub live kezas_full_loads = market.totals(@kezas_loads[..@garden.week]).full
 
 // Makes some moves as one step for Undo.
 pub fn play_all(moves: [Move]) {
@@ -72,9 +78,9 @@ pub fn take_back() {
   if @history.undo(edit @diary) { save_and_replay() }
 }
 
-pub fn start_over(seed: Int) {
+pub fn start_over(new_seed: Int) {
   @history.record(@diary)
-  @diary = Diary { seed }
+  @diary = Diary { seed: new_seed }
   save_and_replay()
 }
 

@@ -1,5 +1,7 @@
 // What the page tests share.
-import test_tabs { BrowserTab, css }
+import json
+import test_tabs { BrowserTab, css, open_tab }
+import ./rules/diary { Diary }
 import ./game
 import ./rules/garden { Garden }
 import ./rules/opening
@@ -15,3 +17,13 @@ pub fn garden_after(moves: [Move]) -> Garden {
 pub fn weeks(count: Size) -> List<Move> { List.filled(count, Move.wait) }
 
 pub fn text_of(tab: BrowserTab, selector: Str) -> Text { tab.texts(css(selector)).join(" | ") }
+
+pub fn kezas_help() -> List<Move> { List.filled_by(11, id => Move.ask_keza(id, true)) }
+
+// Opens the page on a saved game.
+pub fn open_after(moves: List<Move>) -> BrowserTab {
+  tab = open_tab("/")
+  tab.store(:local, "garden", json.encode(Diary { seed: game.first_seed, moves }))
+  tab.reload()
+  tab
+}

@@ -2,6 +2,7 @@
 import ./game
 import ./rules/plot { Direction, Spot }
 import ./rules/tending
+import ./selection
 
 pub data Plan { stem: Int, spot: Spot }
 
@@ -12,6 +13,7 @@ pub live is_spot_free = @plan is some(plan) and tending.can_plant_at(game.garden
 // The marker starts on the best open ground.
 pub fn begin(stem: Int) {
   game.pause()
+  selection.show(:hillside)
   @plan = Plan { stem, spot: tending.best_open_spot(game.garden) else game.garden.stem(stem).spot }
 }
 

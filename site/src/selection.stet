@@ -2,6 +2,13 @@
 import ./game
 import ./planting
 
+pub table Picture | label: Str {
+  hillside        | "Hillside"
+  market_loads    | "Market loads"
+}
+
+pub var picture = Picture.hillside
+
 var picked_clump: Int? = none
 
 // Until one is picked, it's the first that needs a choice.
@@ -23,6 +30,11 @@ pub fn pick(id: Int) {
 
 // Goes back to the first clump that needs a choice.
 pub fn reset() { pick(game.waiting.first() else @clump) }
+
+pub fn show(next: Picture) {
+  @picture = next
+  planting.cancel()
+}
 
 pub fn point_at(id: Int?) { @stem = id }
 

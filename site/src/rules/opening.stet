@@ -2,6 +2,7 @@
 import random
 import ./calendar
 import ./garden { Garden }
+import ./market { Load }
 import ./plot { Spot }
 import ./tending
 
@@ -27,4 +28,12 @@ pub fn open(seed: Int) -> Garden {
   }
 
   garden
+}
+
+// The loads that this hillside gives if Keza makes every choice, which is the score to beat.
+pub fn kezas_loads(seed: Int) -> List<Load> {
+  var garden = open(seed)
+  for clump in garden.living_clumps() { _ = tending.play(edit garden, :ask_keza(clump, true)) }
+  while tending.play(edit garden, :wait) {}
+  market.loads(garden.family.bunches, calendar.last_week)
 }

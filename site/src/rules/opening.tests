@@ -1,10 +1,3 @@
-import ./market
-
-fn full_loads(take garden: Garden) -> Int {
-  while tending.play(edit garden, :wait) {}
-  market.totals(market.loads(garden.family.bunches, calendar.last_week)).full
-}
-
 test "every hillside opens with eleven clumps that have begun to walk" (seed: Int) {
   garden = open(seed)
   expect garden.week == 0 and garden.living_clumps().size == 11
@@ -17,8 +10,9 @@ test "every hillside opens with eleven clumps that have begun to walk" (seed: In
 // This keeps the game's balance: care has to pay, and leave the player room to do better.
 test "Keza fills about half of the loads, and neglect hardly any" {
   seed = each(1..=4)
-  var helped = open(seed)
-  for clump in helped.living_clumps() { expect tending.play(edit helped, :ask_keza(clump, true)) }
-  expect 120 <= full_loads(helped) <= 170
-  expect full_loads(open(seed)) < 40
+  expect 120 <= market.totals(kezas_loads(seed)).full <= 170
+
+  var neglected = open(seed)
+  while tending.play(edit neglected, :wait) {}
+  expect market.totals(market.loads(neglected.family.bunches, 260)).full < 40
 }

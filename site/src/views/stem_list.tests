@@ -1,5 +1,5 @@
 import test_tabs { css, open_tab }
-import ../helpers { garden_after, text_of, weeks }
+import ../helpers { garden_after, kezas_help, text_of, weeks }
 import ../rules/tending
 
 with test_tabs
@@ -19,9 +19,7 @@ test "each card gives a date a year after its shoot sprouted, and the way that i
 test "a card's weight is that of the bunch that comes" {
   tab = open_tab("/")
   shoot = tending.candidates(garden_after([]), 2)[1]
-  later = garden_after(
-    [:choose(shoot)] + List.filled_by(11, id => tending.Move.ask_keza(id, true)) + weeks(50)
-  )
+  later = garden_after([:choose(shoot)] + kezas_help() + weeks(50))
   bunch = later.family.bunches.first_where(it => it.stem == shoot) else panic("it never fruited")
   expect tab.texts(css(".harvest"))[1] == "11 Nov, year 1 · about {bunch.kg} kg"
   expect tab.texts(css(".verdict"))[1] == "+{bunch.kg / 25} full load"

@@ -13,12 +13,8 @@ svg { display: block; width: 100%; min-width: 42rem }
 .legend li { margin: 0; font-size: 0.75rem; color: var(--muted-foreground) }
 .legend i { display: inline-block; width: 0.7em; height: 0.9em; margin-inline-end: 0.4em; border-radius: 2px }
 
-.hollow { fill: var(--hollow) }
-.full { fill: var(--leaf); background: var(--leaf) }
-.short { fill: var(--short); background: var(--short) }
-.beer { fill: var(--beer); background: var(--beer) }
 .gained { fill: var(--banana) }
-.cut { fill: #fff }
+.legend .dot { height: 0.7em; border: 2px solid var(--leaf); border-radius: 50%; background: #fff }
 .past { opacity: 0.45 }
 .season { fill: #e3b15c }
 .season.long_rains, .season.short_rains { fill: #63a7d6 }

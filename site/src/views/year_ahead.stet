@@ -40,6 +40,7 @@ pub view Legend() {
   <ul class="legend">
     <li><i class="full"></i>"Full load, {full_load_kg} kg"</li>
     <li><i class="short"></i>"Short"</li>
+    <li><i class="dot"></i>"A bunch is cut"</li>
     <li><i class="beer"></i>"Overripe, brewed as beer"</li>
   </ul>
 }

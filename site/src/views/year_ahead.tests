@@ -1,7 +1,6 @@
 import test_tabs { BrowserTab, css, open_tab }
-import ../helpers { garden_after, weeks }
+import ../helpers { garden_after, kezas_help, weeks }
 import ../rules/market
-import ../rules/tending { Move }
 
 with test_tabs
 
@@ -13,7 +12,7 @@ fn bar_kg(tab: BrowserTab, week: Int, bar: Str) -> Int {
 
 test "the bars are the loads that then come" {
   tab = open_tab("/")
-  later = garden_after(List.filled_by(11, id => Move.ask_keza(id, true)) + weeks(30))
+  later = garden_after(kezas_help() + weeks(30))
   for week, load in market.loads(later.family.bunches, 30) {
     expect bar_kg(tab, week, "carried") == load.carried
     expect tab.count(css(".week:nth-of-type({week + 1}) .beer")) == min(load.brewed, 1)

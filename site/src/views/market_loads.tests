@@ -1,0 +1,44 @@
+import test_tabs { css, open_tab }
+import ../helpers { garden_after, kezas_help, open_after, text_of, weeks }
+import ../rules/market
+
+with test_tabs
+
+test "before the first market, the calendar is empty" {
+  tab = open_tab("/")
+  tab.click("Market loads")
+  expect text_of(tab, ".totals dd") == "0 of 0 | 0 | 0 kg | 0 kg"
+  expect tab.count(css(".years .hollow")) == 260 and tab.count(css(".years .carried")) == 0
+}
+
+test "the calendar and its totals are the loads that were carried" {
+  tab = open_after(weeks(70))
+  tab.click("Market loads")
+  loads = market.loads(garden_after(weeks(70)).family.bunches, 70)
+  kezas = market.loads(garden_after(kezas_help() + weeks(70)).family.bunches, 70)
+  full = [loads[..52], loads[52..], kezas].map(days => days.count(day => day.carried == 25))
+  expect full[0] + full[1] != full[2]
+  expect tab.texts(css(".totals dd")) == [
+    "{full[0] + full[1]} of 70",
+    "{full[2]}",
+    "{loads.sum(day => day.carried).with_commas()} kg",
+    "{loads.sum(day => day.brewed)} kg",
+  ]
+  expect text_of(tab, "#score") == "{full[0] + full[1]} in 70 weeks"
+  expect tab.texts(css(".year"))[..3]
+    == ["Year 1 {full[0]} full", "Year 2 {full[1]} full", "Year 3"]
+  for week, load in loads {
+    bar = css(".years svg:nth-of-type({week / 52 + 2}) > :nth-of-type({week % 52 + 1}) .carried")
+    expect tab.attribute(bar, "height") == "{2 * load.carried}"
+  }
+}
+
+test "Move goes back to the hillside, and leaving that drops the move" {
+  tab = open_tab("/")
+  tab.click("Market loads")
+  tab.click("Move 6A")
+  expect tab.is_visible("Plant here")
+  tab.click("Market loads")
+  tab.click("Hillside")
+  expect not tab.is_visible("Plant here")
+}

@@ -1,0 +1,25 @@
+// The tabs over the main picture.
+import widgets/tabs
+import ../selection { Picture }
+import ./hillside { Hillside }
+import ./market_loads { MarketLoads }
+
+pub view Pictures() {
+  <div class="pictures">
+    <tabs.Tabs
+      id="pictures"
+      aria-label="Pictures of the garden"
+      items={Picture.all}
+      selected={selection.picture}
+      on.select={selection.show(value)}
+    >
+      view label(picture) { {picture.label} }
+    </tabs.Tabs>
+    <tabs.Panel id="pictures">
+      match selection.picture {
+        :hillside => <Hillside/>
+        :market_loads => <MarketLoads/>
+      }
+    </tabs.Panel>
+  </div>
+}
