@@ -4,6 +4,7 @@ import ./planting
 
 pub table Picture | label: Str {
   hillside        | "Hillside"
+  wanderings      | "Wanderings"
   market_loads    | "Market loads"
 }
 

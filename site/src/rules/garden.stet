@@ -35,6 +35,11 @@ pub fn Garden.mother_of(self, clump: Int) -> Int? {
   @family.stems.find_where(stem => stem.lives_in(clump))
 }
 
+// The stem whose shoot was moved to start a clump. The first clumps have none.
+pub fn Garden.parent_of_clump(self, clump: Int) -> Int? {
+  (try @family.stems.first_where(stem => stem.clump == clump)).parent
+}
+
 // The centers of the living clumps, but for one if it's given.
 pub fn Garden.centers(self, without: Int? = none) -> List<Spot> {
   @living_clumps().filter(id => id != without).map(id => @clumps[id].center())

@@ -1,5 +1,6 @@
 // The tabs over the main picture.
 import widgets/tabs
+import ./wanderings { Wanderings }
 import ../selection { Picture }
 import ./hillside { Hillside }
 import ./market_loads { MarketLoads }
@@ -18,6 +19,7 @@ pub view Pictures() {
     <tabs.Panel id="pictures">
       match selection.picture {
         :hillside => <Hillside/>
+        :wanderings => <Wanderings/>
         :market_loads => <MarketLoads/>
       }
     </tabs.Panel>
