@@ -6,6 +6,7 @@ pub table Picture | label: Str {
   hillside        | "Hillside"
   wanderings      | "Wanderings"
   market_loads    | "Market loads"
+  families | "Families"
 }
 
 pub var picture = Picture.hillside

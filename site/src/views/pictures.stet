@@ -2,6 +2,7 @@
 import widgets/tabs
 import ./wanderings { Wanderings }
 import ../selection { Picture }
+import ./families { Families }
 import ./hillside { Hillside }
 import ./market_loads { MarketLoads }
 
@@ -21,6 +22,7 @@ pub view Pictures() {
         :hillside => <Hillside/>
         :wanderings => <Wanderings/>
         :market_loads => <MarketLoads/>
+        :families => <Families/>
       }
     </tabs.Panel>
   </div>

@@ -1,0 +1,11 @@
+.families { display: grid; grid-template: minmax(0, 1fr) / minmax(0, 1fr) minmax(0, 1.1fr); gap: 1.25rem }
+.yields { max-height: 100% }
+.family { display: flex; flex-direction: column; gap: 0.4rem; min-height: 0 }
+h2 { margin: 0; font: 650 1.05rem var(--font-heading) }
+.tree { flex: 1; min-height: 0 }
+.lineage { margin: 0; padding-top: 0.4rem; border-top: 1px solid var(--border); font-size: 0.85rem }
+
+/* A family runs to some twenty generations, so each is indented only a little. */
+.tree :global([role="treeitem"]) { padding-inline-start: calc(var(--depth) * 0.55rem) }
+.yields { --background: var(--card) }
+.yields :global(td) { padding-block: 0.45rem }
