@@ -1,4 +1,8 @@
+import widgets/shortcuts
 import widgets/tooltips
+import ./commands
+import ./game
+import ./views/ending { Ending }
 import ./views/year_ahead { YearAhead }
 import ./views/clump_panel { ClumpPanel }
 import ./views/ground { SoilDefinitions }
@@ -6,10 +10,20 @@ import ./views/header { Header }
 import ./views/pictures { Pictures }
 
 view Page() {
-  <div class="game">
+  var listener = shortcuts.Listener()
+
+  <div
+    class="game"
+    on.keydown={
+      if @listener.press(event, commands.all) is some(action) { commands.run(action, event.repeat) }
+    }
+  >
     <SoilDefinitions/>
     <Header/>
-    <main><Pictures/><YearAhead/></main>
+    <main>
+      <Pictures/>
+      if game.is_over { <Ending/> } else { <YearAhead/> }
+    </main>
     <ClumpPanel/>
     <tooltips.Tooltips/>
   </div>

@@ -27,3 +27,45 @@ test "Grow on stops when the next stem flowers" {
   expect text_of(tab, "#score").ends_with(" in {next.with_noun("week", "weeks")}")
   expect tab.is_enabled("Grow on")
 }
+
+test "the hints lead through the first choices, and the keyboard can make them" {
+  tab = open_tab("/")
+  expect text_of(tab, ".hint").starts_with("A banana stem fruits once and dies.")
+  tab.press("b")
+  expect text_of(tab, ".hint").starts_with("A yellow name")
+  tab.press("a")
+  tab.press("c")
+  expect text_of(tab, ".hint").starts_with("Nothing is waiting.")
+  expect tab.texts(css(".settled .tag")) == ["5C", "6C"]
+  tab.press("w")
+  expect text_of(tab, ".hint").starts_with("These clumps are too few")
+  tab.press("control+z")
+  expect text_of(tab, "#date") == "7 Jan, year 1 of 5"
+}
+
+test "Escape drops a move" {
+  tab = open_tab("/")
+  tab.click("Move 6A")
+  expect tab.is_visible("Plant here")
+  tab.press("escape")
+  expect not tab.is_visible("Plant here")
+}
+
+test "time stands still behind the guide, and so do the shortcuts" {
+  tab = open_tab("/")
+  tab.click("Give her all")
+  tab.click("Grow on")
+  tab.click("How to play")
+  tab.press("w")
+  wait(5s)
+  tab.click("Back to the garden")
+  expect text_of(tab, "#date") == "14 Jan, year 1 of 5"
+}
+
+test "a key that's held down chooses in only one clump" {
+  tab = open_tab("/")
+  tab.key_down("a")
+  tab.key_repeat("a")
+  tab.key_up("a")
+  expect tab.count(css(".marker.waiting")) == 2
+}

@@ -81,6 +81,7 @@ pub fn take_back() {
 pub fn start_over(new_seed: Int) {
   @history.record(@diary)
   @diary = Diary { seed: new_seed }
+  selection.show(:hillside)
   save_and_replay()
 }
 

@@ -6,7 +6,7 @@ pub table Picture | label: Str {
   hillside        | "Hillside"
   wanderings      | "Wanderings"
   market_loads    | "Market loads"
-  families | "Families"
+  families        | "Families"
 }
 
 pub var picture = Picture.hillside

@@ -1,13 +1,21 @@
 // The date, the score, and the buttons that move time.
 import icons { Icon }
+import ./guide { Guide }
 import ./start_over { StartOver }
 import ../game
 import ../rules/calendar
 
+type Dialog = guide | start_over
+
 pub view Header() {
-  var is_starting_over = false
+  var dialog: Dialog? = none
   live week = game.garden.week
   live season = calendar.season(@week)
+
+  fn open(which: Dialog) {
+    game.pause()
+    @dialog = which
+  }
 
   <header>
     <h1><Icon name={icons.banana}/>"The Walking Banana Garden"</h1>
@@ -27,31 +35,17 @@ pub view Header() {
       </div>
     </dl>
     <div class="controls">
-      <button
-        class="ghost icon"
-        aria-label="Start over"
-        data-tip="Start over"
-        on.click={
-          game.pause()
-          @is_starting_over = true
-        }
-      >
-        <Icon name={icons.sprout}/>
-      </button>
-      <button
-        class="ghost icon"
-        aria-label="Undo"
-        data-tip="Undo"
-        disabled={not game.history.can_undo()}
-        on.click={game.take_back()}
-      >
-        <Icon name={icons.undo_2}/>
+      <button class="ghost" on.click={open(:guide)}>"How to play"</button>
+      <button class="ghost" on.click={open(:start_over)}>"Start over"</button>
+      <button class="ghost" disabled={not game.history.can_undo()} on.click={game.take_back()}>
+        "Undo"
       </button>
       <button disabled={game.is_over} on.click={game.play(:wait)}>"One week"</button>
       <GrowButton/>
     </div>
   </header>
-  if @is_starting_over { <StartOver on.close={@is_starting_over = false}/> }
+  if @dialog == :guide { <Guide on.close={@dialog = none}/> }
+  if @dialog == :start_over { <StartOver on.close={@dialog = none}/> }
 }
 
 // It stands out only when no clump is waiting for a choice.

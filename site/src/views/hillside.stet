@@ -8,6 +8,7 @@ import ../selection
 import ./bicycle { Bicycle }
 import ./camera
 import ./ground { SoilMap }
+import ./guide { Hint }
 import ./plant { Plant, Remains }
 import ./planting_view { PlantingBar, PlantingLayer }
 import ./scenery { Backdrop, Rain }
@@ -19,6 +20,8 @@ pub view Hillside() {
       if planting.plan is some(plan) {
         <PlantingLayer plan={plan} key={plan.stem}/>
         <PlantingBar plan={plan}/>
+      } else {
+        <Hint/>
       }
     </div>
   </div>

@@ -1,0 +1,26 @@
+import test_tabs { css, wait }
+import ../helpers { garden_after, kezas_help, open_after, text_of, weeks }
+import ../rules/market
+
+with test_tabs
+
+test "the game stops after five years, gives its result, and can be played again" {
+  set_time_limit(120s)
+  tab = open_after(kezas_help() + weeks(258))
+  tab.click("Grow on")
+  wait(5s)
+  garden = garden_after(kezas_help() + weeks(260))
+  full = market.loads(garden.family.bunches, 260).count(load => load.carried == 25)
+  meters = garden.clumps.map(it => it.meters_walked(260)).max() else 0.0
+  expect text_of(tab, ".ending h2") == "You filled the bicycle in {full} of 260 weeks."
+  expect text_of(tab, ".ending p").starts_with("That's just what Keza would have managed alone.")
+  expect text_of(tab, ".ending p").ends_with("furthest, at {meters.to_fixed(1)} m.")
+  expect tab.is_disabled("Grow on") and tab.is_disabled("One week")
+  expect tab.count(css(".stems button")) == 0 and tab.count(css(".stems li")) > 0
+
+  tab.press("w")
+  expect text_of(tab, "#score") == "{full} in 260 weeks"
+  tab.click("Play again")
+  tab.click("The same hillside")
+  expect text_of(tab, "#score") == "0 in 0 weeks" and tab.is_visible("Choose 6A")
+}

@@ -1,0 +1,67 @@
+// What the page tells a new player.
+import widgets/dialog
+import widgets/shortcuts
+import ../commands
+import ../game
+import ../rules/market { full_load_kg }
+import ../rules/stem { moving_setback }
+
+pub view Guide(on.close) {
+  <dialog.Dialog class="guide" aria-label="How to play" on.close={on.close()}>
+    <h2 tabindex="-1" autofocus>"How to play"</h2>
+    <p>
+      "You have five years on a Rwandan hillside. Every week the bicycle goes to market, and it "
+      "holds {full_load_kg} kg. Fill it as often as you can."
+    </p>
+    <dl>
+      <dt>"A stem fruits once"</dt>
+      <dd>
+        "It sends up three shoots, flowers, and is cut down for its bunch a year after it "
+        "sprouted. Time stops at each flowering, for you to choose its successor."
+      </dd>
+      <dt>"Age sets the date"</dt>
+      <dd>
+        "An older shoot fruits sooner, and a younger one tends to be heavier. Aim for the gaps in "
+        "the year ahead, since fruit keeps for only three market days."
+      </dd>
+      <dt>"Direction moves the clump"</dt>
+      <dd>
+        "When the mother goes, the clump steps to her successor. Dark soil is rich and pale soil "
+        "is tired. Clumps whose roots meet have to share, and the dry seasons are lean."
+      </dd>
+      <dt>"Every shoot eats"</dt>
+      <dd>
+        "A clump finds the same food however many stems it has, so two heirs bear two thin "
+        "bunches. Mulch what you don't need, or move it to open ground, where it starts a new "
+        "clump and fruits {moving_setback} weeks late."
+      </dd>
+    </dl>
+    <details>
+      <summary>"Keyboard shortcuts"</summary>
+      <shortcuts.Sheet commands={commands.all}/>
+    </details>
+    <button class="primary" on.click={on.close()}>"Back to the garden"</button>
+  </dialog.Dialog>
+}
+
+// A line in the sky, which leads the player through the first months.
+pub view Hint() {
+  if hint() is some(words) { <p class="hint">{words}</p> }
+}
+
+fn hint() -> Text? {
+  garden = game.garden
+  has_planted = garden.clumps.any(clump => clump.planted.week >= 0)
+  if game.diary.moves.is_empty() and not game.waiting.is_empty() {
+    "A banana stem fruits once and dies. Choose the shoot that takes its place, and try to fill "
+      + "the bicycle with {full_load_kg} kg every week."
+  } else if garden.week == 0 and game.waiting.is_empty() {
+    "Nothing is waiting. Press Grow on, and time will run until the next stem flowers."
+  } else if garden.week == 0 {
+    "A yellow name is a clump that's waiting. Look for a shoot that fills a gap in the year ahead."
+  } else if garden.week < 26 and not has_planted {
+    "These clumps are too few to fill every load. Before you choose, move a spare shoot to open ground."
+  } else {
+    none
+  }
+}
