@@ -22,6 +22,7 @@ body { background: var(--paper) }
   gap: 0.6rem 1rem;
   max-width: 110rem;
   height: 100dvh;
+  min-height: 40rem;
   margin: auto;
   padding: 0.6rem 1rem 1rem;
 }
@@ -48,3 +49,15 @@ main > * { min-width: 0 }
 :is(rect, i).short { fill: var(--short); background: var(--short) }
 .beer { fill: var(--beer); background: var(--beer) }
 .cut { fill: #fff }
+
+/* A narrow window gets one column, which scrolls. */
+@media (width < 60rem) {
+  .game {
+    grid-template: "header" "main" "side" / minmax(0, 1fr);
+    height: auto;
+    min-height: 0;
+    padding: 0.6rem 0.6rem 4.5rem;
+  }
+  main, .pictures { grid-template-rows: auto auto }
+  .sheet { height: auto; padding-inline: 0.6rem }
+}

@@ -69,3 +69,16 @@ test "a key that's held down chooses in only one clump" {
   tab.key_up("a")
   expect tab.count(css(".marker.waiting")) == 2
 }
+
+test "every picture fits a phone" {
+  set_time_limit(120s)
+  tab = open_tab("/")
+  tab.resize(360, 740)
+  for picture in ["Wanderings", "Market loads", "Families", "Hillside", "Move 6A"] {
+    tab.click(picture)
+    expect not tab.overflows_horizontally(css("html"))
+  }
+
+  grow = tab.bounding_box("Grow on")
+  expect grow.x + grow.width <= 360.0 and grow.y + grow.height <= 740.0
+}

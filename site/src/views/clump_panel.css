@@ -12,7 +12,7 @@ aside {
 aside > :global(*) { flex: none }
 header { display: flex; align-items: center }
 hgroup { display: flex; flex: 1; flex-wrap: wrap; align-items: baseline; gap: 0 0.6rem }
-h2 { margin: 0; font-size: 1.35rem }
+h2 { margin: 0; font: 650 1.4rem var(--font-heading) }
 hgroup p { margin: 0; font-size: 0.8rem; color: var(--muted-foreground) }
 
 footer {

@@ -9,3 +9,7 @@ h2 { margin: 0; font: 650 1.05rem var(--font-heading) }
 .tree :global([role="treeitem"]) { padding-inline-start: calc(var(--depth) * 0.55rem) }
 .yields { --background: var(--card) }
 .yields :global(td) { padding-block: 0.45rem }
+
+@media (width < 60rem) {
+  .families { grid-template: 18rem 24rem / minmax(0, 1fr) }
+}

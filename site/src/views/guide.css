@@ -17,3 +17,7 @@ dd { margin: 0; color: var(--muted-foreground) }
   border-radius: 9px;
   pointer-events: none;
 }
+
+@media (width < 36rem) {
+  .hint { position: static; margin-top: 0.5rem }
+}

@@ -34,9 +34,11 @@ pub view Header() {
         <dd id="score">"{game.totals.full} in {game.totals.weeks.with_noun("week", "weeks")}"</dd>
       </div>
     </dl>
-    <div class="controls">
+    <div class="menu">
       <button class="ghost" on.click={open(:guide)}>"How to play"</button>
       <button class="ghost" on.click={open(:start_over)}>"Start over"</button>
+    </div>
+    <div class="controls">
       <button class="ghost" disabled={not game.history.can_undo()} on.click={game.take_back()}>
         "Undo"
       </button>

@@ -21,3 +21,14 @@
 .marker.waiting rect { fill: var(--banana); fill-opacity: 1 }
 .marker.waiting text { fill: #2b1d05 }
 .marker.helped rect { fill: #17557d; fill-opacity: 0.85 }
+
+@media (width < 60rem) {
+  .stage { container-type: normal; height: auto }
+  .frame { width: 100% }
+}
+
+/* There's room on a phone for only the names that matter now, drawn larger. */
+@media (width < 36rem) {
+  .marker :is(rect, text) { scale: 1.9; translate: 0 -12px }
+  .marker:not(.waiting, [aria-pressed="true"]) :is(rect, text) { opacity: 0 }
+}

@@ -10,3 +10,8 @@ dd { margin: 0; font: 650 1.45rem var(--font-heading) }
 text { font-size: 11px; fill: var(--muted-foreground) }
 .hollow { opacity: 0.35 }
 .played { fill: var(--hollow) }
+
+@media (width < 36rem) {
+  text { font-size: 20px }
+  .years .months { overflow: visible }
+}

@@ -16,3 +16,8 @@
 }
 p { flex: 1; margin: 0 }
 span { display: block; font-size: 0.85rem }
+
+@media (width < 36rem) {
+  .planting-bar { position: static; flex-wrap: wrap; margin-top: 0.5rem; box-shadow: none }
+  p { flex-basis: 100% }
+}

@@ -30,3 +30,7 @@ p { margin: 0; font-size: 0.75rem; color: var(--muted-foreground) }
   stroke-width: 10;
   paint-order: stroke;
 }
+
+@media (width < 60rem) {
+  .paper { flex: none; aspect-ratio: 4 / 3 }
+}

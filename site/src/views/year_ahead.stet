@@ -23,16 +23,14 @@ pub view YearAhead() {
       <h2>"The year ahead"</h2>
       <Legend/>
     </header>
-    <div class="scroller">
-      <svg viewBox="0 0 {weeks_shown * column} 140" role="img" aria-label="Loads in the year ahead">
-        for week in max(@first, 0)..min(@first + weeks_shown, @loads.size) {
-          <Week week={week} load={@loads[week]}/>
-        }
-        <path class="now" d="M{left_of(game.garden.week)} 30V{floor + 8}"/>
-        <text class="now-label" x={left_of(game.garden.week)} y="24">"now"</text>
-        for at, id in outlook.undecided key id { <Pin id={id} is_raised={at % 2 == 1}/> }
-      </svg>
-    </div>
+    <svg viewBox="0 0 {weeks_shown * column} 140" role="img" aria-label="Loads in the year ahead">
+      for week in max(@first, 0)..min(@first + weeks_shown, @loads.size) {
+        <Week week={week} load={@loads[week]}/>
+      }
+      <path class="now" d="M{left_of(game.garden.week)} 30V{floor + 8}"/>
+      <text class="now-label" x={left_of(game.garden.week)} y="24">"now"</text>
+      for at, id in outlook.undecided key id { <Pin id={id} is_raised={at % 2 == 1}/> }
+    </svg>
   </section>
 }
 
@@ -73,7 +71,9 @@ view Week(week: Int, load: Load) {
       <circle class="cut" cx={column / 2} cy={floor - 7} r="2.500"/>
     }
     <rect class="season {calendar.season(week).name}" y={floor + 3} width={column} height="4"/>
-    if calendar.starts_month(week) {
+    
+    // A name in the last two columns would be cut off.
+    if calendar.starts_month(week) and left_of(week) < (weeks_shown - 2) * column {
       <text x="1" y={floor + 22}>{calendar.month(week).label}</text>
     }
   </g>
