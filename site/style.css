@@ -20,7 +20,9 @@ body { background: var(--paper) }
   display: grid;
   grid-template: "header header" auto "main side" minmax(0, 1fr) / minmax(0, 1fr) 25rem;
   gap: 0.6rem 1rem;
-  max-width: 110rem;
+
+  /* Past this width, the hillside would be too short to fill its column. */
+  max-width: max(78rem, (100dvh - 10rem) * 1.34 + 28rem);
   height: 100dvh;
   min-height: 40rem;
   margin: auto;

@@ -27,8 +27,12 @@ pub fn Garden.new(seed: Int, week: Int, spots: [Spot]) -> Garden {
 
 pub fn Garden.stem(self, id: Int) -> read Stem { @family.stems[id] }
 
+pub fn Garden.stem_ids(self) -> List<Int> { List.filled_by(@family.stems.size, id => Int(id)) }
+
+pub fn Garden.clump_ids(self) -> List<Int> { List.filled_by(@clumps.size, id => Int(id)) }
+
 pub fn Garden.living_clumps(self) -> List<Int> {
-  List.filled_by(@clumps.size, id => Int(id)).filter(id => @clumps[id].is_living())
+  @clump_ids().filter(id => @clumps[id].is_living())
 }
 
 pub fn Garden.mother_of(self, clump: Int) -> Int? {

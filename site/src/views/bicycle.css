@@ -5,6 +5,7 @@
 .rider path { fill: none; stroke-linecap: round; stroke-linejoin: round }
 .legs { stroke: #27384f; stroke-width: 6 }
 .shirt { stroke: #2a9ad6; stroke-width: 11 }
+.cap { stroke: #fff6dc; stroke-width: 4 }
 .arm { stroke: #4b2c1c; stroke-width: 4 }
 text { font-size: 17px; font-weight: 700; fill: #3a1c0a }
 text.full { fill: #10400f }

@@ -6,16 +6,28 @@ import ../rules/tending
 import ../selection
 import ./ground { SoilMap }
 
-// These are centimeters of ground.
-const width = 760
-const height = 310
+// The picture takes in at least this many centimeters of ground, from north to south.
+const least_height = 310
+
+// It pulls back as far as it must to show every stem of a thicket.
+fn height_for(id: Int) -> Int {
+  center = game.garden.clumps[id].center()
+  reaches = game.garden.family.living_in(id).map(stem => {
+    spot = game.garden.stem(stem).spot
+    max((spot.y - center.y).abs(), (spot.x - center.x).abs() * 2 / 5)
+  })
+
+  max(2 * (reaches.max() else 0) + 70, least_height)
+}
 
 pub view CloseUp(id: Int) {
   live center = game.garden.clumps[id].center()
+  live height = height_for(id)
+  live width = @height * 5 / 2
 
   <svg
     class="close-up"
-    viewBox="{@center.x - width / 2} {@center.y - height / 2} {width} {height}"
+    viewBox="{@center.x - @width / 2} {@center.y - @height / 2} {@width} {@height}"
     role="img"
     aria-label="{clump.name(id)} from above, with north at the top"
   >
@@ -26,7 +38,9 @@ pub view CloseUp(id: Int) {
     <polyline class="trail" points={ground.points(game.garden.clumps[id].trail(game.garden.week))}/>
     for stem in game.garden.family.living_in(id) { <Runner id={stem}/> }
     for stem in game.garden.family.living_in(id) { <Crown id={stem}/> }
-    <text class="north" x={@center.x + width / 2 - 40} y={@center.y - height / 2 + 32}>"↑ N"</text>
+    <text class="north" x={@center.x + @width / 2 - 40} y={@center.y - @height / 2 + 32}>
+      "↑ N"
+    </text>
   </svg>
 }
 

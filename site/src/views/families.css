@@ -1,4 +1,4 @@
-.families { display: grid; grid-template: minmax(0, 1fr) / minmax(0, 1fr) minmax(0, 1.1fr); gap: 1.25rem }
+.families { display: grid; grid-template: minmax(0, 1fr) / minmax(0, 25rem) minmax(17rem, 1fr); gap: 1.25rem }
 .yields { max-height: 100% }
 .family { display: flex; flex-direction: column; gap: 0.4rem; min-height: 0 }
 h2 { margin: 0; font: 650 1.05rem var(--font-heading) }
@@ -6,9 +6,9 @@ h2 { margin: 0; font: 650 1.05rem var(--font-heading) }
 .lineage { margin: 0; padding-top: 0.4rem; border-top: 1px solid var(--border); font-size: 0.85rem }
 
 /* A family runs to some twenty generations, so each is indented only a little. */
-.tree :global([role="treeitem"]) { padding-inline-start: calc(var(--depth) * 0.55rem) }
-.yields { --background: var(--card) }
-.yields :global(td) { padding-block: 0.45rem }
+.tree :global([role="treeitem"]) { padding-inline-start: calc(var(--depth) * 0.5rem) }
+.tree :global([role="treeitem"] > *) { --depth: 0 }
+.yields :global(:is(table, thead, th, tr)) { --row-background: var(--card); --background: var(--card) }
 
 @media (width < 60rem) {
   .families { grid-template: 18rem 24rem / minmax(0, 1fr) }

@@ -34,10 +34,10 @@ pub view Families() {
 view Yields() {
   live records = List.filled_by(game.garden.clumps.size, id => record_of(id))
   live columns = [
-    data_table.column("name", "Clump", width: 104),
-    data_table.column("bunches", "Bunches", width: 92, numeric: true),
-    data_table.column("average_kg", "Average", width: 90, numeric: true),
-    data_table.column("meters", "Walked", width: 84, numeric: true),
+    data_table.column("name", "Clump", width: 90),
+    data_table.column("bunches", "Bunches", width: 104, numeric: true),
+    data_table.column("average_kg", "Average", width: 100, numeric: true),
+    data_table.column("meters", "Walked", width: 90, numeric: true),
   ]
   live table = data_table.table(@records, record => record.name, @columns, is_paged: false)
 

@@ -3,6 +3,7 @@ import widgets/dialog
 import widgets/shortcuts
 import ../commands
 import ../game
+import ../rules/calendar
 import ../rules/market { full_load_kg }
 import ../rules/stem { moving_setback }
 
@@ -44,7 +45,7 @@ pub view Guide(on.close) {
   </dialog.Dialog>
 }
 
-// A line in the sky, which leads the player through the first months.
+// A line in the sky, which leads the player through the first months and the last.
 pub view Hint() {
   if hint() is some(words) { <p class="hint">{words}</p> }
 }
@@ -61,6 +62,8 @@ fn hint() -> Text? {
     "A yellow name is a clump that's waiting. Look for a shoot that fills a gap in the year ahead."
   } else if garden.week < 26 and not has_planted {
     "These clumps are too few to fill every load. Before you choose, move a spare shoot to open ground."
+  } else if calendar.last_week - 34 <= garden.week < calendar.last_week - 26 {
+    "A shoot that's chosen now will fruit after the last market. Keza can see out the year for you."
   } else {
     none
   }

@@ -57,7 +57,7 @@ view Scene() {
     </g>
     <Stems/>
     for id in game.garden.living_clumps() { <Marker id={id}/> }
-    if game.loads.last() is some(load) { <Bicycle week={game.garden.week} load={load}/> }
+    <Bicycle week={game.garden.week} carried={game.loads.last()?.carried else 0}/>
     <Rain season={@season}/>
   </svg>
 }
@@ -103,7 +103,7 @@ view Marker(id: Int) {
     on.keydown.space.prevent={selection.pick(id)}
   >
     <ellipse cy="-25" rx="58" ry="65"/>
-    <rect x={-@half_width} y="14" width={2 * @half_width} height="23" rx="11.500"/>
+    <rect x={-@half_width} y="14" width={2 * @half_width} height="23" rx="11.5"/>
     <text y="31">{@name}</text>
   </g>
 }

@@ -67,7 +67,7 @@ view Ride(week: Int, load: Load) {
       <rect class="beer" y="-6" width={column - 2} height="4" rx="2"/>
     }
     if load.cut > 0 {
-      <circle class="cut" cx="5.500" cy={bar_height - 7} r="2.500"/>
+      <circle class="cut" cx="5.5" cy={bar_height - 7} r="2.5"/>
     }
   </g>
 }

@@ -24,7 +24,7 @@ pub view Plant(stem: Stem, week: Int) {
   >
     <ellipse class="shadow" cx={@side * 8.0} cy="1" rx="34" ry="8"/>
     <path class="trunk" d="M-7 0Q-5-30-3-{trunk_height}H3Q5-30 7 0Q0 4-7 0Z"/>
-    <path class="sheath" d="M-7 0Q-6-18-4.500-34Q-1-16 3 2Q-3 3-7 0Z"/>
+    <path class="sheath" d="M-7 0Q-6-18-4.5-34Q-1-16 3 2Q-3 3-7 0Z"/>
     <g transform="translate(0 -{trunk_height})">
       if @stage == :shoot { <SwordLeaves/> } else { <Crown is_old={@stage == :fruiting}/> }
       if @stage == :fruiting {
@@ -95,7 +95,7 @@ pub view Remains(stem: Stem, week: Int) {
   match stem.fate {
     :harvested(when) => <g class="stump" opacity={fading(week - when)}>
       <path d="M-7 0L-6-12L6-9L7 0Q0 4-7 0Z"/>
-      <ellipse cy="-10.500" rx="6" ry="2.500" transform="rotate(12 0 -10)"/>
+      <ellipse cy="-10.5" rx="6" ry="2.5" transform="rotate(12 0 -10)"/>
     </g>
     :mulched(when) => <path
       class="mulch"

@@ -38,3 +38,4 @@ li { margin: 0; align-items: center; gap: 0.25rem 0.6rem }
 .verdict { margin-inline-start: auto; font-size: 0.8rem; color: var(--muted-foreground) }
 .verdict.good { font-weight: 650; color: var(--success) }
 .verdict.glut { color: var(--beer) }
+.weight { white-space: nowrap }

@@ -10,7 +10,7 @@ import ../selection
 pub view StemList(clump: Int) {
   live settled = game.garden.family.living_in(clump).filter(id => not outlook.undecided.has(id))
 
-  <p class="prompt" class.waiting={game.waiting.has(clump)}>{prompt(clump)}</p>
+  <p role="status" class="prompt" class.waiting={game.waiting.has(clump)}>{prompt(clump)}</p>
   <ul class="stems" tabindex="-1">
     for id in outlook.undecided { <ShootCard id={id}/> }
     for id in @settled { <SettledStem id={id}/> }
@@ -20,8 +20,12 @@ pub view StemList(clump: Int) {
 fn prompt(clump: Int) -> Text {
   garden = game.garden
   if game.is_over { return "These stems are still standing." }
-  if tending.candidates(garden, clump).first() is some(id) {
-    parent = garden.stem(id).parent else panic("a candidate has a parent")
+  parents = tending.candidates(garden, clump).filter_map(id => garden.stem(id).parent)
+  if parents.first() is some(parent) {
+    if parents.any(other => other != parent) {
+      return "Which shoots of this thicket will you keep?"
+    }
+
     return "Which shoot will succeed {game.tags[parent].text()}?"
   }
 
@@ -79,7 +83,7 @@ view ShootCard(id: Int) {
 view Weight(id: Int) {
   kg = outlook.forecast.kg_of(id) else (outlook.prospect_of(id) else return).kg
 
-  " · about {kg} kg"
+  " · " <span class="weight">"about {kg} kg"</span>
 }
 
 view Verdict(prospect: Prospect) {

@@ -14,15 +14,17 @@ pub view Wanderings() {
   // It's none while the map follows the present.
   var wound_back_to: Int? = none
   live week = min(@wound_back_to else game.garden.week, game.garden.week)
+  live planted = game.garden.clump_ids().filter(id => game.garden.clumps[id].planted.week <= @week)
 
   <section class="sheet wanderings">
     <div class="paper">
       <Zoomable label="The map of wanderings" fills={true}>
         <svg viewBox="{-border} {-border} {plot.width + 2 * border} {plot.depth + 2 * border}">
           <Survey/>
-          for id in 0..game.garden.clumps.size {
-            if game.garden.clumps[id].planted.week <= @week { <Trail id={id} week={@week}/> }
-          }
+          for id in @planted { <Trail id={id} week={@week}/> }
+          <g>
+            for id in @planted { <Name id={id} week={@week}/> }
+          </g>
         </svg>
       </Zoomable>
     </div>
@@ -89,9 +91,20 @@ view Trail(id: Int, week: Int) {
           <ellipse cx="24" rx="21" ry="9" transform="rotate({leaf * 60})"/>
         }
       }
-      <text y="82" x={@end.x.clamp(130, plot.width - 130) - @end.x}>
-        "{clump.name(id)} {@walker.meters_walked(week).to_fixed(1)} m"
-      </text>
     </g>
   </g>
+}
+
+view Name(id: Int, week: Int) {
+  walker = game.garden.clumps[id]
+  end = walker.trail(week).last()?.spot else walker.planted.spot
+
+  <text
+    class="name"
+    style.--hue={ground.hue(id)}
+    x={end.x.clamp(130, plot.width - 130)}
+    y={end.y + 82}
+  >
+    "{clump.name(id)} {walker.meters_walked(week).to_fixed(1)} m"
+  </text>
 }

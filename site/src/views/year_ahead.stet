@@ -68,10 +68,10 @@ view Week(week: Int, load: Load) {
       />
     }
     if load.cut > 0 {
-      <circle class="cut" cx={column / 2} cy={floor - 7} r="2.500"/>
+      <circle class="cut" cx={column / 2} cy={floor - 7} r="2.5"/>
     }
     <rect class="season {calendar.season(week).name}" y={floor + 3} width={column} height="4"/>
-    
+
     // A name in the last two columns would be cut off.
     if calendar.starts_month(week) and left_of(week) < (weeks_shown - 2) * column {
       <text x="1" y={floor + 22}>{calendar.month(week).label}</text>
