@@ -25,6 +25,7 @@ pub type Family {
   }
   claim every clump: Int { @stems.count(stem => stem.lives_in(clump)) <= max_stems }
   claim every method { keeps_history(old @stems, @stems) }
+  claim every method { @bunches.starts_with(old @bunches) }
 
 // No stem is forgotten or given another parent, and the dead stay as they are.
 spec fn keeps_history(before: [Stem], after: [Stem]) -> Bool {
@@ -86,8 +87,39 @@ pub fn Family.feed(edit self, clump: Int, week: Int, ration: Food) {
   }
 }
 
+// In any clump, each stem would get more if any other one were gone.
+pub proof fn every_stem_costs(family: Family, id: Int, extra: Int, week: Int, ration: Food) {
+  require 0 <= id < family.stems.size and 0 <= extra < family.stems.size and id != extra
+  require family.stems[id].is_living() and family.stems[extra].lives_in(family.stems[id].clump)
+
+  spec clump = family.stems[id].clump
+  spec (own, extras) = (family.stems[id].appetite(week), family.stems[extra].appetite(week))
+  spec total = family.total_appetite(clump, week)
+  claim ration * own / total < ration * own / (total - extras)
+
+  // The other stems include this one, and there are at most eight of them.
+  spec others = family.stems.without(extra)
+  appetites_are_bounded(others, clump, week)
+  prove others[if id < extra { id } else { id - 1 }] == family.stems[id]
+  prove own <= total - extras <= (max_stems - 1) * food.max_appetite
+  food.an_extra_stem_costs(ration, own, total - extras, extras)
+}
+
+proof fn appetites_are_bounded(stems: [Stem], clump: Int, week: Int) {
+  claim stems.sum(stem => if stem.lives_in(clump) { Int(stem.appetite(week)) } else { 0 })
+    <= food.max_appetite * stems.count(stem => stem.lives_in(clump))
+}
+
 // Cuts the bunch of every living stem that's due, which kills the stem.
 pub fn Family.harvest(edit self, week: Int) {
+  claim every id, stem in old @stems {
+    if stem.is_living() and stem.due <= week {
+      @bunches.has(Bunch { stem: id, week, kg: stem.bunch_kg() })
+    } else {
+      @stems[id] == stem
+    }
+  }
+
   for id in 0..@stems.size {
     if @stems[id].is_living() and @stems[id].due <= week { @cut_bunch(id, week) }
   }

@@ -27,7 +27,7 @@ pub fn share(food: Food, appetite: Appetite, total: Int) -> Int {
 // One more stem in a clump takes something from each of the others, however small it is.
 pub proof fn an_extra_stem_costs(food: Food, appetite: Appetite, total: Int, extra: Appetite) {
   require appetite <= total <= (max_stems - 1) * max_appetite
-  claim share(food, appetite, total + extra) < share(food, appetite, total)
+  claim food * appetite / (total + extra) < food * appetite / total
 }
 
 // The shares come to the whole of the food, less under a milligram of rounding for each stem.

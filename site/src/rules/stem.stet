@@ -61,8 +61,12 @@ pub fn Stem.bunch_kg(self) -> BunchKg {
   max(@size_kg() - trunk_kg, @size_kg() / 4).clamp(1, max_bunch_kg)
 }
 
-// A stem that's as large and as far along as another is at least as hungry.
+// A stem that's as large and as far along as another is at least as hungry. It's hungrier if it's
+// at a later stage, or is a kilo heavier and under the limit.
 pub proof fn appetite_follows_size_and_stage(small: Stem, large: Stem, week: Int) {
   require small.eaten <= large.eaten and small.due >= large.due
   claim small.appetite(week) <= large.appetite(week)
+  claim if small.stage(week) != large.stage(week) or small.size_kg() < large.size_kg() <= 92 {
+    small.appetite(week) < large.appetite(week)
+  }
 }
