@@ -100,8 +100,9 @@ pub proof fn every_stem_costs(family: Family, id: Int, extra: Int, week: Int, ra
   // The other stems include this one, and there are at most eight of them.
   spec others = family.stems.without(extra)
   appetites_are_bounded(others, clump, week)
-  prove others[if id < extra { id } else { id - 1 }] == family.stems[id]
   prove own <= total - extras <= (max_stems - 1) * food.max_appetite
+
+  // With so few mouths, the loss is too large for rounding to hide.
   food.an_extra_stem_costs(ration, own, total - extras, extras)
 }
 

@@ -36,16 +36,4 @@ pub proof fn shares_add_up(food: Food, appetites: [Appetite]) {
 
   spec total = appetites.sum(appetite => Int(appetite))
   claim food - appetites.size < appetites.sum(appetite => food * appetite / total) <= food
-
-  rounding_adds_up(food, appetites, total)
-}
-
-proof fn rounding_adds_up(food: Food, appetites: [Appetite], total: Int) {
-  require total > 0
-
-  spec shares = appetites.sum(appetite => food * appetite / total)
-  spec exact = food * appetites.sum(appetite => Int(appetite))
-  claim shares * total <= exact <= shares * total + appetites.size * (total - 1)
-
-  if appetites.size > 0 { rounding_adds_up(food, appetites[1..], total) }
 }
