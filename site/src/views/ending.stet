@@ -8,10 +8,8 @@ import ./start_over { StartOver }
 pub view Ending() {
   var is_starting_over = false
   live clumps = game.garden.clumps
-  live furthest = List
-      .filled_by(@clumps.size, id => Int(id))
-      .max_by(id => @clumps[id].meters_walked(calendar.last_week))
-    else 0
+  live furthest =
+    game.garden.clump_ids().max_by(id => @clumps[id].meters_walked(calendar.last_week)) else 0
 
   <section class="sheet ending" role="status">
     <div>

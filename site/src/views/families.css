@@ -1,4 +1,4 @@
-.families { display: grid; grid-template: minmax(0, 1fr) / minmax(0, 25rem) minmax(17rem, 1fr); gap: 1.25rem }
+.families { display: grid; grid-template: minmax(0, 1fr) / minmax(0, 23rem) minmax(17rem, 1fr); gap: 1.25rem }
 .yields { max-height: 100% }
 .family { display: flex; flex-direction: column; gap: 0.4rem; min-height: 0 }
 h2 { margin: 0; font: 650 1.05rem var(--font-heading) }
@@ -8,7 +8,8 @@ h2 { margin: 0; font: 650 1.05rem var(--font-heading) }
 /* A family runs to some twenty generations, so each is indented only a little. */
 .tree :global([role="treeitem"]) { padding-inline-start: calc(var(--depth) * 0.5rem) }
 .tree :global([role="treeitem"] > *) { --depth: 0 }
-.yields :global(:is(table, thead, th, tr)) { --row-background: var(--card); --background: var(--card) }
+.yields :global(:is(table, thead, th, tr)) { --background: var(--card) }
+.yields :global(tr:not(:has([aria-current="true"]))) { --row-background: var(--card) }
 
 @media (width < 60rem) {
   .families { grid-template: 18rem 24rem / minmax(0, 1fr) }

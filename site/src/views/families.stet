@@ -32,12 +32,12 @@ pub view Families() {
 }
 
 view Yields() {
-  live records = List.filled_by(game.garden.clumps.size, id => record_of(id))
+  live records = game.garden.clump_ids().map(record_of)
   live columns = [
     data_table.column("name", "Clump", width: 90),
     data_table.column("bunches", "Bunches", width: 104, numeric: true),
-    data_table.column("average_kg", "Average", width: 100, numeric: true),
-    data_table.column("meters", "Walked", width: 90, numeric: true),
+    data_table.column("average_kg", "Avg", width: 72, numeric: true),
+    data_table.column("meters", "Walked", width: 84, numeric: true),
   ]
   live table = data_table.table(@records, record => record.name, @columns, is_paged: false)
 
@@ -63,7 +63,7 @@ view FamilyTree(id: Int) {
   var picked: Int? = none
 
   // A shoot that was moved away is listed in both clumps.
-  live members = List.filled_by(game.garden.family.stems.size, stem => Int(stem)).filter(stem => {
+  live members = game.garden.stem_ids().filter(stem => {
     game.garden.stem(stem).clump == id
       or (game.garden.stem(stem).parent is some(parent) and game.garden.stem(parent).clump == id)
   })
@@ -102,7 +102,7 @@ fn story(id: Int, shown_in: Int) -> Text {
   stem = game.garden.stem(id)
   if stem.clump != shown_in { return "moved to start {clump.name(stem.clump)}" }
   if game.garden.family.bunches.first_where(it => it.stem == id) is some(bunch) {
-    when = if bunch.week < 0 { "before you came" } else { calendar.date(bunch.week) }
+    when = if bunch.week < 0 { "before you came" } else { "year {calendar.year(bunch.week)}" }
     return "{bunch.kg} kg, {when}"
   }
 

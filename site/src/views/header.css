@@ -15,6 +15,10 @@ dd { margin: 0; font-weight: 650; font-variant-numeric: tabular-nums; white-spac
 .controls { display: flex; gap: 0.4rem }
 #grow { min-width: 7rem }
 
+@media (width < 76rem) {
+  h1 { flex-basis: 100% }
+}
+
 /* On a phone, the buttons that move time stay under the thumb. */
 @media (width < 60rem) {
   header { gap: 0.3rem 1rem }

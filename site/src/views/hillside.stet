@@ -66,8 +66,7 @@ view Scene() {
 view Stems() {
   live week = game.garden.week
   live stems = game.garden.family.stems
-  live in_sight = List
-    .filled_by(@stems.size, id => Int(id))
+  live in_sight = game.garden.stem_ids()
     .filter(id => plant.is_in_sight(@stems[id], @week))
     .sorted_by(id => @stems[id].spot.y)
 
