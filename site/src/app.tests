@@ -82,3 +82,24 @@ test "every picture fits a phone" {
   grow = tab.bounding_box("Grow on")
   expect grow.x + grow.width <= 360.0 and grow.y + grow.height <= 740.0
 }
+
+test "the bicycle carries the week's load" {
+  tab = open_tab("/")
+  var seen = List<(Text, Int)>()
+  for _ in 0..6 {
+    tab.click("One week")
+    seen.push((text_of(tab, ".bicycle text"), tab.count(css(".bicycle .hand"))))
+  }
+
+  // Two bunches come in weeks 2 and 3. Their 85 kg make three full loads, and 10 kg over.
+  bunches = garden_after(helpers.weeks(6)).family.bunches.filter(it => it.week >= 0)
+  expect bunches.map(it => it.week) == [2, 3] and bunches.sum(it => Int(it.kg)) == 85
+  empty = (Text("0 of 25 kg"), 0)
+  full = (Text("Full load"), 5)
+  expect seen == [empty, empty, full, full, full, ("10 of 25 kg", 2)]
+}
+
+test "pressing things at random never breaks the page" {
+  set_time_limit(180s)
+  open_tab("/").run_random_steps(80)
+}

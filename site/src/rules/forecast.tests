@@ -1,3 +1,4 @@
+import ./clump { Clump, Step }
 import ./opening
 import ./plot { Spot }
 
@@ -55,4 +56,21 @@ test "it reaches a shoot that's moved in the week that it sprouts" {
 
 test "no load is forecast past the end of the game" {
   expect of(with_kezas_help(opening.open(1), 250)).loads.size == 260
+}
+
+test "a bunch that lands in a glut fills nothing, and goes to beer" {
+  var garden = Garden(7, 0, [Spot { x: 1000, y: 600 }])
+  while tending.waiting_clumps(garden).is_empty() { garden.grow() }
+
+  // Four more clumps are given a stout stem each, due in the same week as the shoot.
+  sprouted = garden.stem(3).sprouted
+  for clump in 1..=4 {
+    garden.family.sprout(0, Spot { x: 1000, y: 600 }, sprouted - moving_setback)
+    spot = Spot { x: 400 * clump, y: 1100 }
+    garden.family.transplant(garden.family.stems.size - 1, clump, spot)
+    garden.clumps.push(Clump { planted: Step { week: garden.week, spot } })
+  }
+
+  found = prospect(garden, 3)
+  expect found.more_full_loads == 0 and found.more_brewed == found.kg
 }

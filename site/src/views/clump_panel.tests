@@ -1,4 +1,4 @@
-import test_tabs { css, open_tab, wait }
+import test_tabs { BrowserTab, css, open_tab, wait }
 import ../helpers { garden_after, text_of }
 
 with test_tabs
@@ -54,4 +54,31 @@ test "with every clump in her care, time doesn't stop, and one Undo takes them a
   expect tab.count(css(".marker.helped")) == 0
   for _ in 0..3 { tab.click("Undo") }
   expect tab.count(css(".marker.helped")) == 0 and tab.count(css(".marker.waiting")) == 3
+}
+
+test "the close-up puts each stem where it stands" {
+  tab = open_tab("/")
+  garden = garden_after([])
+  for at, id in garden.family.living_in(2) {
+    spot = garden.stem(id).spot
+    crown = css(".crown", text: ["5A", "6A", "6B", "6C"][at])
+    expect tab.attribute(crown, "transform") == "translate({spot.x} {spot.y})"
+  }
+}
+
+// The number in a color such as "hsl(20 46% 35%)" that says how pale it is.
+fn paleness(tab: BrowserTab, square: Int) -> Int {
+  fill = tab.attribute(css(".hillside .soil rect:nth-of-type({square + 1})"), "fill") else ""
+  fill.words().list()[2].strip_suffix("%)")?.to_int() else panic("the fill has another form")
+}
+
+test "tired soil is drawn paler than rich soil" {
+  tab = open_tab("/")
+  fertilities = garden_after([]).soil.cells.map(cell => Int(cell.fertility))
+  tired = fertilities.find(fertilities.min() else 0) else 0
+  rich = fertilities.find(fertilities.max() else 0) else 0
+  expect paleness(tab, tired) > paleness(tab, rich) + 20
+  square = css(".hillside .soil rect:nth-of-type({rich + 1})")
+  expect tab.attribute(square, "x") == "{rich % 22 * 100}"
+  expect tab.attribute(square, "y") == "{rich / 22 * 100}"
 }

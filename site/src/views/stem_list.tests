@@ -1,5 +1,6 @@
 import test_tabs { css, open_tab }
-import ../helpers { garden_after, kezas_help, text_of, weeks }
+import ../helpers { garden_after, kezas_help, open_after, text_of, weeks }
+import ../rules/plot { Spot }
 import ../rules/tending
 
 with test_tabs
@@ -58,4 +59,29 @@ test "mulching every shoot is warned of, and ends the clump at its harvest" {
   expect text_of(tab, ".food li") == "5A 100%"
   for _ in 0..20 { tab.click("One week") }
   expect tab.count(css(".marker")) == 10
+}
+
+test "a card gives the crowding that a neighbor would bring" {
+  garden = garden_after([])
+  shoot = tending.candidates(garden, 2)[0]
+  toward = garden.stem(tending.candidates(garden, 2)[1]).spot
+  neighbor = Spot { x: toward.x + 160, y: toward.y }
+  tab = open_after([:transplant(shoot, neighbor)])
+
+  // Roots on the same spot would lose half, and these are 1.6 m apart.
+  crowding = garden.soil.ground(toward, garden.centers(without: 2) + [neighbor]).crowding
+  expect 20 < crowding < 50
+  expect tab.texts(css(".shoot-card .ground"))[0]
+    .ends_with("east · soil 75% · crowding {crowding}%")
+}
+
+test "a shoot that would fruit after the last market says so" {
+  set_time_limit(120s)
+  moves = kezas_help() + weeks(225) + List.filled_by(11, id => tending.Move.ask_keza(id, false))
+  tab = open_after(moves + weeks(8))
+
+  // The eldest of the three shoots has had time for one of its own.
+  expect tab.texts(css(".verdict")) == List.filled(4, Text("after the end"))
+  expect tab.count(css(".pin")) == 0
+  expect text_of(tab, ".hint").contains("will fruit after the last market")
 }
