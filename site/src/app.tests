@@ -103,3 +103,13 @@ test "pressing things at random never breaks the page" {
   set_time_limit(180s)
   open_tab("/").run_random_steps(80)
 }
+
+test "each stem is drawn at its own spot, and the downhill ones in front" {
+  tab = open_tab("/")
+  living = garden_after([]).family.stems.filter(stem => stem.is_living())
+  for at, stem in living.sorted_by(it => it.spot.y) {
+    (x, y) = (50.0 + F64(stem.spot.x) * 0.5, 168.0 + F64(stem.spot.y) * 0.35)
+    drawn = css(".hillside > :nth-child({at + 1} of :has(> .plant))")
+    expect tab.attribute(drawn, "transform") == "translate({x.to_fixed(1)} {y.to_fixed(1)})"
+  }
+}

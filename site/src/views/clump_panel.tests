@@ -6,6 +6,7 @@ with test_tabs
 test "the page opens on the first clump that needs a choice" {
   tab = open_tab("/")
   expect text_of(tab, "aside h2") == "Imvura"
+  expect text_of(tab, "aside hgroup p") == "“rain” · has walked 3.4 m"
   expect tab.texts(css(".crown")) == ["5A", "6A", "6B", "6C"]
 }
 

@@ -14,7 +14,8 @@ test "the game stops after five years, gives its result, and can be played again
   meters = garden.clumps.map(it => it.meters_walked(260)).max() else 0.0
   expect text_of(tab, ".ending h2") == "You filled the bicycle in {full} of 260 weeks."
   expect text_of(tab, ".ending p").starts_with("That's just what Keza would have managed alone.")
-  expect text_of(tab, ".ending p").ends_with("furthest, at {meters.to_fixed(1)} m.")
+  expect text_of(tab, ".ending p").ends_with("Igicu walked furthest, at {meters.to_fixed(1)} m.")
+  expect garden.clumps[8].meters_walked(260) == meters
   expect tab.is_disabled("Grow on") and tab.is_disabled("One week")
   expect tab.count(css(".stems button")) == 0 and tab.count(css(".stems li")) > 0
 

@@ -17,6 +17,10 @@ test "the table counts only the bunches that the player has cut" {
   row = tab.texts(css("tbody td"))[8..12]
   expect row[..3] == ["Imvura", "2", "{(kilos[4] + kilos[5]) / 2} kg"]
   expect row[3] == "{garden.clumps[2].meters_walked(60).to_fixed(1)} m"
+
+  tab.click("Imvura")
+  expect tab.texts(role(:treeitem))
+    .any(it => it.starts_with("5A") and it.ends_with("{kilos[4]} kg, year 1"))
 }
 
 test "a moved shoot traces back through the clump that it came from" {

@@ -12,6 +12,7 @@ test "before the first market, the calendar is empty" {
 }
 
 test "the calendar and its totals are the loads that were carried" {
+  set_time_limit(120s)
   tab = open_after(weeks(70))
   tab.click("Market loads")
   loads = market.loads(garden_after(weeks(70)).family.bunches, 70)
@@ -28,8 +29,11 @@ test "the calendar and its totals are the loads that were carried" {
   expect tab.texts(css(".year"))[..3]
     == ["Year 1 {full[0]} full", "Year 2 {full[1]} full", "Year 3"]
   for week, load in loads {
-    bar = css(".years svg:nth-of-type({week / 52 + 2}) > :nth-of-type({week % 52 + 1}) .carried")
-    expect tab.attribute(bar, "height") == "{2 * load.carried}"
+    day = ".years svg:nth-of-type({week / 52 + 2}) > :nth-of-type({week % 52 + 1})"
+    expect tab.attribute(css("{day} .carried"), "height") == "{2 * load.carried}"
+    expect tab.count(css("{day} .full")) == load.carried / 25
+    expect tab.count(css("{day} .beer")) == min(load.brewed, 1)
+    expect tab.count(css("{day} .cut")) == min(load.cut, 1)
   }
 }
 

@@ -15,3 +15,4 @@
 .stump path { fill: #7d6a38 }
 .stump ellipse { fill: #f0e6bd }
 .mulch { fill: none; stroke: #8fae4a; stroke-width: 3.5; stroke-linecap: round }
+@media (prefers-reduced-motion: reduce) { .plant { transition: none } }

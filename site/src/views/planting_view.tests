@@ -1,5 +1,6 @@
 import test_tabs { BrowserTab, css, open_tab, role }
-import ../helpers { text_of }
+import ../helpers { garden_after, text_of }
+import ../rules/plot { Spot }
 
 with test_tabs
 
@@ -21,7 +22,9 @@ test "a shoot is planted where the player points, and fruits six weeks later" {
   tab = open_tab("/")
   tab.click("Move 6B")
   press_at(tab, 1050.0, 400.0)
-  expect tab.has_text(css(".planting-bar"), "It would fruit on 23 Dec, year 1.")
+  ground = garden_after([]).ground(Spot { x: 2000, y: 663 }, none)
+  expect text_of(tab, ".planting-bar span")
+    == "Soil {ground.richness}%, crowding {ground.crowding}%. It would fruit on 23 Dec, year 1."
   tab.click("Plant here")
   expect tab.texts(css(".shoot-card .tag")) == ["6A", "6C"]
   place = place_of(tab, "Inyange")

@@ -74,12 +74,6 @@ pub view Rain(season: Season) {
         <path class="drop" d="M20 10l-3 14M84 42l-3 14M50 84l-3 14M108 112l-3 14"/>
       </pattern>
     </defs>
-    <rect
-      class="rain"
-      y="-140"
-      width={camera.width}
-      height={camera.height + 140.0}
-      fill="url(#drops)"
-    />
+    <rect class="rain" width={camera.width} height={camera.height} fill="url(#drops)"/>
   }
 }

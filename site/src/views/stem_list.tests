@@ -24,6 +24,11 @@ test "a card's weight is that of the bunch that comes" {
   bunch = later.family.bunches.first_where(it => it.stem == shoot) else panic("it never fruited")
   expect tab.texts(css(".harvest"))[1] == "11 Nov, year 1 · about {bunch.kg} kg"
   expect tab.texts(css(".verdict"))[1] == "+{bunch.kg / 25} full load"
+
+  // It says the same once it's chosen.
+  tab.click("Choose 6B")
+  tab.click("Imvura")
+  expect tab.texts(css(".settled p"))[1] == "Shoot, due 11 Nov, year 1 · about {bunch.kg} kg"
 }
 
 test "choosing clears the sisters, and goes on to the next clump that's waiting" {

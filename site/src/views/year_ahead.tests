@@ -16,6 +16,7 @@ test "the bars are the loads that then come" {
   for week, load in market.loads(later.family.bunches, 30) {
     expect bar_kg(tab, week, "carried") == load.carried
     expect tab.count(css(".week:nth-of-type({week + 1}) .beer")) == min(load.brewed, 1)
+    expect tab.count(css(".week:nth-of-type({week + 1}) .cut")) == min(load.cut, 1)
   }
 }
 
