@@ -11,6 +11,6 @@ h2 { margin: 0; font: 650 1.05rem var(--font-heading) }
 .yields :global(:is(table, thead, th, tr)) { --background: var(--card) }
 .yields :global(tr:not(:has([aria-current="true"]))) { --row-background: var(--card) }
 
-@media (width < 60rem) {
+@media (width < 72rem) {
   .families { grid-template: 18rem 24rem / minmax(0, 1fr) }
 }

@@ -3,7 +3,7 @@ ul { display: flex; gap: 2px; margin: 0; padding: 0; list-style: none; border-ra
 li {
   position: relative;
   flex-basis: 0;
-  min-width: 0;
+  min-width: 1.5rem;
   margin: 0;
   overflow: hidden;
   font-size: 0.72rem;

@@ -18,7 +18,8 @@ pub view Guide(on.close) {
       <dt>"A stem fruits once"</dt>
       <dd>
         "It sends up three shoots, flowers, and is cut down for its bunch a year after it "
-        "sprouted. Time stops at each flowering, for you to choose its successor."
+        "sprouted. Time stops at each flowering, for you to choose its successor. Choose keeps "
+        "one shoot and mulches its undecided sisters."
       </dd>
       <dt>"Age sets the date"</dt>
       <dd>

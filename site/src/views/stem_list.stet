@@ -39,7 +39,8 @@ view ShootCard(id: Int) {
   live garden = game.garden
   live stem = @garden.stem(id)
   live tag = game.tags[id].text()
-  live way = @garden.clumps[@stem.clump].center().direction_to(@stem.spot)
+  live parent = @garden.stem(@stem.parent else panic("only a founder has no parent"))
+  live way = @parent.spot.direction_to(@stem.spot)
   live ground = @garden.ground(@stem.spot, @stem.clump)
 
   <li
@@ -58,12 +59,7 @@ view ShootCard(id: Int) {
       </p>
     </div>
     <div class="buttons">
-      <button
-        on.click={game.play(:choose(id))}
-        class="small primary"
-        aria-label="Choose {@tag}"
-        data-tip="Keep it, and mulch its undecided sisters"
-      >
+      <button on.click={game.play(:choose(id))} class="small primary" aria-label="Choose {@tag}">
         "Choose"
       </button>
       <button

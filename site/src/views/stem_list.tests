@@ -90,3 +90,12 @@ test "a shoot that would fruit after the last market says so" {
   expect tab.count(css(".pin")) == 0
   expect text_of(tab, ".hint").contains("will fruit after the last market")
 }
+
+// In week 3, Isaro's 4C still stands, and its daughter 5A has flowered to the north-west of it.
+test "a shoot's direction is from its own parent, even while its grandmother leads the clump" {
+  tab = open_after(weeks(3))
+  tab.click("Isaro, waiting for a choice")
+  expect tab.texts(css(".settled .tag")) == ["4C", "5A"]
+  ways = tab.texts(css(".shoot-card .ground")).map(line => Text(line.split_text(" · ")[1]))
+  expect ways == ["north-west", "south", "north-east"]
+}
