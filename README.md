@@ -61,8 +61,8 @@ the game begins.
 short while there's fruit in the shed, and that each kilo that's cut is carried, brewed or still
 there. The three days that fruit keeps are tested against a plain model.
 
-Everything else is only tested: the soil, where and when shoots come up, which moves are allowed,
-Keza, the forecast, saving, Undo, and all that the page shows.
+Everything else is only tested: the ages of each stage, a bunch's weight, the soil, where and when
+shoots come up, which moves are allowed, Keza, the forecast, saving, Undo, and all that the page shows.
 
 ## The code
 
