@@ -23,14 +23,42 @@ pub type Family {
   claim every bunch in @bunches {
     0 <= bunch.stem < @stems.size and @stems[bunch.stem].fate == :harvested(bunch.week)
   }
+  // Every stem that was harvested has its bunch, which weighs what the stem had earned.
+  claim every id, stem in @stems {
+    if stem.fate is :harvested(week) { @bunches.has(Bunch { stem: id, week, kg: stem.bunch_kg() }) }
+  }
   claim every clump: Int { @stems.count(stem => stem.lives_in(clump)) <= max_stems }
   claim every method { keeps_history(old @stems, @stems) }
   claim every method { @bunches.starts_with(old @bunches) }
+  // Only feeding changes what a stem has eaten, and a new stem has eaten nothing.
+  claim every method except [feed] {
+    every id, stem in @stems {
+      stem.eaten == if id < old @stems.size { (old @stems)[id].eaten } else { 0 }
+    }
+  }
+  // Only a move changes where a stem stands, or the week of its harvest.
+  claim every method except [transplant] {
+    every id, stem in old @stems {
+      (@stems[id].clump, @stems[id].spot, @stems[id].due) == (stem.clump, stem.spot, stem.due)
+    }
+  }
+  claim every method except [harvest, cut_bunch] { @bunches == old @bunches }
 
-// No stem is forgotten or given another parent, and the dead stay as they are.
-spec fn keeps_history(before: [Stem], after: [Stem]) -> Bool {
+// No stem is forgotten or given another parent or birthday, one that's kept stays kept, and the
+// dead stay as they are.
+pub spec fn keeps_history(before: [Stem], after: [Stem]) -> Bool {
   before.size <= after.size and every id, stem in before {
-    after[id].parent == stem.parent and (stem.is_living() or after[id] == stem)
+    after[id].parent == stem.parent
+      and after[id].sprouted == stem.sprouted
+      and (after[id].is_kept or not stem.is_kept)
+      and (stem.is_living() or after[id] == stem)
+  }
+}
+
+// One stem has become `changed`, and the others are as they were.
+spec fn changes_only(before: [Stem], after: [Stem], id: Int, changed: Stem) -> Bool {
+  after.size == before.size and every other, stem in before {
+    after[other] == if other == id { changed } else { stem }
   }
 }
 
@@ -42,6 +70,15 @@ pub fn Family.has_room_in(self, clump: Int) -> Bool {
 
 // The ids of a clump's living stems, from the first to have sprouted.
 pub fn Family.living_in(self, clump: Int) -> List<Int> {
+  claim every id in result { 0 <= id < @stems.size and @stems[id].lives_in(clump) }
+  claim every id, stem in @stems {
+    if stem.lives_in(clump) { result.has(id) }
+  }
+
+  claim every later in 0..result.size {
+    every earlier in 0..later { result[earlier] < result[later] }
+  }
+
   var ids = List<Int>()
   for id, stem in @stems {
     if stem.lives_in(clump) { ids.push(id) }
@@ -53,6 +90,8 @@ pub fn Family.living_in(self, clump: Int) -> List<Int> {
 // Plants one of the first stems, which has to be done before any shoot comes up.
 pub fn Family.plant_founder(edit self, clump: Int, spot: Spot, sprouted: Int) {
   require @stems.size == @founder_count and @has_room_in(clump)
+  claim @stems
+    == old @stems + [Stem { parent: none, clump, spot, sprouted, due: sprouted + harvest_age }]
 
   @stems.push(Stem { parent: none, clump, spot, sprouted, due: sprouted + harvest_age })
   @founder_count += 1
@@ -61,7 +100,15 @@ pub fn Family.plant_founder(edit self, clump: Int, spot: Spot, sprouted: Int) {
 pub fn Family.sprout(edit self, parent: Int, spot: Spot, week: Int) {
   require 0 <= parent < @stems.size and @stems[parent].is_living()
   require @has_room_in(@stems[parent].clump)
-  claim @stems.size == old @stems.size + 1 and @stems[old @stems.size].parent == parent
+  spec was = old @stems[parent]
+  spec shoot = old @stems.size
+  claim @stems.size == shoot + 1
+  claim @stems[shoot]
+    == Stem { parent, clump: was.clump, spot, sprouted: week, due: week + harvest_age }
+  claim changes_only(old @stems, @stems[..shoot], parent, Stem {
+    ..was,
+    shoot_count: was.shoot_count + 1,
+  })
 
   @stems[parent].shoot_count += 1
   clump = @stems[parent].clump
@@ -80,6 +127,8 @@ pub fn Family.feed(edit self, clump: Int, week: Int, ration: Food) {
     @stems[id].eaten - stem.eaten
       == if stem.lives_in(clump) { ration * stem.appetite(week) / appetites } else { 0 }
   }
+
+  claim every id, stem in old @stems { @stems[id] == Stem { ..stem, eaten: @stems[id].eaten } }
 
   total = @total_appetite(clump, week)
   for edit stem in @stems {
@@ -113,9 +162,11 @@ proof fn appetites_are_bounded(stems: [Stem], clump: Int, week: Int) {
 
 // Cuts the bunch of every living stem that's due, which kills the stem.
 pub fn Family.harvest(edit self, week: Int) {
+  claim @stems.size == old @stems.size
   claim every id, stem in old @stems {
     if stem.is_living() and stem.due <= week {
       @bunches.has(Bunch { stem: id, week, kg: stem.bunch_kg() })
+        and @stems[id] == Stem { ..stem, fate: :harvested(week) }
     } else {
       @stems[id] == stem
     }
@@ -136,18 +187,28 @@ fn Family.cut_bunch(edit self, id: Int, week: Int) {
 
 pub fn Family.keep(edit self, id: Int) {
   require 0 <= id < @stems.size and @stems[id].is_living()
+  claim changes_only(old @stems, @stems, id, Stem { ..old @stems[id], is_kept: true })
 
   @stems[id].is_kept = true
 }
 
 pub fn Family.mulch(edit self, id: Int, week: Int) {
   require 0 <= id < @stems.size and @stems[id].is_living()
+  claim changes_only(old @stems, @stems, id, Stem { ..old @stems[id], fate: :mulched(week) })
 
   @stems[id].fate = :mulched(week)
 }
 
 pub fn Family.transplant(edit self, id: Int, clump: Int, spot: Spot) {
   require 0 <= id < @stems.size and @stems[id].is_living() and @has_room_in(clump)
+  spec was = old @stems[id]
+  claim changes_only(old @stems, @stems, id, Stem {
+    ..was,
+    clump,
+    spot,
+    due: was.due + moving_setback,
+    is_kept: true,
+  })
 
   stem = @stems[id]
   @stems[id] = Stem { ..stem, clump, spot, due: stem.due + moving_setback, is_kept: true }

@@ -50,6 +50,15 @@ test "a shoot that's moved keeps its parent, and fruits six weeks later" {
   expect family.lineage(1) == [1]
 }
 
+test "a move, a keep and a sprouting leave what each stem has eaten" {
+  var family = two_clumps()
+  family.feed(0, 0, 3_000_000)
+  family.keep(0)
+  family.transplant(2, 2, Spot { x: 1000, y: 1000 })
+  family.sprout(2, Spot { x: 1090, y: 1000 }, 30)
+  expect family.stems.map(stem => stem.eaten) == [2_000_000, 0, 1_000_000, 0]
+}
+
 test "a clump has room for nine stems" {
   var family = two_clumps()
   for week in 1..=7 {
