@@ -32,6 +32,15 @@ pub fn Garden.stem_ids(self) -> List<Int> { List.filled_by(@family.stems.size, i
 pub fn Garden.clump_ids(self) -> List<Int> { List.filled_by(@clumps.size, id => Int(id)) }
 
 pub fn Garden.living_clumps(self) -> List<Int> {
+  claim every id in result { 0 <= id < @clumps.size and @clumps[id].ended is none }
+  claim every id, clump in @clumps {
+    if clump.ended is none { result.has(id) }
+  }
+
+  claim every later in 0..result.size {
+    every earlier in 0..later { result[earlier] < result[later] }
+  }
+
   @clump_ids().filter(id => @clumps[id].is_living())
 }
 
@@ -46,6 +55,20 @@ pub fn Garden.parent_of_clump(self, clump: Int) -> Int? {
 
 // The centers of the living clumps, but for one if it's given.
 pub fn Garden.centers(self, without: Int? = none) -> List<Spot> {
+  // A clump that has died out has no center, so it has no roots and takes up no room.
+  claim every spot in result {
+    any id, clump in @clumps {
+      clump.ended is none and id != without and clump.center() == spot
+    }
+  }
+
+  claim every id, clump in @clumps {
+    if clump.ended is none and id != without { result.has(clump.center()) }
+  }
+
+  claim result.size
+    == range_list(0, @clumps.size).count(id => @clumps[id].ended is none and id != without)
+
   @living_clumps().filter(id => id != without).map(id => @clumps[id].center())
 }
 

@@ -49,6 +49,30 @@ test "each week, the stems eat their clump's ration between them" {
   }
 }
 
+// Two clumps whose roots meet, of which the second has just lost its only stem.
+fn beside_a_dead_clump() -> Garden {
+  var garden = Garden(1, 0, [middle, Spot { x: 1200, y: 600 }])
+  garden.family.mulch(1, 0)
+  garden.follow_mothers()
+  garden
+}
+
+test "a clump that has died out takes no food and tires no soil" {
+  var bereaved = beside_a_dead_clump(), alone = Garden(1, 0, [middle])
+  for _ in 0..20 {
+    bereaved.grow()
+    alone.grow()
+    expect bereaved.stem(0) == alone.stem(0) and bereaved.soil == alone.soil
+  }
+}
+
+test "a clump is crowded by its living neighbors, and not by itself or the dead" {
+  garden = beside_a_dead_clump()
+  expect garden.centers() == [middle] and garden.centers(without: 0).is_empty()
+  expect garden.ground(middle, 0).crowding == 0 and garden.ground(middle, none).crowding == 50
+  expect Garden(1, 0, [middle, Spot { x: 1200, y: 600 }]).ground(middle, 0).crowding > 0
+}
+
 test "a clump ends with its last stem" {
   var garden = Garden(1, 0, [middle])
   garden.family.mulch(0, 0)

@@ -39,6 +39,10 @@ pub fn can_transplant(garden: Garden, id: Int) -> Bool {
 }
 
 pub fn can_plant_at(garden: Garden, spot: Spot) -> Bool {
+  claim result == every clump in garden.clumps {
+    clump.ended is not none or clump.center().squared_distance(spot) >= 200 * 200
+  }
+
   not garden.centers().any(center => center.is_within(planting_gap, spot))
 }
 

@@ -80,6 +80,12 @@ test "a move that makes no sense changes nothing" {
   expect is_allowed(before, :transplant(1, Spot { x: 600, y: 400 }))
 }
 
+test "the ground of a clump that has died out can be planted again" {
+  expect not is_allowed(after([:transplant(1, far_off)]), :transplant(2, far_off))
+  garden = after([:transplant(1, far_off), :mulch(1), :transplant(2, far_off)])
+  expect garden.living_clumps() == [0, 2] and garden.centers() == [middle, far_off]
+}
+
 test "a shoot that has grown up can't be moved" {
   weeks = 16 - at_flowering().stem(1).age(at_flowering().week)
   expect can_transplant(after([], weeks: weeks - 1), 1)
