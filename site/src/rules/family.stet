@@ -56,7 +56,7 @@ pub spec fn keeps_history(before: [Stem], after: [Stem]) -> Bool {
 }
 
 // One stem has become `changed`, and the others are as they were.
-spec fn changes_only(before: [Stem], after: [Stem], id: Int, changed: Stem) -> Bool {
+pub spec fn changes_only(before: [Stem], after: [Stem], id: Int, changed: Stem) -> Bool {
   after.size == before.size and every other, stem in before {
     after[other] == if other == id { changed } else { stem }
   }
@@ -115,17 +115,27 @@ pub fn Family.sprout(edit self, parent: Int, spot: Spot, week: Int) {
   @stems.push(Stem { parent, clump, spot, sprouted: week, due: week + harvest_age })
 }
 
+pub spec fn appetites(stems: [Stem], clump: Int, week: Int) -> Int {
+  stems.sum(stem => if stem.lives_in(clump) { stem.exact_appetite(week) } else { 0 })
+}
+
+// What one of `stems` gets of its clump's ration: its appetite's fraction, rounded down.
+pub spec fn meal(stems: [Stem], stem: Stem, week: Int, ration: Int) -> Int {
+  ration * stem.exact_appetite(week) / max(appetites(stems, stem.clump, week), 1)
+}
+
 pub fn Family.total_appetite(self, clump: Int, week: Int) -> Int {
+  claim result == appetites(@stems, clump, week)
+
   @stems.sum(stem => if stem.lives_in(clump) { Int(stem.appetite(week)) } else { 0 })
 }
 
 // Divides a week's food among a clump's living stems, by their appetites.
 pub fn Family.feed(edit self, clump: Int, week: Int, ration: Food) {
-  spec appetites = (old self).total_appetite(clump, week)
   claim @stems.size == old @stems.size
   claim every id, stem in old @stems {
     @stems[id].eaten - stem.eaten
-      == if stem.lives_in(clump) { ration * stem.appetite(week) / appetites } else { 0 }
+      == if stem.lives_in(clump) { meal(old @stems, stem, week, ration) } else { 0 }
   }
 
   claim every id, stem in old @stems { @stems[id] == Stem { ..stem, eaten: @stems[id].eaten } }
@@ -141,22 +151,23 @@ pub proof fn every_stem_costs(family: Family, id: Int, extra: Int, week: Int, ra
   require 0 <= id < family.stems.size and 0 <= extra < family.stems.size and id != extra
   require family.stems[id].is_living() and family.stems[extra].lives_in(family.stems[id].clump)
 
-  spec clump = family.stems[id].clump
-  spec (own, extras) = (family.stems[id].appetite(week), family.stems[extra].appetite(week))
-  spec total = family.total_appetite(clump, week)
-  claim ration * own / total < ration * own / (total - extras)
+  spec stem = family.stems[id]
+  spec others = family.stems.without(extra)
+  claim meal(family.stems, stem, week, ration) < meal(others, stem, week, ration)
 
   // The other stems include this one, and there are at most eight of them.
-  spec others = family.stems.without(extra)
-  appetites_are_bounded(others, clump, week)
-  prove own <= total - extras <= (max_stems - 1) * food.max_appetite
+  spec (own, extras) = (stem.exact_appetite(week), family.stems[extra].exact_appetite(week))
+  spec rest = appetites(others, stem.clump, week)
+  appetites_are_bounded(others, stem.clump, week)
+  prove appetites(family.stems, stem.clump, week) == rest + extras
+  prove own <= rest <= (max_stems - 1) * food.max_appetite
 
   // With so few mouths, the loss is too large for rounding to hide.
-  food.an_extra_stem_costs(ration, own, total - extras, extras)
+  food.an_extra_stem_costs(ration, own, rest, extras)
 }
 
 proof fn appetites_are_bounded(stems: [Stem], clump: Int, week: Int) {
-  claim stems.sum(stem => if stem.lives_in(clump) { Int(stem.appetite(week)) } else { 0 })
+  claim appetites(stems, clump, week)
     <= food.max_appetite * stems.count(stem => stem.lives_in(clump))
 }
 

@@ -2,7 +2,7 @@
 import random
 import ./calendar
 import ./clump { Clump, Step }
-import ./family { Family }
+import ./family { Family, appetites, changes_only, meal }
 import ./food { Food }
 import ./plot { Direction, Spot }
 import ./soil { Ground, RootMap, Soil }
@@ -44,6 +44,10 @@ pub fn Garden.living_clumps(self) -> List<Int> {
   @clump_ids().filter(id => @clumps[id].is_living())
 }
 
+pub spec fn Garden.has_living(self, clump: Int) -> Bool {
+  0 <= clump < @clumps.size and @clumps[clump].ended is none
+}
+
 pub fn Garden.mother_of(self, clump: Int) -> Int? {
   @family.stems.find_where(stem => stem.lives_in(clump))
 }
@@ -78,25 +82,142 @@ pub fn Garden.ground(self, spot: Spot, clump: Int?) -> Ground {
 }
 
 pub fn Garden.ration(self, clump: Int, roots: RootMap) -> Food {
+  require 0 <= clump < @clumps.size
+
+  // It goes by the ground, the season and the age of the clump's roots, and never by its stems.
+  claim result == @soil.ration(
+    @clumps[clump].center(),
+    roots,
+    calendar.season(@week).rain * @clumps[clump].root_strength(@week) / 100,
+  )
+
   percent = calendar.season(@week).rain * @clumps[clump].root_strength(@week) / 100
   @soil.ration(@clumps[clump].center(), roots, percent)
 }
 
 pub fn Garden.grow(edit self) {
+  // Each living clump is fed exactly once.
+  spec before = old self
+  claim @family.stems.size >= before.family.stems.size
+  claim every id, stem in before.family.stems {
+    if stem.is_living()
+        and before.has_living(stem.clump)
+        and before.ration(stem.clump, RootMap(before.centers())) returns ration {
+      @family.stems[id].eaten == stem.eaten + meal(before.family.stems, stem, before.week, ration)
+    }
+  }
+
   roots = RootMap(@centers())
-  for clump in @living_clumps() { @family.feed(clump, @week, @ration(clump, roots)) }
+  @feed_clumps(roots)
   @soil.weather(roots)
   @family.harvest(@week)
   @week += 1
+  @send_up_shoots()
+  @follow_mothers()
+}
+
+// Claims can't make a call that edits, so they use this.
+fn grown(take garden: Garden) -> Garden {
+  garden.grow()
+  garden
+}
+
+// A clump finds the same food whatever stems it has, and whatever stems its neighbors have.
+pub proof fn food_ignores_the_stems(garden: Garden, family: Family, clump: Int) {
+  require garden.has_living(clump)
+
+  spec other = Garden { ..garden, family }
+  claim other.ration(clump, RootMap(other.centers()))
+    == garden.ration(clump, RootMap(garden.centers()))
+}
+
+// So in a week of the real game, each stem eats less than it would on the same ground if any other
+// in its clump had been cut down.
+pub proof fn extra_shoots_cost(garden: Garden, thinned: Family, id: Int, extra: Int) {
+  spec stems = garden.family.stems
+
+  require 0 <= id < stems.size and 0 <= extra < stems.size and id != extra
+  require stems[id].is_living() and stems[extra].lives_in(stems[id].clump)
+  require garden.has_living(stems[id].clump)
+  require changes_only(stems, thinned.stems, extra, Stem {
+    ..stems[extra],
+    fate: :mulched(garden.week),
+  })
+
+  spec clump = stems[id].clump
+  claim if garden.ration(clump, RootMap(garden.centers())) returns _
+      and grown(garden) returns crowded
+      and grown(Garden { ..garden, family: thinned }) returns spared {
+    crowded.stem(id).eaten < spared.stem(id).eaten
+  }
+
+  food_ignores_the_stems(garden, thinned, clump)
+  prove appetites(thinned.stems, clump, garden.week)
+    == appetites(stems.without(extra), clump, garden.week)
+  family.every_stem_costs(
+    garden.family,
+    id,
+    extra,
+    garden.week,
+    garden.ration(clump, RootMap(garden.centers())),
+  )
+}
+
+fn Garden.feed_clumps(edit self, roots: RootMap) {
+  spec before = old self
+  claim self == Garden { ..before, family: @family }
+  claim @family.stems.size == before.family.stems.size
+  claim every id, stem in before.family.stems {
+    if stem.is_living()
+        and before.has_living(stem.clump)
+        and before.ration(stem.clump, roots) returns ration {
+      @family.stems[id].eaten == stem.eaten + meal(before.family.stems, stem, @week, ration)
+    }
+  }
+
+  clumps = @living_clumps()
+  for done, clump in clumps {
+    invariant self == Garden { ..before, family: @family }
+    invariant @family.stems.size == before.family.stems.size
+    invariant every id, stem in before.family.stems {
+      @family.stems[id] == Stem { ..stem, eaten: @family.stems[id].eaten }
+    }
+
+    invariant every id, stem in before.family.stems {
+      if not clumps[..done].has(stem.clump) { @family.stems[id].eaten == stem.eaten }
+    }
+
+    invariant every id, stem in before.family.stems {
+      if stem.is_living()
+          and clumps[..done].has(stem.clump)
+          and before.ration(stem.clump, roots) returns ration {
+        @family.stems[id].eaten == stem.eaten + meal(before.family.stems, stem, @week, ration)
+      }
+    }
+
+    prove not clumps[..done].has(clump)
+    prove appetites(@family.stems, clump, @week) == appetites(before.family.stems, clump, @week)
+    prove @ration(clump, roots) == before.ration(clump, roots)
+    @family.feed(clump, @week, @ration(clump, roots))
+  }
+}
+
+fn Garden.send_up_shoots(edit self) {
+  claim self == Garden { ..old self, family: @family }
+  claim @family.stems.size >= old @family.stems.size
+  claim every id, stem in old @family.stems {
+    @family.stems[id] == Stem { ..stem, shoot_count: @family.stems[id].shoot_count }
+  }
+
   for id in 0..@family.stems.size {
     if @is_ready_to_sprout(id) { @family.sprout(id, @spot_for_shoot(id), @week) }
   }
-
-  @follow_mothers()
 }
 
 // Moves each clump to its mother, and ends any that has none left.
 pub fn Garden.follow_mothers(edit self) {
+  claim self == Garden { ..old self, clumps: @clumps }
+
   for id in @living_clumps() {
     if @mother_of(id) is some(mother) {
       spot = @stem(mother).spot

@@ -80,3 +80,33 @@ test "a clump ends with its last stem" {
   garden.grow()
   expect garden.clumps[0].ended == 0 and garden.living_clumps().is_empty()
 }
+
+// What a lone clump finds in a given week, and what its ground would give at `percent`.
+fn found_and_expected(planted: Int, week: Int, percent: Int) -> (Food, Food) {
+  garden = Garden { ..Garden(1, planted, [middle]), week }
+  roots = RootMap([middle])
+  (garden.ration(0, roots), garden.soil.ration(middle, roots, percent))
+}
+
+test "the rains feed a clump more, and the dry seasons less" {
+  (week, percent) =
+    each((8, 90), (9, 120), (21, 120), (22, 75), (36, 75), (37, 115), (49, 115), (50, 90))
+  (found, expected) = found_and_expected(-100, week, percent)
+  expect found == expected
+}
+
+test "a new clump finds two fifths of the food, and all of it after thirty weeks" {
+  // Week 10 is in the long rains, which give 120%.
+  (age, percent) = each((0, 48), (5, 60), (15, 84), (29, 117), (30, 120), (31, 120))
+  (found, expected) = found_and_expected(10 - age, 10, percent)
+  expect found == expected
+}
+
+test "a clump's stems eat the same between them, whether there's one or nine" {
+  var lone = Garden(1, 0, [middle]), crowded = copy lone
+  for _ in 0..each(1..=8) { crowded.family.sprout(0, middle, 0) }
+  lone.grow()
+  crowded.grow()
+  expect 0 <= lone.stem(0).eaten - crowded.family.stems.sum(stem => stem.eaten) < 9
+  expect crowded.stem(0).eaten < lone.stem(0).eaten
+}

@@ -1,5 +1,5 @@
 // The life of one stem. Its age sets the date of its bunch, and what it eats sets the weight.
-import ./food { Appetite, milligrams_per_kg }
+import ./food { Appetite, max_appetite, milligrams_per_kg, min_appetite }
 import ./plot { Spot }
 
 // These ages are in weeks.
@@ -54,7 +54,20 @@ pub fn Stem.stage(self, week: Int) -> Stage {
 pub fn Stem.size_kg(self) -> Int { @eaten / milligrams_per_kg }
 
 // Even a new shoot pulls as if it weighed 8 kg, and no stem as if it weighed over 100.
-pub fn Stem.appetite(self, week: Int) -> Appetite { @stage(week).hunger * min(8 + @size_kg(), 100) }
+pub fn Stem.appetite(self, week: Int) -> Appetite {
+  claim result == @exact_appetite(week)
+
+  @stage(week).hunger * min(8 + @size_kg(), 100)
+}
+
+// The same rule, for the claims that add appetites up. It can't overflow, whatever the week.
+pub spec fn Stem.exact_appetite(self, week: Int) -> Int {
+  claim min_appetite <= result <= max_appetite
+
+  weeks_to_harvest = @due - week
+  hunger = if weeks_to_harvest <= 20 { 4 } else if weeks_to_harvest <= 36 { 3 } else { 2 }
+  hunger * min(8 + @eaten / milligrams_per_kg, 100)
+}
 
 // Even a starved stem puts a quarter of its food into fruit.
 pub fn Stem.bunch_kg(self) -> BunchKg {
