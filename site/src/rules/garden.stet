@@ -6,7 +6,7 @@ import ./family { Family, appetites, changes_only, meal }
 import ./food { Food }
 import ./plot { Direction, Spot }
 import ./soil { Ground, RootMap, Soil }
-import ./stem { Stem, flowering_age, grown_age }
+import ./stem { Stem, flowering_age, grown_age, harvest_age }
 
 pub const shoots_per_stem = 3
 
@@ -46,6 +46,22 @@ pub fn Garden.living_clumps(self) -> List<Int> {
 
 pub spec fn Garden.has_living(self, clump: Int) -> Bool {
   0 <= clump < @clumps.size and @clumps[clump].ended is none
+}
+
+// Whether a stem is the eldest that's alive in its clump.
+pub spec fn Garden.leads(self, id: Int) -> Bool {
+  0 <= id < @family.stems.size
+    and @family.stems[id].is_living()
+    and every elder in 0..id { not @family.stems[elder].lives_in(@family.stems[id].clump) }
+}
+
+// Whether a stem is alive and has its place: it was kept, or has flowered, or leads its clump.
+pub spec fn Garden.is_settled(self, id: Int) -> Bool {
+  0 <= id < @family.stems.size
+    and @family.stems[id].is_living()
+    and (@family.stems[id].is_kept
+      or @family.stems[id].due - @week <= harvest_age - flowering_age
+      or @leads(id))
 }
 
 pub fn Garden.mother_of(self, clump: Int) -> Int? {

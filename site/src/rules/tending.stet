@@ -4,6 +4,7 @@ import ./calendar
 import ./clump { Clump, Step }
 import ./garden { Garden }
 import ./plot { Spot }
+import ./stem { Stem }
 
 // A new clump has to be this many centimeters from every other.
 pub const planting_gap = 200
@@ -27,8 +28,16 @@ pub fn is_young(garden: Garden, id: Int) -> Bool {
 
 fn is_mother(garden: Garden, id: Int) -> Bool { garden.mother_of(garden.stem(id).clump) == id }
 
+spec fn is_open(garden: Garden, id: Int) -> Bool {
+  0 <= id < garden.family.stems.size
+    and garden.family.stems[id].is_living()
+    and not garden.is_settled(id)
+}
+
 // A stem is undecided until it's kept, or has made its own place by flowering or leading its clump.
 pub fn is_undecided(garden: Garden, id: Int) -> Bool {
+  claim result == is_open(garden, id)
+
   is_young(garden, id) and not garden.stem(id).is_kept and not is_mother(garden, id)
 }
 
@@ -58,6 +67,10 @@ pub fn best_open_spot(garden: Garden) -> Spot? {
 
 // The undecided stems of a clump whose parents will have no more shoots, so that it's time to pick.
 pub fn candidates(garden: Garden, clump: Int) -> List<Int> {
+  claim every id in result {
+    is_open(garden, id) and garden.family.stems[id].clump == clump
+  }
+
   garden.family.living_in(clump).filter(id => {
     parent = garden.stem(id).parent else return false
     is_undecided(garden, id) and not is_young(garden, parent)
@@ -76,6 +89,8 @@ pub fn new_choices(garden: Garden) -> List<Int> {
 }
 
 pub fn undecided_sisters(garden: Garden, id: Int) -> List<Int> {
+  claim every other in result { other != id and is_open(garden, other) }
+
   stem = garden.stem(id)
   garden.family.living_in(stem.clump).filter(other => {
     other != id and garden.stem(other).parent == stem.parent and is_undecided(garden, other)
@@ -97,6 +112,9 @@ pub fn is_allowed(garden: Garden, move: Move) -> Bool {
 
 // Returns false, and changes nothing, if the move isn't allowed.
 pub fn play(edit garden: Garden, move: Move) -> Bool {
+  claim result == is_allowed(old garden, move)
+  claim if not result { identical(garden, old garden) }
+
   if not is_allowed(garden, move) { return false }
   match move {
     :choose(id) => choose(edit garden, id)
@@ -112,15 +130,60 @@ pub fn play(edit garden: Garden, move: Move) -> Bool {
   true
 }
 
+// All that has happened is that stems were kept, and that undecided ones were mulched.
+pub spec fn only_thins(before: Garden, after: Garden) -> Bool { thins(before, after, none) }
+
+// The same, but the stem `besides` may have been mulched even if it was settled.
+spec fn thins(before: Garden, after: Garden, besides: Int?) -> Bool {
+  after == Garden { ..before, soil: after.soil, family: after.family }
+    and after.family.bunches == before.family.bunches
+    and after.family.stems.size == before.family.stems.size
+    and every id, stem in before.family.stems {
+      now = after.family.stems[id]
+      may_go = stem.is_living() and (id == besides or not before.is_settled(id))
+      now == Stem { ..stem, is_kept: stem.is_kept or now.is_kept, fate: now.fate }
+        and (now.fate == stem.fate or (may_go and now.fate == :mulched(before.week)))
+    }
+}
+
+proof fn thinning_twice(first: Garden, second: Garden, third: Garden, besides: Int?) {
+  require only_thins(first, second) and thins(second, third, besides)
+  require if besides is some(id) { not first.is_settled(id) }
+  claim only_thins(first, third)
+
+  thinning_spares_the_settled(first, second)
+}
+
+pub proof fn thinning_spares_the_settled(before: Garden, after: Garden) {
+  require only_thins(before, after)
+  claim every id in 0..before.family.stems.size {
+    if before.is_settled(id) { after.is_settled(id) }
+  }
+}
+
 pub fn choose(edit garden: Garden, id: Int) {
-  for sister in undecided_sisters(garden, id) { clear(edit garden, sister) }
+  claim only_thins(old garden, garden)
+  claim garden.is_settled(id)
+
+  for sister in undecided_sisters(garden, id) {
+    invariant only_thins(old garden, garden)
+
+    spec before = garden
+    clear(edit garden, sister)
+    proof thinning_twice(old garden, before, garden, sister)
+  }
+
   garden.family.keep(id)
 }
 
 // A stem that's passed over goes with any undecided shoots of its own, or they'd need choosing
 // next.
 fn clear(edit garden: Garden, id: Int) {
+  claim thins(old garden, garden, id)
+
   for other in garden.family.living_in(garden.stem(id).clump) {
+    invariant only_thins(old garden, garden)
+
     if garden.stem(other).parent == id and is_undecided(garden, other) { mulch(edit garden, other) }
   }
 
@@ -138,14 +201,24 @@ fn transplant(edit garden: Garden, id: Int, spot: Spot) {
 }
 
 fn let_keza_work(edit garden: Garden) {
+  claim only_thins(old garden, garden)
+
   for clump in garden.living_clumps() {
-    if garden.clumps[clump].is_helped { tend_like_keza(edit garden, clump) }
+    invariant only_thins(old garden, garden)
+
+    if garden.clumps[clump].is_helped {
+      spec before = garden
+      tend_like_keza(edit garden, clump)
+      proof thinning_twice(old garden, before, garden, none)
+    }
   }
 }
 
 // Keza leaves each clump one successor, and picks the shoot on the best ground. She never looks at
 // the calendar, and never plants.
 pub fn tend_like_keza(edit garden: Garden, clump: Int) {
+  claim only_thins(old garden, garden)
+
   shoots = candidates(garden, clump)
   if shoots.is_empty() { return }
   has_successor = garden.family.living_in(clump)
@@ -153,6 +226,10 @@ pub fn tend_like_keza(edit garden: Garden, clump: Int) {
 
   best = shoots.max_by(id => garden.ground(garden.stem(id).spot, clump).worth())
   for id in shoots {
+    invariant only_thins(old garden, garden)
+
+    spec before = garden
     if id == best and not has_successor { garden.family.keep(id) } else { clear(edit garden, id) }
+    proof thinning_twice(old garden, before, garden, id)
   }
 }

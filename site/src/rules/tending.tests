@@ -120,3 +120,17 @@ test "nothing can be done once the five years are up" {
   var garden = after([], weeks: 260 - at_flowering().week)
   expect not play(edit garden, :wait) and garden.week == 260
 }
+
+test "Keza spares each stem that was kept, and picks no heir beside one" {
+  kept = each(1..=3)
+  expect after([:keep(kept), :ask_keza(0, true)]).family.living_in(0) == [0, kept]
+  expect after([:keep(1), :keep(3), :ask_keza(0, true)]).family.living_in(0) == [0, 1, 3]
+}
+
+test "a kept shoot is spared when its parent is passed over" {
+  var garden = after([], weeks: 15)
+  shoot = garden.family.stems.find_where(stem => stem.parent == 1) else panic("1 has a shoot")
+  expect play(edit garden, :keep(shoot))
+  expect play(edit garden, each(Move.choose(3), :ask_keza(0, true)))
+  expect not garden.stem(1).is_living() and garden.stem(shoot).is_living()
+}
