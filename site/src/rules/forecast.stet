@@ -28,7 +28,7 @@ pub fn of(garden: Garden) -> Forecast {
 
 fn played_forward(take garden: Garden) -> Garden {
   for _ in 0..horizon {
-    for clump in garden.living_clumps() { tending.tend_like_keza(edit garden, clump) }
+    tending.tend_all_like_keza(edit garden)
     garden.grow()
   }
 

@@ -2,21 +2,60 @@
 import random
 import ./calendar
 import ./clump { Clump, Step }
-import ./family { Family, appetites, changes_only, meal }
+import ./family { Family, appetites, changes_only, keeps_history, meal }
 import ./food { Food }
 import ./plot { Direction, Spot }
 import ./soil { Ground, RootMap, Soil }
-import ./stem { Stem, flowering_age, grown_age, harvest_age }
+import ./stem { Fate, Stem, flowering_age, grown_age, harvest_age, moving_setback }
 
 pub const shoots_per_stem = 3
 
 // A clump's id is its position in `clumps`. `week` is the one that's about to be played.
 pub data Garden { seed: Int, week: Int, soil: Soil, family: Family, clumps: List<Clump> }
 
+// What holds of a garden between any two moves.
+pub spec fn Garden.is_sound(self) -> Bool { @has_sound_stems() and @stands_on_mothers() }
+
+// Each living stem is in a living clump, so it's fed. It isn't overdue, and it's due within a year,
+// or six weeks more if it leads its clump, as a shoot does once it's been moved.
+pub spec fn Garden.has_sound_stems(self) -> Bool {
+  every id, stem in @family.stems {
+    if stem.is_living() {
+      @has_living(stem.clump)
+        and @week <= stem.due <= @week + harvest_age + moving_setback
+        and (stem.due <= @week + harvest_age or @leads(id))
+    }
+  }
+}
+
+// Every stem that's alive came from another, as it does once the founders are gone.
+pub spec fn Garden.has_no_founders(self) -> Bool {
+  every stem in @family.stems { stem.parent is not none or not stem.is_living() }
+}
+
+// Each living clump has a living stem, and stands where the eldest of them does.
+pub spec fn Garden.stands_on_mothers(self) -> Bool {
+  every id, clump in @clumps {
+    if clump.is_living() { @stands_on_mother(id, clump) }
+  }
+}
+
+spec fn Garden.stands_on_mother(self, id: Int, clump: Clump) -> Bool {
+  @family.stems.first_where(stem => stem.lives_in(id))?.spot == clump.center()
+}
+
 // Starts a clump at each spot, from one grown stem.
 pub fn Garden.new(seed: Int, week: Int, spots: [Spot]) -> Garden {
+  claim result.is_sound() and result.week == week
+  claim every stem in result.family.stems { stem.is_living() }
+
   var rng = random.new(seed), family = Family()
   for id, spot in spots {
+    invariant family.stems.size == id
+    invariant every at, stem in family.stems {
+      stem.lives_in(at) and stem.spot == spots[at] and week <= stem.due <= week + harvest_age
+    }
+
     // allow(slow-guard): There are only a dozen founders to count.
     family.plant_founder(id, spot, week - rng.between(grown_age, flowering_age - 4))
   }
@@ -114,7 +153,7 @@ pub fn Garden.ration(self, clump: Int, roots: RootMap) -> Food {
 pub fn Garden.grow(edit self) {
   // Each living clump is fed exactly once.
   spec before = old self
-  claim @family.stems.size >= before.family.stems.size
+  claim keeps_history(before.family.stems, @family.stems)
   claim every id, stem in before.family.stems {
     if stem.is_living()
         and before.has_living(stem.clump)
@@ -122,6 +161,25 @@ pub fn Garden.grow(edit self) {
       @family.stems[id].eaten == stem.eaten + meal(before.family.stems, stem, before.week, ration)
     }
   }
+
+  // The stems that are due are harvested, and any new one is a shoot.
+  claim @week == before.week + 1
+  claim every id, stem in before.family.stems {
+    now = @family.stems[id]
+    fate: Fate = if stem.is_living() and stem.due <= before.week {
+      :harvested(before.week)
+    } else {
+      stem.fate
+    }
+
+    now == Stem { ..stem, eaten: now.eaten, shoot_count: now.shoot_count, fate }
+  }
+
+  claim every id in before.family.stems.size..@family.stems.size {
+    @family.stems[id].parent is not none
+  }
+
+  claim if before.is_sound() { @is_sound() }
 
   roots = RootMap(@centers())
   @feed_clumps(roots)
@@ -183,6 +241,11 @@ fn Garden.feed_clumps(edit self, roots: RootMap) {
   spec before = old self
   claim self == Garden { ..before, family: @family }
   claim @family.stems.size == before.family.stems.size
+  claim keeps_history(before.family.stems, @family.stems)
+  claim every id, stem in before.family.stems {
+    @family.stems[id] == Stem { ..stem, eaten: @family.stems[id].eaten }
+  }
+
   claim every id, stem in before.family.stems {
     if stem.is_living()
         and before.has_living(stem.clump)
@@ -220,12 +283,20 @@ fn Garden.feed_clumps(edit self, roots: RootMap) {
 
 fn Garden.send_up_shoots(edit self) {
   claim self == Garden { ..old self, family: @family }
-  claim @family.stems.size >= old @family.stems.size
+  claim keeps_history(old @family.stems, @family.stems)
   claim every id, stem in old @family.stems {
     @family.stems[id] == Stem { ..stem, shoot_count: @family.stems[id].shoot_count }
   }
 
+  claim every id in old @family.stems.size..@family.stems.size {
+    @family.stems[id].parent is not none
+  }
+
+  claim if (old self).has_sound_stems() { @has_sound_stems() }
+
   for id in 0..@family.stems.size {
+    invariant if (old self).has_sound_stems() { @has_sound_stems() }
+
     if @is_ready_to_sprout(id) { @family.sprout(id, @spot_for_shoot(id), @week) }
   }
 }
@@ -233,8 +304,36 @@ fn Garden.send_up_shoots(edit self) {
 // Moves each clump to its mother, and ends any that has none left.
 pub fn Garden.follow_mothers(edit self) {
   claim self == Garden { ..old self, clumps: @clumps }
+  claim @clumps.size == old @clumps.size
+  claim @stands_on_mothers()
+  claim if (old self).has_sound_stems() { @has_sound_stems() }
 
-  for id in @living_clumps() {
+  // A trail only gets longer, and a clump that has died out stays as it was.
+  claim every id, clump in old @clumps {
+    @clumps[id] == Clump { ..clump, steps: @clumps[id].steps, ended: @clumps[id].ended }
+      and @clumps[id].steps.starts_with(clump.steps)
+      and (clump.is_living() or @clumps[id] == clump)
+  }
+
+  living = @living_clumps()
+  for done, id in living {
+    invariant self == Garden { ..old self, clumps: @clumps } and @clumps.size == old @clumps.size
+    invariant every other, clump in old @clumps {
+      now = @clumps[other]
+      if living[..done].has(other) {
+        now == Clump { ..clump, steps: now.steps, ended: now.ended }
+          and now.steps.starts_with(clump.steps)
+          and if now.is_living() {
+            @stands_on_mother(other, now)
+          } else {
+            @mother_of(other) is none
+          }
+      } else {
+        now == clump
+      }
+    }
+
+    prove not living[..done].has(id)
     if @mother_of(id) is some(mother) {
       spot = @stem(mother).spot
       if spot != @clumps[id].center() { @clumps[id].steps.push(Step { week: @week, spot }) }

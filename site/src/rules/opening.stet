@@ -16,15 +16,18 @@ const founders: List<(Int, Int)> = [
 const weeks_left_undone = 5
 
 pub fn open(seed: Int) -> Garden {
+  claim result.week == 0 and result.is_sound() and result.has_no_founders()
+
   var rng = random.stream(seed, -1)
   spots =
     founders.map(((x, y)) => Spot { x: x + rng.between(-50, 50), y: y + rng.between(-50, 50) })
   var garden = Garden(seed, -2 * calendar.weeks_in_year, spots)
   while garden.week < 0 {
+    invariant garden.week <= 0 and garden.is_sound()
+    invariant every stem in garden.family.stems { stem.parent is not none or stem.due < 0 }
+
     garden.grow()
-    if garden.week < -weeks_left_undone {
-      for clump in garden.living_clumps() { tending.tend_like_keza(edit garden, clump) }
-    }
+    if garden.week < -weeks_left_undone { tending.tend_all_like_keza(edit garden) }
   }
 
   garden

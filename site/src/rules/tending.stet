@@ -2,6 +2,7 @@
 import json { Json }
 import ./calendar
 import ./clump { Clump, Step }
+import ./family
 import ./garden { Garden }
 import ./plot { Spot }
 import ./stem { Stem }
@@ -114,6 +115,25 @@ pub fn is_allowed(garden: Garden, move: Move) -> Bool {
 pub fn play(edit garden: Garden, move: Move) -> Bool {
   claim result == is_allowed(old garden, move)
   claim if not result { identical(garden, old garden) }
+  claim if (old garden).is_sound() { garden.is_sound() }
+  claim if (old garden).has_no_founders() { garden.has_no_founders() }
+
+  // No move rewrites the past, and only waiting feeds a stem or cuts a bunch.
+  spec stems = old garden.family.stems
+  claim family.keeps_history(stems, garden.family.stems)
+  claim garden.family.bunches.starts_with(old garden.family.bunches)
+  claim garden.week == old garden.week + if result and move == :wait { 1 } else { 0 }
+  claim if move != :wait {
+    garden.family.bunches == old garden.family.bunches
+      and every id, stem in stems { garden.family.stems[id].eaten == stem.eaten }
+  }
+
+  // A settled stem stays so until it's harvested, unless the player mulches that very stem.
+  claim every id in 0..stems.size {
+    if (old garden).is_sound() and (old garden).is_settled(id) and move != :mulch(id) {
+      garden.is_settled(id) or garden.family.stems[id].fate == :harvested(old garden.week)
+    }
+  }
 
   if not is_allowed(garden, move) { return false }
   match move {
@@ -125,8 +145,12 @@ pub fn play(edit garden: Garden, move: Move) -> Bool {
     :wait => garden.grow()
   }
 
+  prove if (old garden).is_sound() { garden.has_sound_stems() }
   garden.follow_mothers()
+  spec unhelped = garden
   let_keza_work(edit garden)
+  proof thinning_keeps_it_sound(unhelped, garden)
+  proof thinning_spares_the_settled(unhelped, garden)
   true
 }
 
@@ -141,8 +165,11 @@ spec fn thins(before: Garden, after: Garden, besides: Int?) -> Bool {
     and every id, stem in before.family.stems {
       now = after.family.stems[id]
       may_go = stem.is_living() and (id == besides or not before.is_settled(id))
-      now == Stem { ..stem, is_kept: stem.is_kept or now.is_kept, fate: now.fate }
-        and (now.fate == stem.fate or (may_go and now.fate == :mulched(before.week)))
+      now == Stem {
+        ..stem,
+        is_kept: stem.is_kept or (stem.is_living() and now.is_kept),
+        fate: now.fate,
+      } and (now.fate == stem.fate or (may_go and now.fate == :mulched(before.week)))
     }
 }
 
@@ -159,6 +186,11 @@ pub proof fn thinning_spares_the_settled(before: Garden, after: Garden) {
   claim every id in 0..before.family.stems.size {
     if before.is_settled(id) { after.is_settled(id) }
   }
+}
+
+pub proof fn thinning_keeps_it_sound(before: Garden, after: Garden) {
+  require only_thins(before, after)
+  claim if before.is_sound() { after.is_sound() }
 }
 
 pub fn choose(edit garden: Garden, id: Int) {
@@ -211,6 +243,18 @@ fn let_keza_work(edit garden: Garden) {
       tend_like_keza(edit garden, clump)
       proof thinning_twice(old garden, before, garden, none)
     }
+  }
+}
+
+pub fn tend_all_like_keza(edit garden: Garden) {
+  claim only_thins(old garden, garden)
+
+  for clump in garden.living_clumps() {
+    invariant only_thins(old garden, garden)
+
+    spec before = garden
+    tend_like_keza(edit garden, clump)
+    proof thinning_twice(old garden, before, garden, none)
   }
 }
 
