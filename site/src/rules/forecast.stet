@@ -15,6 +15,10 @@ pub const horizon = harvest_age + moving_setback + 1
 pub data Forecast { bunches: List<Bunch>, loads: List<Load> }
 
 pub fn of(garden: Garden) -> Forecast {
+  claim every id in 0..garden.family.stems.size {
+    if garden.is_sound() and garden.is_settled(id) { result.has_bunch(id, garden.stem(id).due) }
+  }
+
   bunches = played_forward(garden).family.bunches.filter(bunch => {
     bunch.week >= garden.week
       and bunch.stem < garden.family.stems.size
@@ -26,9 +30,36 @@ pub fn of(garden: Garden) -> Forecast {
   Forecast { bunches, loads: market.loads(garden.family.bunches + bunches, end) }
 }
 
+spec fn Forecast.has_bunch(self, stem: Int, week: Int) -> Bool {
+  any bunch in @bunches { bunch.stem == stem and bunch.week == week }
+}
+
+// Every settled stem is harvested in the week that it's due.
 fn played_forward(take garden: Garden) -> Garden {
-  for _ in 0..horizon {
+  spec start = old garden
+  claim start.family.stems.size <= result.family.stems.size
+  claim every id, stem in start.family.stems {
+    if start.is_sound() and start.is_settled(id) {
+      result.family.stems[id].fate == :harvested(stem.due)
+    }
+  }
+
+  for weeks in 0..horizon {
+    invariant garden.week == start.week + weeks
+    invariant start.family.stems.size <= garden.family.stems.size
+    invariant every id, stem in start.family.stems {
+      if start.is_sound() and start.is_settled(id) {
+        if stem.due < garden.week {
+          garden.family.stems[id].fate == :harvested(stem.due)
+        } else {
+          garden.is_settled(id) and garden.family.stems[id].due == stem.due
+        }
+      }
+    }
+
+    spec untended = garden
     tending.tend_all_like_keza(edit garden)
+    proof tending.thinning_spares_the_settled(untended, garden)
     garden.grow()
   }
 
@@ -36,6 +67,8 @@ fn played_forward(take garden: Garden) -> Garden {
 }
 
 pub fn Forecast.kg_of(self, stem: Int) -> Int? {
+  claim (result is not none) == any bunch in @bunches { bunch.stem == stem }
+
   @bunches.first_where(bunch => bunch.stem == stem).map(bunch => Int(bunch.kg))
 }
 
@@ -44,8 +77,14 @@ pub data Prospect { stem: Int, kg: Int, forecast: Forecast, more_full_loads: Int
 
 // It compares the market with this bunch and without it, and leaves all else the same.
 pub fn prospect(take garden: Garden, stem: Int) -> Prospect {
+  claim if garden.is_sound() { result.forecast.has_bunch(stem, garden.stem(stem).due) }
+
   tending.choose(edit garden, stem)
+  proof tending.thinning_keeps_it_sound(old garden, garden)
   forecast = of(garden)
+
+  // So the panic below is never reached in a game.
+  prove if (old garden).is_sound() { forecast.kg_of(stem) is not none }
   others = garden.family.bunches + forecast.bunches.filter(bunch => bunch.stem != stem)
   without = market.totals(market.loads(others, forecast.loads.size))
   with_it = market.totals(forecast.loads)
