@@ -2,7 +2,7 @@
 import storage
 import extra/undo
 import ./rules/calendar
-import ./rules/diary { Diary }
+import ./rules/diary { Diary, Playthrough }
 import ./rules/market
 import ./rules/opening
 import ./rules/tags
@@ -17,12 +17,12 @@ const time_per_week = 300ms
 live saved =
   storage.slot("garden", Diary { seed: first_seed }, on.outside_change: follow_other_tab())
 
-// The garden is always what the diary replays to. It's kept so that a move needn't replay it all.
-pub var diary = @saved.value
-pub var garden = @diary.replay()
+var playthrough = Playthrough(@saved.value)
 pub var history = undo.History<Diary>.new(max_steps: 200)
 pub var is_growing = false
 
+pub live diary = @playthrough.diary
+pub live garden = @playthrough.garden
 pub live is_over = @garden.week >= calendar.last_week
 pub live waiting = if @is_over { List<Int>() } else { tending.waiting_clumps(@garden) }
 pub live tags = tags.of(@garden.family)
@@ -46,8 +46,7 @@ pub fn play(move: Move) { play_all([move]) }
 
 fn make(move: Move) {
   looking_at = selection.clump
-  if not tending.play(edit @garden, move) { return }
-  @diary.moves.push(move)
+  if not @playthrough.play(move) { return }
   @saved.set(@diary)
   match move {
     :wait => selection.pick(tending.new_choices(@garden).first() else looking_at)
@@ -75,29 +74,28 @@ task grow_until_the_next_choice {
 }
 
 pub fn take_back() {
-  if @history.undo(edit @diary) { save_and_replay() }
+  var earlier = copy @diary
+  if @history.undo(edit earlier) { save_and_replay(earlier) }
 }
 
 pub fn start_over(new_seed: Int) {
   @history.record(@diary)
-  @diary = Diary { seed: new_seed }
   selection.show(:hillside)
-  save_and_replay()
+  save_and_replay(Diary { seed: new_seed })
 }
 
 fn follow_other_tab() {
   @history.clear()
-  @diary = @saved.value
-  replay()
+  replay(@saved.value)
 }
 
-fn save_and_replay() {
-  @saved.set(@diary)
-  replay()
+fn save_and_replay(next: Diary) {
+  @saved.set(next)
+  replay(next)
 }
 
-fn replay() {
+fn replay(next: Diary) {
   pause()
-  @garden = @diary.replay()
+  @playthrough = Playthrough(next)
   selection.reset()
 }
