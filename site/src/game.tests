@@ -1,5 +1,7 @@
+import json
+import random
 import test_tabs { css, open_tab, wait }
-import ./helpers { text_of }
+import ./helpers { garden_after, text_of }
 
 with test_tabs
 
@@ -95,4 +97,67 @@ test "starting over asks first, and gives the same hillside or a new one" {
   tab.click("Start over")
   tab.click("A new hillside")
   expect text_of(tab, "#date") == first_day and text_of(tab, "main, aside") != opening
+}
+
+type Step = week | keza | undo | start_over | reload
+
+// Two tabs take turns. After each, both have to show the garden of a plain list of moves, and that
+// list has to be what's saved.
+fn take_turns(turns: [(Bool, Step)]) {
+  tabs = [open_tab("/"), open_tab("/")]
+  var moves = List<Move>(), undos: List<List<List<Move>>> = [[], []]
+  for (is_second, step) in turns {
+    at = if is_second { 1 } else { 0 }
+    before = copy moves
+    match step {
+      :week => {
+        tabs[at].press("w")
+        moves.push(:wait)
+      }
+      :keza => {
+        is_helped = not garden_after(moves).clumps[0].is_helped
+        tabs[at].click(if is_helped { "Give her all" } else { "Take them all back" })
+        moves += List.filled_by(11, id => Move.ask_keza(id, is_helped))
+      }
+      :undo => {
+        tabs[at].press("control+z")
+        moves = undos[at].pop() else before
+      }
+      :start_over => {
+        tabs[at].click("Start over")
+        tabs[at].click("The same hillside")
+        moves.clear()
+      }
+      :reload => {
+        tabs[at].reload()
+        undos[at].clear()
+      }
+    }
+
+    if step is :week | :keza | :start_over { undos[at].push(before) }
+    if moves != before { undos[1 - at].clear() }
+
+    text = tabs[at].stored(:local, "garden") else json.encode(Diary { seed: first_seed })
+    expect json.try_decode<Diary>(text) == Diary { seed: first_seed, moves }
+    expected = garden_after(moves)
+    for index, tab in tabs {
+      expect text_of(tab, "#date") == "{calendar.date(expected.week)} of 5"
+      expect tab.count(css(".hillside .plant")) == expected.family.stems.count(it => it.is_living())
+      expect tab.is_disabled("Undo") == undos[index].is_empty()
+    }
+  }
+}
+
+test "two tabs show and save the same game, whichever of them acts" {
+  set_time_limit(180s)
+  var rng = random.new(each(1..=4))
+  take_turns(List.filled_by(16, _ => (rng.below(3) == 0, Step.all[rng.below(Step.all.size)])))
+}
+
+test "a game that's brought back by Undo is saved, and goes on in the other tab" {
+  set_time_limit(120s)
+  take_turns([
+    (false, :keza), (false, :week), (false, :start_over), (false, :undo),
+    (true, :week), (false, :undo), (true, :reload), (false, :keza),
+  ])
 }
