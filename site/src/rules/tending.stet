@@ -89,8 +89,21 @@ pub fn new_choices(garden: Garden) -> List<Int> {
   })
 }
 
+// Whether two stems have the same parent, and stand in the same clump.
+spec fn are_sisters(garden: Garden, id: Int, other: Int) -> Bool {
+  stems = garden.family.stems
+  0 <= id < stems.size
+    and 0 <= other < stems.size
+    and id != other
+    and stems[id].parent == stems[other].parent
+    and stems[id].clump == stems[other].clump
+}
+
 pub fn undecided_sisters(garden: Garden, id: Int) -> List<Int> {
-  claim every other in result { other != id and is_open(garden, other) }
+  claim every other in result { are_sisters(garden, id, other) and is_open(garden, other) }
+  claim every other in 0..garden.family.stems.size {
+    if are_sisters(garden, id, other) and is_open(garden, other) { result.has(other) }
+  }
 
   stem = garden.stem(id)
   garden.family.living_in(stem.clump).filter(other => {
@@ -98,7 +111,28 @@ pub fn undecided_sisters(garden: Garden, id: Int) -> List<Int> {
   })
 }
 
+// Whether a stem is alive, and has grown for fewer than so many weeks.
+spec fn is_under(garden: Garden, id: Int, weeks: Int) -> Bool {
+  0 <= id < garden.family.stems.size
+    and garden.family.stems[id].is_living()
+    and garden.week - (garden.family.stems[id].due - 52) < weeks
+}
+
 pub fn is_allowed(garden: Garden, move: Move) -> Bool {
+  claim result
+    == (garden.week < 260 and match move {
+      :choose(id) => is_open(garden, id)
+        or (is_under(garden, id, 32) and any other in 0..garden.family.stems.size {
+          are_sisters(garden, id, other) and is_open(garden, other)
+        })
+      :keep(id) => is_open(garden, id)
+      :mulch(id) => is_under(garden, id, 32)
+      :transplant(id, spot) =>
+        is_under(garden, id, 16) and not garden.leads(id) and can_plant_at(garden, spot)
+      :ask_keza(clump, _) => garden.has_living(clump)
+      :wait => true
+    })
+
   if garden.week >= calendar.last_week { return false }
   match move {
     :choose(id) => is_young(garden, id)

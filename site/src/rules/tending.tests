@@ -58,11 +58,47 @@ test "mulch feeds the soil" {
   expect richness[0] < richness[1]
 }
 
+test "mulch is what the shoot ate, and lies where it stood" {
+  garden = at_flowering()
+  var soil = copy garden.soil
+  soil.add_mulch(garden.stem(1).spot, garden.stem(1).eaten)
+  expect soil != garden.soil and after([:mulch(1)]).soil == soil
+  soil.add_mulch(garden.stem(2).spot, garden.stem(2).eaten)
+  expect after([:choose(3)]).soil == soil
+}
+
 test "a shoot that's moved starts a clump of its own" {
   garden = after([:transplant(1, far_off)])
   expect garden.centers() == [middle, far_off] and garden.mother_of(1) == 1
   expect garden.stem(1).parent == 0 and garden.stem(1).due == garden.stem(1).sprouted + 58
   expect candidates(garden, 0) == [2, 3]
+}
+
+test "a new clump's roots start to spread in the week that it's planted" {
+  garden = after([:wait, :transplant(1, far_off)])
+  expect garden.clumps[1]
+    == Clump { planted: Step { week: at_flowering().week + 1, spot: far_off } }
+  expect garden.clumps[1].root_strength(garden.week) == 40
+}
+
+test "a new clump still names its parent after its first stem has gone" {
+  garden = after([:transplant(1, far_off)], weeks: 70)
+  expect not garden.stem(1).is_living() and garden.clumps[1].is_living()
+  expect garden.parent_of_clump(1) == 0 and garden.parent_of_clump(0) is none
+}
+
+test "the spot that's offered for planting is free, and the best of those tried" {
+  garden = after([:transplant(1, far_off)])
+  best = best_open_spot(garden) else panic("most of the hillside is free")
+  expect can_plant_at(garden, best)
+  for (x, y) in [(100, 50), (1500, 250), (1500, 1050), (300, 1050), (1900, 650)] {
+    expect garden.ground(Spot { x, y }, none).worth() <= garden.ground(best, none).worth()
+  }
+}
+
+test "no spot is offered on a hillside that's full" {
+  spots = List.filled_by(11 * 7, at => Spot { x: 100 + at % 11 * 200, y: 50 + at / 11 * 200 })
+  expect best_open_spot(Garden(1, 0, spots)) is none
 }
 
 test "a move that makes no sense changes nothing" {
@@ -133,4 +169,14 @@ test "a kept shoot is spared when its parent is passed over" {
   expect play(edit garden, :keep(shoot))
   expect play(edit garden, each(Move.choose(3), :ask_keza(0, true)))
   expect not garden.stem(1).is_living() and garden.stem(shoot).is_living()
+}
+
+test "Keza tends only the clumps that she's given, and only until they're taken back" {
+  var garden = after([:transplant(1, far_off), :ask_keza(1, true)])
+  while is_young(garden, 1) { expect play(edit garden, :wait) }
+  expect garden.family.living_in(1).size == 2 and waiting_clumps(garden) == [0]
+  expect garden.family.stems.all(stem => stem.clump == 1 or stem.fate is not :mulched(_))
+  expect play(edit garden, :ask_keza(1, false))
+  for _ in 0..32 { expect play(edit garden, :wait) }
+  expect waiting_clumps(garden) == [0, 1]
 }
