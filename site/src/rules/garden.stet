@@ -162,6 +162,9 @@ pub fn Garden.grow(edit self) {
     }
   }
 
+  // The soil weathers once, under the roots of the clumps that began the week.
+  claim if weathered(before.soil, RootMap(before.centers())) returns soil { @soil == soil }
+
   // The stems that are due are harvested, and any new one is a shoot.
   claim @week == before.week + 1
   claim every id, stem in before.family.stems {
@@ -190,7 +193,12 @@ pub fn Garden.grow(edit self) {
   @follow_mothers()
 }
 
-// Claims can't make a call that edits, so they use this.
+// Claims can't make a call that edits, so they use these two.
+fn weathered(take soil: Soil, roots: RootMap) -> Soil {
+  soil.weather(roots)
+  soil
+}
+
 fn grown(take garden: Garden) -> Garden {
   garden.grow()
   garden

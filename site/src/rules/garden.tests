@@ -34,6 +34,48 @@ test "every bunch is cut a year after its stem sprouted" (seed: u8) {
   expect garden.family.bunches.all(bunch => bunch.week == garden.stem(bunch.stem).sprouted + 52)
 }
 
+test "shoots come up at 17 to 21 weeks, then 22 to 26, then 27 to 31" (seed: u8) {
+  var garden = Garden(seed, 0, [middle])
+  garden.family.sprout(0, Spot { x: 1090, y: 600 }, 0)
+  garden.family.transplant(1, 1, Spot { x: 1800, y: 600 })
+  garden.clumps.push(Clump { planted: Step { week: 0, spot: garden.stem(1).spot } })
+  for _ in 0..45 { garden.grow() }
+  ages = garden.family.stems.filter(it => it.parent == 1).map(it => garden.stem(1).age(it.sprouted))
+  expect ages.size == 3 and 17 <= ages[0] <= 21 and 22 <= ages[1] <= 26 and 27 <= ages[2] <= 31
+}
+
+test "a thicket fills its nine places, and a stem that flowered without room has no more shoots" {
+  var garden = Garden(each(1..=5), 0, [middle]), most = 0
+  for _ in 0..200 {
+    garden.grow()
+    most = max(most, garden.family.living_in(0).size)
+  }
+
+  expect most == 9
+  expect garden.family.stems[1..].all(it => garden.stem(it.parent else 0).age(it.sprouted) <= 32)
+}
+
+test "a shoot turns aside from a stem that's in its way" (seed: u8) {
+  var garden = Garden(seed, 0, [middle])
+  first = garden.spot_for_shoot(0)
+  garden.family.plant_founder(1, first, 0)
+  expect not garden.spot_for_shoot(0).is_within(45, first)
+}
+
+test "shoots depend on the seed, and not on what's done to another clump" {
+  far_off = Spot { x: 1900, y: 600 }
+  var cleared = Garden(1, 0, [middle, far_off])
+  cleared.family.mulch(1, 0)
+  cleared.follow_mothers()
+  for _ in 0..80 { cleared.grow() }
+  shoots = [cleared, left_alone(1, [middle, far_off], 80)].map(garden => {
+    garden.family.stems.filter(stem => stem.clump == 0).map(stem => (stem.spot, stem.sprouted))
+  })
+
+  expect shoots[0].size > 9 and shoots[0] == shoots[1]
+  expect Garden { ..cleared, seed: 2 }.spot_for_shoot(0) != cleared.spot_for_shoot(0)
+}
+
 test "a clump in a corner still sprouts" (seed: u8) {
   expect left_alone(seed, [Spot { x: 50, y: 50 }], 20).stem(0).shoot_count == 3
 }
@@ -71,6 +113,14 @@ test "a clump is crowded by its living neighbors, and not by itself or the dead"
   expect garden.centers() == [middle] and garden.centers(without: 0).is_empty()
   expect garden.ground(middle, 0).crowding == 0 and garden.ground(middle, none).crowding == 50
   expect Garden(1, 0, [middle, Spot { x: 1200, y: 600 }]).ground(middle, 0).crowding > 0
+}
+
+test "a clump's end is dated by the harvest of its last stem" {
+  var garden = Garden(1, 0, [middle])
+  while garden.stem(0).stage(garden.week) != :fruiting { garden.grow() }
+  for id in 1..=3 { garden.family.mulch(id, garden.week) }
+  for _ in 0..30 { garden.grow() }
+  expect garden.clumps[0].ended == garden.stem(0).due + 1
 }
 
 test "a clump ends with its last stem" {

@@ -60,3 +60,31 @@ test "mulch gives back some of the food that grew it, and never all" (spot: Spot
 
   expect 0 < gain < 10 * milligrams_per_kg
 }
+
+// The grip on a square of roots that reach 2.2 m, worked out without the code's helpers.
+fn plain_grip(center: Spot, cell: Int) -> Int {
+  (dx, dy) = (cell % 22 * 100 + 50 - center.x, cell / 22 * 100 + 50 - center.y)
+  max(100 - 100 * (dx * dx + dy * dy) / (220 * 220), 0)
+}
+
+test "food and tiring match a model that looks at every square" (
+  seed: u8,
+  spot: Spot,
+  shifts: List<(i8, i8)>,
+) {
+  centers = [spot] + shifts.map(((x, y)) => Spot.nearest(spot.x + 3 * Int(x), spot.y + 3 * Int(y)))
+  var soil = Soil(seed)
+  for _ in 0..3 {
+    var drawn = 0, next = List<Int>()
+    for at, cell in soil.cells {
+      (own, all) = (plain_grip(spot, at), centers.sum(center => plain_grip(center, at)))
+      if own > 0 { drawn += cell.fertility * (own * own / all) }
+      rested = (cell.natural - cell.fertility) / 60
+      next.push(cell.fertility + rested - cell.fertility * min(all, 100) / 4500)
+    }
+
+    expect soil.ration(spot, RootMap(centers), 120) == max(drawn * 120 / 160, 100_000)
+    soil.weather(RootMap(centers))
+    expect soil.cells.map(cell => Int(cell.fertility)) == next
+  }
+}
