@@ -31,6 +31,35 @@ test "it comes true to the kilo, if Keza makes the choices" {
   expect forecast.loads[..28] == market.loads(later.family.bunches, 28)
 }
 
+test "in mid-game, it counts what's in the shed, and no bunch twice" {
+  var garden = with_kezas_help(opening.open(1), 0)
+  later = with_kezas_help(garden, 60)
+  for week in 0..30 {
+    expect of(garden).loads[..week + 28] == market.loads(later.family.bunches, week + 28)
+    expect tending.play(edit garden, :wait)
+  }
+}
+
+test "a prospect's gain is what the whole calendar gains, at any time" {
+  var garden = opening.open(1), tried = 0
+  for _ in 0..30 {
+    for clump in tending.waiting_clumps(garden) {
+      shoot = tending.candidates(garden, clump)[0]
+      found = prospect(garden, shoot)
+      loads = found.forecast.loads
+      others = (garden.family.bunches + found.forecast.bunches).filter(it => it.stem != shoot)
+      gain = market.totals(loads).full - market.totals(market.loads(others, loads.size)).full
+      expect found.more_full_loads == gain and 0 <= gain <= 3
+      expect tending.play(edit garden, :choose(shoot))
+      tried += 1
+    }
+
+    expect tending.play(edit garden, :wait)
+  }
+
+  expect tried >= 8
+}
+
 test "a shoot's prospect comes true once it's chosen" {
   var garden = opening.open(1)
   shoot = first_choice(garden)[each(0..3)]
@@ -52,6 +81,9 @@ test "it reaches a shoot that's moved in the week that it sprouts" {
   while garden.family.stems.size == 1 { garden.grow() }
   expect tending.play(edit garden, :transplant(1, Spot { x: 400, y: 400 }))
   expect of(garden).kg_of(1) is not none
+
+  // Its bunch is the last, and is sold before the forecast ends.
+  expect of(garden).loads.size == garden.stem(1).due + 3
 }
 
 test "no load is forecast past the end of the game" {

@@ -63,6 +63,9 @@ pub fn loads(bunches: [Bunch], end: Size) -> List<Load> {
 pub data Totals { weeks: Int, full: Int, carried: Int, brewed: Int }
 
 pub fn totals(days: [Load]) -> Totals {
+  // Only a load of the whole 25 kg scores.
+  claim result.weeks == days.size and result.full == days.count(load => load.carried == 25)
+
   Totals {
     weeks: days.size,
     full: days.count(load => load.is_full()),

@@ -10,6 +10,10 @@ test "what the bicycle can't take waits for the next week" {
   expect totals(days) == Totals { weeks: 5, full: 2, carried: 52, brewed: 0 }
 }
 
+test "a load that's a kilo short isn't full" {
+  expect totals(loads(harvests([(0, 49)]), 2)).full == 1
+}
+
 test "a glut is brewed after its third market day" {
   days = loads(harvests([(0, 45), (0, 45), (1, 10)]), 5)
   expect days.map(load => load.carried) == [25, 25, 25, 10, 0]

@@ -48,9 +48,10 @@ test "rested soil recovers" {
   expect soil.ground(here, []).richness >= 78
 }
 
-test "mulch gives back some of the food that grew it, and never all" (spot: Spot) {
-  var plain = even_soil(5000), mulched = even_soil(5000), gain = 0
-  mulched.add_mulch(spot, 10 * milligrams_per_kg)
+// How much more a clump finds in five years of rain, if mulch is put down where it stands.
+fn gain_from_mulch(take plain: Soil, spot: Spot, milligrams: Int) -> Int {
+  var mulched = copy plain, gain = 0
+  mulched.add_mulch(spot, milligrams)
   map = RootMap([spot])
   for _ in 0..260 {
     gain += mulched.ration(spot, map, 120) - plain.ration(spot, map, 120)
@@ -58,7 +59,17 @@ test "mulch gives back some of the food that grew it, and never all" (spot: Spot
     mulched.weather(map)
   }
 
-  expect 0 < gain < 10 * milligrams_per_kg
+  gain
+}
+
+test "mulch gives back some of the food that grew it, and never all" (spot: Spot) {
+  expect 0 < gain_from_mulch(even_soil(5000), spot, 10 * milligrams_per_kg) < 10 * milligrams_per_kg
+}
+
+test "that holds from a week-old shoot to a stout stem, on fresh soil or tired" {
+  milligrams = 1000 * each(50, 250, 1000, 40_000)
+  gain = gain_from_mulch(farmed(each(0, 30, 150)), Spot { x: 1050, y: 650 }, milligrams)
+  expect 0 < gain < milligrams
 }
 
 // The grip on a square of roots that reach 2.2 m, worked out without the code's helpers.
