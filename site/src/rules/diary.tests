@@ -1,4 +1,7 @@
+import random
+import ./forecast
 import ./plot { Spot }
+import ./tags
 
 test "a diary reads back, and replays to the same garden" {
   var garden = opening.open(5), diary = Diary { seed: 5 }
@@ -25,4 +28,40 @@ test "any diary at all replays to a garden whose clumps stand on their mothers" 
     expect clump.is_living() == (mother is not none)
     if mother is some(stem) { expect clump.center() == garden.stem(stem).spot }
   }
+}
+
+// A generated diary seldom names a living stem, so this picks its moves from the garden.
+fn careless_game(seed: Int) -> Playthrough {
+  var game = Playthrough(Diary { seed }), rng = random.new(seed)
+  while game.play(:wait) {
+    for _ in 0..rng.below(4) {
+      living = game.garden.stem_ids().filter(id => game.garden.stem(id).is_living())
+      if living.is_empty() { break }
+      id = living[rng.below(living.size)]
+
+      // The page asks this of each undecided stem that it shows.
+      if tending.is_undecided(game.garden, id) and rng.below(20) == 0 {
+        expect forecast.prospect(game.garden, id).kg > 0
+      }
+
+      _ = game.play(match rng.below(5) {
+        0 => :choose(id)
+        1 => :keep(id)
+        2 => :mulch(id)
+        3 => :transplant(id, Spot.nearest(rng.below(2200), rng.below(1300)))
+        else => :ask_keza(game.garden.stem(id).clump, rng.below(3) == 0)
+      })
+    }
+  }
+
+  game
+}
+
+// The claims say nothing of a call that panics, so this is what shows that the moves return.
+test "five years of careless moves never panic, and replay from their save" (seed: Int) {
+  set_time_limit(120s)
+  game = careless_game(seed)
+  expect game.garden.week == 260 and game.diary.moves.size > 300
+  expect json.try_decode<Diary>(json.encode(game.diary))?.replay() == game.garden
+  expect tags.of(game.garden.family).size == game.garden.family.stems.size
 }
