@@ -5,6 +5,7 @@ import ./clump { Clump, Step }
 import ./family
 import ./garden { Garden }
 import ./plot { Spot }
+import ./soil { RootMap }
 import ./stem { Stem }
 
 // A new clump has to be this many centimeters from every other.
@@ -160,6 +161,18 @@ pub fn play(edit garden: Garden, move: Move) -> Bool {
   claim if move != :wait {
     garden.family.bunches == old garden.family.bunches
       and every id, stem in stems { garden.family.stems[id].eaten == stem.eaten }
+  }
+
+  // In a week's wait, each living stem eats its one share.
+  claim every id, stem in stems {
+    if result
+        and move == :wait
+        and (old garden).is_sound()
+        and stem.is_living()
+        and (old garden).ration(stem.clump, RootMap((old garden).centers())) returns ration {
+      garden.family.stems[id].eaten
+        == stem.eaten + family.meal(stems, stem, old garden.week, ration)
+    }
   }
 
   // A settled stem stays so until it's harvested, unless the player mulches that very stem.
