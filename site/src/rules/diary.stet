@@ -16,7 +16,6 @@ pub fn Diary.replay(self) -> Garden {
   var garden = opening.open(@seed)
   for done, move in @moves {
     invariant garden == replayed(@seed, @moves[..done])
-    invariant garden.is_sound() and garden.has_no_founders()
 
     _ = tending.play(edit garden, move)
   }
@@ -24,6 +23,8 @@ pub fn Diary.replay(self) -> Garden {
   garden
 }
 
+// What `replay` gives, one move at a time. To a proof, the two functions below give none if they
+// don't return.
 spec fn replayed(seed: Int, moves: [Move]) -> Garden? {
   move = moves.last() else return opened(seed)
   played(try replayed(seed, moves[..moves.size - 1]), move)

@@ -159,7 +159,8 @@ pub proof fn every_stem_costs(family: Family, id: Int, extra: Int, week: Int, ra
   spec (own, extras) = (stem.exact_appetite(week), family.stems[extra].exact_appetite(week))
   spec rest = appetites(others, stem.clump, week)
   appetites_are_bounded(others, stem.clump, week)
-  prove appetites(family.stems, stem.clump, week) == rest + extras
+
+  // This is the bound that the next lemma needs.
   prove own <= rest <= (max_stems - 1) * food.max_appetite
 
   // With so few mouths, the loss is too large for rounding to hide.

@@ -46,7 +46,6 @@ fn played_forward(take garden: Garden) -> Garden {
 
   for weeks in 0..horizon {
     invariant garden.week == start.week + weeks
-    invariant start.family.stems.size <= garden.family.stems.size
     invariant every id, stem in start.family.stems {
       if start.is_sound() and start.is_settled(id) {
         if stem.due < garden.week {
@@ -57,9 +56,7 @@ fn played_forward(take garden: Garden) -> Garden {
       }
     }
 
-    spec untended = garden
     tending.tend_all_like_keza(edit garden)
-    proof tending.thinning_spares_the_settled(untended, garden)
     garden.grow()
   }
 

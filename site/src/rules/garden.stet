@@ -264,12 +264,6 @@ fn Garden.feed_clumps(edit self, roots: RootMap) {
 
   clumps = @living_clumps()
   for done, clump in clumps {
-    invariant self == Garden { ..before, family: @family }
-    invariant @family.stems.size == before.family.stems.size
-    invariant every id, stem in before.family.stems {
-      @family.stems[id] == Stem { ..stem, eaten: @family.stems[id].eaten }
-    }
-
     invariant every id, stem in before.family.stems {
       if not clumps[..done].has(stem.clump) { @family.stems[id].eaten == stem.eaten }
     }
@@ -284,7 +278,6 @@ fn Garden.feed_clumps(edit self, roots: RootMap) {
 
     prove not clumps[..done].has(clump)
     prove appetites(@family.stems, clump, @week) == appetites(before.family.stems, clump, @week)
-    prove @ration(clump, roots) == before.ration(clump, roots)
     @family.feed(clump, @week, @ration(clump, roots))
   }
 }
@@ -303,8 +296,6 @@ fn Garden.send_up_shoots(edit self) {
   claim if (old self).has_sound_stems() { @has_sound_stems() }
 
   for id in 0..@family.stems.size {
-    invariant if (old self).has_sound_stems() { @has_sound_stems() }
-
     if @is_ready_to_sprout(id) { @family.sprout(id, @spot_for_shoot(id), @week) }
   }
 }

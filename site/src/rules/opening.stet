@@ -24,6 +24,8 @@ pub fn open(seed: Int) -> Garden {
   var garden = Garden(seed, -2 * calendar.weeks_in_year, spots)
   while garden.week < 0 {
     invariant garden.week <= 0 and garden.is_sound()
+
+    // Each founder is due before the game begins, and a sound garden has no stem that's overdue.
     invariant every stem in garden.family.stems { stem.parent is not none or stem.due < 0 }
 
     garden.grow()

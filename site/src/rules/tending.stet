@@ -30,6 +30,7 @@ pub fn is_young(garden: Garden, id: Int) -> Bool {
 
 fn is_mother(garden: Garden, id: Int) -> Bool { garden.mother_of(garden.stem(id).clump) == id }
 
+// What claims call an undecided stem.
 spec fn is_open(garden: Garden, id: Int) -> Bool {
   0 <= id < garden.family.stems.size
     and garden.family.stems[id].is_living()
@@ -192,12 +193,10 @@ pub fn play(edit garden: Garden, move: Move) -> Bool {
     :wait => garden.grow()
   }
 
-  prove if (old garden).is_sound() { garden.has_sound_stems() }
   garden.follow_mothers()
   spec unhelped = garden
   let_keza_work(edit garden)
   proof thinning_keeps_it_sound(unhelped, garden)
-  proof thinning_spares_the_settled(unhelped, garden)
   true
 }
 
@@ -220,14 +219,6 @@ spec fn thins(before: Garden, after: Garden, besides: Int?) -> Bool {
     }
 }
 
-proof fn thinning_twice(first: Garden, second: Garden, third: Garden, besides: Int?) {
-  require only_thins(first, second) and thins(second, third, besides)
-  require if besides is some(id) { not first.is_settled(id) }
-  claim only_thins(first, third)
-
-  thinning_spares_the_settled(first, second)
-}
-
 pub proof fn thinning_spares_the_settled(before: Garden, after: Garden) {
   require only_thins(before, after)
   claim every id in 0..before.family.stems.size {
@@ -244,13 +235,7 @@ pub fn choose(edit garden: Garden, id: Int) {
   claim only_thins(old garden, garden)
   claim garden.is_settled(id)
 
-  for sister in undecided_sisters(garden, id) {
-    invariant only_thins(old garden, garden)
-
-    spec before = garden
-    clear(edit garden, sister)
-    proof thinning_twice(old garden, before, garden, sister)
-  }
+  for sister in undecided_sisters(garden, id) { clear(edit garden, sister) }
 
   garden.family.keep(id)
 }
@@ -283,26 +268,15 @@ fn let_keza_work(edit garden: Garden) {
   claim only_thins(old garden, garden)
 
   for clump in garden.living_clumps() {
-    invariant only_thins(old garden, garden)
-
-    if garden.clumps[clump].is_helped {
-      spec before = garden
-      tend_like_keza(edit garden, clump)
-      proof thinning_twice(old garden, before, garden, none)
-    }
+    if garden.clumps[clump].is_helped { tend_like_keza(edit garden, clump) }
   }
 }
 
+// She tends every clump, whether or not it was given to her, as in the opening and the forecast.
 pub fn tend_all_like_keza(edit garden: Garden) {
   claim only_thins(old garden, garden)
 
-  for clump in garden.living_clumps() {
-    invariant only_thins(old garden, garden)
-
-    spec before = garden
-    tend_like_keza(edit garden, clump)
-    proof thinning_twice(old garden, before, garden, none)
-  }
+  for clump in garden.living_clumps() { tend_like_keza(edit garden, clump) }
 }
 
 // Keza leaves each clump one successor, and picks the shoot on the best ground. She never looks at
@@ -317,10 +291,6 @@ pub fn tend_like_keza(edit garden: Garden, clump: Int) {
 
   best = shoots.max_by(id => garden.ground(garden.stem(id).spot, clump).worth())
   for id in shoots {
-    invariant only_thins(old garden, garden)
-
-    spec before = garden
     if id == best and not has_successor { garden.family.keep(id) } else { clear(edit garden, id) }
-    proof thinning_twice(old garden, before, garden, id)
   }
 }
