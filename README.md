@@ -27,48 +27,80 @@ tried only in Chromium.
 
 These are a game's numbers, and real bananas are slower.
 
-- A stem sends up three shoots, flowers at 32 weeks and is harvested at 52. Food changes the weight
-  of its bunch, up to 56 kg, and never the date. A shoot that's left undecided goes on growing.
+- A stem sends up three shoots if there's room, flowers at 32 weeks and is harvested at 52. Food changes
+  the weight of its bunch, up to 56 kg, and never the date. A shoot that's left undecided goes on growing.
 - A clump stands where its eldest stem does, and has room for nine. Its food depends on the soil
   within 2.2 m, its neighbors' roots and the season. Roots tire the soil, and rest and mulch restore it.
-- A shoot can be moved until it's 16 weeks old, to a spot at least 2 m from every clump. It fruits
-  six weeks late, and its roots take thirty weeks to spread. A stem that has flowered can't be mulched.
+- A shoot can be moved until it's 16 weeks old, unless it leads its clump, to a spot at least 2 m from
+  every living clump. It fruits six weeks late, and its roots take thirty weeks to spread. A stem that
+  has flowered can't be mulched.
 - Fruit keeps for three market days, and the ripest is loaded first. The rest is brewed as beer.
 - The forecast plays the garden forward with Keza making the open choices, so other choices can
   change its weights.
 
 ## The rules, and what's proved
 
-The proofs cover calls that return, so they say nothing of numbers so large that they overflow.
+The proofs cover calls that return, so they say nothing of a panic, or of numbers so large that they
+overflow. That a move never panics is only tested, with whole games of random moves. No proof says
+what the page draws.
 
 **No stem yields more than one bunch.** It's proved that no two bunches come from the same stem,
-that a stem which has yielded is dead and stays dead, and that a harvest takes a bunch from each
-living stem that's due and touches no other.
+that a stem which has yielded is dead and stays dead, and that each harvested stem has its bunch. A
+week harvests each living stem that's due and no other, and no stem is ever overdue. The bunch's
+weight is only tested.
 
-**A clump divides its food by size and stage, so extra shoots always cost.** It's proved that
-feeding a clump gives each of its living stems its appetite's fraction of the food, rounded down to
-a milligram, and gives other stems nothing. The shares lose under a milligram each. A larger or
-later stem is never less hungry. Of the same food, every stem would get strictly more if any other
-in its clump were gone. How much food the soil gives, that each clump is fed once a week, and that
-mulch returns less than a shoot ate are only tested.
+**A clump divides its food by size and stage, so extra shoots always cost.** It's proved that:
+
+- Each week, every living stem eats its appetite's fraction of its clump's food, once, rounded down
+  to a milligram. No other move changes what a stem has eaten, and a new shoot has eaten nothing.
+- Appetite is 2, 3 or 4 by stage, times 8 more than the stem's kilos, counting no more than 100. So a
+  stem that's as large and as far along as another is never less hungry.
+- A clump's food is what its ground gives, for the season and the strength of its roots. On the same
+  ground, it's the same whatever stems the clump has.
+- So each stem eats strictly less in a week than it would if any other in its clump were gone. That
+  compares two clumps on the same spot and soil. Mulching also feeds the soil, and mulching the eldest
+  moves the clump.
+
+How much the ground gives and how it tires are tested against a plain model, and the figures for the
+seasons and for new roots by examples. That mulch returns less than a shoot ate is tested from 50 g
+to 40 kg. For a shoot of some 20 g or less, the soil's rounding can return a few grams more.
 
 **Every shoot traces back to exactly one parent.** It's proved that every stem but the founders
 has one parent, which came before it and never changes, even when the shoot is moved, and that a
-traced line follows those parents to a founder. It's only tested that the founders are gone before
-the game begins.
+traced line follows those parents to a founder. The founders are all gone before the game begins.
+
+**A clump stands on its eldest stem, and leaves nothing when it dies.** It's proved that after every
+move, each living stem is in a living clump of at most nine, and each living clump stands where its
+eldest stem does. A clump that has died out isn't counted among those whose roots share and tire the
+soil, and it blocks no planting.
+
+**Keza and Choose spare a settled stem,** which is one that was kept, has flowered or leads its clump.
+It's proved that such a stem lives until its harvest unless the player mulches that very stem, and
+that the forecast has a bunch for it in the week that it's due. Which undecided shoots they clear,
+which one Keza keeps, and the forecast's weights and loads are only tested.
+
+**A move is taken just when the rules allow it.** That's proved, and so is that a refused move changes
+nothing. Keeping, mulching, moving and sprouting are each proved to change only their own part of a
+stem. Where a new clump is planted, and where the mulch goes, are only tested.
+
+**The garden is always what its diary replays to.** The page keeps the two in one value, for which
+that's proved, whatever a handler does. It's also proved that a diary reads back from its JSON. That
+the page saves after each move, Undo, and following another tab are only tested.
 
 **The market loses nothing.** It's proved that the bicycle is never overloaded, that it never goes
-short while there's fruit in the shed, and that each kilo that's cut is carried, brewed or still
-there. The three days that fruit keeps are tested against a plain model.
+short while there's fruit in the shed, that each kilo that's cut is carried, brewed or still there,
+and that only a load of 25 kg counts as full. The three days that fruit keeps are tested against a
+plain model.
 
-Everything else is only tested: the ages of each stage, a bunch's weight, the soil, where and when
-shoots come up, which moves are allowed, Keza, the forecast, saving, Undo, and all that the page shows.
+Everything else is only tested, such as where and when shoots come up, the calendar, the tags, and
+all that the page shows. A function's plain `require` lines and a type's `where` are checked as the
+game runs, wherever they aren't proved.
 
 ## The code
 
 | Where | What it has |
 |-|-|
-| site/src/rules/ | The game, with no vars or views. family.stet keeps the three rules, and market.stet the loads |
+| site/src/rules/ | The game, with no vars or views. family.stet keeps the three rules, garden.stet the week, tending.stet the moves, diary.stet the saved game, and market.stet the loads |
 | site/src/*.stet | The page's state: the game, the selection, a move in progress and the forecasts |
 | site/src/views/ | What's drawn, each with its own styles |
 
