@@ -53,7 +53,7 @@ weight is only tested.
 
 - Each week, every living stem eats its appetite's fraction of its clump's food, once, rounded down
   to a milligram. No other move changes what a stem has eaten, and a new shoot has eaten nothing.
-- Appetite is 2, 3 or 4 by stage, times 8 more than the stem's kilos, counting no more than 100. So a
+- Appetite is 2, 3 or 4 by stage, times the stem's kilos plus 8, and that sum stops at 100. So a
   stem that's as large and as far along as another is never less hungry.
 - A clump's food is what its ground gives, for the season and the strength of its roots. On the same
   ground, it's the same whatever stems the clump has.
@@ -80,8 +80,8 @@ that the forecast has a bunch for it in the week that it's due. Which undecided 
 which one Keza keeps, and the forecast's weights and loads are only tested.
 
 **A move is taken just when the rules allow it.** That's proved, and so is that a refused move changes
-nothing. Keeping, mulching, moving and sprouting are each proved to change only their own part of a
-stem. Where a new clump is planted, and where the mulch goes, are only tested.
+nothing. The steps that keep, mulch, move and sprout a stem are each proved to change nothing else in
+any stem. That a move takes the right steps, with the right spot and the right mulch, is only tested.
 
 **The garden is always what its diary replays to.** The page keeps the two in one value, for which
 that's proved, whatever a handler does. It's also proved that a diary reads back from its JSON. That
