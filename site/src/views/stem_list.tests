@@ -99,3 +99,16 @@ test "a shoot's direction is from its own parent, even while its grandmother lea
   ways = tab.texts(css(".shoot-card .ground")).map(line => Text(line.split_text(" · ")[1]))
   expect ways == ["north-west", "south", "north-east"]
 }
+
+// Beside 6A, Igicu's 6B would fill one load and leave another short. 6C would only leave one short.
+test "a card counts the loads that its shoot would take from the other stems" {
+  (at, tag, change, words) = each((0, "6B", 0, "no gain"), (1, "6C", -1, "−1 full load"))
+  tab = open_tab("/")
+  tab.click("Igicu, waiting for a choice")
+  tab.click("Keep 6A")
+  full = tab.count(css(".year-ahead .carried.full"))
+  verdict = tab.texts(css(".verdict"))[at]
+  tab.click("Choose {tag}")
+  expect tab.count(css(".year-ahead .carried.full")) == full + change
+  expect verdict == words
+}
