@@ -1,3 +1,4 @@
+import random
 import ./clump { Clump, Step }
 import ./opening
 import ./plot { Spot }
@@ -105,4 +106,22 @@ test "a bunch that lands in a glut fills nothing, and goes to beer" {
 
   found = prospect(garden, 3)
   expect found.more_full_loads == 0 and found.more_brewed == found.kg
+}
+
+test "a prospect is the change that choosing it makes to the forecast" (seed: u8, weeks: u8) {
+  set_time_limit(120s)
+  var garden = opening.open(seed), rng = random.new(seed)
+  for _ in 0..Int(weeks) { expect tending.play(edit garden, :wait) }
+
+  // Each shoot is kept after its turn, so the later ones are rivals of an heir.
+  for shoot in garden.family.living_in(rng.below(11)) {
+    if not tending.is_undecided(garden, shoot) { continue }
+    var chosen = copy garden
+    expect tending.play(edit chosen, :choose(shoot))
+    (before, after) = (market.totals(of(garden).loads), market.totals(of(chosen).loads))
+    found = prospect(garden, shoot)
+    expect found.more_full_loads == after.full - before.full
+    expect found.more_brewed == after.brewed - before.brewed
+    expect tending.play(edit garden, :keep(shoot))
+  }
 }
