@@ -14,7 +14,7 @@ pub live undecided = game.garden.family.living_in(selection.clump)
 pub live prospects = if game.is_growing {
   List<Prospect>()
 } else {
-  @undecided.map(id => forecast.prospect(game.garden, id))
+  @undecided.map(id => forecast.prospect(game.garden, id, @forecast))
 }
 
 pub live preview = @prospects.first_where(it => it.stem == selection.stem)

@@ -41,7 +41,7 @@ fn careless_game(seed: Int) -> Playthrough {
 
       // The page asks this of each undecided stem that it shows.
       if tending.is_undecided(game.garden, id) and rng.below(20) == 0 {
-        expect forecast.prospect(game.garden, id).kg > 0
+        expect forecast.prospect(game.garden, id, forecast.of(game.garden)).kg > 0
       }
 
       _ = game.play(match rng.below(5) {

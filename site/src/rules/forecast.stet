@@ -69,11 +69,19 @@ pub fn Forecast.kg_of(self, stem: Int) -> Int? {
   @bunches.first_where(bunch => bunch.stem == stem).map(bunch => Int(bunch.kg))
 }
 
-// What would come of choosing one shoot.
-pub data Prospect { stem: Int, kg: Int, forecast: Forecast, more_full_loads: Int, more_brewed: Int }
+// What would come of choosing one shoot. Each gain is less what the shoot would take from the other
+// bunches, so it can be negative.
+pub data Prospect {
+  stem: Int,
+  kg: Int,
+  forecast: Forecast,
+  more_full_loads: Int,
+  more_carried: Int,
+  more_brewed: Int,
+}
 
-// It compares the market with this bunch and without it, and leaves all else the same.
-pub fn prospect(take garden: Garden, stem: Int) -> Prospect {
+// `current` is the forecast of the garden as it stands, which all of its prospects share.
+pub fn prospect(take garden: Garden, stem: Int, current: Forecast) -> Prospect {
   claim if garden.is_sound() { result.forecast.has_bunch(stem, garden.stem(stem).due) }
 
   tending.choose(edit garden, stem)
@@ -82,14 +90,13 @@ pub fn prospect(take garden: Garden, stem: Int) -> Prospect {
 
   // So the panic below is never reached in a game.
   prove if (old garden).is_sound() { forecast.kg_of(stem) is not none }
-  others = garden.family.bunches + forecast.bunches.filter(bunch => bunch.stem != stem)
-  without = market.totals(market.loads(others, forecast.loads.size))
-  with_it = market.totals(forecast.loads)
+  (before, after) = (market.totals(current.loads), market.totals(forecast.loads))
   Prospect {
     stem,
     kg: forecast.kg_of(stem) else panic("a stem that's kept is sure to fruit"),
     forecast,
-    more_full_loads: with_it.full - without.full,
-    more_brewed: with_it.brewed - without.brewed,
+    more_full_loads: after.full - before.full,
+    more_carried: after.carried - before.carried,
+    more_brewed: after.brewed - before.brewed,
   }
 }

@@ -46,12 +46,14 @@ test "a prospect's gain is what the whole calendar gains, at any time" {
   for _ in 0..30 {
     for clump in tending.waiting_clumps(garden) {
       shoot = tending.candidates(garden, clump)[0]
-      found = prospect(garden, shoot)
-      loads = found.forecast.loads
-      others = (garden.family.bunches + found.forecast.bunches).filter(it => it.stem != shoot)
-      gain = market.totals(loads).full - market.totals(market.loads(others, loads.size)).full
-      expect found.more_full_loads == gain and 0 <= gain <= 3
+      found = prospect(garden, shoot, of(garden))
+      before = market.totals(of(garden).loads)
       expect tending.play(edit garden, :choose(shoot))
+      gain = market.totals(of(garden).loads).full - before.full
+
+      // The very first shoot bears 20 kg, and thins its mother's bunch from 26 kg to 21.
+      expect found.more_full_loads == gain
+      expect if tried == 0 { gain == -1 } else { 0 <= gain <= 3 }
       tried += 1
     }
 
@@ -64,7 +66,7 @@ test "a prospect's gain is what the whole calendar gains, at any time" {
 test "a shoot's prospect comes true once it's chosen" {
   var garden = opening.open(1)
   shoot = first_choice(garden)[each(0..3)]
-  kg = prospect(garden, shoot).kg
+  kg = prospect(garden, shoot, of(garden)).kg
   expect tending.play(edit garden, :choose(shoot))
   bunch = Bunch { stem: shoot, week: garden.stem(shoot).due, kg }
   expect with_kezas_help(garden, horizon).family.bunches.has(bunch)
@@ -73,7 +75,7 @@ test "a shoot's prospect comes true once it's chosen" {
 test "a bunch from a clump with no neighbors fills two loads, and none of it is brewed" {
   var garden = Garden(7, 0, [Spot { x: 1000, y: 600 }])
   while tending.waiting_clumps(garden).is_empty() { garden.grow() }
-  found = prospect(garden, 3)
+  found = prospect(garden, 3, of(garden))
   expect 50 <= found.kg <= 56 and found.more_full_loads == 2 and found.more_brewed == 0
 }
 
@@ -104,7 +106,7 @@ test "a bunch that lands in a glut fills nothing, and goes to beer" {
     garden.clumps.push(Clump { planted: Step { week: garden.week, spot } })
   }
 
-  found = prospect(garden, 3)
+  found = prospect(garden, 3, of(garden))
   expect found.more_full_loads == 0 and found.more_brewed == found.kg
 }
 
@@ -119,8 +121,9 @@ test "a prospect is the change that choosing it makes to the forecast" (seed: u8
     var chosen = copy garden
     expect tending.play(edit chosen, :choose(shoot))
     (before, after) = (market.totals(of(garden).loads), market.totals(of(chosen).loads))
-    found = prospect(garden, shoot)
+    found = prospect(garden, shoot, of(garden))
     expect found.more_full_loads == after.full - before.full
+    expect found.more_carried == after.carried - before.carried
     expect found.more_brewed == after.brewed - before.brewed
     expect tending.play(edit garden, :keep(shoot))
   }

@@ -37,5 +37,5 @@ li { margin: 0; align-items: center; gap: 0.25rem 0.6rem }
 
 .verdict { margin-inline-start: auto; font-size: 0.8rem; color: var(--muted-foreground) }
 .verdict.good { font-weight: 650; color: var(--success) }
-.verdict.glut { color: var(--beer) }
+.verdict:is(.glut, .loss) { color: var(--beer) }
 .weight { white-space: nowrap }

@@ -89,10 +89,16 @@ view Verdict(prospect: Prospect) {
     <span class="verdict good">
       "+{prospect.more_full_loads.with_noun("full load", "full loads")}"
     </span>
+  } else if prospect.more_full_loads < 0 {
+    <span class="verdict loss">
+      "−{prospect.more_full_loads.abs().with_noun("full load", "full loads")}"
+    </span>
   } else if prospect.more_brewed > 0 {
     <span class="verdict glut">"{prospect.more_brewed} kg to beer"</span>
-  } else {
+  } else if prospect.more_carried > 0 {
     <span class="verdict">"part of a load"</span>
+  } else {
+    <span class="verdict">"no gain"</span>
   }
 }
 

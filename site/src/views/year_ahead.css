@@ -13,6 +13,7 @@ svg { display: block; width: 100% }
 .legend i { display: inline-block; width: 0.7em; height: 0.9em; margin-inline-end: 0.4em; border-radius: 2px }
 
 .gained { fill: var(--banana) }
+.lost { fill: var(--card); stroke: var(--beer); stroke-dasharray: 2 1.5 }
 .legend .dot { height: 0.7em; border: 2px solid var(--leaf); border-radius: 50%; background: #fff }
 .past { opacity: 0.45 }
 .season { fill: #e3b15c }

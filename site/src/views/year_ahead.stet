@@ -44,7 +44,7 @@ pub view Legend() {
 }
 
 view Week(week: Int, load: Load) {
-  live with_shoot = outlook.preview?.forecast.loads[week].carried else 0
+  live with_shoot = outlook.preview?.forecast.loads[week].carried else load.carried
   live brewed = outlook.preview?.forecast.loads[week].brewed else load.brewed
 
   <g
@@ -56,6 +56,9 @@ view Week(week: Int, load: Load) {
     <Bar class="hollow" kg={full_load_kg}/>
     if @with_shoot > load.carried { <Bar class="gained" kg={@with_shoot}/> }
     <Bar class={if load.is_full() { "carried full" } else { "carried short" }} kg={load.carried}/>
+    if @with_shoot < load.carried {
+      <Bar class="lost" kg={load.carried - @with_shoot} above={@with_shoot}/>
+    }
     if @brewed > 0 {
       height = min(2 + @brewed / 3, 12)
       <rect
@@ -79,10 +82,10 @@ view Week(week: Int, load: Load) {
   </g>
 }
 
-view Bar(kg: Int, ...rect) {
+view Bar(kg: Int, above: Int = 0, ...rect) {
   <rect
     x="1"
-    y={floor - kg * pixels_per_kg}
+    y={floor - (above + kg) * pixels_per_kg}
     width={column - 2}
     height={kg * pixels_per_kg}
     rx="2"

@@ -40,3 +40,16 @@ test "pointing at a card shows its bunch in the calendar, and choosing it puts i
   expect tab.attribute(css(".week:nth-of-type(45)"), "data-tip")
     == "11 Nov, year 1: 25 kg to market. Imvura gives 45 kg."
 }
+
+test "pointing at a second heir shows what each week would lose, as well as gain" {
+  tab = open_tab("/")
+  tab.click("Keep 6A")
+  tab.hover("Choose 6C")
+  expect tab.count(css(".week .lost")) > 0
+  shown = List.filled_by(59, week => {
+    max(bar_kg(tab, week, "carried"), bar_kg(tab, week, "gained")) - bar_kg(tab, week, "lost")
+  })
+
+  tab.click("Choose 6C")
+  expect List.filled_by(59, week => bar_kg(tab, week, "carried")) == shown
+}
