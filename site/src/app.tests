@@ -70,6 +70,15 @@ test "a key that's held down chooses in only one clump" {
   expect tab.count(css(".marker.waiting")) == 2
 }
 
+test "holding G down stops at the next choice, as a tap does" {
+  tab = open_tab("/")
+  tab.key_down("g")
+  for _ in 0..10 { tab.key_repeat("g") }
+  tab.key_up("g")
+  wait(5s)
+  expect text_of(tab, "#date") == "14 Jan, year 1 of 5"
+}
+
 test "every picture fits a phone" {
   set_time_limit(120s)
   tab = open_tab("/")

@@ -57,6 +57,15 @@ test "the keyboard can plant too" {
   expect place_of(other, "Inyange") == [start[0] - 15.0, start[1]]
 }
 
+test "holding Enter down on Move doesn't plant the shoot too" {
+  tab = open_tab("/")
+  tab.focus("Move 6A")
+  tab.key_down("enter")
+  tab.key_repeat("enter")
+  tab.key_up("enter")
+  expect tab.count(css(".marker")) == 11 and tab.is_visible("Plant here")
+}
+
 test "a move is dropped by Cancel, or by doing anything else" {
   tab = open_tab("/")
   tab.click("Move 6A")
