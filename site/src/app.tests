@@ -79,6 +79,26 @@ test "holding G down stops at the next choice, as a tap does" {
   expect text_of(tab, "#date") == "14 Jan, year 1 of 5"
 }
 
+// Only the keys that step, such as W, N and the arrows, are meant to repeat.
+test "a key that decides something does the same whether it's tapped or held" {
+  set_time_limit(180s)
+  on_card = ["Choose 6A", "Keep 6A", "Move 6A", "Mulch 6A"].map(button => (button, "enter"))
+  anywhere = ["a", "b", "c", "g", "escape"].map(key => ("Next clump", key))
+  toggles = ["Grow on", "Give her all"].map(button => (button, "enter"))
+  (control, key) = each(on_card + anywhere + toggles)
+  outcomes = [0, 3].map(repeats => {
+    tab = open_tab("/", browser: "with {repeats} repeats")
+    tab.focus(control)
+    tab.key_down(key)
+    for _ in 0..repeats { tab.key_repeat(key) }
+    tab.key_up(key)
+    wait(2s)
+    (tab.stored(:local, "garden"), text_of(tab, "aside h2, #grow, .planting-bar"))
+  })
+
+  expect outcomes[0] == outcomes[1]
+}
+
 test "every picture fits a phone" {
   set_time_limit(120s)
   tab = open_tab("/")
