@@ -28,11 +28,12 @@ fn choices() -> List<Command<Action>> {
   })
 }
 
-// A letter that's held down would otherwise go on to choose in the next clump too.
+// A key that's held down would otherwise go on to choose in the next clump too, or grow on past the
+// next choice.
 pub fn run(action: Action, is_repeat: Bool) {
   match action {
     :choose(stem) => if not is_repeat { game.play(:choose(stem)) }
-    :grow => game.start_or_stop_growing()
+    :grow => if not is_repeat { game.start_or_stop_growing() }
     :one_week => game.play(:wait)
     :next => selection.step(true)
     :previous => selection.step(false)

@@ -34,7 +34,7 @@ pub view PlantingLayer(plan: Plan) {
     on.keydown.down.prevent={planting.nudge(:south)}
     on.keydown.left.prevent={planting.nudge(:west)}
     on.keydown.right.prevent={planting.nudge(:east)}
-    on.keydown.enter.prevent={planting.plant()}
+    on.keydown.enter.prevent={if not event.repeat { planting.plant() }}
   >
     <g transform={camera.on_the_ground}>
       <g class="taken" clip-path="url(#plot-edge)">
