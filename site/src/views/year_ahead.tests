@@ -1,4 +1,4 @@
-import test_tabs { BrowserTab, css, open_tab }
+import test_tabs { BrowserTab, css, open_tab, wait }
 import ../helpers { garden_after, kezas_help, weeks }
 import ../rules/market
 
@@ -52,4 +52,13 @@ test "pointing at a second heir shows what each week would lose, as well as gain
 
   tab.click("Choose 6C")
   expect List.filled_by(59, week => bar_kg(tab, week, "carried")) == shown
+}
+
+test "the keyboard can read a week's date, load and bunches" {
+  tab = open_tab("/")
+  tab.focus("Agaseke")
+  for key in ["tab", "right", "right"] { tab.press(key) }
+  wait(1s)
+  expect tab.texts(css("[role=tooltip]"))
+    == ["21 Jan, year 1: 25 kg to market. Ingoma gives 41 kg."]
 }
