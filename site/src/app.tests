@@ -1,5 +1,5 @@
-import test_tabs { css, open_tab, wait }
-import ./helpers { garden_after, text_of, weeks }
+import test_tabs { BrowserTab, css, open_tab, wait }
+import ./helpers { garden_after, open_after, text_of, weeks }
 
 with test_tabs
 
@@ -97,6 +97,28 @@ test "a key that decides something does the same whether it's tapped or held" {
   })
 
   expect outcomes[0] == outcomes[1]
+}
+
+fn focused_tip(tab: BrowserTab) -> Text? {
+  if tab.count(css("[data-tip]:focus")) == 0 { return none }
+  "{tab.name_of(css(":focus"))}: {try tab.attribute(css(":focus"), "data-tip")}"
+}
+
+test "Tab and the right arrow reach everything that has a tooltip" {
+  set_time_limit(240s)
+  tab = open_after(weeks(55))
+  tab.click(each("Hillside", "Wanderings", "Market loads", "Families"))
+  tab.focus("How to play")
+  var reached = Set<Text>()
+  while not tab.is_focused("Give her all") {
+    tab.press("tab")
+    while focused_tip(tab) is some(tip) and not reached.has(tip) {
+      reached.add(tip)
+      tab.press("right")
+    }
+  }
+
+  expect reached.size == tab.count(css("[data-tip]"))
 }
 
 test "every picture fits a phone" {
