@@ -51,6 +51,8 @@ main > * { min-width: 0 }
 :is(rect, i).short { fill: var(--short); background: var(--short) }
 .beer { fill: var(--beer); background: var(--beer) }
 .cut { fill: #fff }
+g[data-tip]:focus { outline: none }
+g[data-tip]:focus-visible > rect:first-child { stroke: var(--foreground); stroke-width: 4 }
 
 /* A narrow window gets one column, which scrolls. */
 @media (width < 60rem) {

@@ -99,26 +99,30 @@ test "a key that decides something does the same whether it's tapped or held" {
   expect outcomes[0] == outcomes[1]
 }
 
-fn focused_tip(tab: BrowserTab) -> Text? {
-  if tab.count(css("[data-tip]:focus")) == 0 { return none }
+fn focused_tip(tab: BrowserTab, region: Str) -> Text? {
+  if tab.count(css("{region} [data-tip]:focus")) == 0 { return none }
   "{tab.name_of(css(":focus"))}: {try tab.attribute(css(":focus"), "data-tip")}"
 }
 
 test "Tab and the right arrow reach everything that has a tooltip" {
   set_time_limit(240s)
+  pictures = ["Hillside", "Wanderings", "Market loads", "Families"]
+  (picture, region) =
+    each(pictures.map(it => (it, ".pictures")) + [("Hillside", ":is(header, .year-ahead, aside)")])
   tab = open_after(weeks(55))
-  tab.click(each("Hillside", "Wanderings", "Market loads", "Families"))
+  tab.click(picture)
+  tips = tab.count(css("{region} [data-tip]"))
   tab.focus("How to play")
   var reached = Set<Text>()
-  while not tab.is_focused("Give her all") {
+  while reached.size < tips and not tab.is_focused("Give her all") {
     tab.press("tab")
-    while focused_tip(tab) is some(tip) and not reached.has(tip) {
+    while focused_tip(tab, region) is some(tip) and not reached.has(tip) {
       reached.add(tip)
       tab.press("right")
     }
   }
 
-  expect reached.size == tab.count(css("[data-tip]"))
+  expect reached.size == tips
 }
 
 test "every picture fits a phone" {

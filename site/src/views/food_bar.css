@@ -16,3 +16,4 @@ li {
 }
 li.fruiting { background: #8a2450 }
 li.undecided { background: var(--banana); color: #2b1d05 }
+li:focus-visible { outline: 2px solid currentColor; outline-offset: -3px }

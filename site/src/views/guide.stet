@@ -41,6 +41,7 @@ pub view Guide(on.close) {
     <details>
       <summary>"Keyboard shortcuts"</summary>
       <shortcuts.Sheet commands={commands.all}/>
+      <p>"In a calendar or the food bar, the left and right arrows go from one bar to the next."</p>
     </details>
     <button class="primary" on.click={on.close()}>"Back to the garden"</button>
   </dialog.Dialog>

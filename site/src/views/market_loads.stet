@@ -2,6 +2,7 @@
 import ../game
 import ../rules/calendar { weeks_in_year }
 import ../rules/market { Load, full_load_kg }
+import ./bar_keys
 import ./year_ahead { Legend }
 
 const column = 13
@@ -39,7 +40,7 @@ view Year(first: Int) {
   </p>
   <svg
     viewBox="0 0 {weeks_in_year * column} {bar_height + 7}"
-    role="img"
+    role="group"
     aria-label="The loads of year {calendar.year(first)}"
   >
     for at in 0..weeks_in_year {
@@ -53,8 +54,16 @@ view Year(first: Int) {
 
 view Ride(week: Int, load: Load) {
   live height = load.carried * bar_height / full_load_kg
+  live words = year_ahead.describe(week, load)
 
-  <g data-tip={year_ahead.describe(week, load)}>
+  <g
+    class="ride"
+    role="img"
+    aria-label={@words}
+    data-tip={@words}
+    tabindex={bar_keys.tab_index(week)}
+    on.keydown={bar_keys.press(event, ".market-loads .ride", week, game.loads.size)}
+  >
     <rect class="played" width={column - 2} height={bar_height} rx="2"/>
     <rect
       class={if load.is_full() { "carried full" } else { "carried short" }}

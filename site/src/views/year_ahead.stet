@@ -5,6 +5,7 @@ import ../rules/calendar
 import ../rules/clump
 import ../rules/market { Load, full_load_kg }
 import ../selection
+import ./bar_keys
 
 const weeks_behind = 3
 const weeks_shown = 62
@@ -16,16 +17,22 @@ fn left_of(week: Int) -> Int { (week - game.garden.week + weeks_behind) * column
 
 pub view YearAhead() {
   live loads = outlook.forecast.loads
-  live first = game.garden.week - weeks_behind
+  live first = max(game.garden.week - weeks_behind, 0)
+  live end = min(game.garden.week - weeks_behind + weeks_shown, @loads.size)
 
   <section class="year-ahead">
     <header>
       <h2>"The year ahead"</h2>
       <Legend/>
     </header>
-    <svg viewBox="0 0 {weeks_shown * column} 140" role="img" aria-label="Loads in the year ahead">
-      for week in max(@first, 0)..min(@first + weeks_shown, @loads.size) {
-        <Week week={week} load={@loads[week]}/>
+    <svg viewBox="0 0 {weeks_shown * column} 140" role="group" aria-label="Loads in the year ahead">
+      for week in @first..@end {
+        <Week
+          week={week}
+          load={@loads[week]}
+          tabindex={bar_keys.tab_index(week - @first)}
+          on.keydown={bar_keys.press(event, ".year-ahead .week", week - @first, @end - @first)}
+        />
       }
       <path class="now" d="M{left_of(game.garden.week)} 30V{floor + 8}"/>
       <text class="now-label" x={left_of(game.garden.week)} y="24">"now"</text>
@@ -43,7 +50,8 @@ pub view Legend() {
   </ul>
 }
 
-view Week(week: Int, load: Load) {
+view Week(week: Int, load: Load, ...g) {
+  live words = describe(week, load)
   live with_shoot = outlook.preview?.forecast.loads[week].carried else load.carried
   live brewed = outlook.preview?.forecast.loads[week].brewed else load.brewed
 
@@ -51,7 +59,10 @@ view Week(week: Int, load: Load) {
     class="week"
     class.past={week < game.garden.week}
     transform="translate({left_of(week)} 0)"
-    data-tip={describe(week, load)}
+    role="img"
+    aria-label={@words}
+    data-tip={@words}
+    ...
   >
     <Bar class="hollow" kg={full_load_kg}/>
     if @with_shoot > load.carried { <Bar class="gained" kg={@with_shoot}/> }
