@@ -6,6 +6,7 @@ import ../game
 import ../rules/calendar
 import ../rules/market { full_load_kg }
 import ../rules/stem { moving_setback }
+import ../rules/tending
 
 pub view Guide(on.close) {
   <dialog.Dialog class="guide" aria-label="How to play" on.close={on.close()}>
@@ -64,9 +65,17 @@ fn hint() -> Text? {
     "A yellow name is a clump that's waiting. Look for a shoot that fills a gap in the year ahead."
   } else if garden.week < 26 and not has_planted {
     "These clumps are too few to fill every load. Before you choose, move a spare shoot to open ground."
-  } else if calendar.last_week - 34 <= garden.week < calendar.last_week - 26 {
+  } else if calendar.last_week - 34 <= garden.week < calendar.last_week - 26
+      and not can_still_choose() {
     "A shoot that's chosen now will fruit after the last market. Keza can see out the year for you."
   } else {
     none
   }
+}
+
+// Whether a shoot that's undecided would fruit in time for the last market.
+fn can_still_choose() -> Bool {
+  garden = game.garden
+  garden.stem_ids()
+    .any(id => garden.stem(id).due < calendar.last_week and tending.is_undecided(garden, id))
 }
