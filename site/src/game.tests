@@ -1,7 +1,7 @@
 import json
 import random
 import test_tabs { css, open_tab, wait }
-import ./helpers { garden_after, text_of }
+import ./helpers { garden_after, open_after, text_of, weeks }
 
 with test_tabs
 
@@ -97,6 +97,18 @@ test "starting over asks first, and gives the same hillside or a new one" {
   tab.click("Start over")
   tab.click("A new hillside")
   expect text_of(tab, "#date") == first_day and text_of(tab, "main, aside") != opening
+}
+
+test "Undo brings back a garden that was replaced, however long the next has been played" {
+  set_time_limit(300s)
+  tab = open_after(weeks(9))
+  tab.click("Start over")
+  tab.click("The same hillside")
+
+  // These are the quickest steps to make and take back.
+  for _ in 0..201 { tab.click("Keza tends this clump") }
+  while tab.is_enabled("Undo") { tab.press("control+z") }
+  expect text_of(tab, "#date") == "11 Mar, year 1 of 5"
 }
 
 type Step = week | keza | undo | start_over | reload
