@@ -18,8 +18,10 @@ live saved =
   storage.slot("garden", Diary { seed: first_seed }, on.outside_change: follow_other_tab())
 
 var playthrough = Playthrough(@saved.value)
-pub var history = undo.History<Diary>.new(max_steps: 200)
 pub var is_growing = false
+
+// No step is forgotten, since one may be all that's left of a garden that was replaced.
+pub var history = undo.History<Diary>.new(max_steps: Size.largest())
 
 pub live diary = @playthrough.diary
 pub live garden = @playthrough.garden

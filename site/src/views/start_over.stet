@@ -9,7 +9,10 @@ pub view StartOver(on.close) {
 
   <dialog.Dialog aria-label="Start over" on.close={on.close()}>
     <h2>"Start over?"</h2>
-    <p>"This garden will be replaced. Undo can bring it back until you leave the page."</p>
+    <p>
+      "This garden will be replaced. Undo can bring it back until you leave the page, or play in "
+      "another tab."
+    </p>
     <div class="row">
       <button class="primary" on.click={start(Random.below(1_000_000_000))}>
         "A new hillside"
