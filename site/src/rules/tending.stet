@@ -183,6 +183,16 @@ pub fn play(edit garden: Garden, move: Move) -> Bool {
     }
   }
 
+  // A stem is harvested by the wait in the week that it's due, and by no other move.
+  claim every id, stem in stems {
+    if (old garden).is_sound() and stem.is_living() {
+      (garden.family.stems[id].fate is :harvested(_))
+        == (result and move == :wait and stem.due == old garden.week)
+    }
+  }
+
+  claim if result and (old garden).is_sound() { is_carried_out(move, old garden, garden) }
+
   if not is_allowed(garden, move) { return false }
   match move {
     :choose(id) => choose(edit garden, id)
@@ -198,6 +208,30 @@ pub fn play(edit garden: Garden, move: Move) -> Bool {
   let_keza_work(edit garden)
   proof thinning_keeps_it_sound(unhelped, garden)
   true
+}
+
+// The player got what they asked for, even after Keza has had her turn.
+spec fn is_carried_out(move: Move, before: Garden, after: Garden) -> Bool {
+  stems = after.family.stems
+  match move {
+    :choose(id) => after.is_settled(id) and mulches_sisters(before, after, id)
+    :keep(id) => after.is_settled(id)
+    :mulch(id) => stems.get(id)?.fate == :mulched(before.week)
+    :transplant(id, spot) => after.leads(id)
+      and stems[id].spot == spot
+      and stems[id].clump == before.clumps.size
+      and before.family.stems.get(id)?.due == stems[id].due - 6
+    :ask_keza(clump, is_helped) => after.clumps.get(clump)?.is_helped == is_helped
+    :wait => after.week == before.week + 1
+  }
+}
+
+spec fn mulches_sisters(before: Garden, after: Garden, id: Int) -> Bool {
+  every other in 0..before.family.stems.size {
+    if are_sisters(before, id, other) and is_open(before, other) {
+      after.family.stems.get(other)?.fate == :mulched(before.week)
+    }
+  }
 }
 
 // All that has happened is that stems were kept, and that undecided ones were mulched.
@@ -234,8 +268,16 @@ pub proof fn thinning_keeps_it_sound(before: Garden, after: Garden) {
 pub fn choose(edit garden: Garden, id: Int) {
   claim only_thins(old garden, garden)
   claim garden.is_settled(id)
+  claim mulches_sisters(old garden, garden, id)
 
-  for sister in undecided_sisters(garden, id) { clear(edit garden, sister) }
+  sisters = undecided_sisters(garden, id)
+  for done, sister in sisters {
+    invariant every gone in sisters[..done] {
+      garden.family.stems[gone].fate == :mulched(garden.week)
+    }
+
+    clear(edit garden, sister)
+  }
 
   garden.family.keep(id)
 }
