@@ -1,5 +1,6 @@
 import random
 import ./forecast
+import ./market
 import ./plot { Spot }
 import ./tags
 
@@ -64,4 +65,17 @@ test "five years of careless moves never panic, and replay from their save" (see
   expect game.garden.week == 260 and game.diary.moves.size > 300
   expect json.try_decode<Diary>(json.encode(game.diary))?.replay() == game.garden
   expect tags.of(game.garden.family).size == game.garden.family.stems.size
+}
+
+// A save names its stems by their ids. So a change of rule that alters these figures would also
+// turn players' saved games into different ones.
+test "a save with every kind of move still plays out as it did when it was made" {
+  saved = `{"seed":2,"moves":[{"transplant":[146,{"x":1900,"y":1050}]},{"keep":148},"wait",`
+    + `{"mulch":150},{"choose":149},{"ask_keza":[9,true]},{"ask_keza":[11,true]}]}`
+  var game = Playthrough(json.decode<Diary>(saved))
+  while game.play(:wait) {}
+  family = game.garden.family
+  expect family.stems.size == 678 and family.stems.sum(stem => stem.eaten) == 9_443_807_965
+  expect market.totals(market.loads(family.bunches, 260))
+    == market.Totals { weeks: 260, full: 50, carried: 2337, brewed: 0 }
 }
