@@ -12,11 +12,29 @@ tried only in Chromium.
     stet test
     stet prove
 
+## Open questions for the owner
+
+A game is saved as its moves, so changing any of the first three would alter games that are already
+saved, unless saves first get a version.
+
+1. **Should a starved stem still bear 1 kg?** It does, so thickets pay on a packed hillside. In one
+   game of 60 clumps, the last year gave 532 kg if they were left alone, and 477 kg if Keza thinned
+   them. At 50 clumps, thinning won. A stem of under 4 kg could bear nothing instead.
+2. **Should Keza check that an heir can have shoots?** If the player keeps one, moves all three of its
+   shoots and then gives her the clump, she mulches its sisters and the clump dies. She could keep one.
+3. **May a tiny shoot return more as mulch than it ate?** Through the soil's rounding, one of 16 g can
+   return 18 g. Only a packed hillside has shoots so small. Their mulch could count for nothing.
+4. **Should the page say when it can't read a save?** It starts a fresh garden without a word, and
+   keeps the old text under "garden.unread". A browser that's killed can also lose a minute of moves.
+5. **Should a clump with a kept heir still ask which shoot will succeed?** It does, and Choose then
+   keeps a second. It could offer to mulch the rest, which now takes a click for each.
+
 ## How to play
 
 - A yellow name is a clump whose stem has flowered. **Choose** one of its shoots, which mulches
   the undecided sisters. Or **Keep**, **Move** and **Mulch** them one at a time.
-- Pointing at a shoot's card shows what it would add to **the year ahead**. Aim for the gaps.
+- Pointing at a shoot's card shows what choosing it would add to **the year ahead**, and what it
+  would take from the other bunches. Aim for the gaps.
 - **Grow on** runs time until the next choice. The first eleven clumps are too few, so move some
   spare shoots to open ground.
 - Your niece **Keza** will tend any clump that you give her. Her score alone is the one to beat.
@@ -46,8 +64,8 @@ what the page draws.
 
 **No stem yields more than one bunch.** It's proved that no two bunches come from the same stem,
 that a stem which has yielded is dead and stays dead, and that each harvested stem has its bunch. A
-week harvests each living stem that's due and no other, and no stem is ever overdue. The bunch's
-weight is only tested.
+week harvests each living stem that's due and no other, no other move harvests any, and no stem is
+ever overdue. The bunch's weight is only tested.
 
 **A clump divides its food by size and stage, so extra shoots always cost.** It's proved that:
 
@@ -76,16 +94,20 @@ soil, and it blocks no planting.
 
 **Keza and Choose spare a settled stem,** which is one that was kept, has flowered or leads its clump.
 It's proved that such a stem lives until its harvest unless the player mulches that very stem, and
-that the forecast has a bunch for it in the week that it's due. Which undecided shoots they clear,
-which one Keza keeps, and the forecast's weights and loads are only tested.
+that the forecast has a bunch for it in the week that it's due. Choose is proved to mulch every
+undecided sister. Which other undecided shoots go, which one Keza keeps, the forecast's weights and
+loads, and the gain on a shoot's card are only tested.
 
 **A move is taken just when the rules allow it.** That's proved, and so is that a refused move changes
 nothing. The steps that keep, mulch, move and sprout a stem are each proved to change nothing else in
-any stem. That a move takes the right steps, with the right spot and the right mulch, is only tested.
+any stem. It's also proved that a move does what was asked: the stem ends up settled, or mulched, or
+leading a new clump at the given spot, six weeks late. That it touches no other undecided shoot, and
+that the right mulch reaches the soil, are only tested.
 
 **The garden is always what its diary replays to.** The page keeps the two in one value, for which
 that's proved, whatever a handler does. It's also proved that a diary reads back from its JSON. That
-the page saves after each move, Undo, and following another tab are only tested.
+the page saves after each move, Undo, and following another tab are only tested. No claim stops a
+change of rule from altering old saves, and one saved game is tested for that.
 
 **The market loses nothing.** It's proved that the bicycle is never overloaded, that it never goes
 short while there's fruit in the shed, that each kilo that's cut is carried, brewed or still there,

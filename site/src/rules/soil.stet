@@ -26,7 +26,8 @@ const resting_weeks = 60
 // This is tuned so that a well-kept clump bears about a load and a half.
 const leanness = 160
 
-// A kilo of stem puts back less than it took out, so it never pays to grow a shoot for mulch.
+// A kilo of stem puts back less than it took out, so growing a shoot for mulch can't gain more than
+// a few grams of rounding.
 const fertility_per_mulch_kg = 250
 
 pub data Cell { natural: Fertility, fertility: Fertility }

@@ -11,7 +11,7 @@ pub const harvest_age = 52
 pub const moving_setback = 6
 
 // A stem spends this much on its own trunk and leaves. That's why two thin stems bear less than
-// one stout one.
+// one stout one, except near a bunch's least and greatest weights.
 pub const trunk_kg = 14
 pub const max_bunch_kg = 56
 
