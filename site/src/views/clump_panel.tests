@@ -1,5 +1,8 @@
+import json
 import test_tabs { BrowserTab, css, open_tab, wait }
-import ../helpers { garden_after, text_of }
+import ../helpers { garden_after, text_of, weeks }
+import ../rules/diary { Diary }
+import ../rules/tending { Move }
 
 with test_tabs
 
@@ -82,4 +85,37 @@ test "tired soil is drawn paler than rich soil" {
   square = css(".hillside .soil rect:nth-of-type({rich + 1})")
   expect tab.attribute(square, "x") == "{rich % 22 * 100}"
   expect tab.attribute(square, "y") == "{rich / 22 * 100}"
+}
+
+// Imvura's 6A is kept, and sixteen weeks later it has had its three shoots: 7A, 7B and 7D.
+fn imvura_without(shoots: [Str]) -> BrowserTab {
+  tab = open_tab("/")
+  tab.click("Keep 6A")
+  for _ in 0..16 { tab.click("One week") }
+  tab.click("Imvura, waiting for a choice")
+  for tag in shoots { tab.click("Mulch {tag}") }
+  tab
+}
+
+fn saved_moves(tab: BrowserTab) -> List<Move> {
+  (json.try_decode<Diary>(tab.stored(:local, "garden") else "")
+    else panic("nothing is saved")).moves
+}
+
+test "Keza keeps a sister of an heir that has lost all its shoots, and the clump lives" {
+  set_time_limit(120s)
+  tab = imvura_without(["7A", "7B", "7D"])
+  expect text_of(tab, ".prompt") == "Which shoot will succeed 5A?"
+  tab.click("Keza tends this clump")
+  tab.click("Imvura")
+  expect tab.texts(css(".stems .tag")).sorted() == ["5A", "6A", "6B", "7C", "7E"]
+  expect garden_after(saved_moves(tab) + weeks(244)).clumps[2].is_living()
+}
+
+test "Keza keeps no sister of an heir that still has a shoot" {
+  set_time_limit(120s)
+  tab = imvura_without(["7A", "7B"])
+  tab.click("Keza tends this clump")
+  tab.click("Imvura")
+  expect tab.texts(css(".stems .tag")).sorted() == ["5A", "6A", "7D"]
 }
