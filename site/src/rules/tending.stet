@@ -120,6 +120,26 @@ spec fn is_under(garden: Garden, id: Int, weeks: Int) -> Bool {
     and garden.week - (garden.family.stems[id].due - 52) < weeks
 }
 
+// What claims call a stem that can carry on its clump: it hasn't flowered, and it has had fewer
+// than three shoots or has one alive in that clump.
+spec fn carries_on(garden: Garden, id: Int) -> Bool {
+  stems = garden.family.stems
+  is_under(garden, id, 32)
+    and (stems[id].shoot_count < 3
+      or any shoot in stems { shoot.parent == id and shoot.lives_in(stems[id].clump) })
+}
+
+spec fn has_future(garden: Garden, clump: Int) -> Bool {
+  any id, stem in garden.family.stems { stem.clump == clump and carries_on(garden, id) }
+}
+
+// No clump has lost its last stem that can carry it on.
+spec fn ends_no_clump(before: Garden, after: Garden) -> Bool {
+  every clump: Int {
+    if has_future(before, clump) { has_future(after, clump) }
+  }
+}
+
 pub fn is_allowed(garden: Garden, move: Move) -> Bool {
   claim result
     == (garden.week < 260 and match move {
@@ -308,6 +328,7 @@ fn transplant(edit garden: Garden, id: Int, spot: Spot) {
 
 fn let_keza_work(edit garden: Garden) {
   claim only_thins(old garden, garden)
+  claim ends_no_clump(old garden, garden)
 
   for clump in garden.living_clumps() {
     if garden.clumps[clump].is_helped { tend_like_keza(edit garden, clump) }
@@ -317,6 +338,7 @@ fn let_keza_work(edit garden: Garden) {
 // She tends every clump, whether or not it was given to her, as in the opening and the forecast.
 pub fn tend_all_like_keza(edit garden: Garden) {
   claim only_thins(old garden, garden)
+  claim ends_no_clump(old garden, garden)
 
   for clump in garden.living_clumps() { tend_like_keza(edit garden, clump) }
 }
@@ -325,6 +347,7 @@ pub fn tend_all_like_keza(edit garden: Garden) {
 // the calendar, and never plants.
 pub fn tend_like_keza(edit garden: Garden, clump: Int) {
   claim only_thins(old garden, garden)
+  claim ends_no_clump(old garden, garden)
 
   shoots = candidates(garden, clump)
   if shoots.is_empty() { return }

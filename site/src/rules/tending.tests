@@ -1,3 +1,5 @@
+import random
+
 const middle = Spot { x: 1000, y: 600 }
 const far_off = Spot { x: 400, y: 400 }
 
@@ -179,4 +181,46 @@ test "Keza tends only the clumps that she's given, and only until they're taken 
   expect play(edit garden, :ask_keza(1, false))
   for _ in 0..32 { expect play(edit garden, :wait) }
   expect waiting_clumps(garden) == [0, 1]
+}
+
+// The words of the rule, on plain stems.
+fn goes_on(garden: Garden, id: Int) -> Bool {
+  stem = garden.stem(id)
+  has_shoot = garden.family.living_in(stem.clump).any(other => garden.stem(other).parent == id)
+  stem.is_living() and stem.age(garden.week) < 32 and (stem.shoot_count < 3 or has_shoot)
+}
+
+// Each week of a clump whose gardener keeps some stems, and strips some of their shoots.
+fn meddled_weeks(seed: Int) -> List<Garden> {
+  var garden = Garden(seed, 0, [middle]), rng = random.new(seed), weeks = List<Garden>()
+  for _ in 0..100 {
+    expect play(edit garden, :wait)
+    for id in garden.family.living_in(0) {
+      parent = garden.stem(id).parent else continue
+      is_stripped = parent > 0 and random.stream(seed, parent).below(3) > 0
+      if is_stripped and rng.below(2) == 0 {
+        spot = Spot.nearest(rng.below(2200), rng.below(1300))
+        _ = play(edit garden, if rng.below(4) == 0 { :transplant(id, spot) } else { :mulch(id) })
+      } else if rng.below(50) == 0 {
+        _ = play(edit garden, :keep(id))
+      }
+    }
+
+    weeks.push(garden)
+  }
+
+  weeks
+}
+
+test "a clump that could go on outlives all its stems, whenever Keza is given it" (seed: Int) {
+  set_time_limit(120s)
+  for before in meddled_weeks(seed) {
+    if candidates(before, 0).is_empty() { continue }
+    if not before.family.living_in(0).any(id => goes_on(before, id)) { continue }
+    var garden = copy before
+    expect play(edit garden, :ask_keza(0, true))
+    expect garden.family.living_in(0).any(id => goes_on(garden, id))
+    for _ in 0..53 { expect play(edit garden, :wait) }
+    expect garden.clumps[0].is_living()
+  }
 }
