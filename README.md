@@ -14,19 +14,17 @@ tried only in Chromium.
 
 ## Open questions for the owner
 
-A game is saved as its moves, so changing any of the first three would alter games that are already
+A game is saved as its moves, so changing either of the first two would alter games that are already
 saved, unless saves first get a version.
 
 1. **Should a starved stem still bear 1 kg?** It does, so thickets pay on a packed hillside. In one
    game of 60 clumps, the last year gave 532 kg if they were left alone, and 477 kg if Keza thinned
    them. At 50 clumps, thinning won. A stem of under 4 kg could bear nothing instead.
-2. **Should Keza check that an heir can have shoots?** If the player keeps one, moves all three of its
-   shoots and then gives her the clump, she mulches its sisters and the clump dies. She could keep one.
-3. **May a tiny shoot return more as mulch than it ate?** Through the soil's rounding, one of 16 g can
+2. **May a tiny shoot return more as mulch than it ate?** Through the soil's rounding, one of 16 g can
    return 18 g. Only a packed hillside has shoots so small. Their mulch could count for nothing.
-4. **Should the page say when it can't read a save?** It starts a fresh garden without a word, and
+3. **Should the page say when it can't read a save?** It starts a fresh garden without a word, and
    keeps the old text under "garden.unread". A browser that's killed can also lose a minute of moves.
-5. **Should a clump with a kept heir still ask which shoot will succeed?** It does, and Choose then
+4. **Should a clump with a kept heir still ask which shoot will succeed?** It does, and Choose then
    keeps a second. It could offer to mulch the rest, which now takes a click for each.
 
 ## How to play
@@ -52,6 +50,10 @@ These are a game's numbers, and real bananas are slower.
 - A shoot can be moved until it's 16 weeks old, unless it leads its clump, to a spot at least 2 m from
   every living clump. It fruits six weeks late, and its roots take thirty weeks to spread. A stem that
   has flowered can't be mulched.
+- A stem *can carry on* its clump if it hasn't flowered, and either has had fewer than three shoots or
+  has one alive in that clump. Keza takes a settled stem that can for the successor. Without one, she
+  keeps the waiting shoot on the best ground among those that can. If none can, any stem that hasn't
+  flowered will do. She mulches the other waiting shoots.
 - Fruit keeps for three market days, and the ripest is loaded first. The rest is brewed as beer.
 - The forecast plays the garden forward with Keza making the open choices, so other choices can
   change its weights.
@@ -97,6 +99,10 @@ It's proved that such a stem lives until its harvest unless the player mulches t
 that the forecast has a bunch for it in the week that it's due. Choose is proved to mulch every
 undecided sister. Which other undecided shoots go, which one Keza keeps, the forecast's weights and
 loads, and the gain on a shoot's card are only tested.
+
+**Keza never takes a clump's last stem that can carry it on.** It's proved that a clump which has such
+a stem before her turn has one after it, in the game and in the forecast. That the clump then lives on
+in her care is only tested.
 
 **A move is taken just when the rules allow it.** That's proved, and so is that a refused move changes
 nothing. The steps that keep, mulch, move and sprout a stem are each proved to change nothing else in

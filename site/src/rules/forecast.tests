@@ -128,3 +128,19 @@ test "a prospect is the change that choosing it makes to the forecast" (seed: u8
     expect tending.play(edit garden, :keep(shoot))
   }
 }
+
+test "it follows Keza when she keeps a sister of an heir that has no shoots left" {
+  var garden = opening.open(2)
+  heir = tending.candidates(garden, 2)[0]
+  for move in [tending.Move.keep(heir)] + List.filled(16, tending.Move.wait) {
+    expect tending.play(edit garden, move)
+  }
+
+  for id in garden.family.living_in(2) {
+    if garden.stem(id).parent == heir { expect tending.play(edit garden, :mulch(id)) }
+  }
+
+  later = with_kezas_help(garden, horizon)
+  expect later.clumps[2].is_living()
+  expect of(garden).bunches.all(bunch => later.family.bunches.has(bunch))
+}

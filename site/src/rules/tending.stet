@@ -3,7 +3,7 @@ import json { Json }
 import ./calendar
 import ./clump { Clump, Step }
 import ./family
-import ./garden { Garden }
+import ./garden { Garden, shoots_per_stem }
 import ./plot { Spot }
 import ./soil { RootMap }
 import ./stem { Stem }
@@ -68,10 +68,17 @@ pub fn best_open_spot(garden: Garden) -> Spot? {
   spots.filter(spot => can_plant_at(garden, spot)).max_by(spot => garden.ground(spot, none).worth())
 }
 
+// What claims call a waiting shoot: an undecided one whose parent has flowered or gone.
+spec fn is_waiting(garden: Garden, id: Int) -> Bool {
+  is_open(garden, id)
+    and garden.family.stems[id].parent is some(parent)
+    and not is_under(garden, parent, 32)
+}
+
 // The undecided stems of a clump whose parents will have no more shoots, so that it's time to pick.
 pub fn candidates(garden: Garden, clump: Int) -> List<Int> {
   claim every id in result {
-    is_open(garden, id) and garden.family.stems[id].clump == clump
+    is_waiting(garden, id) and garden.family.stems[id].clump == clump
   }
 
   garden.family.living_in(clump).filter(id => {
@@ -127,6 +134,15 @@ spec fn carries_on(garden: Garden, id: Int) -> Bool {
   is_under(garden, id, 32)
     and (stems[id].shoot_count < 3
       or any shoot in stems { shoot.parent == id and shoot.lives_in(stems[id].clump) })
+}
+
+fn can_carry_on(garden: Garden, id: Int) -> Bool {
+  claim result == carries_on(garden, id)
+
+  if not is_young(garden, id) { return false }
+  stem = garden.stem(id)
+  stem.shoot_count < shoots_per_stem
+    or garden.family.stems.any(shoot => shoot.parent == id and shoot.lives_in(stem.clump))
 }
 
 spec fn has_future(garden: Garden, clump: Int) -> Bool {
@@ -212,6 +228,7 @@ pub fn play(edit garden: Garden, move: Move) -> Bool {
   }
 
   claim if result and (old garden).is_sound() { is_carried_out(move, old garden, garden) }
+  claim if move is :ask_keza(_, _) { ends_no_clump(old garden, garden) }
 
   if not is_allowed(garden, move) { return false }
   match move {
@@ -302,13 +319,23 @@ pub fn choose(edit garden: Garden, id: Int) {
   garden.family.keep(id)
 }
 
+// No stem has gone but some of `passed_over` and of their shoots, all in one clump.
+spec fn takes_only(before: Garden, after: Garden, clump: Int, passed_over: [Int]) -> Bool {
+  every id, stem in before.family.stems {
+    after.family.stems.get(id)?.fate == stem.fate
+      or (stem.clump == clump and any gone in passed_over { id == gone or stem.parent == gone })
+  }
+}
+
 // A stem that's passed over goes with any undecided shoots of its own, or they'd need choosing
 // next.
 fn clear(edit garden: Garden, id: Int) {
   claim thins(old garden, garden, id)
+  claim takes_only(old garden, garden, old garden.stem(id).clump, [id])
 
   for other in garden.family.living_in(garden.stem(id).clump) {
     invariant only_thins(old garden, garden)
+    invariant takes_only(old garden, garden, old garden.stem(id).clump, [id])
 
     if garden.stem(other).parent == id and is_undecided(garden, other) { mulch(edit garden, other) }
   }
@@ -343,19 +370,64 @@ pub fn tend_all_like_keza(edit garden: Garden) {
   for clump in garden.living_clumps() { tend_like_keza(edit garden, clump) }
 }
 
-// Keza leaves each clump one successor, and picks the shoot on the best ground. She never looks at
-// the calendar, and never plants.
+// Keza leaves each clump one successor that can carry it on, and picks the shoot on the best
+// ground. She never looks at the calendar, and never plants.
 pub fn tend_like_keza(edit garden: Garden, clump: Int) {
   claim only_thins(old garden, garden)
   claim ends_no_clump(old garden, garden)
 
   shoots = candidates(garden, clump)
   if shoots.is_empty() { return }
-  has_successor = garden.family.living_in(clump)
-    .any(id => { is_young(garden, id) and not is_undecided(garden, id) })
+  pick = kezas_pick(garden, clump, shoots)
+  passed_over = shoots.filter(id => id != pick)
+  for id in passed_over {
+    invariant only_thins(old garden, garden) and takes_only(old garden, garden, clump, passed_over)
 
-  best = shoots.max_by(id => garden.ground(garden.stem(id).spot, clump).worth())
-  for id in shoots {
-    if id == best and not has_successor { garden.family.keep(id) } else { clear(edit garden, id) }
+    clear(edit garden, id)
   }
+
+  if pick is some(id) { garden.family.keep(id) }
+  proof passing_over_ends_no_clump(old garden, garden, clump, passed_over)
+}
+
+// A stem that's settled or waiting, and isn't passed over, keeps its shoots too. And a shoot that
+// goes with its parent had a parent that could carry on. So it's enough to spare one such stem.
+proof fn passing_over_ends_no_clump(before: Garden, after: Garden, clump: Int, passed_over: [Int]) {
+  spec stems = before.family.stems
+
+  require only_thins(before, after) and takes_only(before, after, clump, passed_over)
+  require every gone in passed_over { is_waiting(before, gone) and stems[gone].clump == clump }
+  require if any gone in passed_over { carries_on(before, gone) } {
+    any heir, stem in stems {
+      stem.clump == clump
+        and carries_on(before, heir)
+        and (before.is_settled(heir) or is_waiting(before, heir))
+        and not passed_over.has(heir)
+    }
+  }
+
+  claim ends_no_clump(before, after)
+}
+
+// Which of the waiting `shoots` she keeps. It's none if a settled stem is the successor already.
+fn kezas_pick(garden: Garden, clump: Int, shoots: [Int]) -> Int? {
+  claim if result is some(id) { shoots.has(id) }
+  claim if any id in shoots { carries_on(garden, id) } {
+    any id, stem in garden.family.stems {
+      carries_on(garden, id) and (id == result or (stem.clump == clump and garden.is_settled(id)))
+    }
+  }
+
+  settled = garden.family.living_in(clump)
+    .filter(id => is_young(garden, id) and not is_undecided(garden, id))
+  if settled.any(id => can_carry_on(garden, id)) { return none }
+  able = shoots.filter(id => can_carry_on(garden, id))
+  if not able.is_empty() { return on_best_ground(garden, clump, able) }
+
+  // The clump will end whatever she does, so any one stem will do for its last bunch.
+  if settled.is_empty() { on_best_ground(garden, clump, shoots) } else { none }
+}
+
+fn on_best_ground(garden: Garden, clump: Int, shoots: [Int]) -> Int? {
+  shoots.max_by(id => garden.ground(garden.stem(id).spot, clump).worth())
 }

@@ -224,3 +224,27 @@ test "a clump that could go on outlives all its stems, whenever Keza is given it
     expect garden.clumps[0].is_living()
   }
 }
+
+// The stems that Keza should leave standing in clump 0.
+fn kezas_survivors(garden: Garden) -> List<Int> {
+  (living, waiting) = (garden.family.living_in(0), candidates(garden, 0))
+  settled = living.filter(id => not is_undecided(garden, id))
+  any_can = (settled + waiting).any(id => goes_on(garden, id))
+  counted = living.filter(id => if any_can { goes_on(garden, id) } else { is_young(garden, id) })
+  kept = waiting
+    .filter(id => counted.has(id) and not settled.any(other => counted.has(other)))
+    .max_by(id => garden.ground(garden.stem(id).spot, 0).worth())
+  passed_over = waiting.filter(id => id != kept)
+  living.filter(id => {
+    settled.has(id) or not passed_over.any(gone => id == gone or garden.stem(id).parent == gone)
+  })
+}
+
+test "Keza counts only the stems that can carry on, unless there are none" (seed: Int) {
+  set_time_limit(120s)
+  for before in meddled_weeks(seed) {
+    var garden = copy before
+    tend_like_keza(edit garden, 0)
+    expect garden.family.living_in(0) == kezas_survivors(before)
+  }
+}
