@@ -27,3 +27,8 @@ pub fn open_after(moves: List<Move>) -> BrowserTab {
   tab.reload()
   tab
 }
+
+pub fn saved_moves(tab: BrowserTab) -> List<Move> {
+  (json.try_decode<Diary>(tab.stored(:local, "garden") else "")
+    else panic("nothing is saved")).moves
+}

@@ -1,8 +1,5 @@
-import json
 import test_tabs { BrowserTab, css, open_tab, wait }
-import ../helpers { garden_after, text_of, weeks }
-import ../rules/diary { Diary }
-import ../rules/tending { Move }
+import ../helpers { garden_after, saved_moves, text_of, weeks }
 
 with test_tabs
 
@@ -97,15 +94,11 @@ fn imvura_without(shoots: [Str]) -> BrowserTab {
   tab
 }
 
-fn saved_moves(tab: BrowserTab) -> List<Move> {
-  (json.try_decode<Diary>(tab.stored(:local, "garden") else "")
-    else panic("nothing is saved")).moves
-}
-
 test "Keza keeps a sister of an heir that has lost all its shoots, and the clump lives" {
   set_time_limit(120s)
   tab = imvura_without(["7A", "7B", "7D"])
   expect text_of(tab, ".prompt") == "Which shoot will succeed 5A?"
+  expect not tab.is_visible("Mulch the rest")
   tab.click("Keza tends this clump")
   tab.click("Imvura")
   expect tab.texts(css(".stems .tag")).sorted() == ["5A", "6A", "6B", "7C", "7E"]
@@ -115,6 +108,7 @@ test "Keza keeps a sister of an heir that has lost all its shoots, and the clump
 test "Keza keeps no sister of an heir that still has a shoot" {
   set_time_limit(120s)
   tab = imvura_without(["7A", "7B"])
+  expect text_of(tab, ".prompt") == "6A is the heir of 5A." and tab.is_visible("Mulch the rest")
   tab.click("Keza tends this clump")
   tab.click("Imvura")
   expect tab.texts(css(".stems .tag")).sorted() == ["5A", "6A", "7D"]

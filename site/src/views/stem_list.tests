@@ -1,5 +1,5 @@
 import test_tabs { css, open_tab }
-import ../helpers { garden_after, kezas_help, open_after, text_of, weeks }
+import ../helpers { garden_after, kezas_help, open_after, saved_moves, text_of, weeks }
 import ../rules/plot { Spot }
 import ../rules/tending
 
@@ -111,4 +111,27 @@ test "a card counts the loads that its shoot would take from the other stems" {
   tab.click("Choose {tag}")
   expect tab.count(css(".year-ahead .carried.full")) == full + change
   expect verdict == words
+}
+
+test "a kept heir is named, and Mulch the rest does what Choose on it would have" {
+  tab = open_tab("/")
+  tab.click("Igicu, waiting for a choice")
+  tab.click("Keep 6A")
+  expect text_of(tab, ".prompt") == "6A is the heir of 5B."
+  expect text_of(tab, "aside .primary") == "Mulch the rest"
+  expect tab.texts(css(".shoot-card .tag")) == ["6B", "6C"]
+  expect tab.texts(css(".shoot-card .rival"))
+    == List.filled(2, Text("Choosing it keeps a second heir, beside 6A."))
+
+  tab.click("Mulch the rest")
+  tab.click("Igicu")
+  expect tab.texts(css(".stems .tag")) == ["5B", "6A"] and not tab.is_visible("Mulch the rest")
+  expect tab.texts(css(".settled .weight"))[1] == "about 34 kg"
+  heir = tending.candidates(garden_after([]), 8)[0]
+  expect garden_after(saved_moves(tab)) == garden_after([:choose(heir)])
+
+  tab.click("Undo")
+  tab.click("Igicu, waiting for a choice")
+  expect tab.texts(css(".shoot-card .tag")) == ["6B", "6C"]
+  expect tab.texts(css(".settled .tag")) == ["5B", "6A"]
 }
