@@ -1,7 +1,10 @@
+import random
 import test_tabs { css, open_tab }
 import ../helpers { garden_after, kezas_help, open_after, saved_moves, text_of, weeks }
+import ../rules/clump
 import ../rules/plot { Spot }
-import ../rules/tending
+import ../rules/tags
+import ../rules/tending { Move }
 
 with test_tabs
 
@@ -82,7 +85,7 @@ test "a card gives the crowding that a neighbor would bring" {
 
 test "a shoot that would fruit after the last market says so" {
   set_time_limit(120s)
-  moves = kezas_help() + weeks(225) + List.filled_by(11, id => tending.Move.ask_keza(id, false))
+  moves = kezas_help() + weeks(225) + List.filled_by(11, id => Move.ask_keza(id, false))
   tab = open_after(moves + weeks(8))
 
   // The eldest of the three shoots has had time for one of its own.
@@ -134,4 +137,61 @@ test "a kept heir is named, and Mulch the rest does what Choose on it would have
   tab.click("Igicu, waiting for a choice")
   expect tab.texts(css(".shoot-card .tag")) == ["6B", "6C"]
   expect tab.texts(css(".settled .tag")) == ["5B", "6A"]
+}
+
+// Some weeks in which shoots are kept, moved and mulched at random, and many are left waiting.
+fn half_made_choices(seed: Int) -> List<Move> {
+  var garden = garden_after([]), moves = List<Move>(), rng = random.new(seed)
+  for _ in 0..8 * seed {
+    var tried: List<Move> = [:wait]
+    for id in garden.stem_ids().filter(id => tending.is_undecided(garden, id)) {
+      tried.push(match rng.below(40) {
+        0 | 1 => :keep(id)
+        2 => :mulch(id)
+        3 => :transplant(id, Spot.nearest(rng.below(2200), rng.below(1300)))
+        else => continue
+      })
+    }
+
+    for move in tried {
+      if tending.play(edit garden, move) { moves.push(move) }
+    }
+  }
+
+  moves
+}
+
+test "the panel asks for a successor just when the parent has no heir that can carry on" {
+  set_time_limit(180s)
+  moves = half_made_choices(each(1..=5))
+  (tab, garden) = (open_after(moves), garden_after(moves))
+  tag_of = tags.of(garden.family).map(tag => tag.text())
+  for id in tending.waiting_clumps(garden) {
+    tab.click("{clump.name(id)}, waiting for a choice")
+    living = garden.family.living_in(id)
+    parents = tending.candidates(garden, id).filter_map(shoot => garden.stem(shoot).parent)
+    heirs = living.filter(heir => {
+      stem = garden.stem(heir)
+      parents.all(parent => stem.parent == parent)
+        and (stem.is_kept or heir == living[0])
+        and stem.age(garden.week) < 32
+        and (stem.shoot_count < 3 or living.any(shoot => garden.stem(shoot).parent == heir))
+    })
+
+    expect text_of(tab, ".prompt") == match heirs {
+      [heir] => "{tag_of[heir]} is the heir of {tag_of[parents[0]]}."
+      [one, other] => "{tag_of[one]} and {tag_of[other]} are the heirs of {tag_of[parents[0]]}."
+      _ if Set.of(parents).size == 1 => "Which shoot will succeed {tag_of[parents[0]]}?"
+      else => "Which shoots of this thicket will you keep?"
+    }
+
+    expect tab.is_visible("Mulch the rest") == not heirs.is_empty()
+    if heirs.first() is some(heir) {
+      tab.click("Mulch the rest")
+      thinned = garden_after(saved_moves(tab))
+      expect thinned == garden_after(moves + [:choose(heir)])
+      expect tending.candidates(thinned, id).is_empty()
+      tab.click("Undo")
+    }
+  }
 }
