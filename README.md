@@ -24,13 +24,13 @@ saved, unless saves first get a version.
    return 18 g. Only a packed hillside has shoots so small. Their mulch could count for nothing.
 3. **Should the page say when it can't read a save?** It starts a fresh garden without a word, and
    keeps the old text under "garden.unread". A browser that's killed can also lose a minute of moves.
-4. **Should a clump with a kept heir still ask which shoot will succeed?** It does, and Choose then
-   keeps a second. It could offer to mulch the rest, which now takes a click for each.
 
 ## How to play
 
 - A yellow name is a clump whose stem has flowered. **Choose** one of its shoots, which mulches
   the undecided sisters. Or **Keep**, **Move** and **Mulch** them one at a time.
+- If the waiting shoots have a settled sister that can carry on, the panel names it as the heir.
+  **Mulch the rest** is then Choose on that heir, and choosing a card keeps a second one.
 - Pointing at a shoot's card shows what choosing it would add to **the year ahead**, and what it
   would take from the other bunches. Aim for the gaps.
 - **Grow on** runs time until the next choice. The first eleven clumps are too few, so move some
@@ -94,8 +94,8 @@ move, each living stem is in a living clump of at most nine, and each living clu
 eldest stem does. A clump that has died out isn't counted among those whose roots share and tire the
 soil, and it blocks no planting.
 
-**Keza and Choose spare a settled stem,** which is one that was kept, has flowered or leads its clump.
-It's proved that such a stem lives until its harvest unless the player mulches that very stem, and
+**Keza, Choose and Mulch the rest spare a settled stem,** which is one that was kept, has flowered or
+leads its clump. It's proved that such a stem lives until its harvest unless the player mulches that very stem, and
 that the forecast has a bunch for it in the week that it's due. Choose is proved to mulch every
 undecided sister. Which other undecided shoots go, which one Keza keeps, the forecast's weights and
 loads, and the gain on a shoot's card are only tested.

@@ -145,6 +145,30 @@ fn can_carry_on(garden: Garden, id: Int) -> Bool {
     or garden.family.stems.any(shoot => shoot.parent == id and shoot.lives_in(stem.clump))
 }
 
+spec fn is_heir(garden: Garden, id: Int, waiting: [Int]) -> Bool {
+  garden.is_settled(id)
+    and carries_on(garden, id)
+    and waiting.size > 0
+    and every shoot in waiting { are_sisters(garden, id, shoot) }
+}
+
+// The settled sisters of a clump's waiting shoots that can carry it on. A thicket has none, since
+// its waiting shoots have several parents.
+pub fn heirs(garden: Garden, clump: Int) -> List<Int> {
+  claim every id in result { is_heir(garden, id, candidates(garden, clump)) }
+  claim every id in garden.family.living_in(clump) {
+    if is_heir(garden, id, candidates(garden, clump)) { result.has(id) }
+  }
+
+  shoots = candidates(garden, clump)
+  first = shoots.first() else return []
+  parent = garden.stem(first).parent
+  if shoots.any(id => garden.stem(id).parent != parent) { return [] }
+  garden.family.living_in(clump).filter(id => {
+    garden.stem(id).parent == parent and not is_undecided(garden, id) and can_carry_on(garden, id)
+  })
+}
+
 spec fn has_future(garden: Garden, clump: Int) -> Bool {
   any id, stem in garden.family.stems { stem.clump == clump and carries_on(garden, id) }
 }

@@ -109,6 +109,9 @@ test "Keza keeps no sister of an heir that still has a shoot" {
   set_time_limit(120s)
   tab = imvura_without(["7A", "7B"])
   expect text_of(tab, ".prompt") == "6A is the heir of 5A." and tab.is_visible("Mulch the rest")
+
+  // The heir's nieces and its own shoot have cards too, but aren't its rivals.
+  expect tab.texts(css(".shoot-card:has(.rival) .tag")) == ["6B", "6C"]
   tab.click("Keza tends this clump")
   tab.click("Imvura")
   expect tab.texts(css(".stems .tag")).sorted() == ["5A", "6A", "7D"]

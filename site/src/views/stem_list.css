@@ -1,4 +1,6 @@
 p { margin: 0 }
+.question { display: flex; align-items: center; justify-content: space-between; gap: 0.6rem; outline: none }
+.question button { flex: none }
 .prompt { color: var(--muted-foreground) }
 .prompt.waiting { font: 650 1.05rem var(--font-heading); color: var(--foreground) }
 .stems { display: grid; gap: 0.4rem; margin: 0; padding: 0; list-style: none; outline: none }
@@ -14,6 +16,7 @@ li { margin: 0; align-items: center; gap: 0.25rem 0.6rem }
 .shoot-card:is(:hover, :focus-within) { border-color: var(--banana-ink); background: var(--paper) }
 .shoot-card .buttons { grid-column: 1 / -1 }
 .ground { font-size: 0.78rem; color: var(--muted-foreground) }
+.rival { font-size: 0.78rem; color: var(--beer) }
 .buttons { display: flex; flex-wrap: wrap; align-items: center; gap: 0.1rem }
 
 .settled { display: flex; font-size: 0.8rem }

@@ -9,15 +9,27 @@ import ../selection
 
 pub view StemList(clump: Int) {
   live settled = game.garden.family.living_in(clump).filter(id => not outlook.undecided.has(id))
+  live heirs = if game.is_over { List<Int>() } else { tending.heirs(game.garden, clump) }
 
-  <p role="status" class="prompt" class.waiting={game.waiting.has(clump)}>{prompt(clump)}</p>
+  <div class="question" tabindex="-1">
+    <p role="status" class="prompt" class.waiting={game.waiting.has(clump)}>
+      {prompt(clump, @heirs)}
+    </p>
+
+    // The key keeps a second press from landing in the next clump.
+    if @heirs.first() is some(heir) {
+      <button class="small primary" key={heir} on.click={game.play(:choose(heir))}>
+        "Mulch the rest"
+      </button>
+    }
+  </div>
   <ul class="stems" tabindex="-1">
-    for id in outlook.undecided { <ShootCard id={id}/> }
+    for id in outlook.undecided { <ShootCard id={id} heirs={@heirs}/> }
     for id in @settled { <SettledStem id={id}/> }
   </ul>
 }
 
-fn prompt(clump: Int) -> Text {
+fn prompt(clump: Int, heirs: [Int]) -> Text {
   garden = game.garden
   if game.is_over { return "These stems are still standing." }
   parents = tending.candidates(garden, clump).filter_map(id => garden.stem(id).parent)
@@ -26,7 +38,12 @@ fn prompt(clump: Int) -> Text {
       return "Which shoots of this thicket will you keep?"
     }
 
-    return "Which shoot will succeed {game.tags[parent].text()}?"
+    tag = game.tags[parent].text()
+    return match heirs.size {
+      0 => "Which shoot will succeed {tag}?"
+      1 => "{tags_of(heirs)} is the heir of {tag}."
+      else => "{tags_of(heirs)} are the heirs of {tag}."
+    }
   }
 
   young = garden.family.living_in(clump).filter(id => tending.is_young(garden, id))
@@ -35,7 +52,9 @@ fn prompt(clump: Int) -> Text {
   "The next stem here flowers on {calendar.date(week)}."
 }
 
-view ShootCard(id: Int) {
+fn tags_of(stems: [Int]) -> Text { stems.map(id => game.tags[id].text()).join(" and ") }
+
+view ShootCard(id: Int, heirs: [Int]) {
   live garden = game.garden
   live stem = @garden.stem(id)
   live tag = game.tags[id].text()
@@ -57,9 +76,20 @@ view ShootCard(id: Int) {
         "{@stem.age(@garden.week)} wk old · {@way.label} · soil {@ground.richness}%"
         if @ground.crowding > 0 { " · crowding {@ground.crowding}%" }
       </p>
+      if heirs.any(heir => @garden.stem(heir).parent == @stem.parent) {
+        <p class="rival">
+          "Choosing it keeps a {if heirs.size == 1 { "second" } else { "third" }} heir, "
+          "beside {tags_of(heirs)}."
+        </p>
+      }
     </div>
     <div class="buttons">
-      <button on.click={game.play(:choose(id))} class="small primary" aria-label="Choose {@tag}">
+      <button
+        on.click={game.play(:choose(id))}
+        class="small"
+        class.primary={heirs.is_empty()}
+        aria-label="Choose {@tag}"
+      >
         "Choose"
       </button>
       <button

@@ -139,6 +139,35 @@ test "a kept heir is named, and Mulch the rest does what Choose on it would have
   expect tab.texts(css(".settled .tag")) == ["5B", "6A"]
 }
 
+test "two kept heirs are both named, and a sister that was moved away is neither" {
+  tab = open_tab("/")
+  tab.click("Move 6A")
+  tab.click("Plant here")
+  expect text_of(tab, ".prompt") == "Which shoot will succeed 5A?"
+  tab.click("Undo")
+  for tag in ["6A", "6C"] { tab.click("Keep {tag}") }
+  expect text_of(tab, ".prompt, .rival")
+    == "6A and 6C are the heirs of 5A. | Choosing it keeps a third heir, beside 6A and 6C."
+  tab.click("Mulch the rest")
+  tab.click("Imvura")
+  expect tab.texts(css(".stems .tag")) == ["5A", "6A", "6C"]
+}
+
+test "Mulch the rest acts in only one clump, even if it's held down or clicked twice" {
+  set_time_limit(120s)
+  tab = open_after([2, 8].map(id => Move.keep(tending.candidates(garden_after([]), id)[0])))
+  if each(true, false) {
+    tab.double_click("Mulch the rest")
+  } else {
+    tab.focus("Mulch the rest")
+    tab.key_down("enter")
+    tab.key_repeat("enter")
+    tab.key_up("enter")
+  }
+
+  expect text_of(tab, "aside h2, .prompt") == "Igicu | 6A is the heir of 5B."
+}
+
 // Some weeks in which shoots are kept, moved and mulched at random, and many are left waiting.
 fn half_made_choices(seed: Int) -> List<Move> {
   var garden = garden_after([]), moves = List<Move>(), rng = random.new(seed)
