@@ -1,4 +1,4 @@
-import test_tabs { BrowserTab, open_blank_tab, open_tab }
+import test_tabs { BrowserTab, open_blank_tab, open_tab, wait }
 import ../helpers { text_of }
 
 with test_tabs
@@ -21,4 +21,46 @@ test "a save that can't be read is reported and kept, and the next game is saved
   tab.reload()
   expect not tab.is_visible(unreadable) and text_of(tab, "#date") == "14 Jan, year 1 of 5"
   expect tab.stored(:local, "garden.unread") == "oops"
+}
+
+test "any text that isn't a diary is reported, whether it's there at first or comes later" {
+  set_time_limit(120s)
+  off_the_plot = `{"seed":2,"moves":[{"transplant":[146,{"x":0,"y":0}]}]}`
+  saved = each("", "null", `{"seed":2,"moves":["wait"`, `{"seed":2,"moves":["dig"]}`, off_the_plot)
+  tab = open_on(saved)
+  expect tab.is_visible(unreadable)
+  tab.click("One week")
+  expect not tab.is_visible(unreadable)
+  tab.store(:local, "garden", saved)
+  expect tab.is_visible(unreadable) and text_of(tab, "#date") == "7 Jan, year 1 of 5"
+}
+
+test "the notice stays while the player looks around, and goes for good once they act" {
+  set_time_limit(180s)
+  clicks: List<List<Str>> = [
+    ["Dismiss"],
+    ["Choose 6A"],
+    ["Grow on"],
+    ["Give her all"],
+    ["Start over", "The same hillside"],
+  ]
+
+  (action, is_storage_full) = (each(clicks), each(false, true))
+  tab = open_on("oops")
+  tab.set_storage_full(is_storage_full)
+  for look in ["Next clump", "Previous clump", "Market loads"] { tab.click(look) }
+  wait(1m)
+  expect tab.is_visible(unreadable)
+  for button in action { tab.click(button) }
+  expect not tab.is_visible(unreadable)
+  tab.press("control+z")
+  expect not tab.is_visible(unreadable)
+  expect ["garden", "garden.unread"].any(key => tab.stored(:local, key) == "oops")
+}
+
+test "a move in another tab ends the notice too" {
+  (one, other) = (open_on("oops"), open_tab("/"))
+  expect one.is_visible(unreadable) and other.is_visible(unreadable)
+  other.click("One week")
+  expect not one.is_visible(unreadable)
 }
