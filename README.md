@@ -22,8 +22,6 @@ saved, unless saves first get a version.
    them. At 50 clumps, thinning won. A stem of under 4 kg could bear nothing instead.
 2. **May a tiny shoot return more as mulch than it ate?** Through the soil's rounding, one of 16 g can
    return 18 g. Only a packed hillside has shoots so small. Their mulch could count for nothing.
-3. **Should the page say when it can't read a save?** It starts a fresh garden without a word, and
-   keeps the old text under "garden.unread". A browser that's killed can also lose a minute of moves.
 
 ## How to play
 
@@ -38,6 +36,9 @@ saved, unless saves first get a version.
 - Your niece **Keza** will tend any clump that you give her. Her score alone is the one to beat.
 - The other tabs have the map of **Wanderings**, the calendar of **Market loads**, and each clump's
   **Families**. The game is saved in the browser, and "How to play" lists the keys.
+- If a save can't be read, the page says so over a new garden, until you dismiss that or make a move.
+  Dismissing saves nothing, so a reload tries the save again. The first move puts the old text under
+  "garden.unread". A browser that's killed can lose a minute of moves.
 
 ## How the garden works
 
@@ -135,4 +136,5 @@ game runs, wherever they aren't proved.
 The page uses Stet's look, tabs, dialogs, tooltips, shortcuts, icons, undo, data_table, tree_view
 and zoomable. The hillside itself isn't zoomable, since a drag there places a shoot, and the
 close-up shows the detail. The calendars are SVG and not data_table, since they're charts. Toasts
-were left out because the bicycle and the calendar already show each week's news.
+were left out because the bicycle and the calendar already show each week's news. A notice is the
+look's alert, since it lasts as long as what it reports, and on a phone a toast would cover a card.

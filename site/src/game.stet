@@ -20,6 +20,10 @@ live saved =
 var playthrough = Playthrough(@saved.value)
 pub var is_growing = false
 
+// True from when the page opens on a save that it can't read, until the player dismisses the news or
+// plays on. Damage that comes later loses nothing, since an open tab keeps its garden.
+pub var has_lost_save = @saved.is_unreadable
+
 // No step is forgotten, since one may be all that's left of a garden that was replaced.
 pub var history = undo.History<Diary>.new(max_steps: Size.largest())
 
@@ -49,7 +53,7 @@ pub fn play(move: Move) { play_all([move]) }
 fn make(move: Move) {
   looking_at = selection.clump
   if not @playthrough.play(move) { return }
-  @saved.set(@diary)
+  save(@diary)
   match move {
     :wait => selection.pick(tending.new_choices(@garden).first() else looking_at)
     :choose(_) | :ask_keza(_, true) => selection.go_to_work(looking_at)
@@ -86,13 +90,21 @@ pub fn start_over(new_seed: Int) {
   save_and_replay(Diary { seed: new_seed })
 }
 
+pub fn dismiss_lost_save() { @has_lost_save = false }
+
+fn save(next: Diary) {
+  dismiss_lost_save()
+  @saved.set(next)
+}
+
 fn follow_other_tab() {
+  dismiss_lost_save()
   @history.clear()
   replay(@saved.value)
 }
 
 fn save_and_replay(next: Diary) {
-  @saved.set(next)
+  save(next)
   replay(next)
 }
 

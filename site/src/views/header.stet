@@ -1,6 +1,7 @@
 // The date, the score, and the buttons that move time.
 import icons { Icon }
 import ./guide { Guide }
+import ./notice { Notice }
 import ./start_over { StartOver }
 import ../game
 import ../rules/calendar
@@ -45,6 +46,7 @@ pub view Header() {
       <button disabled={game.is_over} on.click={game.play(:wait)}>"One week"</button>
       <GrowButton/>
     </div>
+    <Notice/>
   </header>
   if @dialog == :guide { <Guide on.close={@dialog = none}/> }
   if @dialog == :start_over { <StartOver on.close={@dialog = none}/> }

@@ -23,16 +23,16 @@ test "a save that can't be read is reported and kept, and the next game is saved
   expect tab.stored(:local, "garden.unread") == "oops"
 }
 
-test "any text that isn't a diary is reported, whether it's there at first or comes later" {
+test "any text that isn't a diary is reported, unless the tab still has its garden" {
   set_time_limit(120s)
   off_the_plot = `{"seed":2,"moves":[{"transplant":[146,{"x":0,"y":0}]}]}`
   saved = each("", "null", `{"seed":2,"moves":["wait"`, `{"seed":2,"moves":["dig"]}`, off_the_plot)
   tab = open_on(saved)
   expect tab.is_visible(unreadable)
   tab.click("One week")
-  expect not tab.is_visible(unreadable)
+  tab.reload()
   tab.store(:local, "garden", saved)
-  expect tab.is_visible(unreadable) and text_of(tab, "#date") == "7 Jan, year 1 of 5"
+  expect not tab.is_visible(unreadable) and text_of(tab, "#date") == "14 Jan, year 1 of 5"
 }
 
 test "the notice stays while the player looks around, and goes for good once they act" {
