@@ -1,5 +1,6 @@
-import test_tabs { BrowserTab, open_blank_tab, open_tab, wait }
-import ../helpers { text_of }
+import test_tabs { BrowserTab, css, open_blank_tab, open_tab, wait }
+import ../helpers { garden_after, open_after, text_of }
+import ../rules/tending { Move }
 
 with test_tabs
 
@@ -63,4 +64,26 @@ test "a move in another tab ends the notice too" {
   expect one.is_visible(unreadable) and other.is_visible(unreadable)
   other.click("One week")
   expect not one.is_visible(unreadable)
+}
+
+const died_out = "The garden has died out. Go back with Undo, or press Start over."
+
+// Before each week, every stem that can be mulched is, until no clump is left.
+fn ruin(from: [Move]) -> List<Move> {
+  var garden = garden_after(from), moves: List<Move> = from
+  while not garden.living_clumps().is_empty() {
+    for move in garden.stem_ids().map(id => Move.mulch(id)) + [Move.wait] {
+      if tending.play(edit garden, move) { moves.push(move) }
+    }
+  }
+
+  moves
+}
+
+test "a garden that has died out says so, and its last fruit is still sold" {
+  tab = open_after(ruin([]))
+  expect text_of(tab, "#score") == "11 in 20 weeks" and tab.count(css(".marker")) == 0
+  expect tab.is_visible(died_out) and tab.count(css(".hint")) == 0
+  for _ in 0..2 { tab.click("One week") }
+  expect text_of(tab, "#score") == "13 in 22 weeks" and tab.is_visible(died_out)
 }
