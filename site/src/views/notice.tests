@@ -1,5 +1,5 @@
 import test_tabs { BrowserTab, css, open_blank_tab, open_tab, wait }
-import ../helpers { garden_after, open_after, text_of }
+import ../helpers { garden_after, kezas_help, open_after, text_of, weeks }
 import ../rules/tending { Move }
 
 with test_tabs
@@ -86,4 +86,22 @@ test "a garden that has died out says so, and its last fruit is still sold" {
   expect tab.is_visible(died_out) and tab.count(css(".hint")) == 0
   for _ in 0..2 { tab.click("One week") }
   expect text_of(tab, "#score") == "13 in 22 weeks" and tab.is_visible(died_out)
+}
+
+test "at any date, every picture says that the garden has died out just when no clump is left" {
+  set_time_limit(240s)
+
+  // These end in the weeks of the early hint, of none, and of the last.
+  moves = ruin(kezas_help() + weeks(each(0, 60, 208)))
+  tab = open_after(moves[..moves.size - 1])
+  expect tab.count(css(".marker")) > 0 and not tab.is_visible(died_out)
+  tab.click("One week")
+  expect tab.count(css(".hint")) == 0
+  for picture in ["Wanderings", "Market loads", "Families", "Hillside"] {
+    tab.click(picture)
+    expect tab.is_visible(died_out)
+  }
+
+  tab.click("Undo")
+  expect not tab.is_visible(died_out)
 }
