@@ -34,6 +34,8 @@ saved, unless saves first get a version.
 - **Grow on** runs time until the next choice. The first eleven clumps are too few, so move some
   spare shoots to open ground.
 - Your niece **Keza** will tend any clump that you give her. Her score alone is the one to beat.
+- If every clump dies, the page says so and gives no more hints. Time can still run, to sell the fruit
+  in the shed.
 - The other tabs have the map of **Wanderings**, the calendar of **Market loads**, and each clump's
   **Families**. The game is saved in the browser, and "How to play" lists the keys.
 - If a save can't be read, the page says so over a new garden, until you dismiss that or make a move.

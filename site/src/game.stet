@@ -30,6 +30,7 @@ pub var history = undo.History<Diary>.new(max_steps: Size.largest())
 pub live diary = @playthrough.diary
 pub live garden = @playthrough.garden
 pub live is_over = @garden.week >= calendar.last_week
+pub live has_died_out = @garden.living_clumps().is_empty()
 pub live waiting = if @is_over { List<Int>() } else { tending.waiting_clumps(@garden) }
 pub live tags = tags.of(@garden.family)
 pub live loads = market.loads(@garden.family.bunches, @garden.week)

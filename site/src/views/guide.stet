@@ -54,6 +54,7 @@ pub view Hint() {
 }
 
 fn hint() -> Text? {
+  if game.has_died_out { return none }
   garden = game.garden
   has_planted = garden.clumps.any(clump => clump.planted.week >= 0)
   if game.diary.moves.is_empty() and not game.waiting.is_empty() {

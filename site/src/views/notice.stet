@@ -8,4 +8,9 @@ pub view Notice() {
       <button class="small" on.click={game.dismiss_lost_save()}>"Dismiss"</button>
     </div>
   }
+  if game.has_died_out {
+    <div class="alert warning" role="alert">
+      <p>"The garden has died out. Go back with Undo, or press Start over."</p>
+    </div>
+  }
 }
