@@ -25,3 +25,14 @@ test "the game stops after five years, gives its result, and can be played again
   tab.click("The same hillside")
   expect text_of(tab, "#score") == "0 in 0 weeks" and tab.is_visible("Choose 6A")
 }
+
+test "after the last market, the panel gives only each stem's stage, in one color" {
+  set_time_limit(120s)
+  tab = open_after(kezas_help() + weeks(260))
+  tab.click("Amahoro")
+  expect text_of(tab, "#score") == "134 in 260 weeks"
+  expect tab.texts(css(".stems .tag"))[..2] == ["15C", "16C"]
+  expect tab.texts(css(".stems li p"))[..2] == ["Fruiting", "Growing"]
+  expect not text_of(tab, "aside").contains("year 6")
+  expect tab.count(css("aside .undecided")) == 0
+}
