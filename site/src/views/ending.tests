@@ -1,4 +1,4 @@
-import test_tabs { css, wait }
+import test_tabs { BrowserTab, css, wait }
 import ../helpers { garden_after, kezas_help, open_after, text_of, weeks }
 import ../rules/market
 
@@ -35,4 +35,23 @@ test "after the last market, the panel gives only each stem's stage, in one colo
   expect tab.texts(css(".stems li p"))[..2] == ["Fruiting", "Growing"]
   expect not text_of(tab, "aside").contains("year 6")
   expect tab.count(css("aside .undecided")) == 0
+}
+
+// The tags that one part of the panel draws in yellow, and those that it draws in purple.
+fn colors(tab: BrowserTab, part: Str) -> List<List<Text>> {
+  ["undecided", "fruiting"].map(color => {
+    tab.texts(css("{part}.{color}")).map(words => Text(words.cut(' ').0)).sorted()
+  })
+}
+
+test "each stem has one color throughout the panel, and a date only while the game lasts" {
+  set_time_limit(240s)
+  (week, help) = each((0, []), (259, kezas_help()), (260, kezas_help()), (260, []))
+  tab = open_after(help + weeks(week))
+  for _ in 0..11 {
+    expect colors(tab, ".crown") == colors(tab, ".stems .tag")
+    expect colors(tab, ".food li") == colors(tab, ".stems .tag")
+    for row in tab.texts(css(".stems li")) { expect row.contains(", year ") == (week < 260) }
+    tab.press("n")
+  }
 }
