@@ -35,7 +35,7 @@ saved, unless saves first get a version.
   spare shoots to open ground.
 - Your niece **Keza** will tend any clump that you give her. Her score alone is the one to beat.
 - If every clump dies, the page says so and gives no more hints. Time can still run, to sell the fruit
-  in the shed.
+  in the shed. After the last market, the panel gives only each stem's stage.
 - The other tabs have the map of **Wanderings**, the calendar of **Market loads**, and each clump's
   **Families**. The game is saved in the browser, and "How to play" lists the keys.
 - If a save can't be read, the page says so over a new garden, until you dismiss that or make a move.

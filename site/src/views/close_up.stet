@@ -1,8 +1,8 @@
 // One clump from above, with the ground and the neighbors that its shoots would meet.
 import ../game
+import ../outlook
 import ../rules/clump
 import ../rules/soil
-import ../rules/tending
 import ../selection
 import ./ground { SoilMap }
 
@@ -70,7 +70,7 @@ view Crown(id: Int) {
   <g
     class="crown {@stage.name}"
     class.lit={selection.stem == id}
-    class.undecided={tending.is_undecided(game.garden, id)}
+    class.undecided={outlook.undecided.has(id)}
     transform="translate({@stem.spot.x} {@stem.spot.y})"
   >
     for leaf in 0..6 {

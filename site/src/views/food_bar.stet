@@ -1,8 +1,8 @@
 // How the clump's food is divided this week.
 import ../game
+import ../outlook
 import ../rules/food { milligrams_per_kg }
 import ../rules/soil { RootMap }
-import ../rules/tending
 import ./bar_keys
 
 // A narrower share has no room for its words, which are then only in its tooltip.
@@ -24,7 +24,7 @@ pub view FoodBar(clump: Int) {
         tag = game.tags[id].text()
         <li
           class={stem.stage(@garden.week).name}
-          class.undecided={tending.is_undecided(@garden, id)}
+          class.undecided={outlook.undecided.has(id)}
           style.flex-grow={appetite}
           data-tip="{tag} weighs {stem.size_kg()} kg and takes {percent}%"
           tabindex={bar_keys.tab_index(at)}

@@ -138,7 +138,10 @@ view SettledStem(id: Int) {
 
   <li class="settled">
     <b class="tag {@stage.name}">{game.tags[id].text()}</b>
-    <p>"{@stage.label}, due {calendar.date(@stem.due)}" <Weight id={id}/></p>
+    <p>
+      {@stage.label}
+      if not game.is_over { ", due {calendar.date(@stem.due)}" <Weight id={id}/> }
+    </p>
     <div class="buttons"><Tools id={id}/></div>
   </li>
 }
