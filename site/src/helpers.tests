@@ -1,6 +1,6 @@
 // What the page tests share.
 import json
-import test_tabs { BrowserTab, css, open_tab }
+import test_tabs { BoundingBox, BrowserTab, css, open_tab }
 import ./rules/diary { Diary }
 import ./game
 import ./rules/garden { Garden }
@@ -31,4 +31,9 @@ pub fn open_after(moves: List<Move>) -> BrowserTab {
 pub fn saved_moves(tab: BrowserTab) -> List<Move> {
   (json.try_decode<Diary>(tab.stored(:local, "garden") else "")
     else panic("nothing is saved")).moves
+}
+
+pub fn is_inside(inner: BoundingBox, outer: BoundingBox) -> Bool {
+  outer.x <= inner.x and inner.x + inner.width <= outer.x + outer.width
+    and outer.y <= inner.y and inner.y + inner.height <= outer.y + outer.height
 }

@@ -1,0 +1,26 @@
+import test_tabs { BrowserTab, css, open_tab }
+import ../helpers { is_inside, open_after, weeks }
+
+with test_tabs
+
+// Each tag is wholly in the picture, clear of the others, and as wide as `width` pixels.
+fn expect_readable_tags(tab: BrowserTab, width: F64) {
+  (picture, tags) = (tab.bounding_box(css(".close-up")), tab.bounding_boxes(css(".crown circle")))
+  expect tags.size == tab.count(css(".stems li"))
+  for at, tag in tags {
+    expect (tag.width - width).abs() < 1.0 and is_inside(tag, picture)
+    expect not tags[..at].any(other => other.overlaps(tag))
+  }
+}
+
+fn tag_width_at_first() -> F64 {
+  open_tab("/", browser: "new game").bounding_boxes(css(".crown circle"))[0].width
+}
+
+test "a thicket's tags are as large as a new game's, and none covers another" {
+  set_time_limit(120s)
+  tab = open_after(weeks(110))
+  tab.press_in("Amahoro, waiting for a choice", "enter")
+  expect tab.texts(css(".crown")) == ["8A", "8B", "8C", "9A", "9B", "9C", "9D", "9E", "9F"]
+  expect_readable_tags(tab, tag_width_at_first())
+}
