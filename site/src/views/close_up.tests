@@ -24,3 +24,12 @@ test "a thicket's tags are as large as a new game's, and none covers another" {
   expect tab.texts(css(".crown")) == ["8A", "8B", "8C", "9A", "9B", "9C", "9D", "9E", "9F"]
   expect_readable_tags(tab, tag_width_at_first())
 }
+
+test "every clump's close-up can be read, however long it's been neglected" {
+  set_time_limit(240s)
+  (tab, width) = (open_after(weeks(each(0, 60, 260))), tag_width_at_first())
+  for _ in 0..11 {
+    expect_readable_tags(tab, width)
+    tab.press("n")
+  }
+}
