@@ -4,43 +4,39 @@ import ../outlook
 import ../rules/clump
 import ../rules/soil
 import ../selection
+import ./close_up_layout { Frame, Point, north_mark, tag_radius }
 import ./ground { SoilMap }
 
-// The picture takes in at least this many centimeters of ground, from north to south.
-const least_height = 310
-
-// It pulls back as far as it must to show every stem of a thicket.
-fn height_for(id: Int) -> Int {
-  center = game.garden.clumps[id].center()
-  reaches = game.garden.family.living_in(id).map(stem => {
-    spot = game.garden.stem(stem).spot
-    max((spot.y - center.y).abs(), (spot.x - center.x).abs() * 2 / 5)
-  })
-
-  max(2 * (reaches.max() else 0) + 70, least_height)
-}
-
 pub view CloseUp(id: Int) {
-  live center = game.garden.clumps[id].center()
-  live height = height_for(id)
-  live width = @height * 5 / 2
+  live stems = game.garden.family.living_in(id)
+  live spots = @stems.map(stem => game.garden.stem(stem).spot)
+  live frame = Frame.around(game.garden.clumps[id].center(), @spots)
+  live points = @spots.map(spot => @frame.point(spot))
+  live tags = close_up_layout.place_tags(@points)
 
   <svg
     class="close-up"
-    viewBox="{@center.x - @width / 2} {@center.y - @height / 2} {@width} {@height}"
+    viewBox="0 0 {close_up_layout.width} {close_up_layout.height}"
     role="img"
     aria-label="{clump.name(id)} from above, with north at the top"
   >
-    <SoilMap soil={game.garden.soil}/>
-    for other in game.garden.living_clumps() {
-      if other != id { <Neighbor id={other}/> }
+    <g transform={@frame.on_the_ground()}>
+      <SoilMap soil={game.garden.soil}/>
+      for other in game.garden.living_clumps() {
+        if other != id { <Neighbor id={other}/> }
+      }
+      <polyline
+        class="trail"
+        points={ground.points(game.garden.clumps[id].trail(game.garden.week))}
+      />
+      for stem in @stems { <Runner id={stem}/> }
+      for stem in @stems { <Leaves id={stem}/> }
+    </g>
+    for at, tag in @tags key at {
+      if tag != @points[at] { <Pointer stem={@points[at]} tag={tag}/> }
     }
-    <polyline class="trail" points={ground.points(game.garden.clumps[id].trail(game.garden.week))}/>
-    for stem in game.garden.family.living_in(id) { <Runner id={stem}/> }
-    for stem in game.garden.family.living_in(id) { <Crown id={stem}/> }
-    <text class="north" x={@center.x + @width / 2 - 40} y={@center.y - @height / 2 + 32}>
-      "↑ N"
-    </text>
+    for at, stem in @stems key stem { <Crown id={stem} at={@tags[at]}/> }
+    <text class="north" x={north_mark.x} y={north_mark.y}>"↑ N"</text>
   </svg>
 }
 
@@ -49,7 +45,7 @@ view Neighbor(id: Int) {
 
   <circle class="roots" cx={@center.x} cy={@center.y} r={soil.root_reach}/>
   <circle class="neighbor" cx={@center.x} cy={@center.y} r="14"/>
-  <text x={@center.x} y={@center.y - 24}>{clump.name(id)}</text>
+  <text class="name" x={@center.x} y={@center.y - 32}>{clump.name(id)}</text>
 }
 
 // The line from a stem to its parent, while that's alive.
@@ -62,17 +58,11 @@ view Runner(id: Int) {
   }
 }
 
-view Crown(id: Int) {
+view Leaves(id: Int) {
   live stem = game.garden.stem(id)
-  live stage = @stem.stage(game.garden.week)
   live leaf_length = 34 + min(@stem.size_kg(), 40)
 
-  <g
-    class="crown {@stage.name}"
-    class.lit={selection.stem == id}
-    class.undecided={outlook.undecided.has(id)}
-    transform="translate({@stem.spot.x} {@stem.spot.y})"
-  >
+  <g class="leaves" transform="translate({@stem.spot.x} {@stem.spot.y})">
     for leaf in 0..6 {
       <ellipse
         cx={@leaf_length / 2}
@@ -81,7 +71,26 @@ view Crown(id: Int) {
         transform="rotate({leaf * 60 + id * 17})"
       />
     }
-    <circle r="24"/>
-    <text y="8">{game.tags[id].text()}</text>
+  </g>
+}
+
+// It leads from a tag that had to stand aside to its stem.
+view Pointer(stem: Point, tag: Point) {
+  <g class="pointer">
+    <line x1={stem.x} y1={stem.y} x2={tag.x} y2={tag.y}/>
+    <circle cx={stem.x} cy={stem.y} r="5"/>
+  </g>
+}
+
+// The disc that has a stem's tag.
+view Crown(id: Int, at: Point) {
+  <g
+    class="crown {game.garden.stem(id).stage(game.garden.week).name}"
+    class.lit={selection.stem == id}
+    class.undecided={outlook.undecided.has(id)}
+    transform="translate({at.x} {at.y})"
+  >
+    <circle r={tag_radius}/>
+    <text>{game.tags[id].text()}</text>
   </g>
 }

@@ -60,11 +60,20 @@ test "with every clump in her care, time doesn't stop, and one Undo takes them a
 test "the close-up puts each stem where it stands" {
   tab = open_tab("/")
   garden = garden_after([])
+  mother = garden.clumps[2].center()
   for at, id in garden.family.living_in(2) {
     spot = garden.stem(id).spot
+    leaves = css(".close-up :nth-child({at + 1} of .leaves)")
+    expect tab.attribute(leaves, "transform") == "translate({spot.x} {spot.y})"
+
+    // The mother is in the middle, and there's room for each tag on its own stem.
+    (x, y) = (387 + spot.x - mother.x, 155 + spot.y - mother.y)
     crown = css(".crown", text: ["5A", "6A", "6B", "6C"][at])
-    expect tab.attribute(crown, "transform") == "translate({spot.x} {spot.y})"
+    expect tab.attribute(crown, "transform") == "translate({x} {y})"
   }
+
+  expect tab.attribute(css(".close-up > :has(.leaves)"), "transform")
+    == "scale(1.0000) translate({387 - mother.x} {155 - mother.y})"
 }
 
 // The number in a color such as "hsl(20 46% 35%)" that says how pale it is.
