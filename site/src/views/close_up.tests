@@ -33,3 +33,10 @@ test "every clump's close-up can be read, however long it's been neglected" {
     tab.press("n")
   }
 }
+
+test "Agaseke's name shows whole beside Igicu" {
+  tab = open_tab("/")
+  tab.click("Igicu, waiting for a choice")
+  name = tab.bounding_box(css(".close-up .name", text: "Agaseke"))
+  expect is_inside(name, tab.bounding_box(css(".close-up")))
+}
