@@ -4,7 +4,7 @@ import ../outlook
 import ../rules/clump
 import ../rules/soil
 import ../selection
-import ./close_up_layout { Frame, Point, north_mark, tag_radius }
+import ./close_up_layout { Frame, Name, Point, north_mark, tag_radius }
 import ./ground { SoilMap }
 
 pub view CloseUp(id: Int) {
@@ -13,6 +13,10 @@ pub view CloseUp(id: Int) {
   live frame = Frame.around(game.garden.clumps[id].center(), @spots)
   live points = @spots.map(spot => @frame.point(spot))
   live tags = close_up_layout.place_tags(@points)
+  live neighbors = game.garden.living_clumps().filter(other => other != id)
+  live names = @neighbors.map(other => {
+    Name { words: clump.name(other), at: @frame.point(game.garden.clumps[other].center()) }
+  })
 
   <svg
     class="close-up"
@@ -22,9 +26,7 @@ pub view CloseUp(id: Int) {
   >
     <g transform={@frame.on_the_ground()}>
       <SoilMap soil={game.garden.soil}/>
-      for other in game.garden.living_clumps() {
-        if other != id { <Neighbor id={other}/> }
-      }
+      for other in @neighbors { <Neighbor id={other}/> }
       <polyline
         class="trail"
         points={ground.points(game.garden.clumps[id].trail(game.garden.week))}
@@ -36,6 +38,9 @@ pub view CloseUp(id: Int) {
       if tag != @points[at] { <Pointer stem={@points[at]} tag={tag}/> }
     }
     for at, stem in @stems key stem { <Crown id={stem} at={@tags[at]}/> }
+    for name in close_up_layout.place_names(@names, @tags) key name.words {
+      <text class="name" x={name.at.x} y={name.at.y}>{name.words}</text>
+    }
     <text class="north" x={north_mark.x} y={north_mark.y}>"↑ N"</text>
   </svg>
 }
@@ -45,7 +50,6 @@ view Neighbor(id: Int) {
 
   <circle class="roots" cx={@center.x} cy={@center.y} r={soil.root_reach}/>
   <circle class="neighbor" cx={@center.x} cy={@center.y} r="14"/>
-  <text class="name" x={@center.x} y={@center.y - 32}>{clump.name(id)}</text>
 }
 
 // The line from a stem to its parent, while that's alive.

@@ -108,3 +108,34 @@ fn nearest_free(wanted: Point, taken: [Room]) -> Point {
 
   best else panic("each of a clump's nine tags blocks at most 121 of some 1,800 places")
 }
+
+// A name is given room for letters as wide as those of the widest usual font.
+const letter_width = 17
+const name_rise = 32
+
+pub data Name { words: Text, at: Point }
+
+fn Name.room(self) -> Room {
+  Room { center: @at, half_width: (@words.size * letter_width + 8) / 2, half_height: 18 }
+}
+
+// Each name goes above its clump, and slides in from the picture's sides. It's left out if its
+// clump is off to one side, or if it would be cut off or meet other words.
+pub fn place_names(clumps: [Name], tags: [Point]) -> List<Name> {
+  claim every at, name in result {
+    name.room().is_free([north_room] + tags.map(tag_room) + result[..at].map(it => it.room()))
+  }
+
+  var names = List<Name>()
+  for clump in clumps {
+    if not 0 <= clump.at.x <= width { continue }
+    half_width = clump.room().half_width
+    x = min(max(clump.at.x, half_width), width - half_width)
+    name = Name { ..clump, at: Point { x, y: clump.at.y - name_rise } }
+    if name.room().is_free([north_room] + tags.map(tag_room) + names.map(it => it.room())) {
+      names.push(name)
+    }
+  }
+
+  names
+}

@@ -18,3 +18,17 @@ test "only a tag that has no room stands aside, and on the side where its stem i
   stems = [Point { x: 300, y: 150 }, Point { x: 330, y: 150 }, Point { x: 303, y: 77 }]
   expect place_tags(stems) == [stems[0], Point { x: 360, y: 150 }, stems[2]]
 }
+
+test "a name slides in from the side, and is left out where it has no room" {
+  (x, y, placed) = each(
+    (400, 100, some(Point { x: 400, y: 68 })),
+    (770, 200, some(Point { x: 729, y: 168 })),
+    (790, 200, none),  // Its clump is out of the picture.
+    (400, 40, none),   // Its top would be cut off.
+    (720, 70, none),   // It would meet the north mark.
+    (150, 200, none),  // It would meet the tag.
+  )
+
+  names = place_names([Name { words: "Izuba", at: Point { x, y } }], [Point { x: 100, y: 150 }])
+  expect names.first()?.at == placed
+}
