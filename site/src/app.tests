@@ -1,5 +1,5 @@
-import test_tabs { BrowserTab, css, open_tab, wait }
-import ./helpers { garden_after, open_after, text_of, weeks }
+import test_tabs { BoundingBox, BrowserTab, css, open_blank_tab, open_tab, wait }
+import ./helpers { garden_after, is_inside, open_after, text_of, weeks }
 
 with test_tabs
 
@@ -167,4 +167,38 @@ test "each stem is drawn at its own spot, and the downhill ones in front" {
     drawn = css(".hillside > :nth-child({at + 1} of :has(> .plant))")
     expect tab.attribute(drawn, "transform") == "translate({x.to_fixed(1)} {y.to_fixed(1)})"
   }
+}
+
+fn open_phone(saved: Str? = none) -> BrowserTab {
+  tab = open_blank_tab()
+  tab.add_touch_screen()
+  tab.resize(390, 800)
+  if saved is some(text) { tab.store(:local, "garden", text) }
+  tab.visit("/")
+  tab
+}
+
+// Whether something is wholly on a phone's screen, and above the bar of buttons.
+fn is_in_view(tab: BrowserTab, selector: Str) -> Bool {
+  screen = BoundingBox {
+    x: 0.0,
+    y: 0.0,
+    width: 390.0,
+    height: tab.bounding_box(css(".controls")).y,
+  }
+
+  is_inside(tab.bounding_boxes(css(selector))[0], screen)
+}
+
+fn expect_choice_in_view(tab: BrowserTab) {
+  expect is_in_view(tab, ".prompt.waiting") and is_in_view(tab, ".shoot-card")
+}
+
+test "on a phone, tapping Igicu's name shows its question and first card" {
+  set_time_limit(120s)
+  tab = open_phone()
+  tab.tap(css(".marker text", text: "Igicu"))
+  expect text_of(tab, "aside h2, .prompt") == "Igicu | Which shoot will succeed 5B?"
+  expect tab.texts(css(".shoot-card .tag"))[0] == "6A"
+  expect_choice_in_view(tab)
 }
