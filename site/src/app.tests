@@ -1,5 +1,9 @@
+import json
 import test_tabs { BoundingBox, BrowserTab, css, open_blank_tab, open_tab, wait }
 import ./helpers { garden_after, is_inside, open_after, text_of, weeks }
+import ./rules/clump
+import ./rules/diary { Diary }
+import ./rules/tending { Move }
 
 with test_tabs
 
@@ -200,5 +204,49 @@ test "on a phone, tapping Igicu's name shows its question and first card" {
   tab.tap(css(".marker text", text: "Igicu"))
   expect text_of(tab, "aside h2, .prompt") == "Igicu | Which shoot will succeed 5B?"
   expect tab.texts(css(".shoot-card .tag"))[0] == "6A"
+  expect_choice_in_view(tab)
+}
+
+fn saved_game(moves: List<Move>) -> Text { json.encode(Diary { seed: game.first_seed, moves }) }
+
+test "a phone's first screen has the hillside, the question and the first card" {
+  set_time_limit(180s)
+  heir = tending.candidates(garden_after([]), 2)[0]
+  saved: List<Text?> = [none, "oops", saved_game([:keep(heir)]), saved_game(weeks(110))]
+  tab = open_phone(each(saved))
+  expect_choice_in_view(tab)
+  expect is_in_view(tab, ".hillside")
+  if tab.stored(:local, "garden") == "oops" { expect is_in_view(tab, ".alert") }
+}
+
+test "on a phone, a tap on any yellow name shows that clump's choice" {
+  set_time_limit(240s)
+  moves = weeks(each(0, 9, 20))
+  tab = open_phone(saved_game(moves))
+  for id in tending.waiting_clumps(garden_after(moves)) {
+    tab.scroll_by(css("html"), 0.0, -2000.0)
+    tab.tap(css(".marker text", text: clump.name(id)))
+    expect text_of(tab, "aside h2") == clump.name(id)
+    expect_choice_in_view(tab)
+  }
+}
+
+test "on a phone, time stops with the choice in view, from any picture and any place on the page" {
+  set_time_limit(240s)
+  (picture, scroll, button) = each(
+    ("Hillside", -2000.0, "Grow on"),
+    ("Hillside", 2000.0, "One week"),
+    ("Wanderings", -2000.0, "One week"),
+    ("Market loads", 2000.0, "Grow on"),
+    ("Families", -2000.0, "Grow on"),
+  )
+
+  // The next stem flowers in week 1.
+  tab = open_phone()
+  tab.tap(picture)
+  tab.scroll_by(css("html"), 0.0, scroll)
+  tab.tap(button)
+  wait(2s)
+  expect text_of(tab, "#date") == "14 Jan, year 1 of 5"
   expect_choice_in_view(tab)
 }
