@@ -38,6 +38,9 @@ saved, unless saves first get a version.
   in the shed. After the last market, the panel gives only each stem's stage.
 - The other tabs have the map of **Wanderings**, the calendar of **Market loads**, and each clump's
   **Families**. The game is saved in the browser, and "How to play" lists the keys.
+- On a phone, the question and its cards come straight after the hillside, and then the year ahead
+  and the close-up. The page scrolls to them if it must: at the start, on a tap of a yellow name, and
+  when a stem flowers.
 - If a save can't be read, the page says so over a new garden, until you dismiss that or make a move.
   Dismissing saves nothing, so a reload tries the save again. The first move puts the old text under
   "garden.unread". A browser that's killed can lose a minute of moves.

@@ -64,4 +64,15 @@ g[data-tip]:focus-visible > rect:first-child { stroke: var(--foreground); stroke
   }
   main, .pictures { grid-template-rows: auto auto }
   .sheet { height: auto; padding-inline: 0.6rem }
+
+  /* Scrolling to a choice leaves room for its clump's name above, and the bar of buttons below. */
+  :root { scroll-padding-block: 3.5rem 4.5rem }
+}
+
+/* On a phone, the choice comes straight after the hillside, and then what helps in making it. */
+@media (width < 36rem) {
+  .game { display: flex; flex-direction: column }
+  .game > :is(main, aside) { display: contents }
+  .year-ahead { order: 1 }
+  aside > :is(.close-up, .food, footer) { order: 2 }
 }

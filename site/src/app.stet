@@ -2,6 +2,7 @@ import widgets/shortcuts
 import widgets/tooltips
 import ./commands
 import ./game
+import ./selection
 import ./views/ending { Ending }
 import ./views/year_ahead { YearAhead }
 import ./views/clump_panel { ClumpPanel }
@@ -11,6 +12,11 @@ import ./views/pictures { Pictures }
 
 view Page() {
   var listener = shortcuts.Listener()
+
+  // A phone that's on its side has no room for both, and starts on the hillside.
+  task show_first_choice {
+    if Window.matches_media("(orientation: portrait)") { selection.scroll_to_choice() }
+  }
 
   <div
     class="game"

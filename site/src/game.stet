@@ -56,7 +56,7 @@ fn make(move: Move) {
   if not @playthrough.play(move) { return }
   save(@diary)
   match move {
-    :wait => selection.pick(tending.new_choices(@garden).first() else looking_at)
+    :wait if tending.new_choices(@garden).first() is some(clump) => selection.visit(clump)
     :choose(_) | :ask_keza(_, true) => selection.go_to_work(looking_at)
     else => selection.pick(looking_at)
   }

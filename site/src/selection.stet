@@ -30,6 +30,19 @@ pub fn pick(id: Int) {
   planting.cancel()
 }
 
+// Picks a clump, and brings any choice that it has into view.
+pub fn visit(id: Int) {
+  pick(id)
+  scroll_to_choice()
+}
+
+// On a phone, the panel is below the pictures. This scrolls no further than it must.
+pub fn scroll_to_choice() {
+  if not game.waiting.has(@clump) { return }
+  Window.scroll_into_view("first-card")
+  Window.scroll_into_view("question")
+}
+
 // Goes back to the first clump that needs a choice.
 pub fn reset() { pick(game.waiting.first() else @clump) }
 

@@ -97,9 +97,9 @@ view Marker(id: Int) {
     tabindex="0"
     aria-label={if @is_waiting { "{@name}, waiting for a choice" } else { @name }}
     aria-pressed={id == selection.clump}
-    on.click={selection.pick(id)}
-    on.keydown.enter={selection.pick(id)}
-    on.keydown.space.prevent={selection.pick(id)}
+    on.click={selection.visit(id)}
+    on.keydown.enter={selection.visit(id)}
+    on.keydown.space.prevent={selection.visit(id)}
   >
     <ellipse cy="-25" rx="58" ry="65"/>
     <rect x={-@half_width} y="14" width={2 * @half_width} height="23" rx="11.5"/>

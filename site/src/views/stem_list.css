@@ -1,6 +1,6 @@
 p { margin: 0 }
-.question { display: flex; align-items: center; justify-content: space-between; gap: 0.6rem; outline: none }
-.question button { flex: none }
+#question { display: flex; align-items: center; justify-content: space-between; gap: 0.6rem; outline: none }
+#question button { flex: none }
 .prompt { color: var(--muted-foreground) }
 .prompt.waiting { font: 650 1.05rem var(--font-heading); color: var(--foreground) }
 .stems { display: grid; gap: 0.4rem; margin: 0; padding: 0; list-style: none; outline: none }
@@ -10,6 +10,7 @@ li { margin: 0; align-items: center; gap: 0.25rem 0.6rem }
   display: grid;
   grid-template-columns: auto 1fr;
   padding: 0.45rem 0.6rem;
+  background: var(--card);
   border: 1px solid var(--border);
   border-radius: 9px;
 }

@@ -11,7 +11,7 @@ pub view StemList(clump: Int) {
   live settled = game.garden.family.living_in(clump).filter(id => not outlook.undecided.has(id))
   live heirs = if game.is_over { List<Int>() } else { tending.heirs(game.garden, clump) }
 
-  <div class="question" tabindex="-1">
+  <div id="question" tabindex="-1">
     <p role="status" class="prompt" class.waiting={game.waiting.has(clump)}>
       {prompt(clump, @heirs)}
     </p>
@@ -63,6 +63,7 @@ view ShootCard(id: Int, heirs: [Int]) {
   live ground = @garden.ground(@stem.spot, @stem.clump)
 
   <li
+    id={if id == outlook.undecided.first() { "first-card" } else { none }}
     class="shoot-card"
     on.pointermove={selection.point_at(id)}
     on.pointerleave={selection.point_at(none)}
