@@ -250,3 +250,23 @@ test "on a phone, time stops with the choice in view, from any picture and any p
   expect text_of(tab, "#date") == "14 Jan, year 1 of 5"
   expect_choice_in_view(tab)
 }
+
+// Touches the very middle of a name. `tap` would look for a part of it that nothing covers.
+fn touch_name(tab: BrowserTab, name: Str) {
+  (hill, words) =
+    (tab.bounding_box(css(".hillside")), tab.bounding_box(css(".marker text", text: name)))
+  scale = 1200.0 / hill.width
+  tab.finger_down(
+    css(".hillside"),
+    (words.x + words.width / 2.0 - hill.x) * scale,
+    (words.y + words.height / 2.0 - hill.y) * scale,
+  )
+  tab.finger_up()
+}
+
+test "a tap on Ukwezi's name picks it, though Inuma's leaves reach up to there" {
+  set_time_limit(120s)
+  tab = open_phone(saved_game(weeks(20)))
+  touch_name(tab, "Ukwezi")
+  expect text_of(tab, "aside h2") == "Ukwezi"
+}
