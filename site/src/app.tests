@@ -194,6 +194,19 @@ fn is_in_view(tab: BrowserTab, selector: Str) -> Bool {
   is_inside(tab.bounding_boxes(css(selector))[0], screen)
 }
 
+// Touches the very middle of a name. `tap` would look for a part of it that nothing covers.
+fn touch_name(tab: BrowserTab, name: Str) {
+  (hill, words) =
+    (tab.bounding_box(css(".hillside")), tab.bounding_box(css(".marker text", text: name)))
+  scale = 1200.0 / hill.width
+  tab.finger_down(
+    css(".hillside"),
+    (words.x + words.width / 2.0 - hill.x) * scale,
+    (words.y + words.height / 2.0 - hill.y) * scale,
+  )
+  tab.finger_up()
+}
+
 fn expect_choice_in_view(tab: BrowserTab) {
   expect is_in_view(tab, ".prompt.waiting") and is_in_view(tab, ".shoot-card")
 }
@@ -201,7 +214,7 @@ fn expect_choice_in_view(tab: BrowserTab) {
 test "on a phone, tapping Igicu's name shows its question and first card" {
   set_time_limit(120s)
   tab = open_phone()
-  tab.tap(css(".marker text", text: "Igicu"))
+  touch_name(tab, "Igicu")
   expect text_of(tab, "aside h2, .prompt") == "Igicu | Which shoot will succeed 5B?"
   expect tab.texts(css(".shoot-card .tag"))[0] == "6A"
   expect_choice_in_view(tab)
@@ -221,11 +234,11 @@ test "a phone's first screen has the hillside, the question and the first card" 
 
 test "on a phone, a tap on any yellow name shows that clump's choice" {
   set_time_limit(240s)
-  moves = weeks(each(0, 9, 20))
+  moves = weeks(each(0, 9, 20, 35))
   tab = open_phone(saved_game(moves))
   for id in tending.waiting_clumps(garden_after(moves)) {
     tab.scroll_by(css("html"), 0.0, -2000.0)
-    tab.tap(css(".marker text", text: clump.name(id)))
+    touch_name(tab, clump.name(id))
     expect text_of(tab, "aside h2") == clump.name(id)
     expect_choice_in_view(tab)
   }
@@ -249,19 +262,6 @@ test "on a phone, time stops with the choice in view, from any picture and any p
   wait(2s)
   expect text_of(tab, "#date") == "14 Jan, year 1 of 5"
   expect_choice_in_view(tab)
-}
-
-// Touches the very middle of a name. `tap` would look for a part of it that nothing covers.
-fn touch_name(tab: BrowserTab, name: Str) {
-  (hill, words) =
-    (tab.bounding_box(css(".hillside")), tab.bounding_box(css(".marker text", text: name)))
-  scale = 1200.0 / hill.width
-  tab.finger_down(
-    css(".hillside"),
-    (words.x + words.width / 2.0 - hill.x) * scale,
-    (words.y + words.height / 2.0 - hill.y) * scale,
-  )
-  tab.finger_up()
 }
 
 test "a tap on Ukwezi's name picks it, though Inuma's leaves reach up to there" {
