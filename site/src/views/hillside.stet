@@ -56,7 +56,7 @@ view Scene() {
       }
     </g>
     <Stems/>
-    for id in game.garden.living_clumps() { <Marker id={id}/> }
+    <Markers/>
     <Bicycle week={game.garden.week} carried={game.loads.last()?.carried else 0}/>
     <Rain season={@season}/>
   </svg>
@@ -82,8 +82,28 @@ view Stems() {
   }
 }
 
-// A clump's name, which is yellow while it waits for a choice. The whole plant can be clicked.
-view Marker(id: Int) {
+// A whole plant can be clicked. Those areas lie under all the names, so that none covers a neighbor's.
+view Markers() {
+  var hovered: Int? = none
+
+  for id in game.garden.living_clumps() {
+    // allow(a11y): The clump's name is its button for the keyboard.
+    <ellipse
+      class="plant-area"
+      transform={camera.standing_at(game.garden.clumps[id].center())}
+      cy="-25"
+      rx="58"
+      ry="65"
+      on.click={selection.visit(id)}
+      on.pointerenter={@hovered = id}
+      on.pointerleave={@hovered = none}
+    />
+  }
+  for id in game.garden.living_clumps() { <Marker id={id} is_hovered={id == @hovered}/> }
+}
+
+// A clump's name, which is yellow while it waits for a choice.
+view Marker(id: Int, is_hovered: Bool) {
   live name = clump.name(id)
   live is_waiting = game.waiting.has(id)
   live half_width = 12 + 4 * @name.size
@@ -92,6 +112,7 @@ view Marker(id: Int) {
     class="marker"
     class.helped={game.garden.clumps[id].is_helped}
     class.waiting={@is_waiting}
+    class.hovered={is_hovered}
     transform={camera.standing_at(game.garden.clumps[id].center())}
     role="button"
     tabindex="0"
@@ -101,7 +122,6 @@ view Marker(id: Int) {
     on.keydown.enter={selection.visit(id)}
     on.keydown.space.prevent={selection.visit(id)}
   >
-    <ellipse cy="-25" rx="58" ry="65"/>
     <rect x={-@half_width} y="14" width={2 * @half_width} height="23" rx="11.5"/>
     <text y="31">{@name}</text>
   </g>
