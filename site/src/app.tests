@@ -283,3 +283,10 @@ test "a click on a plant picks its clump" {
   tab.click(css(":nth-child(1 of .plant-area)"))
   expect text_of(tab, "aside h2, .marker.hovered") == "Amahoro | Amahoro"
 }
+
+test "on a phone, the bicycle's words are no smaller than a clump's name" {
+  set_time_limit(120s)
+  tab = open_phone()
+  name = tab.bounding_box(css(".marker text", text: "Igicu"))
+  expect tab.bounding_box(css(".bicycle text")).height >= name.height
+}
