@@ -290,3 +290,15 @@ test "on a phone, the bicycle's words are no smaller than a clump's name" {
   name = tab.bounding_box(css(".marker text", text: "Igicu"))
   expect tab.bounding_box(css(".bicycle text")).height >= name.height
 }
+
+test "on a phone, the bicycle's words are large, whole and beside it, all along the road" {
+  set_time_limit(180s)
+  tab = open_phone()
+  tab.set_reduced_motion(true)
+  for _ in 0..13 {
+    words = tab.bounding_box(css(".bicycle text"))
+    expect words.height >= 12.0 and is_inside(words, tab.bounding_box(css(".hillside")))
+    expect not words.overlaps(tab.bounding_box(css(".bicycle .frame")))
+    tab.tap("One week")
+  }
+}
