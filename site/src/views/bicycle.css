@@ -10,3 +10,9 @@
 text { font-size: 17px; font-weight: 700; fill: #3a1c0a }
 text.full { fill: #10400f }
 @media (prefers-reduced-motion: reduce) { .bicycle { transition: none } }
+
+/* A phone's larger words go behind the bicycle once it's past halfway, to stay in the picture. */
+@media (width < 36rem) {
+  text { font-size: 38px }
+  .past-halfway text { text-anchor: end; translate: -96px }
+}

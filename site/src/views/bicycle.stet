@@ -10,6 +10,7 @@ const weeks_to_cross = 13
 pub view Bicycle(week: Int, carried: Int) {
   <g
     class="bicycle"
+    class.past-halfway={week % weeks_to_cross > weeks_to_cross / 2}
     key={week / weeks_to_cross}
     transform="translate({90 + week % weeks_to_cross * 76} 686)"
   >
