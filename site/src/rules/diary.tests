@@ -79,3 +79,10 @@ test "a save with every kind of move still plays out as it did when it was made"
   expect market.totals(market.loads(family.bunches, 260))
     == market.Totals { weeks: 260, full: 50, carried: 2337, brewed: 0 }
 }
+
+// In these games Keza never has to pass over a stem that can't carry on.
+test "careless games, with Keza in and out of them, still play out as they did" {
+  set_time_limit(120s)
+  (seed, checksum) = each((0, 56575), (1, 6211), (2, 7844), (3, 83696))
+  expect careless_game(seed).garden.family.stems.sum(stem => stem.eaten) % 100_003 == checksum
+}
