@@ -12,17 +12,6 @@ tried only in Chromium.
     stet test
     stet prove
 
-## Open questions for the owner
-
-A game is saved as its moves, so changing either of the first two would alter games that are already
-saved, unless saves first get a version.
-
-1. **Should a starved stem still bear 1 kg?** It does, so thickets pay on a packed hillside. In one
-   game of 60 clumps, the last year gave 532 kg if they were left alone, and 477 kg if Keza thinned
-   them. At 50 clumps, thinning won. A stem of under 4 kg could bear nothing instead.
-2. **May a tiny shoot return more as mulch than it ate?** Through the soil's rounding, one of 16 g can
-   return 18 g. Only a packed hillside has shoots so small. Their mulch could count for nothing.
-
 ## How to play
 
 - A yellow name is a clump whose stem has flowered. **Choose** one of its shoots, which mulches
@@ -35,7 +24,10 @@ saved, unless saves first get a version.
   spare shoots to open ground.
 - Your niece **Keza** will tend any clump that you give her. Her score alone is the one to beat.
 - If every clump dies, the page says so and gives no more hints. Time can still run, to sell the fruit
-  in the shed. After the last market, the panel gives only each stem's stage.
+  in the shed.
+- After the last market, the list of stems gives only their stages, and none is yellow.
+- The close-up pulls back to show a whole thicket, and its words keep their size. A tag that has no
+  room stands aside, with a line to its stem, and a neighbor's name that has none is left out.
 - The other tabs have the map of **Wanderings**, the calendar of **Market loads**, and each clump's
   **Families**. The game is saved in the browser, and "How to play" lists the keys.
 - On a phone, the question and its cards come straight after the hillside, and then the year ahead
@@ -64,6 +56,15 @@ These are a game's numbers, and real bananas are slower.
 - The forecast plays the garden forward with Keza making the open choices, so other choices can
   change its weights.
 
+## Limits
+
+- **A starved stem still bears 1 kg.** So on a packed hillside, a thicket can outweigh a thinned clump:
+  with 60 clumps, one last year gave 532 kg to 477. Thinning still filled more loads than neglect with
+  11, 20, 40 and 60 clumps.
+- **A tiny shoot's mulch keeps its rounding.** One of some 20 g or less can return a few grams more than
+  it ate, such as 18 g for 16 g. Only a packed hillside has shoots so small.
+- **A game is saved as its moves,** so a change of rule alters the saved games that it touches.
+
 ## The rules, and what's proved
 
 The proofs cover calls that return, so they say nothing of a panic, or of numbers so large that they
@@ -89,7 +90,7 @@ ever overdue. The bunch's weight is only tested.
 
 How much the ground gives and how it tires are tested against a plain model, and the figures for the
 seasons and for new roots by examples. That mulch returns less than a shoot ate is tested from 50 g
-to 40 kg. For a shoot of some 20 g or less, the soil's rounding can return a few grams more.
+to 40 kg.
 
 **Every shoot traces back to exactly one parent.** It's proved that every stem but the founders
 has one parent, which came before it and never changes, even when the shoot is moved, and that a
@@ -101,14 +102,15 @@ eldest stem does. A clump that has died out isn't counted among those whose root
 soil, and it blocks no planting.
 
 **Keza, Choose and Mulch the rest spare a settled stem,** which is one that was kept, has flowered or
-leads its clump. It's proved that such a stem lives until its harvest unless the player mulches that very stem, and
-that the forecast has a bunch for it in the week that it's due. Choose is proved to mulch every
-undecided sister. Which other undecided shoots go, which one Keza keeps, the forecast's weights and
-loads, and the gain on a shoot's card are only tested.
+leads its clump. It's proved that such a stem lives until its harvest unless the player mulches that
+very stem, and that the forecast has a bunch for it in the week that it's due. Choose is proved to mulch
+every undecided sister. Which other undecided shoots go, which one Keza keeps, the forecast's weights
+and loads, the gain on a shoot's card, and that Mulch the rest plays Choose are only tested.
 
 **Keza never takes a clump's last stem that can carry it on.** It's proved that a clump which has such
 a stem before her turn has one after it, in the game and in the forecast. That the clump then lives on
-in her care is only tested.
+in her care is only tested. It's also proved that the heirs which are found for some waiting shoots are
+just their settled sisters that can carry on. That no waiting shoot is overlooked is only tested.
 
 **A move is taken just when the rules allow it.** That's proved, and so is that a refused move changes
 nothing. The steps that keep, mulch, move and sprout a stem are each proved to change nothing else in
@@ -119,15 +121,19 @@ that the right mulch reaches the soil, are only tested.
 **The garden is always what its diary replays to.** The page keeps the two in one value, for which
 that's proved, whatever a handler does. It's also proved that a diary reads back from its JSON. That
 the page saves after each move, Undo, and following another tab are only tested. No claim stops a
-change of rule from altering old saves, and one saved game is tested for that.
+change of rule from altering old saves, and five games are tested for that.
 
 **The market loses nothing.** It's proved that the bicycle is never overloaded, that it never goes
 short while there's fruit in the shed, that each kilo that's cut is carried, brewed or still there,
 and that only a load of 25 kg counts as full. The three days that fruit keeps are tested against a
 plain model.
 
-Everything else is only tested, such as where and when shoots come up, the calendar, the tags, and
-all that the page shows. A function's plain `require` lines and a type's `where` are checked as the
+**The close-up's tags stay off each other.** It's proved that each stem's tag gets a place inside the
+picture, and that no two of those overlap. That there's always room, that a tag is near its stem, and
+that the neighbors' names fit as they're drawn are only tested.
+
+Everything else is only tested, such as where and when shoots come up, the calendar, the tags' text,
+and all that the page shows. A function's plain `require` lines and a type's `where` are checked as the
 game runs, wherever they aren't proved.
 
 ## The code
