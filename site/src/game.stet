@@ -20,8 +20,8 @@ live saved =
 var playthrough = Playthrough(@saved.value)
 pub var is_growing = false
 
-// True from when the page opens on a save that it can't read, until the player dismisses the news or
-// plays on. Damage that comes later loses nothing, since an open tab keeps its garden.
+// True from when the page opens on a save that it can't read, until the player dismisses the news
+// or plays on. Damage that comes later loses nothing, since an open tab keeps its garden.
 pub var has_lost_save = @saved.is_unreadable
 
 // No step is forgotten, since one may be all that's left of a garden that was replaced.

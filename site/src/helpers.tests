@@ -34,6 +34,8 @@ pub fn saved_moves(tab: BrowserTab) -> List<Move> {
 }
 
 pub fn is_inside(inner: BoundingBox, outer: BoundingBox) -> Bool {
-  outer.x <= inner.x and inner.x + inner.width <= outer.x + outer.width
-    and outer.y <= inner.y and inner.y + inner.height <= outer.y + outer.height
+  outer.x <= inner.x
+    and inner.x + inner.width <= outer.x + outer.width
+    and outer.y <= inner.y
+    and inner.y + inner.height <= outer.y + outer.height
 }

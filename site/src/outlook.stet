@@ -6,7 +6,8 @@ import ./selection
 
 pub live forecast = forecast.of(game.garden)
 
-// The selected clump's undecided stems, which the panel draws in yellow. There are none after the end.
+// The selected clump's undecided stems, which the panel draws in yellow. There are none after the
+// end.
 pub live undecided = game.garden.family.living_in(selection.clump)
   .filter(id => { not game.is_over and tending.is_undecided(game.garden, id) })
 

@@ -82,7 +82,8 @@ view Stems() {
   }
 }
 
-// A whole plant can be clicked. Those areas lie under all the names, so that none covers a neighbor's.
+// A whole plant can be clicked. Those areas lie under all the names, so that none covers a
+// neighbor's.
 view Markers() {
   var hovered: Int? = none
 
