@@ -41,8 +41,14 @@ tried only in Chromium.
 
 These are a game's numbers, and real bananas are slower.
 
-- A stem sends up three shoots if there's room, flowers at 32 weeks and is harvested at 52. Food changes
+- A stem sends up three shoots if there's room, flowers at 32 weeks and is ripe at 52. Food changes
   the weight of its bunch, up to 56 kg, and never the date. A shoot that's left undecided goes on growing.
+- A stem is cut in its *ripe week*, unless you set another. Once it has flowered, and until it's cut,
+  you can set any week from six before that to four after. A week that's been played isn't offered, nor
+  one after the last market, except the ripe week itself. Each change is a move, and setting the week
+  that it already has is none. The stem stands and eats through the week of its cut.
+- A bunch is weighed from what its stem had eaten by the end of its ripe week, or by its cut if that's
+  earlier. It then loses 3% for each week early or late, and is rounded down, to no less than 1 kg.
 - A clump stands where its eldest stem does, and has room for nine. Its food depends on the soil
   within 2.2 m, its neighbors' roots and the season. Roots tire the soil, and rest and mulch restore it.
 - A shoot can be moved until it's 16 weeks old, unless it leads its clump, to a spot at least 2 m from
@@ -51,10 +57,12 @@ These are a game's numbers, and real bananas are slower.
 - A stem *can carry on* its clump if it hasn't flowered, and either has had fewer than three shoots or
   has one alive in that clump. Keza takes a settled stem that can for the successor. Without one, she
   keeps the waiting shoot on the best ground among those that can. If none can, any stem that hasn't
-  flowered will do. She mulches the other waiting shoots.
-- Fruit keeps for three market days, and the ripest is loaded first. The rest is brewed as beer.
-- The forecast plays the garden forward with Keza making the open choices, so other choices can
-  change its weights.
+  flowered will do. She mulches the other waiting shoots. She never sets a week, and honors yours.
+- Fruit keeps for three market days from its cut, and one more for every two full weeks that it was cut
+  early. The fruit whose last day is soonest is loaded first. What's left after its last day is brewed
+  as beer.
+- The forecast plays the garden forward with the weeks that you've set, and with Keza making the open
+  choices, so other choices can change its weights.
 
 ## Limits
 
