@@ -2,9 +2,13 @@
 // garden's three rules are kept here. A stem's id is its position in `stems`.
 import ./food { Food, max_stems }
 import ./plot { Spot }
-import ./stem { BunchKg, Stem, harvest_age, moving_setback }
+import ./stem { BunchKg, Stem, WeeksLate, harvest_age, moving_setback }
 
-pub data Bunch { stem: Int, week: Int, kg: BunchKg }
+pub data Bunch { stem: Int, week: Int, kg: BunchKg, weeks_late: WeeksLate = 0 }
+
+fn bunch_of(id: Int, stem: Stem, week: Int) -> Bunch {
+  Bunch { stem: id, week, kg: stem.bunch_kg(), weeks_late: stem.weeks_late }
+}
 
 pub type Family {
   pub readonly stems: List<Stem> = [],
@@ -25,7 +29,7 @@ pub type Family {
   }
   // Every stem that was harvested has its bunch, which weighs what the stem had earned.
   claim every id, stem in @stems {
-    if stem.fate is :harvested(week) { @bunches.has(Bunch { stem: id, week, kg: stem.bunch_kg() }) }
+    if stem.fate is :harvested(week) { @bunches.has(bunch_of(id, stem, week)) }
   }
   claim every clump: Int { @stems.count(stem => stem.lives_in(clump)) <= max_stems }
   claim every method { keeps_history(old @stems, @stems) }
@@ -34,12 +38,19 @@ pub type Family {
   claim every method except [feed] {
     every id, stem in @stems {
       stem.eaten == if id < old @stems.size { (old @stems)[id].eaten } else { 0 }
+        and stem.eaten_late == if id < old @stems.size { (old @stems)[id].eaten_late } else { 0 }
     }
   }
-  // Only a move changes where a stem stands, or the week of its harvest.
+  // Only a move changes where a stem stands, or its ripe week.
   claim every method except [transplant] {
     every id, stem in old @stems {
       (@stems[id].clump, @stems[id].spot, @stems[id].due) == (stem.clump, stem.spot, stem.due)
+    }
+  }
+  // A stem is to be cut in its ripe week until another is set.
+  claim every method except [set_cut] {
+    every id, stem in @stems {
+      stem.weeks_late == if id < old @stems.size { Int((old @stems)[id].weeks_late) } else { 0 }
     }
   }
   claim every method except [harvest, cut_bunch] { @bunches == old @bunches }
@@ -138,12 +149,27 @@ pub fn Family.feed(edit self, clump: Int, week: Int, ration: Food) {
       == if stem.lives_in(clump) { meal(old @stems, stem, week, ration) } else { 0 }
   }
 
-  claim every id, stem in old @stems { @stems[id] == Stem { ..stem, eaten: @stems[id].eaten } }
+  claim every id, stem in old @stems { has_only_eaten(stem, @stems[id], week) }
 
   total = @total_appetite(clump, week)
   for edit stem in @stems {
-    if stem.lives_in(clump) { stem.eaten += food.share(ration, stem.appetite(week), total) }
+    if stem.lives_in(clump) {
+      share = food.share(ration, stem.appetite(week), total)
+      stem.eaten += share
+      if week > stem.due { stem.eaten_late += share }
+    }
   }
+}
+
+// What a stem eats after its ripe week is counted apart, since it adds nothing to the bunch.
+pub spec fn counts_late_food(before: Stem, after: Stem, week: Int) -> Bool {
+  after.eaten_late - before.eaten_late
+    == if week > before.due { after.eaten - before.eaten } else { 0 }
+}
+
+pub spec fn has_only_eaten(before: Stem, after: Stem, week: Int) -> Bool {
+  after == Stem { ..before, eaten: after.eaten, eaten_late: after.eaten_late }
+    and counts_late_food(before, after, week)
 }
 
 // In any clump, each stem would get more if any other one were gone.
@@ -172,12 +198,12 @@ proof fn appetites_are_bounded(stems: [Stem], clump: Int, week: Int) {
     <= food.max_appetite * stems.count(stem => stem.lives_in(clump))
 }
 
-// Cuts the bunch of every living stem that's due, which kills the stem.
+// Cuts the bunch of every living stem whose week has come, which kills the stem.
 pub fn Family.harvest(edit self, week: Int) {
   claim @stems.size == old @stems.size
   claim every id, stem in old @stems {
-    if stem.is_living() and stem.due <= week {
-      @bunches.has(Bunch { stem: id, week, kg: stem.bunch_kg() })
+    if stem.is_living() and stem.cut_week() <= week {
+      @bunches.has(bunch_of(id, stem, week))
         and @stems[id] == Stem { ..stem, fate: :harvested(week) }
     } else {
       @stems[id] == stem
@@ -185,16 +211,23 @@ pub fn Family.harvest(edit self, week: Int) {
   }
 
   for id in 0..@stems.size {
-    if @stems[id].is_living() and @stems[id].due <= week { @cut_bunch(id, week) }
+    if @stems[id].is_living() and @stems[id].cut_week() <= week { @cut_bunch(id, week) }
   }
 }
 
 fn Family.cut_bunch(edit self, id: Int, week: Int) {
   proved require 0 <= id < @stems.size and @stems[id].is_living()
-  claim @bunches == old @bunches + [Bunch { stem: id, week, kg: old @stems[id].bunch_kg() }]
+  claim @bunches == old @bunches + [bunch_of(id, old @stems[id], week)]
 
   @stems[id].fate = :harvested(week)
-  @bunches.push(Bunch { stem: id, week, kg: @stems[id].bunch_kg() })
+  @bunches.push(bunch_of(id, @stems[id], week))
+}
+
+pub fn Family.set_cut(edit self, id: Int, weeks_late: WeeksLate) {
+  require 0 <= id < @stems.size and @stems[id].is_living()
+  claim changes_only(old @stems, @stems, id, Stem { ..old @stems[id], weeks_late })
+
+  @stems[id].weeks_late = weeks_late
 }
 
 pub fn Family.keep(edit self, id: Int) {

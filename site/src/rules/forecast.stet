@@ -7,7 +7,7 @@ import ./market { Load }
 import ./stem { harvest_age, moving_setback }
 import ./tending
 
-// No stem that's alive now is due later than this many weeks ahead.
+// No stem that's alive now is cut later than this many weeks ahead.
 pub const horizon = harvest_age + moving_setback + 1
 
 // `bunches` are those of the stems that are sure to fruit. An undecided shoot's isn't counted, so
@@ -16,7 +16,7 @@ pub data Forecast { bunches: List<Bunch>, loads: List<Load> }
 
 pub fn of(garden: Garden) -> Forecast {
   claim every id in 0..garden.family.stems.size {
-    if garden.is_sound() and garden.is_settled(id) { result.has_bunch(id, garden.stem(id).due) }
+    if garden.is_sound() and garden.is_settled(id) { result.has_bunch(id, garden.stem(id).cut_week()) }
   }
 
   bunches = played_forward(garden).family.bunches.filter(bunch => {
@@ -34,13 +34,13 @@ spec fn Forecast.has_bunch(self, stem: Int, week: Int) -> Bool {
   any bunch in @bunches { bunch.stem == stem and bunch.week == week }
 }
 
-// Every settled stem is harvested in the week that it's due.
+// Every settled stem is harvested in the week of its cut.
 fn played_forward(take garden: Garden) -> Garden {
   spec start = old garden
   claim start.family.stems.size <= result.family.stems.size
   claim every id, stem in start.family.stems {
     if start.is_sound() and start.is_settled(id) {
-      result.family.stems[id].fate == :harvested(stem.due)
+      result.family.stems[id].fate == :harvested(stem.cut_week())
     }
   }
 
@@ -48,10 +48,10 @@ fn played_forward(take garden: Garden) -> Garden {
     invariant garden.week == start.week + weeks
     invariant every id, stem in start.family.stems {
       if start.is_sound() and start.is_settled(id) {
-        if stem.due < garden.week {
-          garden.family.stems[id].fate == :harvested(stem.due)
+        if stem.cut_week() < garden.week {
+          garden.family.stems[id].fate == :harvested(stem.cut_week())
         } else {
-          garden.is_settled(id) and garden.family.stems[id].due == stem.due
+          garden.is_settled(id) and garden.family.stems[id].cut_week() == stem.cut_week()
         }
       }
     }
@@ -82,7 +82,7 @@ pub data Prospect {
 
 // `current` is the forecast of the garden as it stands, which all of its prospects share.
 pub fn prospect(take garden: Garden, stem: Int, current: Forecast) -> Prospect {
-  claim if garden.is_sound() { result.forecast.has_bunch(stem, garden.stem(stem).due) }
+  claim if garden.is_sound() { result.forecast.has_bunch(stem, garden.stem(stem).cut_week()) }
 
   tending.choose(edit garden, stem)
   proof tending.thinning_keeps_it_sound(old garden, garden)

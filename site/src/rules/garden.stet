@@ -2,7 +2,9 @@
 import random
 import ./calendar
 import ./clump { Clump, Step }
-import ./family { Family, appetites, changes_only, keeps_history, meal }
+import ./family {
+  Family, appetites, changes_only, counts_late_food, has_only_eaten, keeps_history, meal,
+}
 import ./food { Food }
 import ./plot { Direction, Spot }
 import ./soil { Ground, RootMap, Soil }
@@ -16,13 +18,16 @@ pub data Garden { seed: Int, week: Int, soil: Soil, family: Family, clumps: List
 // What holds of a garden between any two moves.
 pub spec fn Garden.is_sound(self) -> Bool { @has_sound_stems() and @stands_on_mothers() }
 
-// Each living stem is in a living clump, so it's fed. It isn't overdue, and it's due within a year,
-// or six weeks more if it leads its clump, as a shoot does once it's been moved.
+// Each living stem is in a living clump, so it's fed. Its cut hasn't been missed, and is in its
+// ripe week unless it has flowered. It's ripe within a year, or six weeks more if it leads its
+// clump, as a shoot does once it's been moved.
 pub spec fn Garden.has_sound_stems(self) -> Bool {
   every id, stem in @family.stems {
     if stem.is_living() {
       @has_living(stem.clump)
-        and @week <= stem.due <= @week + harvest_age + moving_setback
+        and @week <= stem.cut_week()
+        and (stem.weeks_late == 0 or stem.flowering_week() <= @week)
+        and stem.due <= @week + harvest_age + moving_setback
         and (stem.due <= @week + harvest_age or @leads(id))
     }
   }
@@ -53,7 +58,10 @@ pub fn Garden.new(seed: Int, week: Int, spots: [Spot]) -> Garden {
   for id, spot in spots {
     invariant family.stems.size == id
     invariant every at, stem in family.stems {
-      stem.lives_in(at) and stem.spot == spots[at] and week <= stem.due <= week + harvest_age
+      stem.lives_in(at)
+        and stem.spot == spots[at]
+        and week <= stem.due <= week + harvest_age
+        and stem.weeks_late == 0
     }
 
     // allow(slow-guard): There are only a dozen founders to count.
@@ -165,21 +173,27 @@ pub fn Garden.grow(edit self) {
   // The soil weathers once, under the roots of the clumps that began the week.
   claim if weathered(before.soil, RootMap(before.centers())) returns soil { @soil == soil }
 
-  // The stems that are due are harvested, and any new one is a shoot.
+  // The stems whose week has come are harvested, and any new one is a shoot.
   claim @week == before.week + 1
   claim every id, stem in before.family.stems {
     now = @family.stems[id]
-    fate: Fate = if stem.is_living() and stem.due <= before.week {
+    fate: Fate = if stem.is_living() and stem.cut_week() <= before.week {
       :harvested(before.week)
     } else {
       stem.fate
     }
 
-    now == Stem { ..stem, eaten: now.eaten, shoot_count: now.shoot_count, fate }
+    now == Stem {
+      ..stem,
+      eaten: now.eaten,
+      eaten_late: now.eaten_late,
+      shoot_count: now.shoot_count,
+      fate,
+    } and counts_late_food(stem, now, before.week)
   }
 
   claim every id in before.family.stems.size..@family.stems.size {
-    @family.stems[id].parent is not none
+    @family.stems[id].parent is not none and @family.stems[id].weeks_late == 0
   }
 
   claim if before.is_sound() { @is_sound() }
@@ -250,9 +264,7 @@ fn Garden.feed_clumps(edit self, roots: RootMap) {
   claim self == Garden { ..before, family: @family }
   claim @family.stems.size == before.family.stems.size
   claim keeps_history(before.family.stems, @family.stems)
-  claim every id, stem in before.family.stems {
-    @family.stems[id] == Stem { ..stem, eaten: @family.stems[id].eaten }
-  }
+  claim every id, stem in before.family.stems { has_only_eaten(stem, @family.stems[id], @week) }
 
   claim every id, stem in before.family.stems {
     if stem.is_living()
@@ -290,7 +302,7 @@ fn Garden.send_up_shoots(edit self) {
   }
 
   claim every id in old @family.stems.size..@family.stems.size {
-    @family.stems[id].parent is not none
+    @family.stems[id].parent is not none and @family.stems[id].weeks_late == 0
   }
 
   claim if (old self).has_sound_stems() { @has_sound_stems() }

@@ -26,7 +26,7 @@ pub fn open(seed: Int) -> Garden {
     invariant garden.week <= 0 and garden.is_sound()
 
     // Each founder is due before the game begins, and a sound garden has no stem that's overdue.
-    invariant every stem in garden.family.stems { stem.parent is not none or stem.due < 0 }
+    invariant every stem in garden.family.stems { stem.parent is not none or stem.cut_week() < 0 }
 
     garden.grow()
     if garden.week < -weeks_left_undone { tending.tend_all_like_keza(edit garden) }

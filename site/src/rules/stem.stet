@@ -1,4 +1,5 @@
-// The life of one stem. Its age sets the date of its bunch, and what it eats sets the weight.
+// The life of one stem. Its age sets the week that its bunch is ripe, and what it eats sets the
+// weight.
 import ./food { Appetite, max_appetite, milligrams_per_kg, min_appetite }
 import ./plot { Spot }
 
@@ -17,6 +18,14 @@ pub const max_bunch_kg = 56
 
 pub type BunchKg = Int where 1 <= it <= max_bunch_kg
 
+// A bunch can be cut this many weeks before or after it's ripe, and loses some weight for each.
+pub const most_weeks_early = 6
+pub const most_weeks_late = 4
+const percent_lost_a_week = 3
+
+// It's negative for a bunch that's cut green.
+pub type WeeksLate = Int where -most_weeks_early <= it <= most_weeks_late
+
 pub table Stage | label: Str | hunger: Int {
   shoot         | "Shoot"    | 2
   growing       | "Growing"  | 3
@@ -30,12 +39,14 @@ pub data Stem {
   clump: Int,
   spot: Spot,
   sprouted: Int,
-  due: Int,  // The week of its harvest.
+  due: Int,  // Its ripe week.
+  weeks_late: WeeksLate = 0,
   eaten: Int = 0,
+  eaten_late: Int = 0,  // The part of that which came after its ripe week.
   shoot_count: Int = 0,
   is_kept: Bool = false,
   fate: Fate = :living,
-} where eaten >= 0
+} where 0 <= eaten_late <= eaten
 
 pub fn Stem.is_living(self) -> Bool { @fate is :living }
 
@@ -45,6 +56,8 @@ pub fn Stem.lives_in(self, clump: Int) -> Bool { @clump == clump and @is_living(
 pub fn Stem.age(self, week: Int) -> Int { week - (@due - harvest_age) }
 
 pub fn Stem.flowering_week(self) -> Int { @due - harvest_age + flowering_age }
+
+pub fn Stem.cut_week(self) -> Int { @due + @weeks_late }
 
 pub fn Stem.stage(self, week: Int) -> Stage {
   age = @age(week)
@@ -69,9 +82,21 @@ pub spec fn Stem.exact_appetite(self, week: Int) -> Int {
   hunger * min(8 + @eaten / milligrams_per_kg, 100)
 }
 
-// Even a starved stem puts a quarter of its food into fruit.
+// The bunch as it hangs, which stops filling once it's ripe. Even a starved stem puts a quarter of
+// its food into fruit.
+pub fn Stem.hanging_kg(self) -> BunchKg {
+  kg = (@eaten - @eaten_late) / milligrams_per_kg
+  max(kg - trunk_kg, kg / 4).clamp(1, max_bunch_kg)
+}
+
 pub fn Stem.bunch_kg(self) -> BunchKg {
-  max(@size_kg() - trunk_kg, @size_kg() / 4).clamp(1, max_bunch_kg)
+  claim result == max(@hanging_kg() * (100 - 3 * @weeks_late.abs()) / 100, 1)
+
+  // Cutting early or late never adds to the bunch, and never takes more than a fifth and a kilo.
+  claim @hanging_kg() * 4 / 5 <= result <= @hanging_kg()
+  claim if @weeks_late == 0 { result == @hanging_kg() }
+
+  max(@hanging_kg() * (100 - percent_lost_a_week * @weeks_late.abs()) / 100, 1)
 }
 
 // A stem that's as large and as far along as another is at least as hungry. It's hungrier if it's

@@ -24,3 +24,14 @@ test "the bunch is what's left after the trunk, within limits" {
   expect sprouted_in_week_10(2).bunch_kg() == 1
   expect sprouted_in_week_10(500).bunch_kg() == 56
 }
+
+test "a bunch loses 3% of its weight for each week early or late, down to a kilo" {
+  (eaten, weeks_late, kg) =
+    each((64, -6, 41), (64, -1, 48), (64, 2, 47), (64, 4, 44), (500, 1, 54), (2, -6, 1))
+  expect Stem { ..sprouted_in_week_10(eaten), weeks_late }.bunch_kg() == kg
+}
+
+test "what a stem eats after its ripe week makes it hungrier, and adds nothing to its bunch" {
+  stem = Stem { ..sprouted_in_week_10(70), eaten_late: 6 * milligrams_per_kg, weeks_late: 2 }
+  expect stem.bunch_kg() == 47 and stem.appetite(64) == 4 * 78
+}

@@ -6,7 +6,7 @@ import ./family
 import ./garden { Garden, shoots_per_stem }
 import ./plot { Spot }
 import ./soil { RootMap }
-import ./stem { Stem }
+import ./stem { Stem, most_weeks_early, most_weeks_late }
 
 // A new clump has to be this many centimeters from every other.
 pub const planting_gap = 200
@@ -18,6 +18,7 @@ pub type Move =
   | transplant(stem: Int, to: Spot)
   | ask_keza(clump: Int, is_helped: Bool)
   | wait
+  | set_cut(stem: Int, week: Int)
 
 pub Move is Json
 
@@ -48,6 +49,29 @@ pub fn can_transplant(garden: Garden, id: Int) -> Bool {
   is_young(garden, id)
     and garden.stem(id).stage(garden.week) == :shoot
     and not is_mother(garden, id)
+}
+
+// What claims call a week that's offered for a stem's cut.
+spec fn is_offered(garden: Garden, id: Int, week: Int) -> Bool {
+  stems = garden.family.stems
+  0 <= id < stems.size
+    and stems[id].is_living()
+    and not is_under(garden, id, 32)
+    and stems[id].due - 6 <= week <= stems[id].due + 4
+    and garden.week <= week
+    and (week < 260 or week == stems[id].due)
+    and garden.week < 260
+}
+
+// The weeks that are offered for a stem's cut, in order. The one that it has is among them.
+pub fn cut_weeks(garden: Garden, id: Int) -> List<Int> {
+  claim every week: Int { result.has(week) == is_offered(garden, id, week) }
+
+  stem = garden.family.stems.get(id) else return []
+  if not stem.is_living() or is_young(garden, id) or garden.week >= calendar.last_week { return [] }
+  List
+    .filled_by(most_weeks_early + 1 + most_weeks_late, at => stem.due - most_weeks_early + at)
+    .filter(week => week >= garden.week and (week < calendar.last_week or week == stem.due))
 }
 
 pub fn can_plant_at(garden: Garden, spot: Spot) -> Bool {
@@ -193,6 +217,7 @@ pub fn is_allowed(garden: Garden, move: Move) -> Bool {
         is_under(garden, id, 16) and not garden.leads(id) and can_plant_at(garden, spot)
       :ask_keza(clump, _) => garden.has_living(clump)
       :wait => true
+      :set_cut(id, week) => is_offered(garden, id, week) and week != garden.stem(id).cut_week()
     })
 
   if garden.week >= calendar.last_week { return false }
@@ -204,6 +229,7 @@ pub fn is_allowed(garden: Garden, move: Move) -> Bool {
     :transplant(id, spot) => can_transplant(garden, id) and can_plant_at(garden, spot)
     :ask_keza(clump, _) => 0 <= clump < garden.clumps.size and garden.clumps[clump].is_living()
     :wait => true
+    :set_cut(id, week) => cut_weeks(garden, id).has(week) and week != garden.stem(id).cut_week()
   }
 }
 
@@ -243,11 +269,29 @@ pub fn play(edit garden: Garden, move: Move) -> Bool {
     }
   }
 
-  // A stem is harvested by the wait in the week that it's due, and by no other move.
+  // Only setting a stem's cut, or moving it as a shoot, changes its week. So Keza never does, and a
+  // new stem has its ripe week.
+  claim every id, now in garden.family.stems {
+    if id >= stems.size {
+      now.cut_week() == now.due
+    } else if result and move is :set_cut(which, week) and which == id {
+      now.cut_week() == week and now.due == stems[id].due
+    } else {
+      now.weeks_late == stems[id].weeks_late
+        and (now.due == stems[id].due or (move is :transplant(which, _) and which == id))
+    }
+  }
+
+  // Only what a stem eats by the end of its ripe week goes into its bunch.
+  claim every id, stem in stems {
+    family.counts_late_food(stem, garden.family.stems[id], old garden.week)
+  }
+
+  // A stem is harvested by the wait in the week of its cut, and by no other move.
   claim every id, stem in stems {
     if (old garden).is_sound() and stem.is_living() {
       (garden.family.stems[id].fate is :harvested(_))
-        == (result and move == :wait and stem.due == old garden.week)
+        == (result and move == :wait and stem.cut_week() == old garden.week)
     }
   }
 
@@ -262,6 +306,7 @@ pub fn play(edit garden: Garden, move: Move) -> Bool {
     :transplant(id, spot) => transplant(edit garden, id, spot)
     :ask_keza(clump, is_helped) => garden.clumps[clump].is_helped = is_helped
     :wait => garden.grow()
+    :set_cut(id, week) => garden.family.set_cut(id, week - garden.stem(id).due)
   }
 
   garden.follow_mothers()
@@ -284,6 +329,7 @@ spec fn is_carried_out(move: Move, before: Garden, after: Garden) -> Bool {
       and before.family.stems.get(id)?.due == stems[id].due - 6
     :ask_keza(clump, is_helped) => after.clumps.get(clump)?.is_helped == is_helped
     :wait => after.week == before.week + 1
+    :set_cut(id, week) => after.is_settled(id) and stems[id].cut_week() == week
   }
 }
 
