@@ -32,7 +32,7 @@ test "any diary at all replays to a garden whose clumps stand on their mothers" 
 }
 
 // A generated diary seldom names a living stem, so this picks its moves from the garden.
-fn careless_game(seed: Int) -> Playthrough {
+fn careless_game(seed: Int, sets_weeks: Bool = false) -> Playthrough {
   var game = Playthrough(Diary { seed }), rng = random.new(seed)
   while game.play(:wait) {
     for _ in 0..rng.below(4) {
@@ -43,6 +43,10 @@ fn careless_game(seed: Int) -> Playthrough {
       // The page asks this of each undecided stem that it shows.
       if tending.is_undecided(game.garden, id) and rng.below(20) == 0 {
         expect forecast.prospect(game.garden, id, forecast.of(game.garden)).kg > 0
+      }
+
+      if sets_weeks {
+        _ = game.play(:set_cut(id, game.garden.stem(id).due + rng.between(-7, 5)))
       }
 
       _ = game.play(match rng.below(5) {
@@ -61,7 +65,7 @@ fn careless_game(seed: Int) -> Playthrough {
 // The claims say nothing of a call that panics, so this is what shows that the moves return.
 test "five years of careless moves never panic, and replay from their save" (seed: Int) {
   set_time_limit(120s)
-  game = careless_game(seed)
+  game = careless_game(seed, sets_weeks: seed % 3 != 0)
   expect game.garden.week == 260 and game.diary.moves.size > 300
   expect json.try_decode<Diary>(json.encode(game.diary))?.replay() == game.garden
   expect tags.of(game.garden.family).size == game.garden.family.stems.size
@@ -83,6 +87,15 @@ test "a save with every kind of move still plays out as it did when it was made"
 // In these games Keza never has to pass over a stem that can't carry on.
 test "careless games, with Keza in and out of them, still play out as they did" {
   set_time_limit(120s)
-  (seed, checksum) = each((0, 56575), (1, 6211), (2, 7844), (3, 83696))
-  expect careless_game(seed).garden.family.stems.sum(stem => stem.eaten) % 100_003 == checksum
+  (seed, checksum, full, carried, brewed) = each(
+    (0, 56575, 100, 3460, 253),
+    (1, 6211, 67, 2681, 92),
+    (2, 7844, 86, 3204, 60),
+    (3, 83696, 80, 3211, 102),
+  )
+
+  family = careless_game(seed).garden.family
+  expect family.stems.sum(stem => stem.eaten) % 100_003 == checksum
+  expect market.totals(market.loads(family.bunches, 260))
+    == market.Totals { weeks: 260, full, carried, brewed }
 }

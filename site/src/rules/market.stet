@@ -1,13 +1,20 @@
 // The weekly ride to market. Bunches are split into hands and wait in the shed, where they last for
-// three market days. What's still there after that goes into banana beer.
+// three market days, or longer if they were cut green. What's still there after that goes into
+// banana beer.
 import ./family { Bunch }
 
 pub const full_load_kg = 25
 
-// The kilos in the shed, by how many market days they've missed.
-pub data Shed { missed_one: Int = 0, missed_two: Int = 0 } where missed_one >= 0 and missed_two >= 0
+// How many more market days a bunch keeps for, after that of its cut.
+fn spare_days(bunch: Bunch) -> Int { 2 + max(-bunch.weeks_late, 0) / 2 }
 
-pub fn Shed.kg(self) -> Int { @missed_one + @missed_two }
+// A bunch that's cut six weeks early keeps for this many.
+const longest_keeping = 6
+
+// The kilos in the shed, by their last market day. The first lot's is the very next.
+pub data Shed { lots: [Int; longest_keeping] = [0; longest_keeping] } where lots.all(kg => kg >= 0)
+
+pub fn Shed.kg(self) -> Int { @lots.sum() }
 
 // One market day: what was cut that week, what the bicycle took, what was too ripe to keep, and
 // what was left afterward.
@@ -15,22 +22,64 @@ pub data Load { cut: Int, carried: Int, brewed: Int, shed: Shed }
 
 pub fn Load.is_full(self) -> Bool { @carried == full_load_kg }
 
-// The ripest fruit is loaded first.
-fn load_bicycle(shed: Shed, cut: Int) -> Load {
-  require cut >= 0
-  claim result.cut == cut and result.carried == min(shed.kg() + cut, full_load_kg)
-  claim result.brewed == max(shed.missed_two - full_load_kg, 0)
-  claim result.carried + result.brewed + result.shed.kg() == shed.kg() + cut
-
-  ripest = min(shed.missed_two, full_load_kg)
-  riper = min(shed.missed_one, full_load_kg - ripest)
-  fresh = min(cut, full_load_kg - ripest - riper)
-  Load {
-    cut,
-    carried: ripest + riper + fresh,
-    brewed: shed.missed_two - ripest,
-    shed: Shed { missed_one: cut - fresh, missed_two: shed.missed_one - riper },
+// The fruit whose last day is soonest is loaded first. `stock` includes the week's `cut`.
+fn load_bicycle(stock: Shed, cut: Int) -> Load {
+  claim result.cut == cut and result.carried == min(stock.kg(), full_load_kg)
+  claim result.brewed == max(stock.lots[0] - full_load_kg, 0)
+  claim result.carried + result.brewed + result.shed.kg() == stock.kg()
+  claim result.shed.lots[longest_keeping - 1] == 0
+  claim every day in 1..longest_keeping {
+    result.shed.lots[day - 1]
+      == stock.lots[day] - min(stock.lots[day], max(25 - stock.lots[..day].sum(), 0))
   }
+
+  var left = stock.lots, carried = 0
+  for edit kg in left {
+    taken = min(kg, full_load_kg - carried)
+    kg -= taken
+    carried += taken
+  }
+
+  shed = Shed { lots: [left[1], left[2], left[3], left[4], left[5], 0] }
+  Load { cut, carried, brewed: left[0], shed }
+}
+
+// What claims call a bunch's last market day.
+spec fn last_day(bunch: Bunch) -> Int {
+  bunch.week + match bunch.weeks_late {
+    -6 => 5
+    -5 | -4 => 4
+    -3 | -2 => 3
+    else => 2
+  }
+}
+
+// The kilos that have been cut by `week`, and whose last market day is `day`.
+spec fn kg_lasting_until(bunches: [Bunch], week: Int, day: Int) -> Int {
+  bunches.sum(bunch => if bunch.week <= week and last_day(bunch) == day {
+    Int(bunch.kg)
+  } else {
+    0
+  })
+}
+
+spec fn kg_cut_in(bunches: [Bunch], week: Int) -> Int {
+  bunches.sum(bunch => if bunch.week == week { Int(bunch.kg) } else { 0 })
+}
+
+// The shed, once the bunches that are cut in `week` have been put in it.
+fn stocked(take shed: Shed, bunches: [Bunch], week: Int) -> Shed {
+  claim result.kg() == old shed.kg() + kg_cut_in(bunches, week)
+  claim every at, kg in result.lots {
+    kg - (old shed).lots[at]
+      == kg_lasting_until(bunches, week, week + at) - kg_lasting_until(bunches, week - 1, week + at)
+  }
+
+  for bunch in bunches {
+    if bunch.week == week { shed.lots[spare_days(bunch)] += bunch.kg }
+  }
+
+  shed
 }
 
 // The load of each week, from week 0 up to `end`.
@@ -49,10 +98,17 @@ pub fn loads(bunches: [Bunch], end: Size) -> List<Load> {
   claim result.sum(load => load.cut)
     == result.sum(load => load.carried + load.brewed) + (result.last()?.shed.kg() else 0)
 
+  // Only fruit whose last day it is gets brewed, and the shed has none whose last day has gone, so
+  // none of that is ever carried.
+  claim every week, load in result {
+    load.brewed <= kg_lasting_until(bunches, week, week)
+      and every at, kg in load.shed.lots { kg <= kg_lasting_until(bunches, week, week + 1 + at) }
+  }
+
   var days = List<Load>(), shed = Shed {}
   for week in 0..end {
-    load =
-      load_bicycle(shed, bunches.sum(bunch => if bunch.week == week { Int(bunch.kg) } else { 0 }))
+    stock = stocked(shed, bunches, week)
+    load = load_bicycle(stock, stock.kg() - shed.kg())
     shed = load.shed
     days.push(load)
   }

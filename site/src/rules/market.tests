@@ -43,3 +43,38 @@ test "it matches a shed that tracks each kilo by itself" (cuts: List<u8>) {
     kilos.retain(cut_in => cut_in != week - 2)
   }
 }
+
+test "green fruit keeps one more market day for every two full weeks early" {
+  (weeks_late, last) = each((4, 2), (0, 2), (-1, 2), (-2, 3), (-3, 3), (-4, 4), (-5, 4), (-6, 5))
+  days = loads(List.filled(4, Bunch { stem: 0, week: 0, kg: 50, weeks_late }), 7)
+  expect days.find_where(load => load.brewed > 0) == last
+  expect days[last].brewed == 200 - 25 * (last + 1) and days[last + 1].carried == 0
+}
+
+test "fruit that's cut later goes first, if its last day is sooner" {
+  green = Bunch { stem: 0, week: 0, kg: 50, weeks_late: -6 }
+  days = loads([green, Bunch { stem: 1, week: 1, kg: 40 }, Bunch { stem: 2, week: 1, kg: 40 }], 6)
+  expect days.map(load => load.carried) == [25, 25, 25, 25, 25, 0]
+  expect days.map(load => load.brewed) == [0, 0, 0, 5, 0, 0]
+}
+
+test "it matches a shed that writes its last day on each kilo" (cuts: List<(u8, u8, u8)>) {
+  bunches = cuts.map(((week, kg, early)) => {
+    Bunch { stem: 0, week: week % 12, kg: 1 + kg % 56, weeks_late: 4 - Int(early) % 11 }
+  })
+
+  var kilos = List<Int>()
+  for week, load in loads(bunches, 18) {
+    for bunch in bunches {
+      extra_days = [2, 4, 6].count(weeks => -bunch.weeks_late >= weeks)
+      if bunch.week == week { kilos.grow_by(bunch.kg, week + 2 + extra_days) }
+    }
+
+    kilos.sort()
+    expect load.carried == min(kilos.size, 25)
+    kilos.remove_range(0, load.carried)
+    expect load.brewed == kilos.count(last => last == week)
+    kilos.retain(last => last != week)
+    expect load.shed.kg() == kilos.size
+  }
+}
