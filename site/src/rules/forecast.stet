@@ -16,7 +16,9 @@ pub data Forecast { bunches: List<Bunch>, loads: List<Load> }
 
 pub fn of(garden: Garden) -> Forecast {
   claim every id in 0..garden.family.stems.size {
-    if garden.is_sound() and garden.is_settled(id) { result.has_bunch(id, garden.stem(id).cut_week()) }
+    if garden.is_sound() and garden.is_settled(id) {
+      result.has_bunch(id, garden.stem(id).cut_week())
+    }
   }
 
   bunches = played_forward(garden).family.bunches.filter(bunch => {
@@ -69,8 +71,8 @@ pub fn Forecast.kg_of(self, stem: Int) -> Int? {
   @bunches.first_where(bunch => bunch.stem == stem).map(bunch => Int(bunch.kg))
 }
 
-// What would come of choosing one shoot. Each gain is less what the shoot would take from the other
-// bunches, so it can be negative.
+// What would come of choosing one shoot, or of changing one cut. Each gain is less what that would
+// take from the other bunches, so it can be negative.
 pub data Prospect {
   stem: Int,
   kg: Int,
@@ -82,18 +84,49 @@ pub data Prospect {
 
 // `current` is the forecast of the garden as it stands, which all of its prospects share.
 pub fn prospect(take garden: Garden, stem: Int, current: Forecast) -> Prospect {
-  claim if garden.is_sound() { result.forecast.has_bunch(stem, garden.stem(stem).cut_week()) }
+  claim if garden.is_sound() {
+    result.forecast.has_bunch(stem, garden.stem(stem).cut_week())
+  }
 
   tending.choose(edit garden, stem)
   proof tending.thinning_keeps_it_sound(old garden, garden)
+  compared(garden, stem, current)
+}
+
+pub fn cut_prospect(take garden: Garden, stem: Int, week: Int, current: Forecast) -> Prospect {
+  require tending.is_allowed(garden, :set_cut(stem, week))
+  claim result.stem == stem
+  claim if garden.is_sound() { result.forecast.has_bunch(stem, week) }
+
+  _ = tending.play(edit garden, :set_cut(stem, week))
+  compared(garden, stem, current)
+}
+
+// One prospect for each stem whose cut could be changed to `week`. The greatest gain in full loads
+// comes first, then the heavier bunch, then the elder stem.
+pub fn cuts_for(garden: Garden, week: Int, current: Forecast) -> List<Prospect> {
+  garden.stem_ids()
+    .filter(id => tending.is_allowed(garden, :set_cut(id, week)))
+    .map(id => cut_prospect(garden, id, week, current))
+    .sorted_by(it => (-it.more_full_loads, -it.kg, it.stem))
+}
+
+// `garden` has had the change made, which leaves `stem` settled.
+fn compared(garden: Garden, stem: Int, current: Forecast) -> Prospect {
+  proved require if garden.is_sound() { garden.is_settled(stem) }
+  claim result.stem == stem
+  claim if garden.is_sound() {
+    result.forecast.has_bunch(stem, garden.stem(stem).cut_week())
+  }
+
   forecast = of(garden)
 
   // So the panic below is never reached in a game.
-  prove if (old garden).is_sound() { forecast.kg_of(stem) is not none }
+  prove if garden.is_sound() { forecast.kg_of(stem) is not none }
   (before, after) = (market.totals(current.loads), market.totals(forecast.loads))
   Prospect {
     stem,
-    kg: forecast.kg_of(stem) else panic("a stem that's kept is sure to fruit"),
+    kg: forecast.kg_of(stem) else panic("a stem that's settled is sure to fruit"),
     forecast,
     more_full_loads: after.full - before.full,
     more_carried: after.carried - before.carried,

@@ -144,3 +144,38 @@ test "it follows Keza when she keeps a sister of an heir that has no shoots left
   expect later.clumps[2].is_living()
   expect of(garden).bunches.all(bunch => later.family.bunches.has(bunch))
 }
+
+test "a week's list has each cut that could be changed to it, best first" (seed: u8, weeks: u8) {
+  set_time_limit(120s)
+  var garden = opening.open(seed), rng = random.new(seed)
+  for _ in 0..Int(weeks) % 60 {
+    id = rng.below(garden.family.stems.size)
+    _ = tending.play(edit garden, :set_cut(id, garden.stem(id).due + rng.between(-6, 4)))
+    expect tending.play(edit garden, :wait)
+  }
+
+  (week, before) = (garden.week + rng.below(26), of(garden))
+  var expected = List<(Int, Int, Int)>()
+  for id in garden.stem_ids() {
+    var changed = copy garden
+    if not tending.play(edit changed, :set_cut(id, week)) { continue }
+    after = of(changed)
+    gain = market.totals(after.loads).full - market.totals(before.loads).full
+    expected.push((-gain, -(after.kg_of(id) else panic("it has flowered")), id))
+  }
+
+  expect cuts_for(garden, week, before).map(it => (-it.more_full_loads, -it.kg, it.stem))
+    == expected.sorted()
+}
+
+test "a cut's prospect comes true to the kilo, with Keza in charge of the clump" {
+  var garden = with_kezas_help(opening.open(2), 0)
+  (stem, weeks_late) = (garden.mother_of(0) else 0, each(-6, -1, 1, 4))
+  week = garden.stem(stem).due + weeks_late
+  found = cut_prospect(garden, stem, week, of(garden))
+  expect tending.play(edit garden, :set_cut(stem, week))
+  later = with_kezas_help(garden, horizon).family.bunches
+  expect later.filter(it => it.stem == stem) == [Bunch { stem, week, kg: found.kg, weeks_late }]
+  expect found.forecast.bunches.all(bunch => later.has(bunch))
+  expect found.forecast.loads[..28] == market.loads(later, 28)
+}
