@@ -1,5 +1,6 @@
 // The keyboard's shortcuts.
 import widgets/shortcuts { Command }
+import ./cutting
 import ./game
 import ./planting
 import ./rules/tending
@@ -13,7 +14,7 @@ pub live all = choices() + [
   Command { id: Action.next, label: "Next clump", keys: "n" },
   Command { id: Action.previous, label: "Previous clump", keys: "p" },
   Command { id: Action.undo, label: "Undo", keys: "mod+z" },
-  Command { id: Action.cancel, label: "Cancel moving a shoot", keys: "escape" },
+  Command { id: Action.cancel, label: "Cancel moving a shoot or a cut", keys: "escape" },
 ]
 
 // A shoot is chosen by the letter in its tag. A thicket's later letters have other uses.
@@ -38,6 +39,9 @@ pub fn run(action: Action, is_repeat: Bool) {
     :next => selection.step(true)
     :previous => selection.step(false)
     :undo => game.take_back()
-    :cancel => planting.cancel()
+    :cancel => {
+      planting.cancel()
+      cutting.cancel()
+    }
   }
 }

@@ -39,3 +39,24 @@ pub fn is_inside(inner: BoundingBox, outer: BoundingBox) -> Bool {
     and outer.y <= inner.y
     and inner.y + inner.height <= outer.y + outer.height
 }
+
+// Picks a clump by its name on the hillside, whether or not that's yellow.
+pub fn go_to(tab: BrowserTab, clump: Str) { tab.press_in(css(".marker", text: clump), "enter") }
+
+// `date` is the option's words, such as "4 Feb, year 1, two weeks late".
+pub fn set_cut(tab: BrowserTab, clump: Str, tag: Str, date: Str) {
+  go_to(tab, clump)
+  tab.type("Cut {tag} on", date)
+  tab.click("Set {tag}")
+}
+
+pub fn pass_weeks(tab: BrowserTab, count: Int) {
+  for _ in 0..count { tab.click("One week") }
+}
+
+// What the year ahead says of each week.
+pub fn year_ahead(tab: BrowserTab) -> List<Text> {
+  List.filled_by(tab.count(css(".year-ahead .week")), at => {
+    tab.attribute(css(".year-ahead .week:nth-of-type({at + 1})"), "data-tip") else ""
+  })
+}

@@ -1,4 +1,5 @@
 // The forecasts that the page shows.
+import ./cutting
 import ./game
 import ./rules/forecast { Prospect }
 import ./rules/tending
@@ -18,6 +19,15 @@ pub live prospects = if game.is_growing {
   @undecided.map(id => forecast.prospect(game.garden, id, @forecast))
 }
 
-pub live preview = @prospects.first_where(it => it.stem == selection.stem)
+pub live planned_cut =
+  cutting.plan.map(plan => forecast.cut_prospect(game.garden, plan.stem, plan.week, @forecast))
+
+// The change that the year ahead shows. A cut comes first, since its field's list can close with
+// the pointer over a card.
+pub live preview: Prospect? = if @planned_cut is some(cut) {
+  cut
+} else {
+  @prospects.first_where(it => it.stem == selection.stem)
+}
 
 pub fn prospect_of(stem: Int) -> Prospect? { @prospects.first_where(it => it.stem == stem) }

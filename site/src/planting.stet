@@ -1,4 +1,5 @@
 // Moving a shoot takes two steps: finding a spot for it, and then planting it there.
+import ./cutting
 import ./game
 import ./rules/plot { Direction, Spot }
 import ./rules/tending
@@ -13,6 +14,7 @@ pub live is_spot_free = @plan is some(plan) and tending.can_plant_at(game.garden
 // The marker starts on the best open ground.
 pub fn begin(stem: Int) {
   game.pause()
+  cutting.cancel()
   selection.show(:hillside)
   @plan = Plan { stem, spot: tending.best_open_spot(game.garden) else game.garden.stem(stem).spot }
 }

@@ -1,4 +1,5 @@
 // What the player is looking at.
+import ./cutting
 import ./game
 import ./planting
 
@@ -23,11 +24,12 @@ pub live clump: Int = if @picked_clump is some(id) and id < game.garden.clumps.s
 // The undecided stem whose card has the pointer or the focus.
 pub var stem: Int? = none
 
-// Every move ends by picking a clump, so a half-made plan to plant never outlives its shoot.
+// Every move ends by picking a clump, so a half-made plan never outlives its stem or its week.
 pub fn pick(id: Int) {
   @picked_clump = id
   @stem = none
   planting.cancel()
+  cutting.cancel()
 }
 
 // Picks a clump, and brings any choice that it has into view.

@@ -1,4 +1,5 @@
 // Weeks are counted from the player's first January, so the year before it has negative ones.
+import ./stem { WeeksLate }
 
 pub const weeks_in_year = 52
 pub const years = 5
@@ -54,3 +55,16 @@ pub fn day_and_month(week: Int) -> Text {
 }
 
 pub fn date(week: Int) -> Text { "{day_and_month(week)}, year {year(week)}" }
+
+const spelled_weeks: List<Text> =
+  ["one week", "two weeks", "three weeks", "four weeks", "five weeks", "six weeks"]
+
+pub fn timing(weeks_late: WeeksLate) -> Text {
+  if weeks_late == 0 { return "ripe" }
+  "{spelled_weeks[weeks_late.abs() - 1]} {if weeks_late < 0 { "early" } else { "late" }}"
+}
+
+// What follows a bunch's date or weight, such as ", two weeks late".
+pub fn unless_ripe(weeks_late: WeeksLate) -> Text {
+  if weeks_late == 0 { "" } else { ", {timing(weeks_late)}" }
+}

@@ -20,7 +20,7 @@ li { margin: 0; align-items: center; gap: 0.25rem 0.6rem }
 .rival { font-size: 0.78rem; color: var(--beer) }
 .buttons { display: flex; flex-wrap: wrap; align-items: center; gap: 0.1rem }
 
-.settled { display: flex; font-size: 0.8rem }
+.settled { display: flex; flex-wrap: wrap; font-size: 0.8rem }
 .settled p { flex: 1 }
 .settled .buttons { flex-wrap: nowrap }
 
@@ -39,7 +39,4 @@ li { margin: 0; align-items: center; gap: 0.25rem 0.6rem }
 .tag.fruiting { background: #8a2450 }
 .tag.undecided { background: var(--banana); color: #2b1d05 }
 
-.verdict { margin-inline-start: auto; font-size: 0.8rem; color: var(--muted-foreground) }
-.verdict.good { font-weight: 650; color: var(--success) }
-.verdict:is(.glut, .loss) { color: var(--beer) }
 .weight { white-space: nowrap }

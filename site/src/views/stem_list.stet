@@ -3,9 +3,10 @@ import ../game
 import ../outlook
 import ../planting
 import ../rules/calendar
-import ../rules/forecast { Prospect }
 import ../rules/tending
 import ../selection
+import ./cut_picker { CutPicker }
+import ./verdict { ShootVerdict }
 
 pub view StemList(clump: Int) {
   live settled = game.garden.family.living_in(clump).filter(id => not outlook.undecided.has(id))
@@ -102,7 +103,7 @@ view ShootCard(id: Int, heirs: [Int]) {
         "Keep"
       </button>
       <Tools id={id}/>
-      if outlook.prospect_of(id) is some(prospect) { <Verdict prospect={prospect}/> }
+      if outlook.prospect_of(id) is some(prospect) { <ShootVerdict prospect={prospect}/> }
     </div>
   </li>
 }
@@ -113,26 +114,6 @@ view Weight(id: Int) {
   " · " <span class="weight">"about {kg} kg"</span>
 }
 
-view Verdict(prospect: Prospect) {
-  if game.garden.stem(prospect.stem).due >= calendar.last_week {
-    <span class="verdict">"after the end"</span>
-  } else if prospect.more_full_loads > 0 {
-    <span class="verdict good">
-      "+{prospect.more_full_loads.with_noun("full load", "full loads")}"
-    </span>
-  } else if prospect.more_full_loads < 0 {
-    <span class="verdict loss">
-      "−{prospect.more_full_loads.abs().with_noun("full load", "full loads")}"
-    </span>
-  } else if prospect.more_brewed > 0 {
-    <span class="verdict glut">"{prospect.more_brewed} kg to beer"</span>
-  } else if prospect.more_carried > 0 {
-    <span class="verdict">"part of a load"</span>
-  } else {
-    <span class="verdict">"no gain"</span>
-  }
-}
-
 view SettledStem(id: Int) {
   live stem = game.garden.stem(id)
   live stage = @stem.stage(game.garden.week)
@@ -141,9 +122,13 @@ view SettledStem(id: Int) {
     <b class="tag {@stage.name}">{game.tags[id].text()}</b>
     <p>
       {@stage.label}
-      if not game.is_over { ", due {calendar.date(@stem.due)}" <Weight id={id}/> }
+      if not game.is_over {
+        ", due {calendar.date(@stem.cut_week())}{calendar.unless_ripe(@stem.weeks_late)}"
+        <Weight id={id}/>
+      }
     </p>
     <div class="buttons"><Tools id={id}/></div>
+    <CutPicker id={id}/>
   </li>
 }
 

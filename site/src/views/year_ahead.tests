@@ -54,6 +54,20 @@ test "pointing at a second heir shows what each week would lose, as well as gain
   expect List.filled_by(59, week => bar_kg(tab, week, "carried")) == shown
 }
 
+test "picking a week on a stem's line shows what each week would gain and lose" {
+  tab = open_tab("/")
+  tab.click("Ingoma")
+  tab.type("Cut 4C on", "4 Feb, year 1, two weeks late")
+  expect bar_kg(tab, 2, "lost") == 25 and bar_kg(tab, 5, "gained") == 25
+  shown = List.filled_by(59, week => {
+    max(bar_kg(tab, week, "carried"), bar_kg(tab, week, "gained")) - bar_kg(tab, week, "lost")
+  })
+
+  tab.click("Set 4C")
+  expect List.filled_by(59, week => bar_kg(tab, week, "carried")) == shown
+  expect tab.count(css(".week :is(.gained, .lost)")) == 0
+}
+
 test "the keyboard can read a week's date, load and bunches" {
   tab = open_tab("/")
   tab.focus("Agaseke")

@@ -1,0 +1,26 @@
+// What a choice would do for the bicycle, in a few words.
+import ../game
+import ../rules/calendar
+import ../rules/forecast { Prospect }
+
+pub view ShootVerdict(prospect: Prospect) {
+  if game.garden.stem(prospect.stem).due >= calendar.last_week {
+    <span class="verdict">"after the end"</span>
+  } else if prospect.more_full_loads != 0 {
+    <FullLoads gain={prospect.more_full_loads}/>
+  } else if prospect.more_brewed > 0 {
+    <span class="verdict glut">"{prospect.more_brewed} kg to beer"</span>
+  } else if prospect.more_carried > 0 {
+    <span class="verdict">"part of a load"</span>
+  } else {
+    <span class="verdict">"no gain"</span>
+  }
+}
+
+pub view FullLoads(gain: Int) {
+  live loads = gain.abs().with_noun("full load", "full loads")
+
+  <span class="verdict" class.good={gain > 0} class.loss={gain < 0}>
+    if gain > 0 { "+{@loads}" } else if gain < 0 { "−{@loads}" } else { "no load gained" }
+  </span>
+}
