@@ -41,7 +41,7 @@ pub fn run(action: Action, is_repeat: Bool) {
     :undo => game.take_back()
     :cancel => {
       planting.cancel()
-      cutting.cancel()
+      cutting.go_back()
     }
   }
 }

@@ -60,3 +60,23 @@ pub fn year_ahead(tab: BrowserTab) -> List<Text> {
     tab.attribute(css(".year-ahead .week:nth-of-type({at + 1})"), "data-tip") else ""
   })
 }
+
+// A game in which spare shoots are planted until there are `count` clumps. Keza tends them all if
+// `is_helped`, and otherwise they grow into thickets.
+pub fn planted_up(count: Int, until_week: Int, is_helped: Bool) -> List<Move> {
+  var garden = garden_after([]), moves = List<Move>()
+  for _ in 0..until_week {
+    for id in garden.stem_ids() {
+      if garden.clumps.size == count or not tending.can_transplant(garden, id) { continue }
+      move = Move.transplant(id, tending.best_open_spot(garden) else break)
+      if tending.play(edit garden, move) { moves.push(move) }
+    }
+
+    untended = garden.living_clumps().filter(id => is_helped and not garden.clumps[id].is_helped)
+    for move in untended.map(id => Move.ask_keza(id, true)) + [Move.wait] {
+      if tending.play(edit garden, move) { moves.push(move) }
+    }
+  }
+
+  moves
+}

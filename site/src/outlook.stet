@@ -22,10 +22,18 @@ pub live prospects = if game.is_growing {
 pub live planned_cut =
   cutting.plan.map(plan => forecast.cut_prospect(game.garden, plan.stem, plan.week, @forecast))
 
+pub live cuts = if cutting.picked_week is some(week) {
+  forecast.cuts_for(game.garden, week, @forecast)
+} else {
+  List<Prospect>()
+}
+
 // The change that the year ahead shows. A cut comes first, since its field's list can close with
 // the pointer over a card.
 pub live preview: Prospect? = if @planned_cut is some(cut) {
   cut
+} else if cutting.pointed_stem is some(id) {
+  @cuts.first_where(it => it.stem == id)
 } else {
   @prospects.first_where(it => it.stem == selection.stem)
 }

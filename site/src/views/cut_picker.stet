@@ -13,8 +13,6 @@ pub view CutPicker(id: Int) {
   live planned = if cutting.plan?.stem == id { cutting.plan?.week } else { none }
 
   if @weeks.is_empty() { return }
-
-  // Set and Cancel leave the focus here, since the field would keep the shortcuts' keys to itself.
   <div id="cut-{id}" class="cut-picker" tabindex="-1">
     <label>
       "Cut on"
@@ -23,6 +21,7 @@ pub view CutPicker(id: Int) {
         value={@planned else @stem.cut_week()}
         on.change={
           cutting.consider(id, value)
+          Window.scroll_into_view("year-ahead")
           Window.scroll_into_view("cut-{id}")
         }
       >
@@ -42,21 +41,13 @@ pub view CutPicker(id: Int) {
           class="small primary"
           aria-label="Set {@tag}"
           on.click={
+            cutting.go_back()
             game.play(:set_cut(id, week))
-            Window.focus("cut-{id}")
           }
         >
           "Set"
         </button>
-        <button
-          class="small ghost"
-          on.click={
-            cutting.cancel()
-            Window.focus("cut-{id}")
-          }
-        >
-          "Cancel"
-        </button>
+        <button class="small ghost" on.click={cutting.go_back()}>"Cancel"</button>
       }
     </div>
   </div>

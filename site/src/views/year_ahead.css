@@ -6,6 +6,7 @@
 }
 header { display: flex; flex-wrap: wrap; align-items: baseline; justify-content: space-between; gap: 0 1rem }
 h2 { margin: 0; font: 650 1.05rem var(--font-heading) }
+header p { flex: 1 0 auto; margin: 0; font-size: 0.75rem; color: var(--muted-foreground) }
 svg { display: block; width: 100% }
 
 .legend { display: flex; flex-wrap: wrap; gap: 0 1rem; margin: 0; padding: 0; list-style: none }
@@ -16,6 +17,12 @@ svg { display: block; width: 100% }
 .lost { fill: var(--card); stroke: var(--beer); stroke-dasharray: 2 1.5 }
 .legend .dot { height: 0.7em; border: 2px solid var(--leaf); border-radius: 50%; background: #fff }
 .past { opacity: 0.45 }
+.week:not(.past) { cursor: pointer }
+.column { fill: transparent; stroke-width: 2 }
+[aria-expanded="true"] .column { stroke: var(--foreground) }
+
+/* A month's name reaches under the next weeks. */
+.week text { pointer-events: none }
 .season { fill: #e3b15c }
 .season.long_rains, .season.short_rains { fill: #63a7d6 }
 

@@ -1,4 +1,5 @@
 // The bicycle's loads from a few weeks ago to a year ahead, with a pin at each shoot's harvest.
+import ../cutting
 import ../game
 import ../outlook
 import ../rules/calendar
@@ -6,6 +7,7 @@ import ../rules/clump
 import ../rules/market { Load, full_load_kg }
 import ../selection
 import ./bar_keys
+import ./week_list { WeekList }
 
 const weeks_behind = 3
 const weeks_shown = 62
@@ -20,9 +22,10 @@ pub view YearAhead() {
   live first = max(game.garden.week - weeks_behind, 0)
   live end = min(game.garden.week - weeks_behind + weeks_shown, @loads.size)
 
-  <section class="year-ahead">
+  <section id="year-ahead" class="year-ahead">
     <header>
       <h2>"The year ahead"</h2>
+      <p>"Pick a week to cut a bunch for it."</p>
       <Legend/>
     </header>
     <svg viewBox="0 0 {weeks_shown * column} 140" role="group" aria-label="Loads in the year ahead">
@@ -38,6 +41,7 @@ pub view YearAhead() {
       <text class="now-label" x={left_of(game.garden.week)} y="24">"now"</text>
       for at, id in outlook.undecided key id { <Pin id={id} is_raised={at % 2 == 1}/> }
     </svg>
+    if cutting.picked_week is some(week) { <WeekList week={week} load={@loads[week]} end={@end}/> }
   </section>
 }
 
@@ -54,14 +58,25 @@ view Week(week: Int, load: Load, ...g) {
   live words = describe(week, load)
   live with_shoot = outlook.preview?.forecast.loads[week].carried else load.carried
   live brewed = outlook.preview?.forecast.loads[week].brewed else load.brewed
+  live is_past = week < game.garden.week
 
+  fn pick() {
+    if not @is_past { cutting.pick_week(week) }
+  }
+
+  // allow(a11y): A coming week is a button, and the caller gives it its tabindex.
   <g
+    id="week-{week}"
     class="week"
-    class.past={week < game.garden.week}
+    class.past={@is_past}
     transform="translate({left_of(week)} 0)"
-    role="img"
+    role={if @is_past { "img" } else { "button" }}
     aria-label={@words}
+    aria-expanded={if @is_past { none } else { week == cutting.picked_week }}
     data-tip={@words}
+    on.click={pick()}
+    on.keydown.enter.prevent={if not event.repeat { pick() }}
+    on.keydown.space.prevent={if not event.repeat { pick() }}
     ...
   >
     <Bar class="hollow" kg={full_load_kg}/>
@@ -85,6 +100,7 @@ view Week(week: Int, load: Load, ...g) {
       <circle class="cut" cx={column / 2} cy={floor - 7} r="2.5"/>
     }
     <rect class="season {calendar.season(week).name}" y={floor + 3} width={column} height="4"/>
+    <rect class="column" y={floor - 68} width={column} height="78" rx="3"/>
 
     // A name in the last two columns would be cut off.
     if calendar.starts_month(week) and left_of(week) < (weeks_shown - 2) * column {

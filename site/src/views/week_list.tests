@@ -1,0 +1,142 @@
+import test_tabs { BoundingBox, BrowserTab, css, open_blank_tab, open_tab, wait }
+import ../helpers {
+  garden_after, is_inside, kezas_help, open_after, planted_up, saved_moves, text_of, weeks,
+  year_ahead,
+}
+
+with test_tabs
+
+fn bar(date: Str, year: Int = 1) -> Text { css(".week[data-tip^='{date}, year {year}']") }
+
+fn rows(tab: BrowserTab) -> Text { text_of(tab, ".week-list li :is(strong, small, .verdict)") }
+
+test "11 Feb lists four bunches, best first, and looking changes nothing" {
+  tab = open_tab("/")
+  before = year_ahead(tab)
+  tab.click(bar("11 Feb"))
+  expect text_of(tab, ".week-list h3") == "Cut for 11 Feb, year 1"
+  expect rows(tab)
+    == [
+      "Amahoro's 4C | about 39 kg, one week early | +1 full load",
+      "Isaro's 4C | about 42 kg, two weeks late | no load gained",
+      "Ingoma's 4C | about 37 kg, three weeks late | no load gained",
+      "Inuma's 5A | about 17 kg, six weeks early | −1 full load",
+    ].join(" | ")
+
+  expect tab.count(css(".week .gained")) == 0
+  tab.hover("Set Amahoro's 4C")
+  expect tab.count(css("#week-5 .gained")) == 1
+  tab.click(bar("12 Aug"))
+  expect tab.is_visible("No bunch can be cut then.") and rows(tab) == ""
+  tab.click("Close")
+  expect year_ahead(tab) == before and tab.count(css(".week-list, .week .gained")) == 0
+  expect tab.is_disabled("Undo") and tab.stored(:local, "garden") is none
+}
+
+test "one press sets a cut and shows its clump, and that week no longer lists it" {
+  tab = open_tab("/")
+  full = tab.count(css(".year-ahead .carried.full"))
+  tab.click(bar("11 Feb"))
+  tab.click("Set Amahoro's 4C")
+  expect tab.count(css(".year-ahead .carried.full")) == full + 1 and saved_moves(tab).size == 1
+  expect text_of(tab, "aside h2, .week-list") == "Amahoro"
+  expect tab.texts(css(".settled p"))[0]
+    == "Fruiting, due 11 Feb, year 1, one week early · about 39 kg"
+  tab.click(bar("11 Feb"))
+  expect tab.count(css(".week-list li")) == 3 and not rows(tab).contains("Amahoro")
+}
+
+test "a week whose only bunch hasn't flowered says that there's no other" {
+  tab = open_tab("/")
+  tab.click("Choose 6B")
+  tab.click(bar("11 Nov"))
+  expect tab.is_visible("No other bunch can be cut then.")
+}
+
+test "only a week that's still to come can be picked, or stepped to" {
+  set_time_limit(120s)
+  tab = open_after(kezas_help() + weeks(258))
+  tab.click(bar("16 Dec", year: 5))
+  expect tab.count(css(".week-list")) == 0
+  tab.click(bar("23 Dec", year: 5))
+  expect tab.is_disabled("Earlier week")
+  tab.press_in("Earlier week", "enter")
+  expect text_of(tab, ".week-list h3") == "Cut for 23 Dec, year 5"
+  for _ in 0..2 { tab.press_in("Later week", "enter") }
+  expect text_of(tab, ".week-list h3") == "Cut for 30 Dec, year 5" and tab.is_disabled("Later week")
+}
+
+test "picking a week stops time, and anything else that's done closes the list" {
+  set_time_limit(120s)
+  tab = open_after(kezas_help())
+  tab.click("Grow on")
+  tab.click(bar("11 Feb"))
+  wait(2s)
+  expect text_of(tab, "#date") == "14 Jan, year 1 of 5" and tab.count(css(".week-list")) == 1
+  match each("w", "g", "n", "control+z", "escape", "a press", "another tab") {
+    "a press" => tab.click("Families")
+    "another tab" => open_tab("/").click("One week")
+    key => tab.press(key)
+  }
+
+  expect tab.count(css(".week-list")) == 0
+}
+
+test "the keyboard can pick a week and set a cut, and comes back to that week" {
+  tab = open_tab("/")
+  tab.focus("Agaseke")
+  for key in ["tab", "right", "right", "right", "right", "right", each("enter", "space")] {
+    tab.press(key)
+  }
+
+  tab.press("tab")
+  expect tab.is_focused("Set Amahoro's 4C") and tab.count(css("#week-5 .gained")) == 1
+  tab.key_down("enter")
+  tab.key_repeat("enter")
+  tab.key_up("enter")
+  expect saved_moves(tab).size == 1 and tab.count(css(".week-list")) == 0
+  expect tab.is_focused(bar("11 Feb"))
+  for key in ["right", "enter", "tab", "escape"] { tab.press(key) }
+  expect tab.is_focused(bar("18 Feb")) and tab.count(css(".week-list")) == 0
+}
+
+const screen_of_phone = BoundingBox { x: 0.0, y: 0.0, width: 360.0, height: 740.0 }
+
+test "on a phone, the list is whole and clear of the calendar, and a near miss can be put right" {
+  set_time_limit(120s)
+  tab = open_blank_tab()
+  tab.add_touch_screen()
+  tab.resize(360, 740)
+  tab.visit("/")
+  tab.tap(bar("4 Feb"))
+  (later, count) = (tab.bounding_box("Later week"), tab.count(css(".week-list li")))
+  tab.tap("Later week")
+  expect tab.count(css(".week-list li")) != count
+
+  // The list's place is rounded to a whole pixel.
+  expect (tab.bounding_box("Later week").y - later.y).abs() < 1.0
+  list = tab.bounding_box(css(".week-list"))
+  expect is_inside(list, screen_of_phone)
+  expect not list.overlaps(tab.bounding_box(css(".year-ahead > svg")))
+  tab.tap("Set Amahoro's 4C")
+  expect text_of(tab, ".settled p").starts_with("Fruiting, due 11 Feb, year 1, one week early")
+
+  tab.type("Cut 4C on", "18 Mar, year 1, four weeks late")
+  expect not tab.overflows_horizontally(css("html"))
+  screen = BoundingBox { ..screen_of_phone, height: tab.bounding_box(css(".controls")).y }
+  expect is_inside(tab.bounding_box("Set 4C"), screen)
+  expect is_inside(tab.bounding_box(css(".year-ahead > svg")), screen)
+  tab.tap("Set 4C")
+  expect saved_moves(tab).size == 2
+}
+
+test "with twenty thickets late in the game, a week lists every flowered stem in reach" {
+  set_time_limit(240s)
+  moves = planted_up(20, 200, false)
+  (garden, tab) = (garden_after(moves), open_after(moves))
+  in_reach =
+    garden.family.stems.count(it => it.is_living() and 204 <= it.due <= 214 and it.due != 208)
+  tab.click(bar("7 Jan", year: 5))
+  expect garden.clumps.size == 20 and in_reach == 20
+  expect tab.count(css(".week-list li")) == in_reach
+}
