@@ -36,7 +36,25 @@ spec fn Forecast.has_bunch(self, stem: Int, week: Int) -> Bool {
   any bunch in @bunches { bunch.stem == stem and bunch.week == week }
 }
 
-// Every settled stem is harvested in the week of its cut.
+// How many weeks it takes until every settled stem has been cut.
+fn weeks_to_last_cut(garden: Garden) -> Int {
+  claim result >= 0
+  claim every id, stem in garden.family.stems {
+    if garden.is_settled(id) { stem.cut_week() < garden.week + result }
+  }
+
+  var weeks = 0
+  for id, stem in garden.family.stems {
+    if stem.is_living() and not tending.is_undecided(garden, id) {
+      weeks = max(weeks, stem.cut_week() + 1 - garden.week)
+    }
+  }
+
+  weeks
+}
+
+// Every settled stem is harvested in the week of its cut. No later bunch is counted, so it stops
+// there.
 fn played_forward(take garden: Garden) -> Garden {
   spec start = old garden
   claim start.family.stems.size <= result.family.stems.size
@@ -46,7 +64,7 @@ fn played_forward(take garden: Garden) -> Garden {
     }
   }
 
-  for weeks in 0..horizon {
+  for weeks in 0..weeks_to_last_cut(garden) {
     invariant garden.week == start.week + weeks
     invariant every id, stem in start.family.stems {
       if start.is_sound() and start.is_settled(id) {
