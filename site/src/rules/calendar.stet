@@ -56,8 +56,9 @@ pub fn day_and_month(week: Int) -> Text {
 
 pub fn date(week: Int) -> Text { "{day_and_month(week)}, year {year(week)}" }
 
-const spelled_weeks: List<Text> =
-  ["one week", "two weeks", "three weeks", "four weeks", "five weeks", "six weeks"]
+const spelled_weeks: List<Text> = [
+  "one week", "two weeks", "three weeks", "four weeks", "five weeks", "six weeks",
+]
 
 pub fn timing(weeks_late: WeeksLate) -> Text {
   if weeks_late == 0 { return "ripe" }

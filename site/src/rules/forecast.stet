@@ -123,6 +123,13 @@ pub fn cut_prospect(take garden: Garden, stem: Int, week: Int, current: Forecast
 // One prospect for each stem whose cut could be changed to `week`. The greatest gain in full loads
 // comes first, then the heavier bunch, then the elder stem.
 pub fn cuts_for(garden: Garden, week: Int, current: Forecast) -> List<Prospect> {
+  claim every cut in result { tending.is_allowed(garden, :set_cut(cut.stem, week)) }
+  claim every id in 0..garden.family.stems.size {
+    if tending.is_allowed(garden, :set_cut(id, week)) {
+      any cut in result { cut.stem == id }
+    }
+  }
+
   garden.stem_ids()
     .filter(id => tending.is_allowed(garden, :set_cut(id, week)))
     .map(id => cut_prospect(garden, id, week, current))

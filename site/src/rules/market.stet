@@ -96,7 +96,7 @@ pub fn loads(bunches: [Bunch], end: Size) -> List<Load> {
 
   // Every kilo that was cut has been carried or brewed, or is still in the shed.
   claim result.sum(load => load.cut)
-    == result.sum(load => load.carried + load.brewed) + (result.last()?.shed.kg() else 0)
+    == result.sum(load => load.carried + load.brewed) + (result.last()?.shed.lots.sum() else 0)
 
   // Only fruit whose last day it is gets brewed, and the shed has none whose last day has gone, so
   // none of that is ever carried.
@@ -107,6 +107,11 @@ pub fn loads(bunches: [Bunch], end: Size) -> List<Load> {
 
   var days = List<Load>(), shed = Shed {}
   for week in 0..end {
+    invariant days.sum(load => load.cut)
+      == days.sum(load => load.carried + load.brewed) + shed.lots.sum()
+    invariant shed == (days.last()?.shed else Shed {})
+    invariant every at, kg in shed.lots { kg <= kg_lasting_until(bunches, week - 1, week + at) }
+
     stock = stocked(shed, bunches, week)
     load = load_bicycle(stock, stock.kg() - shed.kg())
     shed = load.shed
