@@ -14,6 +14,18 @@ test "the hillside shows each living stem, and a bud on each that has flowered" 
   expect tab.count(css(".hillside .bud")) == living.count(stem => stem.due <= 20)
 }
 
+test "a bunch is spotted once its ripe week has gone by, and not before" {
+  // Ingoma's is ripe in week 2.
+  tab = open_after([:set_cut(garden_after([]).mother_of(4) else 0, 6)])
+  var spotted = List<Int>()
+  for _ in 0..8 {
+    spotted.push(tab.count(css(".hillside .plant:has(.spots)")))
+    tab.click("One week")
+  }
+
+  expect spotted == [0, 0, 0, 1, 1, 1, 1, 0]
+}
+
 test "a week moves the date and the season" {
   tab = open_tab("/")
   expect text_of(tab, "#date, #score") == "7 Jan, year 1 of 5 | 0 in 0 weeks"

@@ -93,7 +93,13 @@ view FamilyTree(id: Int) {
 
   <div class="family">
     <h2>"{clump.name(id)}'s family"</h2>
-    <tree_view.Rows tree={@tree} label="Family tree" class="tree"/>
+    <tree_view.Rows tree={@tree} label="Family tree" class="tree">
+      view row(it) {
+        <tree_view.TreeRow tree={@tree} row={it}>
+          <span class="member">"{it.label} " <small>{it.detail}</small></span>
+        </tree_view.TreeRow>
+      }
+    </tree_view.Rows>
     <p class="lineage">{lineage(@traced)}</p>
   </div>
 }
@@ -102,8 +108,8 @@ fn story(id: Int, shown_in: Int) -> Text {
   stem = game.garden.stem(id)
   if stem.clump != shown_in { return "moved to start {clump.name(stem.clump)}" }
   if game.garden.family.bunches.first_where(it => it.stem == id) is some(bunch) {
-    when = if bunch.week < 0 { "before you came" } else { "year {calendar.year(bunch.week)}" }
-    return "{bunch.kg} kg, {when}"
+    if bunch.week < 0 { return "{bunch.kg} kg, before you came" }
+    return "{bunch.kg} kg on {calendar.date(bunch.week)}{calendar.unless_ripe(bunch.weeks_late)}"
   }
 
   if stem.is_living() { stem.stage(game.garden.week).name } else { "mulched" }

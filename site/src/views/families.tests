@@ -1,5 +1,5 @@
 import test_tabs { css, role }
-import ../helpers { garden_after, kezas_help, open_after, text_of, weeks }
+import ../helpers { garden_after, is_inside, kezas_help, open_after, text_of, weeks }
 import ../rules/plot { Spot }
 import ../rules/tending
 
@@ -20,7 +20,7 @@ test "the table counts only the bunches that the player has cut" {
 
   tab.click("Imvura")
   expect tab.texts(role(:treeitem))
-    .any(it => it.starts_with("5A") and it.ends_with("{kilos[4]} kg, year 1"))
+    .any(it => it.starts_with("5A") and it.ends_with("{kilos[4]} kg on 20 May, year 1"))
 }
 
 test "a moved shoot traces back through the clump that it came from" {
@@ -36,4 +36,36 @@ test "a moved shoot traces back through the clump that it came from" {
   tab.click("Imvura")
   fruited = tab.texts(role(:treeitem)).filter(row => row.contains("before you came"))
   expect fruited.map(row => Text(row[..2])) == ["1A", "2B", "3C", "4A"]
+}
+
+test "a bunch that was cut early or late has its real date and weight, here and in Market loads" {
+  (name, id, week, story, words) = each(
+    ("Amahoro", 0, 0, "27 kg on 7 Jan, year 1, six weeks early", "27 kg, six weeks early."),
+    ("Ingoma", 4, 4, "38 kg on 4 Feb, year 1, two weeks late", "38 kg, two weeks late."),
+  )
+
+  tab = open_after([:set_cut(garden_after([]).mother_of(id) else 0, week)] + weeks(8))
+  tab.click("Families")
+  tab.click(name)
+  expect tab.texts(role(:treeitem)).any(it => it.starts_with("4C") and it.ends_with(story))
+  tab.click("Market loads")
+  rides = ".ride[aria-label*='{name} gives']"
+  expect tab.count(css(rides)) == 1
+  expect tab.attribute(css(rides), "aria-label")
+    == "{calendar.date(week)}: 25 kg to market. {name} gives {words}"
+}
+
+test "on a phone, a bunch's story shows whole, even sixteen generations down" {
+  set_time_limit(120s)
+  moves = kezas_help() + weeks(256)
+  garden = garden_after(moves)
+  stem = garden.family.stems.find_where(it => it.lives_in(10) and it.due == 260) else 0
+  tab = open_after(moves + [:set_cut(stem, 257)] + weeks(4))
+  tab.resize(360, 740)
+  tab.click("Families")
+  tab.click("Agaseke")
+  story = css(".member small", text: "41 kg on 16 Dec, year 5, three weeks early")
+  row = css("[role=treeitem]", showing: "three weeks early")
+  expect is_inside(tab.bounding_box(story), tab.bounding_box(row))
+  expect not tab.overflows_horizontally(story) and not tab.overflows_horizontally(row)
 }

@@ -12,6 +12,7 @@
 .stalk { fill: none; stroke: #5d8a30; stroke-width: 3; stroke-linecap: round }
 .bud { fill: #8a2450; stroke: #4d1029; stroke-width: 0.7 }
 .hand { stroke: #4a5a14; stroke-width: 0.7; stroke-linejoin: round }
+.spots { stroke: #2e1606; stroke-width: 2.6; stroke-linecap: round }
 .stump path { fill: #7d6a38 }
 .stump ellipse { fill: #f0e6bd }
 .mulch { fill: none; stroke: #8fae4a; stroke-width: 3.5; stroke-linecap: round }

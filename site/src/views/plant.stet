@@ -68,11 +68,18 @@ view Leaf(angle: Int, is_flipped: Bool, tone: Literal) {
   </g>
 }
 
-// The purple bud comes first. Hands open above it, and turn yellow as the harvest nears.
+const ripening_weeks = harvest_age - flowering_age
+
+// The purple bud comes first. Hands open above it and turn yellow, and past ripe they go brown and
+// spotted.
 view Bunch(weeks: Int, kg: Int) {
   live hands = min(1 + weeks / 3, 2 + kg / 12)
-  live hue =
-    88 - 38 * weeks * weeks / ((harvest_age - flowering_age) * (harvest_age - flowering_age))
+  live weeks_over = weeks - ripening_weeks
+  live color = if @weeks_over > 0 {
+    (34 - 3 * @weeks_over, 54 - 4 * @weeks_over)
+  } else {
+    (88 - 38 * weeks * weeks / (ripening_weeks * ripening_weeks), 56)
+  }
 
   <path class="stalk" d="M0 0C8-8 19-4 19 8V{14 + 7 * @hands}"/>
   <path
@@ -81,12 +88,10 @@ view Bunch(weeks: Int, kg: Int) {
     d="M0 0C7 3 5 10 0 15C-5 10-7 3 0 0Z"
   />
   for hand in reverse 0..@hands {
-    <path
-      class="hand"
-      fill="hsl({@hue} 82% 56%)"
-      transform="translate(19 {13 + 7 * hand}) scale({(1.15 - 0.08 * F64(hand)).to_fixed(2)})"
-      d={hand_outline}
-    />
+    <g transform="translate(19 {13 + 7 * hand}) scale({(1.15 - 0.08 * F64(hand)).to_fixed(2)})">
+      <path class="hand" fill="hsl({@color.0} 82% {@color.1}%)" d={hand_outline}/>
+      if @weeks_over > 0 { <path class="spots" d="M-8-2h0M-3-2h0M2-1h0M7-2h0"/> }
+    </g>
   }
 }
 

@@ -124,7 +124,8 @@ pub fn describe(week: Int, load: Load) -> Text {
   var words = "{calendar.date(week)}: {load.carried} kg to market."
   for bunch in game.garden.family.bunches + outlook.forecast.bunches {
     if bunch.week == week {
-      words += " {clump.name(game.garden.stem(bunch.stem).clump)} gives {bunch.kg} kg."
+      name = clump.name(game.garden.stem(bunch.stem).clump)
+      words += " {name} gives {bunch.kg} kg{calendar.unless_ripe(bunch.weeks_late)}."
     }
   }
 
