@@ -25,7 +25,14 @@ pub view Guide(on.close) {
       <dt>"Age sets the date"</dt>
       <dd>
         "An older shoot fruits sooner, and a younger one tends to be heavier. Aim for the gaps in "
-        "the year ahead, since fruit keeps for only three market days."
+        "the year ahead, since ripe fruit keeps for only three market days."
+      </dd>
+      <dt>"Cut it green, or let it hang"</dt>
+      <dd>
+        "Once a stem has flowered, you can cut it up to six weeks before it's ripe, or four after. "
+        "Pick the week on its line, or pick a gap in the year ahead. Each week early or late costs "
+        "3% of the weight. An early cut leaves more food for the heir, and green fruit keeps one "
+        "more market day for every two weeks early."
       </dd>
       <dt>"Direction moves the clump"</dt>
       <dd>
@@ -42,7 +49,10 @@ pub view Guide(on.close) {
     <details>
       <summary>"Keyboard shortcuts"</summary>
       <shortcuts.Sheet commands={commands.all}/>
-      <p>"In a calendar or the food bar, the left and right arrows go from one bar to the next."</p>
+      <p>
+        "In a calendar or the food bar, the left and right arrows go from one bar to the next. In "
+        "the year ahead, Enter picks that week."
+      </p>
     </details>
     <button class="primary" on.click={on.close()}>"Back to the garden"</button>
   </dialog.Dialog>
@@ -57,6 +67,8 @@ fn hint() -> Text? {
   if game.has_died_out { return none }
   garden = game.garden
   has_planted = garden.clumps.any(clump => clump.planted.week >= 0)
+  should_plant = garden.week < 26 and not has_planted
+  is_new_to_cuts = garden.week < 52 and not game.diary.moves.any(move => move is :set_cut(_, _))
   if game.diary.moves.is_empty() and not game.waiting.is_empty() {
     "A banana stem fruits once and dies. Choose the shoot that takes its place, and try to fill "
       + "the bicycle with {full_load_kg} kg every week."
@@ -64,7 +76,10 @@ fn hint() -> Text? {
     "Nothing is waiting. Press Grow on, and time will run until the next stem flowers."
   } else if garden.week == 0 {
     "A yellow name is a clump that's waiting. Look for a shoot that fills a gap in the year ahead."
-  } else if garden.week < 26 and not has_planted {
+  } else if is_new_to_cuts and (game.waiting.is_empty() or not should_plant) {
+    "A bunch can be cut green, or left to hang. Pick a short week in the year ahead to see which "
+      + "could fill it."
+  } else if should_plant {
     "These clumps are too few to fill every load. Before you choose, move a spare shoot to open ground."
   } else if calendar.last_week - 34 <= garden.week < calendar.last_week - 26
       and not can_still_choose() {

@@ -20,3 +20,25 @@ test "it's too late just when no shoot that's undecided would then be harvested"
   still_counts = last.family.bunches.any(bunch => tending.is_undecided(garden, bunch.stem))
   expect text_of(open_after(moves), ".hint").contains("after the last market") == not still_counts
 }
+
+test "a hint teaches cutting in the first year, until a week has been set" {
+  set_time_limit(120s)
+  set_one = [Move.set_cut(garden_after([]).mother_of(0) else 0, 5)]
+  (moves, words) = each(
+    (kezas_help() + weeks(1), "A bunch can be cut green"),
+    (weeks(25), "These clumps are too few"),  // A choice is waiting, so planting comes first.
+    (weeks(26), "A bunch can be cut green"),
+    (weeks(52), ""),
+    (set_one + kezas_help() + weeks(1), "These clumps are too few"),
+    (set_one + weeks(26), ""),
+  )
+
+  hint = text_of(open_after(moves), ".hint")
+  expect hint.starts_with(words) and hint.is_empty() == words.is_empty()
+}
+
+test "How to play teaches cutting" {
+  tab = open_after([])
+  tab.click("How to play")
+  expect tab.is_visible("Cut it green, or let it hang")
+}
