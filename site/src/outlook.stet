@@ -1,6 +1,7 @@
 // The forecasts that the page shows.
 import ./cutting
 import ./game
+import ./planting
 import ./rules/forecast { Prospect }
 import ./rules/tending
 import ./selection
@@ -35,7 +36,8 @@ pub live preview: Prospect? = if @planned_cut is some(cut) {
 } else if cutting.pointed_stem is some(id) {
   @cuts.first_where(it => it.stem == id)
 } else {
-  @prospects.first_where(it => it.stem == selection.stem)
+  // A shoot that's being moved wouldn't fruit where its card says.
+  @prospects.first_where(it => it.stem == selection.stem and it.stem != planting.plan?.stem)
 }
 
 pub fn prospect_of(stem: Int) -> Prospect? { @prospects.first_where(it => it.stem == stem) }

@@ -7,7 +7,7 @@
 header { display: flex; flex-wrap: wrap; align-items: baseline; justify-content: space-between; gap: 0 1rem }
 h2 { margin: 0; font: 650 1.05rem var(--font-heading) }
 header p { flex: 1 0 auto; margin: 0; font-size: 0.75rem; color: var(--muted-foreground) }
-svg { display: block; width: 100% }
+svg { display: block; width: 100%; overflow: visible }
 
 .legend { display: flex; flex-wrap: wrap; gap: 0 1rem; margin: 0; padding: 0; list-style: none }
 .legend li { margin: 0; font-size: 0.75rem; color: var(--muted-foreground) }
@@ -36,7 +36,7 @@ text { font-size: 12px; fill: var(--muted-foreground) }
 .pin text { font-size: 11px; font-weight: 700; text-anchor: middle; fill: #2b1d05 }
 
 @media (width < 36rem) {
-  svg { margin-block: 0.8rem 0.5rem; overflow: visible }
+  svg { margin-block: 0.8rem 0.5rem }
   text { font-size: 24px }
   .week text { translate: 0 10px }
   .pin :is(circle, text) { scale: 2; translate: 0 -26px }

@@ -2,9 +2,11 @@
 import ../cutting
 import ../game
 import ../outlook
+import ../planting
 import ../rules/calendar
 import ../rules/clump
 import ../rules/market { Load, full_load_kg }
+import ../rules/stem { moving_setback }
 import ../selection
 import ./bar_keys
 import ./week_list { WeekList }
@@ -39,7 +41,9 @@ pub view YearAhead() {
       }
       <path class="now" d="M{left_of(game.garden.week)} 30V{floor + 8}"/>
       <text class="now-label" x={left_of(game.garden.week)} y="24">"now"</text>
-      for at, id in outlook.undecided key id { <Pin id={id} is_raised={at % 2 == 1}/> }
+      for at, id in outlook.undecided.sorted_by(id => pinned_week(id)) key id {
+        <Pin id={id} is_raised={at % 2 == 1}/>
+      }
     </svg>
     if cutting.picked_week is some(week) { <WeekList week={week} load={@loads[week]} end={@end}/> }
   </section>
@@ -133,9 +137,13 @@ pub fn describe(week: Int, load: Load) -> Text {
   words
 }
 
+fn pinned_week(id: Int) -> Int {
+  game.garden.stem(id).due + if planting.plan?.stem == id { moving_setback } else { 0 }
+}
+
 // Sisters can be due only a week apart, so their pins take turns to stand taller.
 view Pin(id: Int, is_raised: Bool) {
-  live due = game.garden.stem(id).due
+  live due = pinned_week(id)
   live top = if is_raised { 13 } else { 34 }
 
   if @due < calendar.last_week {

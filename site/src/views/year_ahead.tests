@@ -30,6 +30,28 @@ test "a pin stands at each shoot's week" {
   }
 }
 
+// The date of the bar that a pin stands on.
+fn pinned_date(tab: BrowserTab, tag: Str) -> Text {
+  place = tab.attribute(css(".pin", text: tag), "transform")
+  week =
+    List.filled_by(59, at => Int(at)).first_where(at => place == "translate({(at + 3) * 14 + 7} 0)")
+  calendar.day_and_month(week else panic("it's on no bar"))
+}
+
+test "a shoot's pin is on its later date while it's being moved, and Cancel puts it back" {
+  tab = open_tab("/")
+  tab.click("Move 6B")
+  expect ["6A", "6B", "6C"].map(tag => pinned_date(tab, tag)) == ["23 Sep", "23 Dec", "9 Dec"]
+
+  // It has passed 6C's, and the two still stand at different heights.
+  heights = ["6B", "6C"].map(tag => tab.attribute(css(".pin text", text: tag), "y"))
+  expect heights[0] != heights[1]
+  tab.hover("Choose 6B")
+  expect tab.count(css(".week .gained")) == 0
+  tab.click("Cancel")
+  expect pinned_date(tab, "6B") == "11 Nov"
+}
+
 test "pointing at a card shows its bunch in the calendar, and choosing it puts it there" {
   tab = open_tab("/")
   expect bar_kg(tab, 44, "carried") == 0 and bar_kg(tab, 44, "gained") == 0
