@@ -10,7 +10,14 @@ pub view Notice() {
   }
   if game.has_died_out {
     <div class="alert warning" role="alert">
-      <p>"The garden has died out. Go back with Undo, or press Start over."</p>
+      <p>
+        "The garden has died out. "
+        if game.history.can_undo() {
+          "Go back with Undo, or press Start over."
+        } else {
+          "Press Start over to play again."
+        }
+      </p>
     </div>
   }
 }

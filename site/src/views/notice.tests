@@ -67,6 +67,7 @@ test "a move in another tab ends the notice too" {
 }
 
 const died_out = "The garden has died out. Go back with Undo, or press Start over."
+const died_for_good = "The garden has died out. Press Start over to play again."
 
 // Before each week, every stem that can be mulched is, until no clump is left.
 fn ruin(from: [Move]) -> List<Move> {
@@ -83,7 +84,7 @@ fn ruin(from: [Move]) -> List<Move> {
 test "a garden that has died out says so, and its last fruit is still sold" {
   tab = open_after(ruin([]))
   expect text_of(tab, "#score") == "11 in 20 weeks" and tab.count(css(".marker")) == 0
-  expect tab.is_visible(died_out) and tab.count(css(".hint")) == 0
+  expect tab.is_visible(died_for_good) and tab.count(css(".hint")) == 0
   for _ in 0..2 { tab.click("One week") }
   expect text_of(tab, "#score") == "13 in 22 weeks" and tab.is_visible(died_out)
 }
@@ -94,7 +95,7 @@ test "at any date, every picture says that the garden has died out just when no 
   // These end in the weeks of the early hint, of none, and of the last.
   moves = ruin(kezas_help() + weeks(each(0, 60, 208)))
   tab = open_after(moves[..moves.size - 1])
-  expect tab.count(css(".marker")) > 0 and not tab.is_visible(died_out)
+  expect tab.count(css(".marker")) > 0 and tab.count(css(".alert")) == 0
   tab.click("One week")
   expect tab.count(css(".hint")) == 0
   for picture in ["Wanderings", "Market loads", "Families", "Hillside"] {
@@ -103,5 +104,13 @@ test "at any date, every picture says that the garden has died out just when no 
   }
 
   tab.click("Undo")
-  expect not tab.is_visible(died_out)
+  expect tab.count(css(".alert")) == 0
+}
+
+test "a dead garden points to Undo only while there's something to undo" {
+  tab = open_after(ruin([]))
+  tab.click("One week")
+  expect tab.is_visible(died_out)
+  if each(true, false) { tab.click("Undo") } else { tab.reload() }
+  expect tab.is_disabled("Undo") and tab.is_visible(died_for_good)
 }
