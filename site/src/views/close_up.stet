@@ -4,8 +4,9 @@ import ../outlook
 import ../rules/clump
 import ../rules/soil
 import ../selection
-import ./close_up_layout { Frame, Name, Point, north_mark, tag_radius }
+import ./close_up_layout { Frame, Name, north_mark, tag_radius }
 import ./ground { SoilMap }
+import ./labels { Point }
 
 pub view CloseUp(id: Int) {
   live stems = game.garden.family.living_in(id)

@@ -1,5 +1,6 @@
 // Where things go in the close-up. The ground shrinks to fit a thicket, and the words on it don't.
 import ../rules/plot { Spot }
+import ./labels { Point, Room }
 
 // The picture's own units, which are centimeters until it pulls back.
 pub const width = 775
@@ -9,8 +10,6 @@ pub const tag_radius = 24
 
 // No stem is drawn nearer than this to the picture's edge.
 const margin = 35
-
-pub data Point { x: Int, y: Int }
 
 // The ground that's in the picture: its north-west corner, and its centimeters from north to south.
 pub data Frame { left: Int, top: Int, depth: Int } where depth >= height
@@ -46,18 +45,10 @@ pub fn Frame.on_the_ground(self) -> Text {
   "scale({(F64(height) / F64(@depth)).to_fixed(4)}) translate({-@left} {-@top})"
 }
 
-// The room that some words take up.
-data Room { center: Point, half_width: Int, half_height: Int }
-
-fn Room.is_clear_of(self, other: Room) -> Bool {
-  (@center.x - other.center.x).abs() >= @half_width + other.half_width
-    or (@center.y - other.center.y).abs() >= @half_height + other.half_height
-}
-
-fn Room.is_free(self, taken: [Room]) -> Bool {
-  @half_width <= @center.x <= width - @half_width
-    and @half_height <= @center.y <= height - @half_height
-    and taken.all(other => @is_clear_of(other))
+fn is_free(room: Room, taken: [Room]) -> Bool {
+  room.half_width <= room.center.x <= width - room.half_width
+    and room.half_height <= room.center.y <= height - room.half_height
+    and taken.all(other => room.is_clear_of(other))
 }
 
 pub const north_mark = Point { x: width - 40, y: 24 }
@@ -92,14 +83,14 @@ pub fn place_tags(stems: [Point]) -> List<Point> {
 const grid_step = 10
 
 fn nearest_free(wanted: Point, taken: [Room]) -> Point {
-  claim tag_room(result).is_free(taken)
+  claim is_free(tag_room(result), taken)
 
-  if tag_room(wanted).is_free(taken) { return wanted }
+  if is_free(tag_room(wanted), taken) { return wanted }
   var best: Point? = none, least = Int.max_value()
   for x in 0..width by grid_step {
     for y in 0..height by grid_step {
       squared = (x - wanted.x) * (x - wanted.x) + (y - wanted.y) * (y - wanted.y)
-      if squared < least and tag_room(Point { x, y }).is_free(taken) {
+      if squared < least and is_free(tag_room(Point { x, y }), taken) {
         best = Point { x, y }
         least = squared
       }
@@ -123,7 +114,7 @@ fn Name.room(self) -> Room {
 // clump is off to one side, or if it would be cut off or meet other words.
 pub fn place_names(clumps: [Name], tags: [Point]) -> List<Name> {
   claim every at, name in result {
-    name.room().is_free([north_room] + tags.map(tag_room) + result[..at].map(it => it.room()))
+    is_free(name.room(), [north_room] + tags.map(tag_room) + result[..at].map(it => it.room()))
   }
 
   var names = List<Name>()
@@ -132,7 +123,7 @@ pub fn place_names(clumps: [Name], tags: [Point]) -> List<Name> {
     half_width = clump.room().half_width
     x = min(max(clump.at.x, half_width), width - half_width)
     name = Name { ..clump, at: Point { x, y: clump.at.y - name_rise } }
-    if name.room().is_free([north_room] + tags.map(tag_room) + names.map(it => it.room())) {
+    if is_free(name.room(), [north_room] + tags.map(tag_room) + names.map(it => it.room())) {
       names.push(name)
     }
   }

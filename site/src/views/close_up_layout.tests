@@ -1,6 +1,6 @@
 test "a frame takes in every stem, wherever they stand" (mother: Spot, others: List<Spot>) {
   frame = Frame.around(mother, [mother] + others)
-  for spot in [mother] + others { expect tag_room(frame.point(spot)).is_free([]) }
+  for spot in [mother] + others { expect is_free(tag_room(frame.point(spot)), []) }
 }
 
 test "nine tags find room near their stems, even on one spot" (spot: Spot, offsets: [(i8, i8); 9]) {
