@@ -249,16 +249,10 @@ test "on a phone, a tap on any yellow name shows that clump's choice" {
   moves = weeks(each(0, 9, 20, 35))
   tab = open_phone(saved_game(moves))
   names = tending.waiting_clumps(garden_after(moves)).map(id => clump.name(id))
-  for at, name in names {
+  for name in names {
     tab.scroll_by(css("html"), 0.0, -2000.0)
-
-    // Where two yellow names overlap, the finger is on the one that's drawn on top.
-    boxes = tab.bounding_boxes(css(".marker.waiting rect"))
-    (x, y) = (boxes[at].x + boxes[at].width / 2.0, boxes[at].y + boxes[at].height / 2.0)
-    finger = BoundingBox { x, y, width: 0.0, height: 0.0 }
-    on_top = boxes.find_last_where(box => is_inside(finger, box)) else panic("it's on its own name")
     touch_name(tab, name)
-    expect text_of(tab, "aside h2") == names[on_top]
+    expect text_of(tab, "aside h2") == name
     expect_choice_in_view(tab)
   }
 }

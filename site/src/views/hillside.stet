@@ -2,13 +2,13 @@
 import ../game
 import ../planting
 import ../rules/calendar
-import ../rules/clump
 import ../rules/soil
 import ../selection
 import ./bicycle { Bicycle }
 import ./camera
 import ./ground { SoilMap }
 import ./guide { Hint }
+import ./markers { Markers }
 import ./plant { Plant, Remains }
 import ./planting_view { PlantingBar, PlantingLayer }
 import ./scenery { Backdrop, Rain }
@@ -80,50 +80,4 @@ view Stems() {
       }
     </g>
   }
-}
-
-// A whole plant can be clicked. Those areas lie under all the names, so that none covers a
-// neighbor's.
-view Markers() {
-  var hovered: Int? = none
-
-  for id in game.garden.living_clumps() {
-    // allow(a11y): The clump's name is its button for the keyboard.
-    <ellipse
-      class="plant-area"
-      transform={camera.standing_at(game.garden.clumps[id].center())}
-      cy="-25"
-      rx="58"
-      ry="65"
-      on.click={selection.visit(id)}
-      on.pointerenter={@hovered = id}
-      on.pointerleave={@hovered = none}
-    />
-  }
-  for id in game.garden.living_clumps() { <Marker id={id} is_hovered={id == @hovered}/> }
-}
-
-// A clump's name, which is yellow while it waits for a choice.
-view Marker(id: Int, is_hovered: Bool) {
-  live name = clump.name(id)
-  live is_waiting = game.waiting.has(id)
-  live half_width = 12 + 4 * @name.size
-
-  <g
-    class="marker"
-    class.helped={game.garden.clumps[id].is_helped}
-    class.waiting={@is_waiting}
-    class.hovered={is_hovered}
-    transform={camera.standing_at(game.garden.clumps[id].center())}
-    role="button"
-    tabindex="0"
-    aria-label={if @is_waiting { "{@name}, waiting for a choice" } else { @name }}
-    aria-pressed={id == selection.clump}
-    on.click={selection.visit(id)}
-    on.keydown.enter={selection.visit(id)}
-    on.keydown.space.prevent={selection.visit(id)}
-  >
-    <rect x={-@half_width} y="14" width={2 * @half_width} height="23" rx="11.5"/>
-    <text y="31">{@name}</text>
-  </g>
 }
