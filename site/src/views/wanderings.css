@@ -12,7 +12,7 @@ p { margin: 0; font-size: 0.75rem; color: var(--muted-foreground) }
 .ruler { fill: none; stroke: var(--muted-foreground); stroke-width: 4 }
 .note { font-size: 34px; fill: var(--muted-foreground) }
 
-.trail, .name {
+.trail, .name, .leader {
   color: light-dark(oklch(0.52 0.15 var(--hue)), oklch(0.78 0.13 var(--hue)));
   fill: currentColor;
   stroke-linecap: round;
@@ -23,9 +23,11 @@ p { margin: 0; font-size: 0.75rem; color: var(--muted-foreground) }
 .trail.ended { opacity: 0.65 }
 .trail .carried { stroke-width: 3; stroke-dasharray: 14 16; opacity: 0.55 }
 .start { fill: var(--paper); stroke: currentColor; stroke-width: 8 }
+.leader { stroke: currentColor; stroke-width: 4; stroke-dasharray: 0 9 }
 .name {
   font: italic 600 38px var(--font-heading);
   text-anchor: middle;
+  dominant-baseline: central;
   stroke: var(--paper);
   stroke-width: 10;
   paint-order: stroke;

@@ -3,9 +3,10 @@ import extra/zoomable { Zoomable }
 import ../game
 import ../rules/calendar
 import ../rules/clump
-import ../rules/plot
+import ../rules/plot { Spot }
 import ../selection
 import ./ground
+import ./labels { Label, Point, Room, Stroke }
 
 // The paper goes this many centimeters past the plot.
 const border = 60
@@ -22,9 +23,7 @@ pub view Wanderings() {
         <svg viewBox="{-border} {-border} {plot.width + 2 * border} {plot.depth + 2 * border}">
           <Survey/>
           for id in @planted { <Trail id={id} week={@week}/> }
-          <g>
-            for id in @planted { <Name id={id} week={@week}/> }
-          </g>
+          <Names clumps={@planted} week={@week}/>
         </svg>
       </Zoomable>
     </div>
@@ -95,16 +94,96 @@ view Trail(id: Int, week: Int) {
   </g>
 }
 
-view Name(id: Int, week: Int) {
-  walker = game.garden.clumps[id]
-  end = walker.trail(week).last()?.spot else walker.planted.spot
+const plot_area = Room {
+  center: Point { x: plot.width / 2, y: plot.depth / 2 },
+  half_width: plot.width / 2,
+  half_height: plot.depth / 2,
+}
 
-  <text
-    class="name"
-    style.--hue={ground.hue(id)}
-    x={end.x.clamp(130, plot.width - 130)}
-    y={end.y + 82}
-  >
-    "{clump.name(id)} {walker.meters_walked(week).to_fixed(1)} m"
-  </text>
+// The zoom buttons lie over this corner.
+const buttons = Stroke {
+  from: Point { x: plot.width - 240, y: plot.depth },
+  to: Point { x: plot.width, y: plot.depth },
+  margin: 60,
+}
+
+// A name looks for clear ground within this many centimeters of its clump.
+const reach = 200
+
+// A name that's further off than this has a line to its clump.
+const plainly_beside = 75.0
+
+// Names are drawn to this width, so that they fit their rooms in any font.
+const letter_width = 18
+const leaf_length = 45
+
+fn point(spot: Spot) -> Point { Point { x: spot.x, y: spot.y } }
+
+fn caption(id: Int, week: Int) -> Text {
+  "{clump.name(id)} {game.garden.clumps[id].meters_walked(week).to_fixed(1)} m"
+}
+
+fn end_of(id: Int, week: Int) -> Point {
+  walker = game.garden.clumps[id]
+  point(walker.trail(week).last()?.spot else walker.planted.spot)
+}
+
+fn label(id: Int, week: Int) -> Label {
+  anchor = end_of(id, week)
+  half_width = caption(id, week).size * letter_width / 2 + 10
+  center = Point { x: anchor.x, y: anchor.y + 76 }
+  Label { anchor, home: Room { center, half_width, half_height: 26 } }
+}
+
+// All that `Trail` draws.
+fn ink(id: Int, week: Int) -> List<Stroke> {
+  points = game.garden.clumps[id].trail(week).map(step => point(step.spot))
+  (start, end) = (point(game.garden.clumps[id].planted.spot), end_of(id, week))
+  var strokes: List<Stroke> = [
+    Stroke { from: start, to: start, margin: 21 },
+    Stroke { from: end, to: end, margin: leaf_length },
+  ]
+  for at in 1..points.size {
+    strokes.push(Stroke { from: points[at - 1], to: points[at], margin: 12 })
+  }
+
+  if game.garden.parent_of_clump(id) is some(parent) {
+    strokes.push(Stroke { from: point(game.garden.stem(parent).spot), to: start, margin: 2 })
+  }
+
+  strokes
+}
+
+view Names(clumps: [Int], week: Int) {
+  live wanted = clumps.map(id => label(id, week))
+  live rooms =
+    labels.place(@wanted, plot_area, [buttons] + clumps.flat_map(id => ink(id, week)), reach)
+
+  <g>
+    for at, id in clumps key id {
+      room = @rooms[at] else continue
+      words = caption(id, week)
+      if @wanted[at].gap(room) > plainly_beside {
+        (from, to) = (@wanted[at].anchor, room.nearest_to(@wanted[at].anchor))
+        <line
+          class="leader"
+          style.--hue={ground.hue(id)}
+          x1={from.x}
+          y1={from.y}
+          x2={to.x}
+          y2={to.y}
+        />
+      }
+      <text
+        class="name"
+        style.--hue={ground.hue(id)}
+        x={room.center.x}
+        y={room.center.y}
+        textLength={words.size * letter_width}
+        lengthAdjust="spacingAndGlyphs"
+      >
+        {words}
+      </text>
+    }
+  </g>
 }
