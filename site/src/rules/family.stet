@@ -14,7 +14,13 @@ pub type Family {
   pub readonly stems: List<Stem> = [],
   pub readonly bunches: List<Bunch> = [],
   pub readonly founder_count: Int = 0,
+
+  // The stems before this one are all dead. Late in a game that's most of them, so searches skip
+  // them.
+  first_living: Int = 0,
 }
+  claim 0 <= @first_living <= @stems.size
+  claim every id in 0..@first_living { not @stems[id].is_living() }
   // Every stem but the founders has one parent, which came before it.
   claim 0 <= @founder_count <= @stems.size
   claim every id, stem in @stems {
@@ -76,7 +82,15 @@ pub spec fn changes_only(before: [Stem], after: [Stem], id: Int, changed: Stem) 
 pub fn Family.new() -> Family { Family {} }
 
 pub fn Family.has_room_in(self, clump: Int) -> Bool {
-  @stems.count(stem => stem.lives_in(clump)) < max_stems
+  claim result == (@stems.count(stem => stem.lives_in(clump)) < max_stems)
+
+  @stems[@first_living..].count(stem => stem.lives_in(clump)) < max_stems
+}
+
+pub fn Family.eldest_in(self, clump: Int) -> Int? {
+  claim result == @stems.find_where(stem => stem.lives_in(clump))
+
+  @first_living + try @stems[@first_living..].find_where(stem => stem.lives_in(clump))
 }
 
 // The ids of a clump's living stems, from the first to have sprouted.
@@ -91,8 +105,8 @@ pub fn Family.living_in(self, clump: Int) -> List<Int> {
   }
 
   var ids = List<Int>()
-  for id, stem in @stems {
-    if stem.lives_in(clump) { ids.push(id) }
+  for id in @first_living..@stems.size {
+    if @stems[id].lives_in(clump) { ids.push(id) }
   }
 
   ids
@@ -138,7 +152,11 @@ pub spec fn meal(stems: [Stem], stem: Stem, week: Int, ration: Int) -> Int {
 pub fn Family.total_appetite(self, clump: Int, week: Int) -> Int {
   claim result == appetites(@stems, clump, week)
 
-  @stems.sum(stem => if stem.lives_in(clump) { Int(stem.appetite(week)) } else { 0 })
+  @stems[@first_living..].sum(stem => if stem.lives_in(clump) {
+    Int(stem.appetite(week))
+  } else {
+    0
+  })
 }
 
 // Divides a week's food among a clump's living stems, by their appetites.
@@ -152,7 +170,8 @@ pub fn Family.feed(edit self, clump: Int, week: Int, ration: Food) {
   claim every id, stem in old @stems { has_only_eaten(stem, @stems[id], week) }
 
   total = @total_appetite(clump, week)
-  for edit stem in @stems {
+  for id in @first_living..@stems.size {
+    edit stem = @stems[id]
     if stem.lives_in(clump) {
       share = food.share(ration, stem.appetite(week), total)
       stem.eaten += share
@@ -213,6 +232,8 @@ pub fn Family.harvest(edit self, week: Int) {
   for id in 0..@stems.size {
     if @stems[id].is_living() and @stems[id].cut_week() <= week { @cut_bunch(id, week) }
   }
+
+  @first_living = @stems.find_where(stem => stem.is_living()) else @stems.size
 }
 
 fn Family.cut_bunch(edit self, id: Int, week: Int) {

@@ -111,9 +111,7 @@ pub spec fn Garden.is_settled(self, id: Int) -> Bool {
       or @leads(id))
 }
 
-pub fn Garden.mother_of(self, clump: Int) -> Int? {
-  @family.stems.find_where(stem => stem.lives_in(clump))
-}
+pub fn Garden.mother_of(self, clump: Int) -> Int? { @family.eldest_in(clump) }
 
 // The stem whose shoot was moved to start a clump. The first clumps have none.
 pub fn Garden.parent_of_clump(self, clump: Int) -> Int? {
