@@ -20,14 +20,24 @@ tried only in Chromium.
   **Mulch the rest** is then Choose on that heir, and choosing a card keeps a second one.
 - Pointing at a shoot's card shows what choosing it would add to **the year ahead**, and what it
   would take from the other bunches. Aim for the gaps.
+- A flowered stem's line has **Cut on**, to cut its bunch green or let it hang. Picking a week there
+  shows the weight, the full loads and the change in the year ahead, and **Set** makes it so. Doing
+  anything else drops it. Undo shows the clump whose week came back.
+- Picking a coming week in the year ahead stops time, and lists the cuts that could be changed to it:
+  the greatest gain first, then the heavier bunch, then the stem that sprouted first. **Set** closes
+  the list and shows that clump. A hint teaches this in year 1, until you've set a week. While a choice
+  is waiting, the hint about planting comes first.
+- A bunch turns brown and spotted once its ripe week has gone by.
 - **Grow on** runs time until the next choice. The first eleven clumps are too few, so move some
   spare shoots to open ground.
 - Your niece **Keza** will tend any clump that you give her. Her score alone is the one to beat.
 - If every clump dies, the page says so and gives no more hints. Time can still run, to sell the fruit
-  in the shed.
+  in the shed. It points to Undo only if there's something to undo.
 - After the last market, the list of stems gives only their stages, and none is yellow.
 - The close-up pulls back to show a whole thicket, and its words keep their size. A tag that has no
   room stands aside, with a line to its stem, and a neighbor's name that has none is left out.
+- A name on the hillside that would cover another, or a clump's foot, stands aside with a line to its
+  clump. On the map, a name goes on clear ground within about 2 m, or else where it hides the least.
 - The other tabs have the map of **Wanderings**, the calendar of **Market loads**, and each clump's
   **Families**. The game is saved in the browser, and "How to play" lists the keys.
 - On a phone, the question and its cards come straight after the hillside, and then the year ahead
@@ -71,7 +81,12 @@ These are a game's numbers, and real bananas are slower.
   11, 20, 40 and 60 clumps.
 - **A tiny shoot's mulch keeps its rounding.** One of some 20 g or less can return a few grams more than
   it ate, such as 18 g for 16 g. Only a packed hillside has shoots so small.
-- **A game is saved as its moves,** so a change of rule alters the saved games that it touches.
+- **A week's list plays one forecast for each row.** In year 5 on a desktop, it takes about a tenth of a
+  second with 20 tended clumps, a quarter with 20 thickets, and seconds on a packed hillside.
+- **A name with no room anywhere near is left out,** on the hillside or the map. That takes far more than
+  20 clumps. Its plant can still be tapped, and Tab shows its name.
+- **A game is saved as its moves,** so a change of rule alters the saved games that it touches. A page
+  from before cuts could be set can't read a save that has one.
 
 ## The rules, and what's proved
 
@@ -81,8 +96,14 @@ what the page draws.
 
 **No stem yields more than one bunch.** It's proved that no two bunches come from the same stem,
 that a stem which has yielded is dead and stays dead, and that each harvested stem has its bunch. A
-week harvests each living stem that's due and no other, no other move harvests any, and no stem is
-ever overdue. The bunch's weight is only tested.
+week harvests each living stem whose cut is in that week and no other, no other move harvests any, and
+no cut is ever missed.
+
+**A stem is cut in the week last set for it, or else when it's ripe.** It's proved that just the weeks
+in the rules above are offered and taken, so never more than six early or four late. It's proved that
+nothing else changes a stem's week, not even Keza, except moving it as a shoot. The 3% a week and its
+rounding are proved, and so is that food after the ripe week is counted apart. The weight that they
+start from is tested against a plain model.
 
 **A clump divides its food by size and stage, so extra shoots always cost.** It's proved that:
 
@@ -111,9 +132,11 @@ soil, and it blocks no planting.
 
 **Keza, Choose and Mulch the rest spare a settled stem,** which is one that was kept, has flowered or
 leads its clump. It's proved that such a stem lives until its harvest unless the player mulches that
-very stem, and that the forecast has a bunch for it in the week that it's due. Choose is proved to mulch
+very stem, and that the forecast has a bunch for it in the week of its cut. Choose is proved to mulch
 every undecided sister. Which other undecided shoots go, which one Keza keeps, the forecast's weights
 and loads, the gain on a shoot's card, and that Mulch the rest plays Choose are only tested.
+It's proved that a week's list has just the stems whose cut could be changed to it. Their order and
+gains are only tested.
 
 **Keza never takes a clump's last stem that can carry it on.** It's proved that a clump which has such
 a stem before her turn has one after it, in the game and in the forecast. That the clump then lives on
@@ -121,9 +144,9 @@ in her care is only tested. It's also proved that the heirs which are found for 
 just their settled sisters that can carry on. That no waiting shoot is overlooked is only tested.
 
 **A move is taken just when the rules allow it.** That's proved, and so is that a refused move changes
-nothing. The steps that keep, mulch, move and sprout a stem are each proved to change nothing else in
-any stem. It's also proved that a move does what was asked: the stem ends up settled, or mulched, or
-leading a new clump at the given spot, six weeks late. That it touches no other undecided shoot, and
+nothing. The steps that keep, mulch, move and sprout a stem, and set its cut, are each proved to change
+nothing else in any stem. It's also proved that a move does what was asked: the stem ends up settled, or mulched, or
+leading a new clump at the given spot, six weeks late, or set for the given week. That it touches no other undecided shoot, and
 that the right mulch reaches the soil, are only tested.
 
 **The garden is always what its diary replays to.** The page keeps the two in one value, for which
@@ -133,12 +156,18 @@ change of rule from altering old saves, and five games are tested for that.
 
 **The market loses nothing.** It's proved that the bicycle is never overloaded, that it never goes
 short while there's fruit in the shed, that each kilo that's cut is carried, brewed or still there,
-and that only a load of 25 kg counts as full. The three days that fruit keeps are tested against a
-plain model.
+and that only a load of 25 kg counts as full. It's also proved that a day's beer is never more than the
+fruit whose last day it is, and that the shed holds only fruit whose last day is still to come, so none
+is carried late. That the soonest is loaded first is proved for one day's load, and the whole calendar
+is tested against a plain model.
 
 **The close-up's tags stay off each other.** It's proved that each stem's tag gets a place inside the
 picture, and that no two of those overlap. That there's always room, that a tag is near its stem, and
 that the neighbors' names fit as they're drawn are only tested.
+
+**Names on the hillside and the map stay off each other.** It's proved that the rooms which they're
+given are inside the picture, and that no two overlap. That each gets one, that it's near its clump and
+off the trails, and that the words fit in it are only tested.
 
 Everything else is only tested, such as where and when shoots come up, the calendar, the tags' text,
 and all that the page shows. A function's plain `require` lines and a type's `where` are checked as the
@@ -149,11 +178,14 @@ game runs, wherever they aren't proved.
 | Where | What it has |
 |-|-|
 | site/src/rules/ | The game, with no vars or views. family.stet keeps the three rules, garden.stet the week, tending.stet the moves, diary.stet the saved game, and market.stet the loads |
-| site/src/*.stet | The page's state: the game, the selection, a move in progress and the forecasts |
+| site/src/*.stet | The page's state: the game, the selection, a move or a cut in progress, and the forecasts |
 | site/src/views/ | What's drawn, each with its own styles |
 
-The page uses Stet's look, tabs, dialogs, tooltips, shortcuts, icons, undo, data_table, tree_view
-and zoomable. The hillside itself isn't zoomable, since a drag there places a shoot, and the
+The page uses Stet's look, tabs, dialogs, tooltips, floating, shortcuts, icons, undo, data_table,
+tree_view and zoomable. The hillside itself isn't zoomable, since a drag there places a shoot, and the
 close-up shows the detail. The calendars are SVG and not data_table, since they're charts. Toasts
 were left out because the bicycle and the calendar already show each week's news. A notice is the
 look's alert, since it lasts as long as what it reports, and on a phone a toast would cover a card.
+A week's list is a floating panel, since a dialog would dim the calendar that it previews, and a popover
+needs a button of its own. It isn't a data_table, since it's a few choices in a fixed order. A stem's
+week is a plain select, which a phone shows in its own picker.
