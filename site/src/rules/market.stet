@@ -110,6 +110,8 @@ pub fn loads(bunches: [Bunch], end: Size) -> List<Load> {
     invariant days.sum(load => load.cut)
       == days.sum(load => load.carried + load.brewed) + shed.lots.sum()
     invariant shed == (days.last()?.shed else Shed {})
+
+    // Each lot holds only fruit that has that lot's last day.
     invariant every at, kg in shed.lots { kg <= kg_lasting_until(bunches, week - 1, week + at) }
 
     stock = stocked(shed, bunches, week)
