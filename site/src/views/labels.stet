@@ -85,6 +85,7 @@ pub fn place(labels: [Label], area: Room, ink: [Stroke], reach: Int) -> List<Roo
     if rooms[at] is not none { continue }
     room = best_room(label, area, rooms, strokes, reach)
       else best_room(label, area, rooms, strokes, 3 * reach)
+      else best_room(label, area, rooms, strokes, 6 * reach)
       else continue
     rooms[at] = room
     strokes.push(label.leader(room))

@@ -51,3 +51,8 @@ test "twelve names all find room, even on one spot or in a corner" (
 test "a name that has no room anywhere near is left out" {
   expect place(List.filled(200, label_at(0, 0)), area, [], 60).last() == some(none)
 }
+
+test "twelve names in the very corner go as far as they must" {
+  labels = [label_at(0, 0), label_at(26, 0), label_at(0, 1)] + List.filled(9, label_at(0, 0))
+  expect place(labels, area, [], 60).all(room => room is not none)
+}
