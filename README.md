@@ -27,6 +27,11 @@ tried only in Chromium.
   the greatest gain first, then the heavier bunch, then the stem that sprouted first. **Set** closes
   the list and shows that clump. A hint teaches this in year 1, until you've set a week. While a choice
   is waiting, the hint about planting comes first.
+- If this week's load is short by 10 kg or less, each bunch in its list also has **Top up**, with the kilos
+  taken, the weight left and the full loads. The rows keep the order of their cuts. Top up closes the
+  list and shows that clump, and so does its Undo show the clump.
+- The year ahead and Market loads list their top-ups, and mark those weeks. Families gives them beside
+  their stems. Its table counts each bunch once, at the weight that was left for its cut.
 - A bunch turns brown and spotted once its ripe week has gone by.
 - **Grow on** runs time until the next choice. The first eleven clumps are too few, so move some
   spare shoots to open ground.
@@ -59,6 +64,12 @@ These are a game's numbers, and real bananas are slower.
   that it already has is none. The stem stands and eats through the week of its cut.
 - A bunch is weighed from what its stem had eaten by the end of its ripe week, or by its cut if that's
   earlier. It then loses 3% for each week early or late, and is rounded down, to no less than 1 kg.
+- A *top-up* slices hands off a bunch whose cut could be changed to this week. It takes just the kilos
+  that One week would be short of, if that's from 1 to 10. They keep three market days, however green
+  they are. The stem eats as before and keeps its week, which you can still change. Its bunch is weighed
+  as above, and then loses all that was taken. Keza never tops up.
+- A bunch gives a top-up only if it can spare it: going by what its stem has eaten so far, it must have
+  1 kg left in every week that it could still be cut in. Otherwise its row says that it's too small.
 - A clump stands where its eldest stem does, and has room for nine. Its food depends on the soil
   within 2.2 m, its neighbors' roots and the season. Roots tire the soil, and rest and mulch restore it.
 - A shoot can be moved until it's 16 weeks old, unless it leads its clump, to a spot at least 2 m from
@@ -72,7 +83,9 @@ These are a game's numbers, and real bananas are slower.
   early. The fruit whose last day is soonest is loaded first. What's left after its last day is brewed
   as beer.
 - The forecast plays the garden forward with the weeks that you've set, and with Keza making the open
-  choices, so other choices can change its weights.
+  choices, so other choices can change its weights. So One week can send less than the year ahead shows.
+  This week's list says when that's so, and a top-up counts this week as a load gained even if the year
+  ahead had it full.
 
 ## Limits
 
@@ -86,7 +99,7 @@ These are a game's numbers, and real bananas are slower.
 - **A name with no room anywhere near is left out,** on the hillside or the map. That takes far more than
   20 clumps. Its plant can still be tapped, and Tab shows its name.
 - **A game is saved as its moves,** so a change of rule alters the saved games that it touches. A page
-  from before cuts could be set can't read a save that has one.
+  from before cuts or top-ups can't read a save that has one.
 
 ## The rules, and what's proved
 
