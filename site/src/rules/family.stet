@@ -6,13 +6,23 @@ import ./stem { BunchKg, Stem, WeeksLate, harvest_age, moving_setback }
 
 pub data Bunch { stem: Int, week: Int, kg: BunchKg, weeks_late: WeeksLate = 0 }
 
+// A few hands, sliced off a bunch that goes on hanging.
+pub const most_top_up_kg = 10
+pub type TopUpKg = Int where 1 <= it <= most_top_up_kg
+pub data TopUp { stem: Int, week: Int, kg: TopUpKg }
+
 fn bunch_of(id: Int, stem: Stem, week: Int) -> Bunch {
-  Bunch { stem: id, week, kg: stem.bunch_kg(), weeks_late: stem.weeks_late }
+  Bunch { stem: id, week, kg: stem.left_kg(), weeks_late: stem.weeks_late }
+}
+
+spec fn kg_taken_from(top_ups: [TopUp], id: Int) -> Int {
+  top_ups.sum(top_up => if top_up.stem == id { Int(top_up.kg) } else { 0 })
 }
 
 pub type Family {
   pub readonly stems: List<Stem> = [],
   pub readonly bunches: List<Bunch> = [],
+  pub readonly top_ups: List<TopUp> = [],
   pub readonly founder_count: Int = 0,
 
   // The stems before this one are all dead. Late in a game that's most of them, so searches skip
@@ -37,6 +47,12 @@ pub type Family {
   claim every id, stem in @stems {
     if stem.fate is :harvested(week) { @bunches.has(bunch_of(id, stem, week)) }
   }
+  // Each top-up is charged to its stem. So a stem's top-ups and its cut come to just one bunch.
+  claim every top_up in @top_ups { 0 <= top_up.stem < @stems.size }
+  claim every id, stem in @stems { stem.taken_kg == kg_taken_from(@top_ups, id) }
+  claim every bunch in @bunches {
+    bunch.kg + kg_taken_from(@top_ups, bunch.stem) == @stems[bunch.stem].bunch_kg()
+  }
   claim every clump: Int { @stems.count(stem => stem.lives_in(clump)) <= max_stems }
   claim every method { keeps_history(old @stems, @stems) }
   claim every method { @bunches.starts_with(old @bunches) }
@@ -60,6 +76,7 @@ pub type Family {
     }
   }
   claim every method except [harvest, cut_bunch] { @bunches == old @bunches }
+  claim every method except [top_up] { @top_ups == old @top_ups }
 
 // No stem is forgotten or given another parent or birthday, one that's kept stays kept, and the
 // dead stay as they are.
@@ -249,6 +266,16 @@ pub fn Family.set_cut(edit self, id: Int, weeks_late: WeeksLate) {
   claim changes_only(old @stems, @stems, id, Stem { ..old @stems[id], weeks_late })
 
   @stems[id].weeks_late = weeks_late
+}
+
+pub fn Family.top_up(edit self, id: Int, week: Int, kg: TopUpKg) {
+  require 0 <= id < @stems.size and @stems[id].is_living()
+  spec was = old @stems[id]
+  claim changes_only(old @stems, @stems, id, Stem { ..was, taken_kg: was.taken_kg + kg })
+  claim @top_ups == old @top_ups + [TopUp { stem: id, week, kg }]
+
+  @stems[id].taken_kg += kg
+  @top_ups.push(TopUp { stem: id, week, kg })
 }
 
 pub fn Family.keep(edit self, id: Int) {

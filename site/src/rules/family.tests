@@ -68,3 +68,17 @@ test "a clump has room for nine stems" {
 
   expect not family.has_room_in(0) and family.has_room_in(1)
 }
+
+test "top-ups come off a bunch after it's been weighed for its week" {
+  var family = two_clumps()
+  family.mulch(2, 0)
+  family.feed(0, 0, 64_000_000)
+  family.top_up(0, 6, 10)
+  family.top_up(0, 7, 7)
+  family.set_cut(0, 4)
+  family.harvest(16)
+
+  // The whole bunch is 50 kg, and 44 when it's four weeks late.
+  expect family.bunches == [Bunch { stem: 0, week: 16, kg: 27, weeks_late: 4 }]
+  expect family.top_ups.map(it => (it.stem, it.week, Int(it.kg))) == [(0, 6, 10), (0, 7, 7)]
+}

@@ -43,6 +43,7 @@ pub data Stem {
   weeks_late: WeeksLate = 0,
   eaten: Int = 0,
   eaten_late: Int = 0,  // The part of that which came after its ripe week.
+  taken_kg: Int = 0,  // What's been sliced off its bunch for top-ups.
   shoot_count: Int = 0,
   is_kept: Bool = false,
   fate: Fate = :living,
@@ -98,6 +99,9 @@ pub fn Stem.bunch_kg(self) -> BunchKg {
 
   max(@hanging_kg() * (100 - percent_lost_a_week * @weeks_late.abs()) / 100, 1)
 }
+
+// What its cut gives, which is the whole bunch less the top-ups.
+pub fn Stem.left_kg(self) -> BunchKg { @bunch_kg() - @taken_kg }
 
 // A stem that's as large and as far along as another is at least as hungry. It's hungrier if it's
 // at a later stage, or is a kilo heavier and under the limit.
