@@ -33,7 +33,7 @@ pub live is_over = @garden.week >= calendar.last_week
 pub live has_died_out = @garden.living_clumps().is_empty()
 pub live waiting = if @is_over { List<Int>() } else { tending.waiting_clumps(@garden) }
 pub live tags = tags.of(@garden.family)
-pub live loads = market.loads(@garden.family.bunches, @garden.week)
+pub live loads = market.loads(@garden.family.bunches, @garden.family.top_ups, @garden.week)
 pub live totals = market.totals(@loads)
 
 // Keza's game is played once for each seed, and not after every move.

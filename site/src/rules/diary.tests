@@ -80,7 +80,7 @@ test "a save with every kind of move still plays out as it did when it was made"
   while game.play(:wait) {}
   family = game.garden.family
   expect family.stems.size == 678 and family.stems.sum(stem => stem.eaten) == 9_443_807_965
-  expect market.totals(market.loads(family.bunches, 260))
+  expect market.totals(market.loads(family.bunches, [], 260))
     == market.Totals { weeks: 260, full: 50, carried: 2337, brewed: 0 }
 }
 
@@ -96,6 +96,6 @@ test "careless games, with Keza in and out of them, still play out as they did" 
 
   family = careless_game(seed).garden.family
   expect family.stems.sum(stem => stem.eaten) % 100_003 == checksum
-  expect market.totals(market.loads(family.bunches, 260))
+  expect market.totals(market.loads(family.bunches, [], 260))
     == market.Totals { weeks: 260, full, carried, brewed }
 }

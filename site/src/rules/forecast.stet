@@ -29,7 +29,8 @@ pub fn of(garden: Garden) -> Forecast {
 
   // The last bunch can take three market days to sell.
   end = min(garden.week + horizon + 2, calendar.last_week)
-  Forecast { bunches, loads: market.loads(garden.family.bunches + bunches, end) }
+  loads = market.loads(garden.family.bunches + bunches, garden.family.top_ups, end)
+  Forecast { bunches, loads }
 }
 
 spec fn Forecast.has_bunch(self, stem: Int, week: Int) -> Bool {

@@ -29,14 +29,14 @@ test "it comes true to the kilo, if Keza makes the choices" {
   expect forecast.bunches.all(bunch => later.family.bunches.has(bunch))
 
   // No undecided shoot is due this soon.
-  expect forecast.loads[..28] == market.loads(later.family.bunches, 28)
+  expect forecast.loads[..28] == market.loads(later.family.bunches, [], 28)
 }
 
 test "in mid-game, it counts what's in the shed, and no bunch twice" {
   var garden = with_kezas_help(opening.open(1), 0)
   later = with_kezas_help(garden, 60)
   for week in 0..30 {
-    expect of(garden).loads[..week + 28] == market.loads(later.family.bunches, week + 28)
+    expect of(garden).loads[..week + 28] == market.loads(later.family.bunches, [], week + 28)
     expect tending.play(edit garden, :wait)
   }
 }
@@ -177,5 +177,5 @@ test "a cut's prospect comes true to the kilo, with Keza in charge of the clump"
   later = with_kezas_help(garden, horizon).family.bunches
   expect later.filter(it => it.stem == stem) == [Bunch { stem, week, kg: found.kg, weeks_late }]
   expect found.forecast.bunches.all(bunch => later.has(bunch))
-  expect found.forecast.loads[..28] == market.loads(later, 28)
+  expect found.forecast.loads[..28] == market.loads(later, [], 28)
 }

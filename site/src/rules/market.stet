@@ -1,12 +1,14 @@
 // The weekly ride to market. Bunches are split into hands and wait in the shed, where they last for
-// three market days, or longer if they were cut green. What's still there after that goes into
-// banana beer.
-import ./family { Bunch }
+// three market days, or longer if they were cut green. A top-up's hands last for three. What's
+// still there after that goes into banana beer.
+import ./family { Bunch, TopUp }
 
 pub const full_load_kg = 25
 
-// How many more market days a bunch keeps for, after that of its cut.
-fn spare_days(bunch: Bunch) -> Int { 2 + max(-bunch.weeks_late, 0) / 2 }
+// How many more market days fruit keeps for, after that of its cut.
+const usual_spare_days = 2
+
+fn spare_days(bunch: Bunch) -> Int { usual_spare_days + max(-bunch.weeks_late, 0) / 2 }
 
 // A bunch that's cut six weeks early keeps for this many.
 const longest_keeping = 6
@@ -16,15 +18,16 @@ pub data Shed { lots: [Int; longest_keeping] = [0; longest_keeping] } where lots
 
 pub fn Shed.kg(self) -> Int { @lots.sum() }
 
-// One market day: what was cut that week, what the bicycle took, what was too ripe to keep, and
-// what was left afterward.
-pub data Load { cut: Int, carried: Int, brewed: Int, shed: Shed }
+// One market day: what that week's bunches and top-ups gave, what the bicycle took, what was too
+// ripe to keep, and what was left afterward.
+pub data Load { cut: Int, topped_up: Int, carried: Int, brewed: Int, shed: Shed }
 
 pub fn Load.is_full(self) -> Bool { @carried == full_load_kg }
 
-// The fruit whose last day is soonest is loaded first. `stock` includes the week's `cut`.
-fn load_bicycle(stock: Shed, cut: Int) -> Load {
-  claim result.cut == cut and result.carried == min(stock.kg(), full_load_kg)
+// The fruit whose last day is soonest is loaded first. `stock` includes `cut` and `topped_up`.
+fn load_bicycle(stock: Shed, cut: Int, topped_up: Int) -> Load {
+  claim result.cut == cut and result.topped_up == topped_up
+  claim result.carried == min(stock.kg(), full_load_kg)
   claim result.brewed == max(stock.lots[0] - full_load_kg, 0)
   claim result.carried + result.brewed + result.shed.kg() == stock.kg()
   claim result.shed.lots[longest_keeping - 1] == 0
@@ -41,7 +44,7 @@ fn load_bicycle(stock: Shed, cut: Int) -> Load {
   }
 
   shed = Shed { lots: [left[1], left[2], left[3], left[4], left[5], 0] }
-  Load { cut, carried, brewed: left[0], shed }
+  Load { cut, topped_up, carried, brewed: left[0], shed }
 }
 
 // What claims call a bunch's last market day.
@@ -54,13 +57,23 @@ spec fn last_day(bunch: Bunch) -> Int {
   }
 }
 
-// The kilos that have been cut by `week`, and whose last market day is `day`.
-spec fn kg_lasting_until(bunches: [Bunch], week: Int, day: Int) -> Int {
+// The kilos of the bunches that have been cut by `week`, and whose last market day is `day`.
+spec fn bunch_kg_lasting_until(bunches: [Bunch], week: Int, day: Int) -> Int {
   bunches.sum(bunch => if bunch.week <= week and last_day(bunch) == day {
     Int(bunch.kg)
   } else {
     0
   })
+}
+
+// The same for all the fruit. A top-up's last day is two weeks after it's taken.
+spec fn kg_lasting_until(bunches: [Bunch], top_ups: [TopUp], week: Int, day: Int) -> Int {
+  bunch_kg_lasting_until(bunches, week, day)
+    + if day - 2 <= week { kg_topped_up_in(top_ups, day - 2) } else { 0 }
+}
+
+spec fn kg_topped_up_in(top_ups: [TopUp], week: Int) -> Int {
+  top_ups.sum(top_up => if top_up.week == week { Int(top_up.kg) } else { 0 })
 }
 
 spec fn kg_cut_in(bunches: [Bunch], week: Int) -> Int {
@@ -72,7 +85,8 @@ fn stocked(take shed: Shed, bunches: [Bunch], week: Int) -> Shed {
   claim result.kg() == old shed.kg() + kg_cut_in(bunches, week)
   claim every at, kg in result.lots {
     kg - (old shed).lots[at]
-      == kg_lasting_until(bunches, week, week + at) - kg_lasting_until(bunches, week - 1, week + at)
+      == bunch_kg_lasting_until(bunches, week, week + at)
+        - bunch_kg_lasting_until(bunches, week - 1, week + at)
   }
 
   for bunch in bunches {
@@ -83,10 +97,11 @@ fn stocked(take shed: Shed, bunches: [Bunch], week: Int) -> Shed {
 }
 
 // The load of each week, from week 0 up to `end`.
-pub fn loads(bunches: [Bunch], end: Size) -> List<Load> {
+pub fn loads(bunches: [Bunch], top_ups: [TopUp], end: Size) -> List<Load> {
   claim result.size == end
   claim every week, load in result {
     load.cut == bunches.sum(bunch => if bunch.week == week { Int(bunch.kg) } else { 0 })
+      and load.topped_up == kg_topped_up_in(top_ups, week)
   }
 
   // The bicycle is never overloaded, and never goes short while there's fruit in the shed.
@@ -95,27 +110,34 @@ pub fn loads(bunches: [Bunch], end: Size) -> List<Load> {
   }
 
   // Every kilo that was cut has been carried or brewed, or is still in the shed.
-  claim result.sum(load => load.cut)
+  claim result.sum(load => load.cut + load.topped_up)
     == result.sum(load => load.carried + load.brewed) + (result.last()?.shed.lots.sum() else 0)
 
   // Only fruit whose last day it is gets brewed, and the shed has none whose last day has gone, so
   // none of that is ever carried.
   claim every week, load in result {
-    load.brewed <= kg_lasting_until(bunches, week, week)
-      and every at, kg in load.shed.lots { kg <= kg_lasting_until(bunches, week, week + 1 + at) }
+    load.brewed <= kg_lasting_until(bunches, top_ups, week, week)
+      and every at, kg in load.shed.lots {
+        kg <= kg_lasting_until(bunches, top_ups, week, week + 1 + at)
+      }
   }
 
   var days = List<Load>(), shed = Shed {}
   for week in 0..end {
-    invariant days.sum(load => load.cut)
+    invariant days.sum(load => load.cut + load.topped_up)
       == days.sum(load => load.carried + load.brewed) + shed.lots.sum()
     invariant shed == (days.last()?.shed else Shed {})
 
     // Each lot holds only fruit that has that lot's last day.
-    invariant every at, kg in shed.lots { kg <= kg_lasting_until(bunches, week - 1, week + at) }
+    invariant every at, kg in shed.lots {
+      kg <= kg_lasting_until(bunches, top_ups, week - 1, week + at)
+    }
 
-    stock = stocked(shed, bunches, week)
-    load = load_bicycle(stock, stock.kg() - shed.kg())
+    var stock = stocked(shed, bunches, week)
+    cut = stock.kg() - shed.kg()
+    topped_up = top_ups.sum(top_up => if top_up.week == week { Int(top_up.kg) } else { 0 })
+    stock.lots[usual_spare_days] += topped_up
+    load = load_bicycle(stock, cut, topped_up)
     shed = load.shed
     days.push(load)
   }

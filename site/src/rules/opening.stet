@@ -40,5 +40,5 @@ pub fn kezas_loads(seed: Int) -> List<Load> {
   var garden = open(seed)
   for clump in garden.living_clumps() { _ = tending.play(edit garden, :ask_keza(clump, true)) }
   while tending.play(edit garden, :wait) {}
-  market.loads(garden.family.bunches, calendar.last_week)
+  market.loads(garden.family.bunches, garden.family.top_ups, calendar.last_week)
 }

@@ -14,5 +14,5 @@ test "Keza fills about half of the loads, and neglect hardly any" {
 
   var neglected = open(seed)
   while tending.play(edit neglected, :wait) {}
-  expect market.totals(market.loads(neglected.family.bunches, 260)).full < 40
+  expect market.totals(market.loads(neglected.family.bunches, [], 260)).full < 40
 }

@@ -43,7 +43,7 @@ pub data Stem {
   weeks_late: WeeksLate = 0,
   eaten: Int = 0,
   eaten_late: Int = 0,  // The part of that which came after its ripe week.
-  taken_kg: Int = 0,  // What's been sliced off its bunch for top-ups.
+  taken_kg: Int = 0,    // What's been sliced off its bunch for top-ups.
   shoot_count: Int = 0,
   is_kept: Bool = false,
   fate: Fate = :living,

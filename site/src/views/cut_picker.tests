@@ -79,7 +79,7 @@ test "green fruit waits in the shed while riper fruit goes ahead of it" {
   cut = garden.family.bunches.filter(it => it.week >= 0)
   expect cut.map(it => (clump.name(garden.stem(it.stem).clump), it.week, Int(it.kg))).sorted()
     == [("Amahoro", 2, 32), ("Ingoma", 3, 39), ("Isaro", 3, 44)]
-  expect market.loads(cut, 7)[2..].map(it => (it.carried, it.brewed))
+  expect market.loads(cut, [], 7)[2..].map(it => (it.carried, it.brewed))
     == [(25, 0), (25, 0), (25, 0), (25, 8), (7, 0)]
   expect year_ahead(tab)[1..3]
     == ["11 Feb, year 1: 25 kg to market. 8 kg goes to beer.", "18 Feb, year 1: 7 kg to market."]

@@ -10,7 +10,7 @@ test "the game stops after five years, gives its result, and can be played again
   tab.click("Grow on")
   wait(5s)
   garden = garden_after(kezas_help() + weeks(260))
-  full = market.loads(garden.family.bunches, 260).count(load => load.carried == 25)
+  full = market.loads(garden.family.bunches, [], 260).count(load => load.carried == 25)
   meters = garden.clumps.map(it => it.meters_walked(260)).max() else 0.0
   expect text_of(tab, ".ending h2") == "You filled the bicycle in {full} of 260 weeks."
   expect text_of(tab, ".ending p").starts_with("That's just what Keza would have managed alone.")

@@ -15,8 +15,8 @@ test "the calendar and its totals are the loads that were carried" {
   set_time_limit(120s)
   tab = open_after(weeks(70))
   tab.click("Market loads")
-  loads = market.loads(garden_after(weeks(70)).family.bunches, 70)
-  kezas = market.loads(garden_after(kezas_help() + weeks(70)).family.bunches, 70)
+  loads = market.loads(garden_after(weeks(70)).family.bunches, [], 70)
+  kezas = market.loads(garden_after(kezas_help() + weeks(70)).family.bunches, [], 70)
   full = [loads[..52], loads[52..], kezas].map(days => days.count(day => day.carried == 25))
   expect full[0] + full[1] != full[2]
   expect tab.texts(css(".totals dd")) == [

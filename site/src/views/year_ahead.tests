@@ -13,7 +13,7 @@ fn bar_kg(tab: BrowserTab, week: Int, bar: Str) -> Int {
 test "the bars are the loads that then come" {
   tab = open_tab("/")
   later = garden_after(kezas_help() + weeks(30))
-  for week, load in market.loads(later.family.bunches, 30) {
+  for week, load in market.loads(later.family.bunches, [], 30) {
     expect bar_kg(tab, week, "carried") == load.carried
     expect tab.count(css(".week:nth-of-type({week + 1}) .beer")) == min(load.brewed, 1)
     expect tab.count(css(".week:nth-of-type({week + 1}) .cut")) == min(load.cut, 1)
