@@ -58,7 +58,7 @@ fn make(move: Move) {
   match move {
     :wait if tending.new_choices(@garden).first() is some(clump) => selection.visit(clump)
     :choose(_) | :ask_keza(_, true) => selection.go_to_work(looking_at)
-    :set_cut(stem, _) => selection.pick(@garden.stem(stem).clump)
+    :set_cut(stem, _) | :top_up(stem) => selection.pick(@garden.stem(stem).clump)
     else => selection.pick(looking_at)
   }
 }
@@ -87,8 +87,10 @@ pub fn take_back() {
   if not @history.undo(edit earlier) { return }
   save_and_replay(earlier)
 
-  // The week that comes back shows only on its stem's line.
-  if last_move is some(:set_cut(stem, _)) { selection.pick(@garden.stem(stem).clump) }
+  // The week or the weight that comes back shows only on its stem's line.
+  if last_move is some(:set_cut(stem, _) | :top_up(stem)) {
+    selection.pick(@garden.stem(stem).clump)
+  }
 }
 
 pub fn start_over(new_seed: Int) {

@@ -32,7 +32,7 @@ test "any diary at all replays to a garden whose clumps stand on their mothers" 
 }
 
 // A generated diary seldom names a living stem, so this picks its moves from the garden.
-fn careless_game(seed: Int, sets_weeks: Bool = false) -> Playthrough {
+fn careless_game(seed: Int, cuts: Bool = false) -> Playthrough {
   var game = Playthrough(Diary { seed }), rng = random.new(seed)
   while game.play(:wait) {
     for _ in 0..rng.below(4) {
@@ -45,8 +45,9 @@ fn careless_game(seed: Int, sets_weeks: Bool = false) -> Playthrough {
         expect forecast.prospect(game.garden, id, forecast.of(game.garden)).kg > 0
       }
 
-      if sets_weeks {
+      if cuts {
         _ = game.play(:set_cut(id, game.garden.stem(id).due + rng.between(-7, 5)))
+        _ = game.play(:top_up(id))
       }
 
       _ = game.play(match rng.below(5) {
@@ -65,7 +66,7 @@ fn careless_game(seed: Int, sets_weeks: Bool = false) -> Playthrough {
 // The claims say nothing of a call that panics, so this is what shows that the moves return.
 test "five years of careless moves never panic, and replay from their save" (seed: Int) {
   set_time_limit(120s)
-  game = careless_game(seed, sets_weeks: seed % 3 != 0)
+  game = careless_game(seed, cuts: seed % 3 != 0)
   expect game.garden.week == 260 and game.diary.moves.size > 300
   expect json.try_decode<Diary>(json.encode(game.diary))?.replay() == game.garden
   expect tags.of(game.garden.family).size == game.garden.family.stems.size

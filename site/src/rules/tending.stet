@@ -2,8 +2,9 @@
 import json { Json }
 import ./calendar
 import ./clump { Clump, Step }
-import ./family
+import ./family { TopUpKg }
 import ./garden { Garden, shoots_per_stem }
+import ./market
 import ./plot { Spot }
 import ./soil { RootMap }
 import ./stem { Stem, most_weeks_early, most_weeks_late }
@@ -19,6 +20,7 @@ pub type Move =
   | ask_keza(clump: Int, is_helped: Bool)
   | wait
   | set_cut(stem: Int, week: Int)
+  | top_up(stem: Int)  // Slices off what this week's load is short of.
 
 pub Move is Json
 
@@ -72,6 +74,35 @@ pub fn cut_weeks(garden: Garden, id: Int) -> List<Int> {
   List
     .filled_by(most_weeks_early + 1 + most_weeks_late, at => stem.due - most_weeks_early + at)
     .filter(week => week >= garden.week and (week < calendar.last_week or week == stem.due))
+}
+
+fn can_set_cut(garden: Garden, id: Int, week: Int) -> Bool {
+  cut_weeks(garden, id).has(week) and week != garden.stem(id).cut_week()
+}
+
+// What this week's load would be short of, if the week were played now. The forecast can't tell,
+// since it counts on Keza to thin every clump first.
+pub fn missing_kg(take garden: Garden) -> Int {
+  week = garden.week
+  garden.grow()
+  loads = market.loads(garden.family.bunches, garden.family.top_ups, week + 1)
+  market.full_load_kg - loads[week].carried
+}
+
+// What a top-up from a stem would take. It's none if the stem offers none.
+pub fn top_up_kg(garden: Garden, id: Int) -> TopUpKg? {
+  if not can_set_cut(garden, id, garden.week) { return none }
+  kg = try TopUpKg.of(missing_kg(garden))
+  if can_spare(garden, id, kg) { kg } else { none }
+}
+
+// Whether a bunch would still have a kilo left, in whichever week it's cut. It doesn't count on
+// food that's yet to come, which a new neighbor could take.
+fn can_spare(garden: Garden, id: Int, kg: Int) -> Bool {
+  stem = garden.stem(id)
+  cut_weeks(garden, id).all(week => {
+    Stem { ..stem, weeks_late: week - stem.due }.bunch_kg() > stem.taken_kg + kg
+  })
 }
 
 pub fn can_plant_at(garden: Garden, spot: Spot) -> Bool {
@@ -218,6 +249,10 @@ pub fn is_allowed(garden: Garden, move: Move) -> Bool {
       :ask_keza(clump, _) => garden.has_living(clump)
       :wait => true
       :set_cut(id, week) => is_offered(garden, id, week) and week != garden.stem(id).cut_week()
+      :top_up(id) => is_offered(garden, id, garden.week)
+        and garden.week != garden.stem(id).cut_week()
+        and 1 <= missing_kg(garden) <= 10
+        and can_spare(garden, id, missing_kg(garden))
     })
 
   if garden.week >= calendar.last_week { return false }
@@ -229,7 +264,8 @@ pub fn is_allowed(garden: Garden, move: Move) -> Bool {
     :transplant(id, spot) => can_transplant(garden, id) and can_plant_at(garden, spot)
     :ask_keza(clump, _) => 0 <= clump < garden.clumps.size and garden.clumps[clump].is_living()
     :wait => true
-    :set_cut(id, week) => cut_weeks(garden, id).has(week) and week != garden.stem(id).cut_week()
+    :set_cut(id, week) => can_set_cut(garden, id, week)
+    :top_up(id) => top_up_kg(garden, id) is not none
   }
 }
 
@@ -307,6 +343,13 @@ pub fn play(edit garden: Garden, move: Move) -> Bool {
     :ask_keza(clump, is_helped) => garden.clumps[clump].is_helped = is_helped
     :wait => garden.grow()
     :set_cut(id, week) => garden.family.set_cut(id, week - garden.stem(id).due)
+    :top_up(id) => {
+      kg = top_up_kg(garden, id) else panic("the move was allowed")
+      garden.family.top_up(id, garden.week, kg)
+
+      // Keza has nothing new to do, and the rest of the load stays just as it was weighed.
+      return true
+    }
   }
 
   garden.follow_mothers()
@@ -330,6 +373,7 @@ spec fn is_carried_out(move: Move, before: Garden, after: Garden) -> Bool {
     :ask_keza(clump, is_helped) => after.clumps.get(clump)?.is_helped == is_helped
     :wait => after.week == before.week + 1
     :set_cut(id, week) => after.is_settled(id) and stems[id].cut_week() == week
+    :top_up(id) => after.is_settled(id)
   }
 }
 
