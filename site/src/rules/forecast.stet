@@ -90,8 +90,8 @@ pub fn Forecast.kg_of(self, stem: Int) -> Int? {
   @bunches.first_where(bunch => bunch.stem == stem).map(bunch => Int(bunch.kg))
 }
 
-// What would come of choosing one shoot, or of changing one cut. Each gain is less what that would
-// take from the other bunches, so it can be negative.
+// What would come of choosing one shoot, changing one cut or topping up from one bunch. Each gain
+// is less what that would take from the other loads, so it can be negative.
 pub data Prospect {
   stem: Int,
   kg: Int,
@@ -135,6 +135,32 @@ pub fn cuts_for(garden: Garden, week: Int, current: Forecast) -> List<Prospect> 
     .filter(id => tending.is_allowed(garden, :set_cut(id, week)))
     .map(id => cut_prospect(garden, id, week, current))
     .sorted_by(it => (-it.more_full_loads, -it.kg, it.stem))
+}
+
+// One prospect for each stem that offers a top-up. Its `kg` is what would be left for the cut.
+pub fn top_ups(garden: Garden, current: Forecast) -> List<Prospect> {
+  claim every top_up in result { tending.is_allowed(garden, :top_up(top_up.stem)) }
+  claim every id in 0..garden.family.stems.size {
+    if tending.is_allowed(garden, :top_up(id)) {
+      any top_up in result { top_up.stem == id }
+    }
+  }
+
+  garden.stem_ids()
+    .filter(id => tending.is_allowed(garden, :top_up(id)))
+    .map(id => top_up_prospect(garden, id, current))
+}
+
+fn top_up_prospect(take garden: Garden, stem: Int, current: Forecast) -> Prospect {
+  proved require tending.is_allowed(garden, :top_up(stem))
+  claim result.stem == stem
+
+  _ = tending.play(edit garden, :top_up(stem))
+  var found = compared(garden, stem, current)
+
+  // This week's load is gained even if the forecast had it full, by counting on Keza's thinning.
+  if current.loads[garden.week].is_full() { found.more_full_loads += 1 }
+  found
 }
 
 // `garden` has had the change made, which leaves `stem` settled.

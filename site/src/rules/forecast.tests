@@ -179,3 +179,24 @@ test "a cut's prospect comes true to the kilo, with Keza in charge of the clump"
   expect found.forecast.bunches.all(bunch => later.has(bunch))
   expect found.forecast.loads[..28] == market.loads(later, [], 28)
 }
+
+test "a top-up's prospect comes true to the kilo, with Keza in charge" {
+  set_time_limit(120s)
+  var garden = with_kezas_help(opening.open(each(1..=3)), 0), tried = 0
+  for week in 0..52 {
+    for found in top_ups(garden, of(garden)) {
+      var topped = copy garden
+      expect tending.play(edit topped, :top_up(found.stem))
+      (before, after) = (with_kezas_help(garden, 28).family, with_kezas_help(topped, 28).family)
+      loads = [before, after].map(it => market.loads(it.bunches, it.top_ups, week + 28))
+      expect found.forecast.loads[..week + 28] == loads[1]
+      expect found.more_full_loads == market.totals(loads[1]).full - market.totals(loads[0]).full
+      expect after.bunches.filter(it => it.stem == found.stem).map(it => Int(it.kg)) == [found.kg]
+      tried += 1
+    }
+
+    expect tending.play(edit garden, :wait)
+  }
+
+  expect tried >= 3
+}
