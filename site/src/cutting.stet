@@ -1,17 +1,18 @@
-// Changing a bunch's cut. The player can look at what a week would bring before setting it.
+// Changing a bunch's cut, or topping up from it. The player can look at what that would bring
+// first.
 import ./game
 import ./planting
-import ./rules/tending
+import ./rules/tending { Move }
 
 pub data Plan { stem: Int, week: Int }
 
 // The week that's been picked on a stem's line, and hasn't been set.
 pub var plan: Plan? = none
 
-// The week that's been picked in the year ahead, and the stem in its list that has the pointer or
+// The week that's been picked in the year ahead, and the move in its list that has the pointer or
 // the focus.
 pub var picked_week: Int? = none
-pub var pointed_stem: Int? = none
+pub var pointed_move: Move? = none
 
 // Picking the week that the stem already has drops the plan.
 pub fn consider(stem: Int, week: Int) {
@@ -30,12 +31,12 @@ fn start_looking() {
   cancel()
 }
 
-pub fn point_at(stem: Int?) { @pointed_stem = stem }
+pub fn point_at(move: Move?) { @pointed_move = move }
 
 pub fn cancel() {
   @plan = none
   @picked_week = none
-  @pointed_stem = none
+  @pointed_move = none
 }
 
 // Cancels, and puts the focus back on the bar or the line where the week was picked. It's not on

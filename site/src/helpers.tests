@@ -1,6 +1,6 @@
 // What the page tests share.
 import json
-import test_tabs { BoundingBox, BrowserTab, css, open_tab }
+import test_tabs { BoundingBox, BrowserTab, css, open_blank_tab }
 import ./rules/diary { Diary }
 import ./game
 import ./rules/garden { Garden }
@@ -21,8 +21,14 @@ pub fn text_of(tab: BrowserTab, selector: Str) -> Text { tab.texts(css(selector)
 pub fn kezas_help() -> List<Move> { List.filled_by(11, id => Move.ask_keza(id, true)) }
 
 // Opens the page on a saved game.
-pub fn open_after(moves: List<Move>) -> BrowserTab {
-  tab = open_tab("/")
+pub fn open_after(moves: List<Move>, is_phone: Bool = false) -> BrowserTab {
+  tab = open_blank_tab()
+  if is_phone {
+    tab.add_touch_screen()
+    tab.resize(360, 740)
+  }
+
+  tab.visit("/")
   tab.store(:local, "garden", json.encode(Diary { seed: game.first_seed, moves }))
   tab.reload()
   tab
@@ -53,6 +59,9 @@ pub fn set_cut(tab: BrowserTab, clump: Str, tag: Str, date: Str) {
 pub fn pass_weeks(tab: BrowserTab, count: Int) {
   for _ in 0..count { tab.click("One week") }
 }
+
+// The bar of a week in the year ahead.
+pub fn bar(date: Str, year: Int = 1) -> Text { css(".week[data-tip^='{date}, year {year}']") }
 
 // What the year ahead says of each week.
 pub fn year_ahead(tab: BrowserTab) -> List<Text> {

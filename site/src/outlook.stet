@@ -29,12 +29,24 @@ pub live cuts = if cutting.picked_week is some(week) {
   List<Prospect>()
 }
 
+// What One week would be short of, while this week's list is open. Later weeks can't be topped up.
+pub live missing_kg: Int? = if cutting.picked_week == game.garden.week {
+  tending.missing_kg(game.garden)
+} else {
+  none
+}
+
+pub live top_ups =
+  if @missing_kg is none { List<Prospect>() } else { forecast.top_ups(game.garden, @forecast) }
+
 // The change that the year ahead shows. A cut comes first, since its field's list can close with
 // the pointer over a card.
 pub live preview: Prospect? = if @planned_cut is some(cut) {
   cut
-} else if cutting.pointed_stem is some(id) {
+} else if cutting.pointed_move is some(:set_cut(id, _)) {
   @cuts.first_where(it => it.stem == id)
+} else if cutting.pointed_move is some(:top_up(id)) {
+  @top_ups.first_where(it => it.stem == id)
 } else {
   // A shoot that's being moved wouldn't fruit where its card says.
   @prospects.first_where(it => it.stem == selection.stem and it.stem != planting.plan?.stem)

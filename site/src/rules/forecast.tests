@@ -200,3 +200,16 @@ test "a top-up's prospect comes true to the kilo, with Keza in charge" {
 
   expect tried >= 3
 }
+
+test "a top-up gains this week's load, even if the forecast had it full" {
+  var garden = opening.open(1)
+  for move in List.filled(19, tending.Move.wait) + [:set_cut(120, 19)] {
+    expect tending.play(edit garden, move)
+  }
+
+  current = of(garden)
+  expect current.loads[19].is_full() and tending.missing_kg(garden) == 1
+  found = top_ups(garden, current)[0]
+  expect market.totals(found.forecast.loads).full == market.totals(current.loads).full
+  expect found.more_full_loads == 1
+}

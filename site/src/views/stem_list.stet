@@ -110,8 +110,10 @@ view ShootCard(id: Int, heirs: [Int]) {
 
 view Weight(id: Int) {
   kg = outlook.forecast.kg_of(id) else (outlook.prospect_of(id) else return).kg
+  taken = game.garden.stem(id).taken_kg
 
-  " · " <span class="weight">"about {kg} kg"</span>
+  if taken > 0 { " · " <span class="weight">"{taken} kg taken"</span> }
+  " · " <span class="weight">"about {kg} kg{if taken > 0 { " left" } else { "" }}"</span>
 }
 
 view SettledStem(id: Int) {

@@ -20,6 +20,9 @@ p { margin: 0 }
 hgroup p, small { font-size: 0.78rem; color: var(--muted-foreground) }
 .none { padding-block: 0.6rem 0.3rem }
 ul { margin: 0.4rem 0 0.2rem; padding: 0; overflow-y: auto; list-style: none }
-li { display: flex; align-items: center; gap: 0.6rem; margin: 0; padding: 0.3rem 0.25rem; border-top: 1px solid var(--border) }
-li:is(:hover, :focus-within) { background: var(--paper) }
+li { margin: 0; border-top: 1px solid var(--border) }
+.offer { display: flex; align-items: center; gap: 0.6rem; padding: 0.3rem 0.25rem; outline: none }
+.offer:is(:hover, :focus-within) { background: var(--paper) }
+.offer > div { flex: 1 }
 small { display: block }
+.too-small { padding: 0 0.25rem 0.3rem }

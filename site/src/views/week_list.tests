@@ -1,12 +1,10 @@
 import test_tabs { BoundingBox, BrowserTab, css, open_blank_tab, open_tab, wait }
 import ../helpers {
-  garden_after, is_inside, kezas_help, open_after, planted_up, saved_moves, text_of, weeks,
+  bar, garden_after, is_inside, kezas_help, open_after, planted_up, saved_moves, text_of, weeks,
   year_ahead,
 }
 
 with test_tabs
-
-fn bar(date: Str, year: Int = 1) -> Text { css(".week[data-tip^='{date}, year {year}']") }
 
 fn rows(tab: BrowserTab) -> Text { text_of(tab, ".week-list li :is(strong, small, .verdict)") }
 
