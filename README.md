@@ -30,8 +30,8 @@ tried only in Chromium.
 - If this week's load is short by 10 kg or less, each bunch in its list also has **Top up**, with the kilos
   taken, the weight left and the full loads. The rows keep the order of their cuts. Top up closes the
   list and shows that clump, and so does its Undo show the clump.
-- The year ahead and Market loads list their top-ups, and mark those weeks. Families gives them beside
-  their stems. Its table counts each bunch once, at the weight that was left for its cut.
+- The year ahead and Market loads list their top-ups, and mark those weeks. Families lists a clump's
+  under its tree. Its table counts each bunch once, at the weight that was left for its cut.
 - A bunch turns brown and spotted once its ripe week has gone by.
 - **Grow on** runs time until the next choice. The first eleven clumps are too few, so move some
   spare shoots to open ground.

@@ -115,6 +115,37 @@ test "a load that's 10 kg short can be topped up, but not one that's 11, or a la
   expect offers(tab) == 0
 }
 
+test "the year ahead lists and marks a top-up for as long as it shows that week" {
+  set_time_limit(120s)
+  tab = topped_up_on_28_october()
+  expect tip(tab, "28 Oct")
+    == "28 Oct, year 1: 25 kg to market. Topped up with 5 kg from Imvura's 6B."
+  expect tab.count(css("#week-42 .top-up-mark")) == 1 and tab.count(css("#week-42 .cut")) == 0
+  pass_weeks(tab, 3)
+  expect text_of(tab, ".year-ahead .top-ups li") == "28 Oct, year 1: 5 kg from Imvura's 6B"
+  pass_weeks(tab, 1)
+  expect tab.count(css(".top-ups, .top-up-mark")) == 0
+}
+
+test "Market loads and Families give a top-up's clump, date and kilos" {
+  set_time_limit(120s)
+  tab = open_after(kezas_help() + weeks(234))
+  expect tip(tab, "8 Jul", year: 5) == "8 Jul, year 5: 24 kg to market."
+  tab.click(bar("8 Jul", year: 5))
+  tab.click("Top up from Amahoro's 14C")
+  pass_weeks(tab, 1)
+  tab.click("Market loads")
+  expect tab.attribute(css(".ride:has(.full):has(.top-up-mark)"), "aria-label")
+    == "8 Jul, year 5: 25 kg to market. Topped up with 1 kg from Amahoro's 14C."
+  expect text_of(tab, ".market-loads .top-ups li") == "8 Jul, year 5: 1 kg from Amahoro's 14C"
+
+  tab.click("Families")
+  tab.click("Amahoro")
+  expect text_of(tab, ".families .top-ups li") == "8 Jul, year 5: 1 kg from Amahoro's 14C"
+  tab.click("Izuba")
+  expect tab.count(css(".families .top-ups")) == 0
+}
+
 test "a bunch that's ripe after the last market can give a top-up, and Keza's score stays" {
   set_time_limit(120s)
   tab = open_after(kezas_help() + weeks(257))
@@ -124,6 +155,7 @@ test "a bunch that's ripe after the last market can give a top-up, and Keza's sc
   pass_weeks(tab, 3)
   tab.click("Market loads")
   expect tab.texts(css(".totals dd"))[..2] == ["135 of 260", "134"]
+  expect text_of(tab, ".top-ups li") == "16 Dec, year 5: 8 kg from Agaseke's 16A"
 }
 
 test "a top-up takes what One week would be short of, and not what the year ahead shows" {

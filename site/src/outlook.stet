@@ -36,8 +36,11 @@ pub live missing_kg: Int? = if cutting.picked_week == game.garden.week {
   none
 }
 
-pub live top_ups =
-  if @missing_kg is none { List<Prospect>() } else { forecast.top_ups(game.garden, @forecast) }
+pub live top_ups = if @missing_kg is none {
+  List<Prospect>()
+} else {
+  forecast.top_ups(game.garden, @forecast)
+}
 
 // The change that the year ahead shows. A cut comes first, since its field's list can close with
 // the pointer over a card.

@@ -3,6 +3,7 @@
 .family { display: flex; flex-direction: column; gap: 0.4rem; min-height: 0 }
 h2 { margin: 0; font: 650 1.05rem var(--font-heading) }
 .tree { flex: 1; min-height: 0 }
+.family :global(.top-ups) { flex: none; max-height: 30%; overflow-y: auto }
 .lineage { margin: 0; padding-top: 0.4rem; border-top: 1px solid var(--border); font-size: 0.85rem }
 
 /* Where it's narrow, a bunch's story takes two lines, so that none of it is cut off. */

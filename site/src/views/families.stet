@@ -7,6 +7,7 @@ import ../game
 import ../rules/calendar
 import ../rules/clump
 import ../selection
+import ./top_ups { TopUpList }
 
 data Record { id: Int, name: Text, bunches: Int, average_kg: Int, meters: F64 }
 Record is fields.Fields
@@ -100,6 +101,9 @@ view FamilyTree(id: Int) {
         </tree_view.TreeRow>
       }
     </tree_view.Rows>
+    <TopUpList
+      top_ups={game.garden.family.top_ups.filter(it => game.garden.stem(it.stem).clump == id)}
+    />
     <p class="lineage">{lineage(@traced)}</p>
   </div>
 }

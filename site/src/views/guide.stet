@@ -4,6 +4,7 @@ import widgets/shortcuts
 import ../commands
 import ../game
 import ../rules/calendar
+import ../rules/family { most_top_up_kg }
 import ../rules/market { full_load_kg }
 import ../rules/stem { moving_setback }
 import ../rules/tending
@@ -33,6 +34,11 @@ pub view Guide(on.close) {
         "Pick the week on its line, or pick a gap in the year ahead. Each week early or late costs "
         "3% of the weight. An early cut leaves more food for the heir, and green fruit keeps one "
         "more market day for every two weeks early."
+      </dd>
+      <dt>"Top up a short load"</dt>
+      <dd>
+        "If this week's load is short by {most_top_up_kg} kg or less, pick it in the year ahead, and "
+        "Top up slices just the missing kilos off a bunch that goes on ripening."
       </dd>
       <dt>"Direction moves the clump"</dt>
       <dd>

@@ -37,8 +37,8 @@ test "a hint teaches cutting in the first year, until a week has been set" {
   expect hint.starts_with(words) and hint.is_empty() == words.is_empty()
 }
 
-test "How to play teaches cutting" {
+test "How to play teaches cutting and topping up" {
   tab = open_after([])
   tab.click("How to play")
-  expect tab.is_visible("Cut it green, or let it hang")
+  expect tab.is_visible("Cut it green, or let it hang") and tab.is_visible("Top up a short load")
 }

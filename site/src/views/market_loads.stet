@@ -3,6 +3,7 @@ import ../game
 import ../rules/calendar { weeks_in_year }
 import ../rules/market { Load, full_load_kg }
 import ./bar_keys
+import ./top_ups { TopUpList, TopUpMark }
 import ./year_ahead { Legend }
 
 const column = 13
@@ -27,6 +28,7 @@ pub view MarketLoads() {
       for year in 0..calendar.years { <Year first={year * weeks_in_year}/> }
     </div>
     <Legend/>
+    <TopUpList top_ups={game.garden.family.top_ups}/>
   </section>
 }
 
@@ -78,5 +80,6 @@ view Ride(week: Int, load: Load) {
     if load.cut > 0 {
       <circle class="cut" cx="5.5" cy={bar_height - 7} r="2.5"/>
     }
+    if load.topped_up > 0 { <TopUpMark x={5.5} y={F64(bar_height - 18)}/> }
   </g>
 }

@@ -28,7 +28,7 @@ pub view Plant(stem: Stem, week: Int) {
     <g transform="translate(0 -{trunk_height})">
       if @stage == :shoot { <SwordLeaves/> } else { <Crown is_old={@stage == :fruiting}/> }
       if @stage == :fruiting {
-        <Bunch weeks={stem.age(week) - flowering_age} kg={stem.hanging_kg()}/>
+        <Bunch weeks={stem.age(week) - flowering_age} kg={stem.hanging_kg() - stem.taken_kg}/>
       }
     </g>
   </g>

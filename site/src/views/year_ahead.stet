@@ -9,6 +9,7 @@ import ../rules/market { Load, full_load_kg }
 import ../rules/stem { moving_setback }
 import ../selection
 import ./bar_keys
+import ./top_ups { TopUpList, TopUpMark }
 import ./week_list { WeekList }
 
 const weeks_behind = 3
@@ -45,6 +46,7 @@ pub view YearAhead() {
         <Pin id={id} is_raised={at % 2 == 1}/>
       }
     </svg>
+    <TopUpList top_ups={game.garden.family.top_ups.filter(it => it.week >= @first)}/>
     if cutting.picked_week is some(week) { <WeekList week={week} load={@loads[week]} end={@end}/> }
   </section>
 }
@@ -103,6 +105,7 @@ view Week(week: Int, load: Load, ...g) {
     if load.cut > 0 {
       <circle class="cut" cx={column / 2} cy={floor - 7} r="2.5"/>
     }
+    if load.topped_up > 0 { <TopUpMark x={F64(column) / 2.0} y={F64(floor - 18)}/> }
     <rect class="season {calendar.season(week).name}" y={floor + 3} width={column} height="4"/>
     <rect class="column" y={floor - 68} width={column} height="78" rx="3"/>
 
@@ -131,6 +134,10 @@ pub fn describe(week: Int, load: Load) -> Text {
       name = clump.name(game.garden.stem(bunch.stem).clump)
       words += " {name} gives {bunch.kg} kg{calendar.unless_ripe(bunch.weeks_late)}."
     }
+  }
+
+  for top_up in game.garden.family.top_ups {
+    if top_up.week == week { words += " Topped up with {top_ups.describe(top_up)}." }
   }
 
   if load.brewed > 0 { words += " {load.brewed} kg goes to beer." }
