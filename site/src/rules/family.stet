@@ -45,7 +45,9 @@ pub type Family {
   }
   // Every stem that was harvested has its bunch, which weighs what the stem had earned.
   claim every id, stem in @stems {
-    if stem.fate is :harvested(week) { @bunches.has(bunch_of(id, stem, week)) }
+    if stem.fate is :harvested(week) {
+      stem.taken_kg < stem.bunch_kg() and @bunches.has(bunch_of(id, stem, week))
+    }
   }
   // Each top-up is charged to its stem. So a stem's top-ups and its cut come to just one bunch.
   claim every top_up in @top_ups { 0 <= top_up.stem < @stems.size }
@@ -206,6 +208,7 @@ pub spec fn counts_late_food(before: Stem, after: Stem, week: Int) -> Bool {
 pub spec fn has_only_eaten(before: Stem, after: Stem, week: Int) -> Bool {
   after == Stem { ..before, eaten: after.eaten, eaten_late: after.eaten_late }
     and counts_late_food(before, after, week)
+    and after.hanging_kg() >= before.hanging_kg()
 }
 
 // In any clump, each stem would get more if any other one were gone.

@@ -20,13 +20,16 @@ pub spec fn Garden.is_sound(self) -> Bool { @has_sound_stems() and @stands_on_mo
 
 // Each living stem is in a living clump, so it's fed. Its cut hasn't been missed, and is in its
 // ripe week unless it has flowered. It's ripe within a year, or six weeks more if it leads its
-// clump, as a shoot does once it's been moved.
+// clump, as a shoot does once it's been moved. Its bunch covers any top-ups, which it can only have
+// given once it had flowered.
 pub spec fn Garden.has_sound_stems(self) -> Bool {
   every id, stem in @family.stems {
     if stem.is_living() {
       @has_living(stem.clump)
         and @week <= stem.cut_week()
-        and (stem.weeks_late == 0 or stem.flowering_week() <= @week)
+        and (stem.weeks_late == 0 or (stem.flowering_week() <= @week and stem.cut_week() < 260))
+        and (stem.taken_kg == 0
+          or (stem.flowering_week() <= @week and stem.covers(stem.taken_kg, @week)))
         and stem.due <= @week + harvest_age + moving_setback
         and (stem.due <= @week + harvest_age or @leads(id))
     }
@@ -62,6 +65,7 @@ pub fn Garden.new(seed: Int, week: Int, spots: [Spot]) -> Garden {
         and stem.spot == spots[at]
         and week <= stem.due <= week + harvest_age
         and stem.weeks_late == 0
+        and stem.taken_kg == 0
     }
 
     // allow(slow-guard): There are only a dozen founders to count.

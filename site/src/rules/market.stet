@@ -96,6 +96,20 @@ fn stocked(take shed: Shed, bunches: [Bunch], week: Int) -> Shed {
   shed
 }
 
+// The load of one week, from the shed that the week before left.
+fn market_day(shed: Shed, bunches: [Bunch], week: Int, topped_up: Int) -> Load {
+  proved require topped_up >= 0
+  spec in_stock = shed.lots.sum() + kg_cut_in(bunches, week) + topped_up
+  claim result.cut == kg_cut_in(bunches, week) and result.topped_up == topped_up
+  claim result.carried == min(in_stock, full_load_kg)
+  claim result.carried + result.brewed + result.shed.lots.sum() == in_stock
+
+  var stock = stocked(shed, bunches, week)
+  cut = stock.kg() - shed.kg()
+  stock.lots[usual_spare_days] += topped_up
+  load_bicycle(stock, cut, topped_up)
+}
+
 // The load of each week, from week 0 up to `end`.
 pub fn loads(bunches: [Bunch], top_ups: [TopUp], end: Size) -> List<Load> {
   claim result.size == end
@@ -133,11 +147,8 @@ pub fn loads(bunches: [Bunch], top_ups: [TopUp], end: Size) -> List<Load> {
       kg <= kg_lasting_until(bunches, top_ups, week - 1, week + at)
     }
 
-    var stock = stocked(shed, bunches, week)
-    cut = stock.kg() - shed.kg()
     topped_up = top_ups.sum(top_up => if top_up.week == week { Int(top_up.kg) } else { 0 })
-    stock.lots[usual_spare_days] += topped_up
-    load = load_bicycle(stock, cut, topped_up)
+    load = market_day(shed, bunches, week, topped_up)
     shed = load.shed
     days.push(load)
   }

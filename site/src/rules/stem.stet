@@ -47,7 +47,7 @@ pub data Stem {
   shoot_count: Int = 0,
   is_kept: Bool = false,
   fate: Fate = :living,
-} where 0 <= eaten_late <= eaten
+} where 0 <= eaten_late <= eaten and taken_kg >= 0
 
 pub fn Stem.is_living(self) -> Bool { @fate is :living }
 
@@ -102,6 +102,16 @@ pub fn Stem.bunch_kg(self) -> BunchKg {
 
 // What its cut gives, which is the whole bunch less the top-ups.
 pub fn Stem.left_kg(self) -> BunchKg { @bunch_kg() - @taken_kg }
+
+// Whether `kg` can be taken from its bunch and still leave a kilo, in whichever week it's cut from
+// `week` on. No week after the last market is offered, but for the ripe one.
+pub spec fn Stem.covers(self, kg: Int, week: Int) -> Bool {
+  every late in -6..=4 {
+    if week <= @due + late and (@due + late < 260 or late == 0) {
+      (kg + 1) * 100 <= @hanging_kg() * (100 - 3 * late.abs())
+    }
+  }
+}
 
 // A stem that's as large and as far along as another is at least as hungry. It's hungrier if it's
 // at a later stage, or is a kilo heavier and under the limit.

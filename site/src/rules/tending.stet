@@ -2,7 +2,7 @@
 import json { Json }
 import ./calendar
 import ./clump { Clump, Step }
-import ./family { TopUpKg }
+import ./family { TopUp, TopUpKg }
 import ./garden { Garden, shoots_per_stem }
 import ./market
 import ./plot { Spot }
@@ -98,7 +98,10 @@ pub fn top_up_kg(garden: Garden, id: Int) -> TopUpKg? {
 
 // Whether a bunch would still have a kilo left, in whichever week it's cut. It doesn't count on
 // food that's yet to come, which a new neighbor could take.
-fn can_spare(garden: Garden, id: Int, kg: Int) -> Bool {
+fn can_spare(garden: Garden, id: Int, kg: TopUpKg) -> Bool {
+  proved require is_offered(garden, id, garden.week)
+  claim result == garden.stem(id).covers(garden.stem(id).taken_kg + kg, garden.week)
+
   stem = garden.stem(id)
   cut_weeks(garden, id).all(week => {
     Stem { ..stem, weeks_late: week - stem.due }.bunch_kg() > stem.taken_kg + kg
@@ -252,7 +255,7 @@ pub fn is_allowed(garden: Garden, move: Move) -> Bool {
       :top_up(id) => is_offered(garden, id, garden.week)
         and garden.week != garden.stem(id).cut_week()
         and 1 <= missing_kg(garden) <= 10
-        and can_spare(garden, id, missing_kg(garden))
+        and garden.stem(id).covers(garden.stem(id).taken_kg + missing_kg(garden), garden.week)
     })
 
   if garden.week >= calendar.last_week { return false }
@@ -318,6 +321,15 @@ pub fn play(edit garden: Garden, move: Move) -> Bool {
     }
   }
 
+  // Nothing else takes hands off a bunch, so Keza never does. A top-up takes just what was missing,
+  // and changes no other part of the garden.
+  spec top_ups = old garden.family.top_ups
+  claim if result and move is :top_up(id) {
+    is_topped_up(old garden, garden, id, missing_kg(old garden))
+  } else {
+    garden.family.top_ups == top_ups
+  }
+
   // Only what a stem eats by the end of its ripe week goes into its bunch.
   claim every id, stem in stems {
     family.counts_late_food(stem, garden.family.stems[id], old garden.week)
@@ -377,6 +389,20 @@ spec fn is_carried_out(move: Move, before: Garden, after: Garden) -> Bool {
   }
 }
 
+// All that has happened is that `kg` have been taken from one stem.
+spec fn is_topped_up(before: Garden, after: Garden, id: Int, kg: Int) -> Bool {
+  stems = before.family.stems
+  0 <= id < stems.size
+    and 1 <= kg <= 10
+    and after == Garden { ..before, family: after.family }
+    and after.family.bunches == before.family.bunches
+    and after.family.top_ups == before.family.top_ups + [TopUp { stem: id, week: before.week, kg }]
+    and family.changes_only(stems, after.family.stems, id, Stem {
+      ..stems[id],
+      taken_kg: stems[id].taken_kg + kg,
+    })
+}
+
 spec fn mulches_sisters(before: Garden, after: Garden, id: Int) -> Bool {
   every other in 0..before.family.stems.size {
     if are_sisters(before, id, other) and is_open(before, other) {
@@ -392,6 +418,7 @@ pub spec fn only_thins(before: Garden, after: Garden) -> Bool { thins(before, af
 spec fn thins(before: Garden, after: Garden, besides: Int?) -> Bool {
   after == Garden { ..before, soil: after.soil, family: after.family }
     and after.family.bunches == before.family.bunches
+    and after.family.top_ups == before.family.top_ups
     and after.family.stems.size == before.family.stems.size
     and every id, stem in before.family.stems {
       now = after.family.stems[id]
