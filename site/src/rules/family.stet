@@ -237,9 +237,36 @@ proof fn appetites_are_bounded(stems: [Stem], clump: Int, week: Int) {
     <= food.max_appetite * stems.count(stem => stem.lives_in(clump))
 }
 
+// The bunches that a week's harvest gives, in order.
+pub spec fn harvest_of(stems: [Stem], week: Int) -> [Bunch] {
+  stem = stems.last() else return []
+  id = stems.size - 1
+  if stem.is_living() and stem.due + stem.weeks_late <= week and stem.taken_kg < stem.bunch_kg() {
+    harvest_of(stems[..id], week) + [bunch_of(id, stem, week)]
+  } else {
+    harvest_of(stems[..id], week)
+  }
+}
+
+// What's taken from a stem that isn't cut this week makes no difference to the week's harvest.
+pub proof fn harvests_agree(one: [Stem], other: [Stem], week: Int) {
+  require one.size == other.size and every id, stem in one {
+    other[id] == stem
+      or (stem.due + stem.weeks_late > week
+        and other[id] == Stem { ..stem, taken_kg: other[id].taken_kg })
+  }
+
+  claim harvest_of(one, week) == harvest_of(other, week)
+
+  if one.size > 0 {
+    harvests_agree(one[..one.size - 1], other[..one.size - 1], week)
+  }
+}
+
 // Cuts the bunch of every living stem whose week has come, which kills the stem.
 pub fn Family.harvest(edit self, week: Int) {
   claim @stems.size == old @stems.size
+  claim @bunches == old @bunches + harvest_of(old @stems, week)
   claim every id, stem in old @stems {
     if stem.is_living() and stem.cut_week() <= week {
       @bunches.has(bunch_of(id, stem, week))
@@ -250,6 +277,17 @@ pub fn Family.harvest(edit self, week: Int) {
   }
 
   for id in 0..@stems.size {
+    invariant @stems.size == old @stems.size
+    invariant every at, stem in old @stems {
+      if at < id and stem.is_living() and stem.cut_week() <= week {
+        @stems[at] == Stem { ..stem, fate: :harvested(week) }
+      } else {
+        @stems[at] == stem
+      }
+    }
+
+    invariant @bunches == old @bunches + harvest_of((old @stems)[..id], week)
+
     if @stems[id].is_living() and @stems[id].cut_week() <= week { @cut_bunch(id, week) }
   }
 

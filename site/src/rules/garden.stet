@@ -3,7 +3,8 @@ import random
 import ./calendar
 import ./clump { Clump, Step }
 import ./family {
-  Family, appetites, changes_only, counts_late_food, has_only_eaten, keeps_history, meal,
+  Family, appetites, changes_only, counts_late_food, harvest_of, has_only_eaten, keeps_history,
+  meal,
 }
 import ./food { Food }
 import ./plot { Direction, Spot }
@@ -198,6 +199,10 @@ pub fn Garden.grow(edit self) {
     @family.stems[id].parent is not none and @family.stems[id].weeks_late == 0
   }
 
+  // The new bunches are those of the stems as they stand once they've eaten.
+  claim fed(before) returns _
+    and @family.bunches == before.family.bunches + harvest_of(fed(before).family.stems, before.week)
+  claim @family.top_ups == before.family.top_ups
   claim if before.is_sound() { @is_sound() }
 
   roots = RootMap(@centers())
@@ -209,13 +214,18 @@ pub fn Garden.grow(edit self) {
   @follow_mothers()
 }
 
-// Claims can't make a call that edits, so they use these two.
+// Claims can't make a call that edits, so they use these three.
 fn weathered(take soil: Soil, roots: RootMap) -> Soil {
   soil.weather(roots)
   soil
 }
 
-fn grown(take garden: Garden) -> Garden {
+fn fed(take garden: Garden) -> Garden {
+  garden.feed_clumps(RootMap(garden.centers()))
+  garden
+}
+
+pub fn grown(take garden: Garden) -> Garden {
   garden.grow()
   garden
 }
@@ -261,12 +271,65 @@ pub proof fn extra_shoots_cost(garden: Garden, thinned: Family, id: Int, extra: 
   )
 }
 
+// A week gives the same bunches after a top-up from a stem that's cut later.
+pub proof fn a_top_up_spares_the_harvest(garden: Garden, sliced: Family, id: Int) {
+  spec stems = garden.family.stems
+
+  require 0 <= id < stems.size and stems[id].due + stems[id].weeks_late > garden.week
+  require every stem in stems { not stem.is_living() or garden.has_living(stem.clump) }
+  require sliced.stems.size == stems.size and sliced.bunches == garden.family.bunches
+  require changes_only(stems, sliced.stems, id, Stem {
+    ..stems[id],
+    taken_kg: sliced.stems[id].taken_kg,
+  })
+
+  spec other = Garden { ..garden, family: sliced }
+  claim if grown(garden) returns plain and grown(other) returns topped {
+    topped.family.bunches == plain.family.bunches
+  }
+
+  prove every clump in 0..garden.clumps.size {
+    if garden.has_living(clump) {
+      other.ration(clump, RootMap(other.centers()))
+        == garden.ration(clump, RootMap(garden.centers()))
+    }
+  } by {
+    if garden.has_living(clump) { food_ignores_the_stems(garden, sliced, clump) }
+  }
+
+  prove every clump: Int {
+    appetites(sliced.stems, clump, garden.week) == appetites(stems, clump, garden.week)
+  }
+
+  if fed(garden) returns one and fed(other) returns two {
+    prove every at in 0..stems.size { one.family.stems[at].eaten == two.family.stems[at].eaten }
+    prove every at in 0..stems.size {
+      has_only_eaten(stems[at], one.family.stems[at], garden.week)
+        and has_only_eaten(sliced.stems[at], two.family.stems[at], garden.week)
+    }
+
+    prove every at in 0..stems.size {
+      one.family.stems[at].eaten_late == two.family.stems[at].eaten_late
+    }
+
+    prove changes_only(one.family.stems, two.family.stems, id, Stem {
+      ..one.family.stems[id],
+      taken_kg: sliced.stems[id].taken_kg,
+    })
+
+    family.harvests_agree(one.family.stems, two.family.stems, garden.week)
+  }
+}
+
 fn Garden.feed_clumps(edit self, roots: RootMap) {
   spec before = old self
   claim self == Garden { ..before, family: @family }
   claim @family.stems.size == before.family.stems.size
   claim keeps_history(before.family.stems, @family.stems)
   claim every id, stem in before.family.stems { has_only_eaten(stem, @family.stems[id], @week) }
+  claim every clump: Int {
+    if before.has_living(clump) { before.ration(clump, roots) returns _ }
+  }
 
   claim every id, stem in before.family.stems {
     if stem.is_living()
@@ -278,6 +341,7 @@ fn Garden.feed_clumps(edit self, roots: RootMap) {
 
   clumps = @living_clumps()
   for done, clump in clumps {
+    invariant every earlier in clumps[..done] { before.ration(earlier, roots) returns _ }
     invariant every id, stem in before.family.stems {
       if not clumps[..done].has(stem.clump) { @family.stems[id].eaten == stem.eaten }
     }

@@ -136,6 +136,8 @@ pub fn loads(bunches: [Bunch], top_ups: [TopUp], end: Size) -> List<Load> {
       }
   }
 
+  claim every week in 0..end { follows_on(result, bunches, week) }
+
   var days = List<Load>(), shed = Shed {}
   for week in 0..end {
     invariant days.sum(load => load.cut + load.topped_up)
@@ -154,6 +156,51 @@ pub fn loads(bunches: [Bunch], top_ups: [TopUp], end: Size) -> List<Load> {
   }
 
   days
+}
+
+// A week's load comes from the shed that the week before left, and from that week's fruit alone.
+spec fn follows_on(days: [Load], bunches: [Bunch], week: Int) -> Bool {
+  0 <= week < days.size
+    and days[week].topped_up >= 0
+    and market_day(shed_before(days, week), bunches, week, days[week].topped_up) returns _
+    and market_day(shed_before(days, week), bunches, week, days[week].topped_up) == days[week]
+}
+
+spec fn shed_before(days: [Load], week: Int) -> Shed {
+  if week <= 0 or week > days.size { Shed {} } else { days[week - 1].shed }
+}
+
+// A top-up adds its kilos to its own week's load, as far as there's room.
+pub proof fn a_top_up_adds_to_its_load(
+  bunches: [Bunch],
+  fewer: [TopUp],
+  more: [TopUp],
+  top_up: TopUp,
+  end: Size,
+) {
+  require more == fewer + [top_up] and top_up.week == end - 1 and end > 0
+  claim if loads(bunches, fewer, end) returns before and loads(bunches, more, end) returns after {
+    after[end - 1].carried == min(before[end - 1].carried + top_up.kg, full_load_kg)
+  }
+
+  if loads(bunches, fewer, end) returns before and loads(bunches, more, end) returns after {
+    sheds_agree(bunches, before, after, end - 1)
+    prove follows_on(before, bunches, end - 1) and follows_on(after, bunches, end - 1)
+    prove after[end - 1].topped_up == before[end - 1].topped_up + top_up.kg
+  }
+}
+
+proof fn sheds_agree(bunches: [Bunch], one: [Load], other: [Load], end: Int) {
+  require 0 <= end <= one.size and end <= other.size
+  require every week in 0..end {
+    one[week].topped_up == other[week].topped_up
+      and follows_on(one, bunches, week)
+      and follows_on(other, bunches, week)
+  }
+
+  claim shed_before(one, end) == shed_before(other, end)
+
+  if end > 0 { sheds_agree(bunches, one, other, end - 1) }
 }
 
 pub data Totals { weeks: Int, full: Int, carried: Int, brewed: Int }

@@ -3,7 +3,7 @@ import json { Json }
 import ./calendar
 import ./clump { Clump, Step }
 import ./family { TopUp, TopUpKg }
-import ./garden { Garden, shoots_per_stem }
+import ./garden { Garden, a_top_up_spares_the_harvest, grown, shoots_per_stem }
 import ./market
 import ./plot { Spot }
 import ./soil { RootMap }
@@ -82,11 +82,9 @@ fn can_set_cut(garden: Garden, id: Int, week: Int) -> Bool {
 
 // What this week's load would be short of, if the week were played now. The forecast can't tell,
 // since it counts on Keza to thin every clump first.
-pub fn missing_kg(take garden: Garden) -> Int {
-  week = garden.week
-  garden.grow()
-  loads = market.loads(garden.family.bunches, garden.family.top_ups, week + 1)
-  market.full_load_kg - loads[week].carried
+pub fn missing_kg(garden: Garden) -> Int {
+  loads = market.loads(grown(garden).family.bunches, garden.family.top_ups, garden.week + 1)
+  market.full_load_kg - loads[garden.week].carried
 }
 
 // What a top-up from a stem would take. It's none if the stem offers none.
@@ -289,6 +287,10 @@ pub fn play(edit garden: Garden, move: Move) -> Bool {
       and every id, stem in stems { garden.family.stems[id].eaten == stem.eaten }
   }
 
+  claim if result and move == :wait {
+    grown(old garden) returns _ and garden.family.bunches == grown(old garden).family.bunches
+  }
+
   // In a week's wait, each living stem eats its one share.
   claim every id, stem in stems {
     if result
@@ -369,6 +371,42 @@ pub fn play(edit garden: Garden, move: Move) -> Bool {
   let_keza_work(edit garden)
   proof thinning_keeps_it_sound(unhelped, garden)
   true
+}
+
+// Claims can't make a call that edits, so they use this.
+fn played(take garden: Garden, move: Move) -> Garden {
+  _ = play(edit garden, move)
+  garden
+}
+
+// Top up, followed by One week, always sends a full load.
+pub proof fn a_top_up_fills_the_load(garden: Garden, id: Int) {
+  require garden.is_sound() and 0 <= garden.week and is_allowed(garden, :top_up(id))
+  claim if played(garden, :top_up(id)) returns topped
+      and played(topped, :wait) returns next
+      and market.loads(next.family.bunches, next.family.top_ups, next.week) returns loads {
+    loads[garden.week].carried == 25
+  }
+
+  prove missing_kg(garden) returns _ and grown(garden) returns _
+
+  if played(garden, :top_up(id)) returns topped
+      and played(topped, :wait) returns next
+      and grown(garden) returns plain {
+    prove topped == Garden { ..garden, family: topped.family }
+    prove grown(topped) returns _
+    prove grown(Garden { ..garden, family: topped.family }) returns _
+    a_top_up_spares_the_harvest(garden, topped.family, id)
+    prove next.family.bunches == plain.family.bunches
+    prove next.family.top_ups == topped.family.top_ups
+    market.a_top_up_adds_to_its_load(
+      plain.family.bunches,
+      garden.family.top_ups,
+      topped.family.top_ups,
+      topped.family.top_ups[garden.family.top_ups.size],
+      garden.week + 1,
+    )
+  }
 }
 
 // The player got what they asked for, even after Keza has had her turn.
