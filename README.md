@@ -94,8 +94,8 @@ These are a game's numbers, and real bananas are slower.
   11, 20, 40 and 60 clumps.
 - **A tiny shoot's mulch keeps its rounding.** One of some 20 g or less can return a few grams more than
   it ate, such as 18 g for 16 g. Only a packed hillside has shoots so small.
-- **A week's list plays one forecast for each row.** In year 5 on a desktop, it takes about a tenth of a
-  second with 20 tended clumps, a quarter with 20 thickets, and seconds on a packed hillside.
+- **A week's list plays one forecast for each row,** and one for each top-up. In year 5 on a desktop, the
+  cuts take about a tenth of a second with 20 tended clumps, a quarter with 20 thickets, and seconds on a packed hillside.
 - **A name with no room anywhere near is left out,** on the hillside or the map. That takes far more than
   20 clumps. Its plant can still be tapped, and Tab shows its name.
 - **A game is saved as its moves,** so a change of rule alters the saved games that it touches. A page
@@ -111,6 +111,13 @@ what the page draws.
 that a stem which has yielded is dead and stays dead, and that each harvested stem has its bunch. A
 week harvests each living stem whose cut is in that week and no other, no other move harvests any, and
 no cut is ever missed.
+
+**Top up, followed by One week, sends a full load.** That's proved, from the two moves to the kilos that
+are carried. It's also proved that a top-up takes just the missing kilos and changes nothing else in the
+garden, that it's offered just when the rules above say, and that no other move makes one, nor Keza.
+A stem's top-ups and its cut are proved to add up to its one bunch, with at least a kilo left in any week
+that can be set. That the stem goes on eating and ripening as it would have is also tested over many
+weeks, against a garden with no top-ups. That a game with none plays out as before is only tested.
 
 **A stem is cut in the week last set for it, or else when it's ripe.** It's proved that just the weeks
 in the rules above are offered and taken, so never more than six early or four late. It's proved that
@@ -148,8 +155,8 @@ leads its clump. It's proved that such a stem lives until its harvest unless the
 very stem, and that the forecast has a bunch for it in the week of its cut. Choose is proved to mulch
 every undecided sister. Which other undecided shoots go, which one Keza keeps, the forecast's weights
 and loads, the gain on a shoot's card, and that Mulch the rest plays Choose are only tested.
-It's proved that a week's list has just the stems whose cut could be changed to it. Their order and
-gains are only tested.
+It's proved that a week's list has just the stems whose cut could be changed to it, and that the top-ups
+found for it are just those allowed. Their order, weights and gains are only tested.
 
 **Keza never takes a clump's last stem that can carry it on.** It's proved that a clump which has such
 a stem before her turn has one after it, in the game and in the forecast. That the clump then lives on
@@ -168,8 +175,8 @@ the page saves after each move, Undo, and following another tab are only tested.
 change of rule from altering old saves, and five games are tested for that.
 
 **The market loses nothing.** It's proved that the bicycle is never overloaded, that it never goes
-short while there's fruit in the shed, that each kilo that's cut is carried, brewed or still there,
-and that only a load of 25 kg counts as full. It's also proved that a day's beer is never more than the
+short while there's fruit in the shed, that each kilo that's cut or sliced off is carried, brewed or still
+there, and that only a load of 25 kg counts as full. It's also proved that a day's beer is never more than the
 fruit whose last day it is, and that the shed holds only fruit whose last day is still to come, so none
 is carried late. That the soonest is loaded first is proved for one day's load, and the whole calendar
 is tested against a plain model.
@@ -202,3 +209,4 @@ look's alert, since it lasts as long as what it reports, and on a phone a toast 
 A week's list is a floating panel, since a dialog would dim the calendar that it previews, and a popover
 needs a button of its own. It isn't a data_table, since it's a few choices in a fixed order. A stem's
 week is a plain select, which a phone shows in its own picker.
+The top-ups that were made are a plain list and not a data_table, since each is one short phrase.

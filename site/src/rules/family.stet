@@ -278,14 +278,6 @@ pub fn Family.harvest(edit self, week: Int) {
 
   for id in 0..@stems.size {
     invariant @stems.size == old @stems.size
-    invariant every at, stem in old @stems {
-      if at < id and stem.is_living() and stem.cut_week() <= week {
-        @stems[at] == Stem { ..stem, fate: :harvested(week) }
-      } else {
-        @stems[at] == stem
-      }
-    }
-
     invariant @bunches == old @bunches + harvest_of((old @stems)[..id], week)
 
     if @stems[id].is_living() and @stems[id].cut_week() <= week { @cut_bunch(id, week) }

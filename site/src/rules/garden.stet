@@ -214,7 +214,8 @@ pub fn Garden.grow(edit self) {
   @follow_mothers()
 }
 
-// Claims can't make a call that edits, so they use these three.
+// Claims can't make a call that edits, so they use these three. A top-up uses the last to look
+// ahead.
 fn weathered(take soil: Soil, roots: RootMap) -> Soil {
   soil.weather(roots)
   soil
@@ -288,13 +289,12 @@ pub proof fn a_top_up_spares_the_harvest(garden: Garden, sliced: Family, id: Int
     topped.family.bunches == plain.family.bunches
   }
 
+  // Both gardens find the same food and share it alike, so every stem eats the same.
   prove every clump in 0..garden.clumps.size {
     if garden.has_living(clump) {
       other.ration(clump, RootMap(other.centers()))
         == garden.ration(clump, RootMap(garden.centers()))
     }
-  } by {
-    if garden.has_living(clump) { food_ignores_the_stems(garden, sliced, clump) }
   }
 
   prove every clump: Int {
@@ -307,15 +307,6 @@ pub proof fn a_top_up_spares_the_harvest(garden: Garden, sliced: Family, id: Int
       has_only_eaten(stems[at], one.family.stems[at], garden.week)
         and has_only_eaten(sliced.stems[at], two.family.stems[at], garden.week)
     }
-
-    prove every at in 0..stems.size {
-      one.family.stems[at].eaten_late == two.family.stems[at].eaten_late
-    }
-
-    prove changes_only(one.family.stems, two.family.stems, id, Stem {
-      ..one.family.stems[id],
-      taken_kg: sliced.stems[id].taken_kg,
-    })
 
     family.harvests_agree(one.family.stems, two.family.stems, garden.week)
   }

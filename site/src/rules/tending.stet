@@ -388,6 +388,8 @@ pub proof fn a_top_up_fills_the_load(garden: Garden, id: Int) {
     loads[garden.week].carried == 25
   }
 
+  // The week cuts the same bunches that the missing kilos were found from, and the hands add to
+  // those.
   prove missing_kg(garden) returns _ and grown(garden) returns _
 
   if played(garden, :top_up(id)) returns topped
