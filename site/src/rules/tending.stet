@@ -379,6 +379,15 @@ fn played(take garden: Garden, move: Move) -> Garden {
   garden
 }
 
+// The kilos that a top-up goes by are just those that One week would be short of.
+pub proof fn one_week_is_short_of_the_missing_kilos(garden: Garden) {
+  require 0 <= garden.week < 260
+  claim if played(garden, :wait) returns next
+      and market.loads(next.family.bunches, next.family.top_ups, next.week) returns loads {
+    missing_kg(garden) == 25 - loads[garden.week].carried
+  }
+}
+
 // Top up, followed by One week, always sends a full load.
 pub proof fn a_top_up_fills_the_load(garden: Garden, id: Int) {
   require garden.is_sound() and 0 <= garden.week and is_allowed(garden, :top_up(id))
