@@ -12,6 +12,12 @@ tried only in Chromium.
     stet test
     stet prove
 
+## An open question
+
+**May a top-up take more than a small bunch can spare?** The ticket for top-ups doesn't say. A bunch
+weighs at least 1 kg, and the market gets no kilo that a stem didn't bear, so for now it may not. The
+rule is under "How the garden works". It mostly touches thickets and packed hillsides.
+
 ## How to play
 
 - A yellow name is a clump whose stem has flowered. **Choose** one of its shoots, which mulches
@@ -95,7 +101,8 @@ These are a game's numbers, and real bananas are slower.
 - **A tiny shoot's mulch keeps its rounding.** One of some 20 g or less can return a few grams more than
   it ate, such as 18 g for 16 g. Only a packed hillside has shoots so small.
 - **A week's list plays one forecast for each row,** and one for each top-up. In year 5 on a desktop, the
-  cuts take about a tenth of a second with 20 tended clumps, a quarter with 20 thickets, and seconds on a packed hillside.
+  cuts take about a tenth of a second with 20 tended clumps, a quarter with 20 thickets, and seconds on a
+  packed hillside. Eleven top-ups add under a tenth.
 - **A name with no room anywhere near is left out,** on the hillside or the map. That takes far more than
   20 clumps. Its plant can still be tapped, and Tab shows its name.
 - **A game is saved as its moves,** so a change of rule alters the saved games that it touches. A page
@@ -176,10 +183,10 @@ change of rule from altering old saves, and five games are tested for that.
 
 **The market loses nothing.** It's proved that the bicycle is never overloaded, that it never goes
 short while there's fruit in the shed, that each kilo that's cut or sliced off is carried, brewed or still
-there, and that only a load of 25 kg counts as full. It's also proved that a day's beer is never more than the
-fruit whose last day it is, and that the shed holds only fruit whose last day is still to come, so none
-is carried late. That the soonest is loaded first is proved for one day's load, and the whole calendar
-is tested against a plain model.
+there, and that only a load of 25 kg counts as full. It's also proved that a day's beer is never more
+than the fruit whose last day it is, and that the shed holds only fruit whose last day is still to come,
+so none is carried late. That the soonest is loaded first is proved for one day's load, and the whole
+calendar is tested against a plain model.
 
 **The close-up's tags stay off each other.** It's proved that each stem's tag gets a place inside the
 picture, and that no two of those overlap. That there's always room, that a tag is near its stem, and
