@@ -110,95 +110,83 @@ These are a game's numbers, and real bananas are slower.
 
 ## The rules, and what's proved
 
-The proofs cover calls that return, so they say nothing of a panic, or of numbers so large that they
-overflow. That a move never panics is only tested, with whole games of random moves. No proof says
-what the page draws.
+Each rule here is proved for every game, apart from what's called only tested. These gaps apply to all
+of them:
 
-**No stem yields more than one bunch.** It's proved that no two bunches come from the same stem,
-that a stem which has yielded is dead and stays dead, and that each harvested stem has its bunch. A
-week harvests each living stem whose cut is in that week and no other, no other move harvests any, and
-no cut is ever missed.
+- The proofs are about the game's rules, and not the page. What the page shows, and that each button
+  makes the right move, are only tested.
+- They don't rule out a move that stops with an error, as it would if a number overflowed or a check
+  in the code failed. Whole games of random moves test for that.
+- Whatever isn't listed is only tested, such as the dates, the stems' tags, and where and when shoots
+  come up.
 
-**Top up, followed by One week, sends a full load.** That's proved, from the two moves to the kilos that
-are carried. It's also proved that a top-up takes just the missing kilos and changes nothing else in the
-garden, that it's offered just when the rules above say, and that no other move makes one, nor Keza.
-A stem's top-ups and its cut are proved to add up to its one bunch, with at least a kilo left in any week
-that can be set. That the stem goes on eating and ripening as it would have is also tested over many
-weeks, against a garden with no top-ups. That a game with none plays out as before is only tested.
+**No stem yields more than one bunch.** Each stem that's harvested gives exactly one, and then stays
+dead. Every living stem is harvested when the week of its cut is played, and at no other time.
 
-**A stem is cut in the week last set for it, or else when it's ripe.** It's proved that just the weeks
-in the rules above are offered and taken, so never more than six early or four late. It's proved that
-nothing else changes a stem's week, not even Keza, except moving it as a shoot. The 3% a week and its
-rounding are proved, and so is that food after the ripe week is counted apart. The weight that they
-start from is tested against a plain model.
+**Every shoot traces back to exactly one parent.** The parent came before it, and never changes, even
+when the shoot is moved. Following the parents always leads to one of the garden's first stems. Those
+have no parent, and are gone before the game begins.
 
-**A clump divides its food by size and stage, so extra shoots always cost.** It's proved that:
+**A clump divides its food by size and stage, so extra shoots always cost food.**
 
-- Each week, every living stem eats its appetite's fraction of its clump's food, once, rounded down
-  to a milligram. No other move changes what a stem has eaten, and a new shoot has eaten nothing.
-- Appetite is 2, 3 or 4 by stage, times the stem's kilos plus 8, and that sum stops at 100. So a
-  stem that's as large and as far along as another is never less hungry.
-- A clump's food is what its ground gives, for the season and the strength of its roots. On the same
-  ground, it's the same whatever stems the clump has.
-- So each stem eats strictly less in a week than it would if any other in its clump were gone. That
-  compares two clumps on the same spot and soil. Mulching also feeds the soil, and mulching the eldest
-  moves the clump.
+- Each week, a clump's food is shared among its living stems by appetite, rounded down to a milligram.
+  Nothing else feeds a stem.
+- A stem's appetite is its kilos plus 8, up to 100, times 2, 3 or 4 for its stage.
+- On the same ground, a clump finds the same food whatever stems it has.
+- So each stem eats less in a week than it would on that ground if any other in its clump were gone.
 
-How much the ground gives and how it tires are tested against a plain model, and the figures for the
-seasons and for new roots by examples. That mulch returns less than a shoot ate is tested from 50 g
-to 40 kg.
+That's about a week's food, and doesn't promise a heavier harvest from thinning (see "Limits"). How
+much food the ground gives, how it tires and what mulch puts back are only tested. So is the weight
+of bunch that the food makes, and that food after the ripe week adds nothing to it.
 
-**Every shoot traces back to exactly one parent.** It's proved that every stem but the founders
-has one parent, which came before it and never changes, even when the shoot is moved, and that a
-traced line follows those parents to a founder. The founders are all gone before the game begins.
+**A stem is cut in the week last set for it, or else when it's ripe.** You can set just the weeks that
+"How the garden works" allows, so never more than six early or four late. Nothing else changes a stem's
+week, except moving it as a shoot. The bunch loses 3% for each week early or late, rounded as described
+there.
 
-**A clump stands on its eldest stem, and leaves nothing when it dies.** It's proved that after every
-move, each living stem is in a living clump of at most nine, and each living clump stands where its
-eldest stem does. A clump that has died out isn't counted among those whose roots share and tire the
-soil, and it blocks no planting.
+**Top up, followed by One week, sends a full load.** A top-up takes just the missing kilos, and changes
+nothing else in the garden. No other move makes one, and Keza never does. A stem's top-ups and its cut
+add up to its one bunch, with at least a kilo left for the cut in any week that you can set. That the stem
+grows as before in the weeks that follow is only tested.
 
-**Keza, Choose and Mulch the rest spare a settled stem,** which is one that was kept, has flowered or
-leads its clump. It's proved that such a stem lives until its harvest unless the player mulches that
-very stem, and that the forecast has a bunch for it in the week of its cut. Choose is proved to mulch
-every undecided sister. Which other undecided shoots go, which one Keza keeps, the forecast's weights
-and loads, the gain on a shoot's card, and that Mulch the rest plays Choose are only tested.
-It's proved that a week's list has just the stems whose cut could be changed to it, and that the top-ups
-found for it are just those allowed. Their order, weights and gains are only tested.
+**The market loses nothing.** Each kilo that's cut or sliced off during the game is carried, brewed or
+still in the shed. The bicycle is never overloaded, and never goes short while there's fruit in the
+shed. Only a load of 25 kg scores. No fruit is carried after its last day. Two things are proved for
+a single day's load, and only tested over a whole game: the fruit whose last day is soonest goes first,
+and none is brewed early.
 
-**Keza never takes a clump's last stem that can carry it on.** It's proved that a clump which has such
-a stem before her turn has one after it, in the game and in the forecast. That the clump then lives on
-in her care is only tested. It's also proved that the heirs which are found for some waiting shoots are
-just their settled sisters that can carry on. That no waiting shoot is overlooked is only tested.
+**A clump stands where its eldest living stem does.** Every living stem is in a living clump, which has
+at most nine. A clump that has died out no longer counts as a neighbor, and blocks no planting.
 
-**A move is taken just when the rules allow it.** That's proved, and so is that a refused move changes
-nothing. The steps that keep, mulch, move and sprout a stem, and set its cut, are each proved to change
-nothing else in any stem. It's also proved that a move does what was asked: the stem ends up settled, or mulched, or
-leading a new clump at the given spot, six weeks late, or set for the given week. That it touches no other undecided shoot, and
-that the right mulch reaches the soil, are only tested.
+**A move is taken just when the rules allow it, and does what you asked.** A move that's refused changes
+nothing. Keep and Choose keep the stem, and Choose mulches all its undecided sisters. Mulch removes the
+stem. Move starts a new clump with it at your spot, to fruit six weeks late. That they mulch no other
+undecided shoot by mistake is only tested.
 
-**The garden is always what its diary replays to.** The page keeps the two in one value, for which
-that's proved, whatever a handler does. It's also proved that a diary reads back from its JSON. That
-the page saves after each move, Undo, and following another tab are only tested. No claim stops a
-change of rule from altering old saves, and five games are tested for that.
+**A settled stem lives until its harvest, unless you mulch that very stem.** A stem is *settled* if it was
+kept, has flowered or is its clump's eldest. So Keza, Choose and Mulch the rest never take one.
 
-**The market loses nothing.** It's proved that the bicycle is never overloaded, that it never goes
-short while there's fruit in the shed, that each kilo that's cut or sliced off is carried, brewed or still
-there, and that only a load of 25 kg counts as full. It's also proved that a day's beer is never more
-than the fruit whose last day it is, and that the shed holds only fruit whose last day is still to come,
-so none is carried late. That the soonest is loaded first is proved for one day's load, and the whole
-calendar is tested against a plain model.
+**Keza never takes a clump's last stem that can carry it on,** in the game or in the forecast. It's only
+tested that the clump then lives on in her care, which shoots she keeps and mulches, and that she tends
+only the clumps that you give her.
 
-**The close-up's tags stay off each other.** It's proved that each stem's tag gets a place inside the
-picture, and that no two of those overlap. That there's always room, that a tag is near its stem, and
-that the neighbors' names fit as they're drawn are only tested.
+**A stem that's named as an heir can carry on its clump.** The heirs of some waiting shoots are just
+their settled sisters that can. Finding all the waiting shoots is only tested.
 
-**Names on the hillside and the map stay off each other.** It's proved that the rooms which they're
-given are inside the picture, and that no two overlap. That each gets one, that it's near its clump and
-off the trails, and that the words fit in it are only tested.
+**The forecast misses no settled stem,** and has its bunch in the week of its cut. A week's list has just
+the stems whose cut could be changed to it, and just the top-ups that are allowed. The forecast's weights
+and loads, the gains on cards and rows, and the rows' order are only tested. One week can send less than
+the forecast shows.
 
-Everything else is only tested, such as where and when shoots come up, the calendar, the tags' text,
-and all that the page shows. A function's plain `require` lines and a type's `where` are checked as the
-game runs, wherever they aren't proved.
+**A save brings back the same garden.** A save holds the hillside and your moves, and playing those again
+gives exactly the garden that you had, as long as the rules haven't changed. That saves from before a
+change, such as top-ups, still play out as they did is only tested, with five games. Saving after each
+move, Undo, and following another tab are only tested too.
+
+**Tags and names stay off each other.** This is checked each time that they're laid out: a tag in the
+close-up, or a name on the hillside or the map, goes only in a space that's found to be free. It's proved
+that no two such spaces overlap. It's only tested that a space is found, that it's near its plant, and that
+the words fit in it.
 
 ## The code
 
