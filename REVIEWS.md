@@ -47,3 +47,55 @@ README.md names each of these gaps. All are on the first hillside.
 - **On a packed hillside, extra shoots raise the harvest,** though the spec says that they always cost.
   With 70 clumps planted, thickets bore 607 kg in year 5, and Keza's thinned clumps bore 424. Thinning
   still won on full loads over the game, 57 to 48.
+
+## 9 January 2027, a second review, at 3cee8cc
+
+I looked where the review above didn't: the last year, other hillsides, the other tabs, and other screens.
+Apart from what's listed below, all of this held:
+
+- Three whole games in Chromium, on three hillsides, with 2,259 random actions. At 140 points the page
+  showed just what a fresh load of its save did. All 272 weights that a card, a cut or a top-up promised
+  were then on the stem's line.
+- 100 random games with cuts and no top-up ended just as they did before top-ups, at 165270a. A thousand
+  hillsides all opened with eleven living clumps.
+- A tab that came back by Back, or had been frozen, caught up with the other tab and overwrote nothing.
+  A second unreadable save was kept beside the first.
+- Shortcuts in the family tree, a stem's week and a dialog, two shoots with one letter, dragging a shoot
+  off the picture, winding the map back, dark mode, and eleven sizes of window.
+- With 70 clumps in year 5, a load, a week, Undo and each tab took under a second, and no name was left out.
+
+### Bugs
+
+Both are on the first hillside, and neither loses data.
+
+1. **On a phone, Market loads doesn't give a week's date, kilos or bunches.**
+   - Input: at 390 × 800, with touch emulation, give Keza all and press One week 60 times. Open Market
+     loads, and tap year 1's third bar. Tap it again, and then hold it for two seconds.
+   - Right: "21 Jan, year 1: 25 kg to market. Ingoma gives 41 kg.", as a mouse gets. The ticket for cuts
+     (f2fb497) says that Market loads gives each bunch's real date and weight, and how early or late it
+     was, and that all this works on a phone.
+   - Seen: no words appear, and the bar is 5 px wide. Families has the bunches, a clump at a time, but
+     only last week's load is given in kilos, by the bicycle.
+2. **A hint says that it's too late to choose, beside a shoot that can still fill a load.**
+   - Input: give Keza all, and press One week 224 times. Press Take them all back, and One week twice, to
+     13 May of year 5. Ingoma's 15A is waiting, and is ripe on 21 Jan of year 6.
+   - Right: no such advice while a waiting shoot can reach a market, since a bunch can be cut six weeks
+     early. Choose 15A and give Keza all again, and the list for 9 Dec offers it at 15 kg, for +1 full
+     load. Set that, and the score is 135 to Keza's 134.
+   - Seen: "A shoot that's chosen now will fruit after the last market. Keza can see out the year for
+     you." Given the clump, Keza mulches 15A and keeps 15C, which can't be cut in time. In this game,
+     other bunches could still fill 9 Dec.
+
+The two bugs in the review above aren't only a phone's. With a mouse, in a window the size of a small
+laptop's at 150% zoom (911 × 430), 4 px of Plant here show. At 200% (683 × 330), a week's rows get 24 px,
+and no Top up shows.
+
+### For the owner to decide
+
+- **Late in the game, a card says only "after the end", even if its shoot wins a load.** Give Keza all,
+  press One week 221 times, and then Take them all back and One week. Isaro's three cards all say "after
+  the end". Choose one, give Keza all, and play to the end: 15A scores 134, and 15B or 15C scores 135,
+  with no cut set. Pointing at 15B does show the gain in the year ahead. Should its card say "+1 full load"?
+- **A finger can't preview a shoot.** In a new game at 390 × 800, a tap on the words of Imvura's 6B
+  changes nothing in the year ahead, though a tap on a row of a week's list previews that. So on a phone,
+  nothing shows the gain in the case above. Should a tap preview a card too?
