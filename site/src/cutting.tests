@@ -196,7 +196,7 @@ test "the keyboard can look at a top-up and make it, and comes back to that week
 
 test "on a phone, a tap previews a top-up, and another makes it" {
   set_time_limit(120s)
-  tab = open_after(kezas_help() + weeks(42), is_phone: true)
+  tab = open_after(kezas_help() + weeks(42), screen: helpers.touch(360, 740))
   tab.tap(bar("28 Oct"))
   list = tab.bounding_box(css(".week-list"))
   expect is_inside(list, BoundingBox { x: 0.0, y: 0.0, width: 360.0, height: 740.0 })

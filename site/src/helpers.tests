@@ -20,18 +20,50 @@ pub fn text_of(tab: BrowserTab, selector: Str) -> Text { tab.texts(css(selector)
 
 pub fn kezas_help() -> List<Move> { List.filled_by(11, id => Move.ask_keza(id, true)) }
 
+pub data Screen { width: Int, height: Int, has_touch: Bool }
+
+pub fn touch(width: Int, height: Int) -> Screen { Screen { width, height, has_touch: true } }
+
+pub fn mouse(width: Int, height: Int) -> Screen { Screen { width, height, has_touch: false } }
+
 // Opens the page on a saved game.
-pub fn open_after(moves: List<Move>, is_phone: Bool = false) -> BrowserTab {
+pub fn open_after(moves: List<Move>, screen: Screen? = none) -> BrowserTab {
   tab = open_blank_tab()
-  if is_phone {
-    tab.add_touch_screen()
-    tab.resize(360, 740)
+  if screen is some(it) {
+    if it.has_touch { tab.add_touch_screen() }
+    tab.resize(it.width, it.height)
   }
 
   tab.visit("/")
   tab.store(:local, "garden", json.encode(Diary { seed: game.first_seed, moves }))
   tab.reload()
   tab
+}
+
+pub fn Screen.press(self, tab: BrowserTab, target: Str) {
+  if @has_touch { tab.tap(target) } else { tab.click(target) }
+}
+
+// Unlike `press`, this scrolls nothing, and fails if the point is covered or off the screen.
+pub fn Screen.press_at(self, tab: BrowserTab, target: Str, x: F64, y: F64) {
+  if @has_touch {
+    tab.finger_down(target, x, y)
+    tab.finger_up()
+  } else {
+    tab.point_at(target, x, y)
+    tab.pointer_down()
+    tab.pointer_up()
+  }
+}
+
+pub fn Screen.box(self) -> BoundingBox {
+  BoundingBox { x: 0.0, y: 0.0, width: F64(@width), height: F64(@height) }
+}
+
+// Whether the first match is wholly on the screen, and clear of the bar of buttons.
+pub fn Screen.shows(self, tab: BrowserTab, target: Str) -> Bool {
+  box = tab.bounding_boxes(target)[0]
+  is_inside(box, @box()) and not box.overlaps(tab.bounding_box(css(".controls")))
 }
 
 pub fn saved_moves(tab: BrowserTab) -> List<Move> {

@@ -1,5 +1,5 @@
 import test_tabs { BrowserTab, css, open_tab, role }
-import ../helpers { garden_after, text_of }
+import ../helpers { Screen, garden_after, mouse, open_after, text_of, touch }
 import ../rules/plot { Spot }
 
 with test_tabs
@@ -71,4 +71,32 @@ test "a move is dropped by Cancel, or by doing anything else" {
   tab.click("Move 6A")
   tab.click(each("Cancel", "Mulch 6A", "Choose 6B", "One week", "Grow on", "Next clump"))
   expect not tab.is_visible("Plant here") and tab.count(css(".marker")) == 11
+}
+
+fn expect_move_in_view(tab: BrowserTab, screen: Screen) {
+  for target in [css(".planting-bar p"), "Cancel", "Plant here", css("#planting .plant")] {
+    expect screen.shows(tab, target)
+  }
+
+  expect not tab.bounding_box(css("#planting .plant"))
+    .overlaps(tab.bounding_box(css(".planting-bar")))
+}
+
+// Points to each corner of the plot, and then to open ground.
+fn expect_whole_plot_in_reach(tab: BrowserTab, screen: Screen) {
+  expect_move_in_view(tab, screen)
+  for (x, y) in [(50.0, 168.0), (1150.0, 168.0), (50.0, 623.0), (1150.0, 623.0), (1050.0, 400.0)] {
+    screen.press_at(tab, css("#planting"), x, y)
+    expect_move_in_view(tab, screen)
+  }
+}
+
+test "on a short screen, Move shows the words, both buttons and the shoot, wherever it's pointed" {
+  set_time_limit(180s)
+  screen = each(touch(844, 340), touch(844, 390), touch(667, 330), mouse(911, 430))
+  tab = open_after([], screen: screen)
+  screen.press(tab, "Move 6A")
+  expect_whole_plot_in_reach(tab, screen)
+  screen.press(tab, "Plant here")
+  expect tab.count(css(".marker")) == 12
 }
