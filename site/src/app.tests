@@ -1,6 +1,6 @@
 import json
 import test_tabs { BoundingBox, BrowserTab, css, open_blank_tab, open_tab, wait }
-import ./helpers { garden_after, is_inside, open_after, text_of, weeks }
+import ./helpers { garden_after, is_inside, open_after, text_of, touch, weeks }
 import ./rules/clump
 import ./rules/diary { Diary }
 import ./rules/tending { Move }
@@ -307,4 +307,21 @@ test "on a phone, the bicycle's words are large, whole and beside it, all along 
     expect not words.overlaps(tab.bounding_box(css(".bicycle .frame")))
     tab.tap("One week")
   }
+}
+
+// A picture can fill such a screen, so one that kept a swipe to itself would trap the player.
+test "on a sideways phone, a swipe on any picture scrolls on to what's below it" {
+  set_time_limit(120s)
+  tab = open_after(weeks(10), screen: touch(667, 330))
+  tab.tap(each("Hillside", "Wanderings", "Market loads", "Families"))
+  (page, before) = (css(".game"), tab.bounding_box(css(".year-ahead")).y)
+  for _ in 0..8 {
+    if tab.bounding_box(css(".year-ahead")).y < 200.0 { break }
+    top = tab.bounding_box(page).y
+    tab.finger_down(page, 330.0, 250.0 - top)
+    tab.finger_move(page, 330.0, 20.0 - top)
+    tab.finger_up()
+  }
+
+  expect tab.bounding_box(css(".year-ahead")).y < 200.0 < before
 }

@@ -26,6 +26,27 @@ pub fn touch(width: Int, height: Int) -> Screen { Screen { width, height, has_to
 
 pub fn mouse(width: Int, height: Int) -> Screen { Screen { width, height, has_touch: false } }
 
+// The smallest windows that README.md allows, some common ones, and both sides of each width at
+// which the layout changes. A finger gets larger words and buttons, so most have touch.
+pub const screens: List<Screen> = [
+  touch(360, 740),
+  touch(575, 740),
+  touch(576, 740),
+  touch(667, 330),
+  touch(667, 668),
+  touch(700, 699),
+  touch(844, 390),
+  touch(959, 330),
+  touch(959, 600),
+  touch(960, 330),
+  touch(986, 445),
+  touch(1024, 768),
+  touch(1366, 900),
+  mouse(683, 330),
+  mouse(1280, 720),
+  mouse(1366, 330),
+]
+
 // Opens the page on a saved game.
 pub fn open_after(moves: List<Move>, screen: Screen? = none) -> BrowserTab {
   tab = open_blank_tab()

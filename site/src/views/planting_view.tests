@@ -1,5 +1,5 @@
 import test_tabs { BrowserTab, css, open_tab, role }
-import ../helpers { Screen, garden_after, mouse, open_after, text_of, touch }
+import ../helpers { Screen, garden_after, mouse, open_after, screens, text_of, touch }
 import ../rules/plot { Spot }
 
 with test_tabs
@@ -99,4 +99,25 @@ test "on a short screen, Move shows the words, both buttons and the shoot, where
   expect_whole_plot_in_reach(tab, screen)
   screen.press(tab, "Plant here")
   expect tab.count(css(".marker")) == 12
+}
+
+test "on every screen, the whole of a move is in view, whichever card and picture it starts from" {
+  set_time_limit(240s)
+  screen = each(screens)
+  tab = open_after([], screen: screen)
+  screen.press(tab, "Move 6A")
+  expect_whole_plot_in_reach(tab, screen)
+  expect not tab.overflows_horizontally(css("html"))
+  for button in ["Families", "Move 6C"] { screen.press(tab, button) }
+  expect_move_in_view(tab, screen)
+}
+
+test "a move stays in view when the phone is turned" {
+  set_time_limit(120s)
+  tab = open_after([], screen: touch(360, 740))
+  tab.tap("Move 6A")
+  for screen in [touch(740, 360), touch(360, 740)] {
+    tab.resize(screen.width, screen.height)
+    expect_whole_plot_in_reach(tab, screen)
+  }
 }
