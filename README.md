@@ -6,7 +6,7 @@ date of its bunch, and its direction walks the whole clump toward fresh soil or 
 Every week a bicycle goes to market, and you try to fill it with 25 kg.
 
 It's a page of HTML and SVG, written in Stet. Stet's pages are experimental, and this one has been
-tried only in Chromium.
+tried only in Chromium. It's meant for any window that's at least 360 × 740, or at least 667 × 330.
 
     stet run --watch    # serves it at http://127.0.0.1:8080, with Node 22.15 or later
     stet test
@@ -54,6 +54,8 @@ rule is under "How the garden works". It mostly touches thickets and packed hill
 - On a phone, the question and its cards come straight after the hillside, and then the year ahead
   and the close-up. The page scrolls to them if it must: at the start, on a tap of a yellow name, and
   when a stem flowers.
+- **Move** brings the whole hillside into view, with the words about the spot, Cancel and Plant here. Those
+  are in the sky of a large picture, and otherwise beside or below it. The picture shrinks if it must.
 - If a save can't be read, the page says so over a new garden, until you dismiss that or make a move.
   Dismissing saves nothing, so a reload tries the save again. The first move puts the old text under
   "garden.unread". A browser that's killed can lose a minute of moves.

@@ -81,10 +81,10 @@ pub fn Screen.box(self) -> BoundingBox {
   BoundingBox { x: 0.0, y: 0.0, width: F64(@width), height: F64(@height) }
 }
 
-// Whether the first match is wholly on the screen, and clear of the bar of buttons.
+// Whether every match is wholly on the screen, and clear of the bar of buttons.
 pub fn Screen.shows(self, tab: BrowserTab, target: Str) -> Bool {
-  box = tab.bounding_boxes(target)[0]
-  is_inside(box, @box()) and not box.overlaps(tab.bounding_box(css(".controls")))
+  buttons = tab.bounding_box(css(".controls"))
+  tab.bounding_boxes(target).all(box => is_inside(box, @box()) and not box.overlaps(buttons))
 }
 
 pub fn saved_moves(tab: BrowserTab) -> List<Move> {

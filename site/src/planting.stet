@@ -17,7 +17,10 @@ pub fn begin(stem: Int) {
   cutting.cancel()
   selection.show(:hillside)
   @plan = Plan { stem, spot: tending.best_open_spot(game.garden) else game.garden.stem(stem).spot }
+  scroll_to_hillside()
 }
+
+pub fn scroll_to_hillside() { Window.scroll_into_view("hillside-frame") }
 
 pub fn cancel() { @plan = none }
 

@@ -15,7 +15,7 @@ import ./scenery { Backdrop, Rain }
 
 pub view Hillside() {
   <div class="stage">
-    <div class="frame">
+    <div id="hillside-frame" class="frame" class.planting={planting.plan is not none}>
       <Scene/>
       if planting.plan is some(plan) {
         <PlantingLayer plan={plan} key={plan.stem}/>

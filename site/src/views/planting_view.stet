@@ -1,4 +1,4 @@
-// What shows over the hillside while a shoot is being moved.
+// What shows on and beside the hillside while a shoot is being moved.
 import ../game
 import ../planting { Plan }
 import ../rules/calendar
@@ -59,6 +59,15 @@ pub view PlantingLayer(plan: Plan) {
 pub view PlantingBar(plan: Plan) {
   live ground = game.garden.ground(plan.spot, none)
   live due = game.garden.stem(plan.stem).due + moving_setback
+
+  // The height alone also changes when a swipe hides the browser's own bars.
+  task follow_a_turn_of_the_phone {
+    loop {
+      width = Window.size().0
+      await Window.wait_for(["resize"])
+      if Window.size().0 != width { planting.scroll_to_hillside() }
+    }
+  }
 
   <div class="planting-bar">
     <p>

@@ -74,12 +74,9 @@ test "a move is dropped by Cancel, or by doing anything else" {
 }
 
 fn expect_move_in_view(tab: BrowserTab, screen: Screen) {
-  for target in [css(".planting-bar p"), "Cancel", "Plant here", css("#planting .plant")] {
-    expect screen.shows(tab, target)
-  }
-
-  expect not tab.bounding_box(css("#planting .plant"))
-    .overlaps(tab.bounding_box(css(".planting-bar")))
+  parts = css("#planting .plant, .planting-bar :is(p, button)")
+  [shoot, words, cancel, plant] = tab.bounding_boxes(parts) else panic("a part is missing")
+  expect screen.shows(tab, parts) and not [words, cancel, plant].any(it => it.overlaps(shoot))
 }
 
 // Points to each corner of the plot, and then to open ground.
@@ -108,8 +105,11 @@ test "on every screen, the whole of a move is in view, whichever card and pictur
   screen.press(tab, "Move 6A")
   expect_whole_plot_in_reach(tab, screen)
   expect not tab.overflows_horizontally(css("html"))
-  for button in ["Families", "Move 6C"] { screen.press(tab, button) }
-  expect_move_in_view(tab, screen)
+  screen.press(tab, "Families")
+  for _ in 0..2 {
+    screen.press(tab, "Move 6C")
+    expect_move_in_view(tab, screen)
+  }
 }
 
 test "a move stays in view when the phone is turned" {
