@@ -1,7 +1,7 @@
 import test_tabs { BoundingBox, BrowserTab, css, open_blank_tab, open_tab, wait }
 import ../helpers {
-  bar, garden_after, is_inside, kezas_help, open_after, planted_up, saved_moves, text_of, weeks,
-  year_ahead,
+  Screen, bar, garden_after, is_inside, kezas_help, mouse, open_after, planted_up, saved_moves,
+  text_of, touch, weeks, year_ahead,
 }
 
 with test_tabs
@@ -137,4 +137,54 @@ test "with twenty thickets late in the game, a week lists every flowered stem in
   tab.click(bar("7 Jan", year: 5))
   expect garden.living_clumps().size == 20 and in_reach >= 20
   expect tab.count(css(".week-list li")) == in_reach
+}
+
+// Scrolls the top of the year ahead to `top`, if the page goes that far, and picks this week there.
+fn pick_this_week(tab: BrowserTab, screen: Screen, top: F64) {
+  tab.scroll_by(css("html"), 0.0, tab.bounding_box(css(".year-ahead")).y - top)
+  screen.press_at(tab, css(".year-ahead > svg"), 49.0, 70.0)
+}
+
+// Whether a bunch's whole row is on the screen, and inside the part of the list that shows.
+fn shows_row(tab: BrowserTab, screen: Screen, position: Int) -> Bool {
+  [list, row] = tab.bounding_boxes(css(".week-list :is(ul, li:nth-of-type({position}))"))
+    else panic("there's no such row")
+
+  // A list scrolls by whole pixels.
+  is_inside(row, screen.box())
+    and is_inside(row, BoundingBox { ..list, y: list.y - 1.0, height: list.height + 2.0 })
+}
+
+// Moves the list on by a swipe or the wheel.
+fn scroll_list(tab: BrowserTab, screen: Screen, pixels: F64) {
+  list = css(".week-list ul")
+  if not screen.has_touch { return tab.scroll_by(list, 0.0, pixels) }
+  tab.finger_down(list, 100.0, 80.0)
+  tab.finger_move(list, 100.0, 80.0 - pixels)
+  tab.finger_up()
+}
+
+test "on a short screen, 28 Oct opens on Imvura's 6B, and the other two can be reached" {
+  set_time_limit(180s)
+  screen = each(touch(844, 340), touch(667, 330), mouse(683, 330))
+  tab = open_after(kezas_help() + weeks(42), screen: screen)
+  for top in [60.0, 120.0, 90.0] {
+    pick_this_week(tab, screen, top)
+    expect (tab.bounding_box(css(".year-ahead")).y - top).abs() < 1.0
+    expect tab.texts(css(".week-list strong")) == ["Imvura's 6B", "Umuseke's 6C", "Izuba's 6B"]
+    expect shows_row(tab, screen, 1)
+    for position in [2, 3] {
+      for _ in 0..8 {
+        if shows_row(tab, screen, position) { break }
+        scroll_list(tab, screen, 40.0)
+      }
+
+      expect shows_row(tab, screen, position)
+    }
+
+    screen.press(tab, if top == 90.0 { "Top up from Imvura's 6B" } else { "Close" })
+  }
+
+  screen.press(tab, "One week")
+  expect text_of(tab, "#score") == "25 in 43 weeks"
 }
