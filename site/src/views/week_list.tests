@@ -1,7 +1,7 @@
 import test_tabs { BoundingBox, BrowserTab, css, open_blank_tab, open_tab, wait }
 import ../helpers {
   Screen, bar, garden_after, is_inside, kezas_help, mouse, open_after, planted_up, saved_moves,
-  text_of, touch, weeks, year_ahead,
+  screens, text_of, touch, weeks, year_ahead,
 }
 
 with test_tabs
@@ -187,4 +187,44 @@ test "on a short screen, 28 Oct opens on Imvura's 6B, and the other two can be r
 
   screen.press(tab, "One week")
   expect text_of(tab, "#score") == "25 in 43 weeks"
+}
+
+fn expect_a_plain_start(tab: BrowserTab, screen: Screen) {
+  expect is_inside(tab.bounding_box(css(".week-list")), screen.box()) and shows_row(tab, screen, 1)
+  is_whole = shows_row(tab, screen, tab.count(css(".week-list li")))
+  expect tab.is_visible("More below") == not is_whole
+  if not is_whole {
+    first = tab.bounding_box(css(".week-list li:first-child"))
+    expect not tab.bounding_box(css(".week-list .more")).overlaps(first)
+  }
+}
+
+// This week's list has the longest heading and the tallest rows.
+test "on every screen, wherever it's scrolled to, a list shows a bunch and says if more follow" {
+  set_time_limit(240s)
+  screen = each(screens)
+  imvuras = garden_after(weeks(14)).mother_of(2) else 0
+  tab = open_after(weeks(14) + [:set_cut(imvuras, 14)], screen: screen)
+  spare = F64(screen.height) - 60.0 - tab.bounding_box(css(".year-ahead")).height
+  for top in [0.0, spare / 2.0 + 30.0, spare] {
+    pick_this_week(tab, screen, top)
+    expect_a_plain_start(tab, screen)
+    tab.press("escape")
+  }
+}
+
+test "a list that covers the calendar starts each week at its top, and its steps stay put" {
+  set_time_limit(180s)
+  (screen, top) = (touch(667, 330), each(20.0, 120.0))
+  tab = open_after([], screen: screen)
+  pick_this_week(tab, screen, top)
+  later = tab.bounding_box("Later week")
+  for _ in 0..3 {
+    tab.tap("Later week")
+    expect_a_plain_start(tab, screen)
+    expect (tab.bounding_box("Later week").y - later.y).abs() < 1.0
+    tab.scroll_by(css(".week-list ul"), 0.0, 1000.0)
+    expect shows_row(tab, screen, tab.count(css(".week-list li")))
+      and not tab.is_visible("More below")
+  }
 }
