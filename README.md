@@ -33,6 +33,8 @@ rule is under "How the garden works". It mostly touches thickets and packed hill
   the greatest gain first, then the heavier bunch, then the stem that sprouted first. **Set** closes
   the list and shows that clump. A hint teaches this in year 1, until you've set a week. While a choice
   is waiting, the hint about planting comes first.
+- A week's list always opens on its first bunch, whole, and says **More below** until its last line shows.
+  It keeps clear of the calendar if there's room for both, and otherwise covers it.
 - If this week's load is short by 10 kg or less, each bunch in its list also has **Top up**, with the kilos
   taken, the weight left and the full loads. The rows keep the order of their cuts. Top up closes the
   list and shows that clump, and so does its Undo show the clump.

@@ -1,5 +1,6 @@
 // The bunches that could be cut in the week that's been picked in the year ahead. If that's this
 // week, they could also top up its load.
+import icons { Icon }
 import widgets/floating
 import ../cutting
 import ../game
@@ -12,8 +13,8 @@ import ../rules/market { Load, full_load_kg }
 import ../rules/tending { Move }
 import ./verdict { FullLoads }
 
-// It floats clear of the calendar, which shows what each cut would change. `end` is the first week
-// that the calendar doesn't have.
+// If there's room, it floats clear of the calendar, which shows what each cut would change. `end`
+// is the first week that the calendar doesn't have.
 pub view WeekList(week: Int, load: Load, end: Int) {
   live sent = outlook.missing_kg.map(kg => full_load_kg - kg) else load.carried
 
@@ -44,9 +45,12 @@ pub view WeekList(week: Int, load: Load, end: Int) {
           "No {if load.cut > 0 { "other bunch" } else { "bunch" }} can be cut then."
         </p>
       } else {
-        <ul>
-          for cut in outlook.cuts key (week, cut.stem) { <Row cut={cut} week={week}/> }
-        </ul>
+        <div class="rows" key={week}>
+          <ul>
+            for cut in outlook.cuts key cut.stem { <Row cut={cut} week={week}/> }
+          </ul>
+          <p class="more" aria-hidden="true"><Icon name={icons.chevron_down}/>"More below"</p>
+        </div>
       }
 
       // A bar is narrower than a finger, so these put a near miss right.

@@ -139,15 +139,18 @@ test "with twenty thickets late in the game, a week lists every flowered stem in
   expect tab.count(css(".week-list li")) == in_reach
 }
 
-// Scrolls the top of the year ahead to `top`, if the page goes that far, and picks this week there.
-fn pick_this_week(tab: BrowserTab, screen: Screen, top: F64) {
+// Scrolls the top of the year ahead to `top`, if the page goes that far.
+fn scroll_calendar_to(tab: BrowserTab, top: F64) {
   tab.scroll_by(css("html"), 0.0, tab.bounding_box(css(".year-ahead")).y - top)
+}
+
+fn pick_this_week(tab: BrowserTab, screen: Screen) {
   screen.press_at(tab, css(".year-ahead > svg"), 49.0, 70.0)
 }
 
 // Whether a bunch's whole row is on the screen, and inside the part of the list that shows.
 fn shows_row(tab: BrowserTab, screen: Screen, position: Int) -> Bool {
-  [list, row] = tab.bounding_boxes(css(".week-list :is(ul, li:nth-of-type({position}))"))
+  [list, row] = tab.bounding_boxes(css(".week-list :is(.rows, li:nth-of-type({position}))"))
     else panic("there's no such row")
 
   // A list scrolls by whole pixels.
@@ -157,7 +160,7 @@ fn shows_row(tab: BrowserTab, screen: Screen, position: Int) -> Bool {
 
 // Moves the list on by a swipe or the wheel.
 fn scroll_list(tab: BrowserTab, screen: Screen, pixels: F64) {
-  list = css(".week-list ul")
+  list = css(".week-list .rows")
   if not screen.has_touch { return tab.scroll_by(list, 0.0, pixels) }
   tab.finger_down(list, 100.0, 80.0)
   tab.finger_move(list, 100.0, 80.0 - pixels)
@@ -169,8 +172,9 @@ test "on a short screen, 28 Oct opens on Imvura's 6B, and the other two can be r
   screen = each(touch(844, 340), touch(667, 330), mouse(683, 330))
   tab = open_after(kezas_help() + weeks(42), screen: screen)
   for top in [60.0, 120.0, 90.0] {
-    pick_this_week(tab, screen, top)
+    scroll_calendar_to(tab, top)
     expect (tab.bounding_box(css(".year-ahead")).y - top).abs() < 1.0
+    pick_this_week(tab, screen)
     expect tab.texts(css(".week-list strong")) == ["Imvura's 6B", "Umuseke's 6C", "Izuba's 6B"]
     expect shows_row(tab, screen, 1)
     for position in [2, 3] {
@@ -189,13 +193,23 @@ test "on a short screen, 28 Oct opens on Imvura's 6B, and the other two can be r
   expect text_of(tab, "#score") == "25 in 43 weeks"
 }
 
+// The list's last line covers those words when it comes into sight.
+fn says_more_below(tab: BrowserTab) -> Bool {
+  [last_line, words] = tab.bounding_boxes(css(".week-list :is(li:last-child > :last-child, .more)"))
+    else panic("the list has no rows")
+  words.y < last_line.y
+}
+
 fn expect_a_plain_start(tab: BrowserTab, screen: Screen) {
   expect is_inside(tab.bounding_box(css(".week-list")), screen.box()) and shows_row(tab, screen, 1)
-  is_whole = shows_row(tab, screen, tab.count(css(".week-list li")))
-  expect tab.is_visible("More below") == not is_whole
-  if not is_whole {
-    first = tab.bounding_box(css(".week-list li:first-child"))
-    expect not tab.bounding_box(css(".week-list .more")).overlaps(first)
+  [shown, first_row, .., last_button, words] = tab.bounding_boxes(
+    css(".week-list :is(.rows, li:first-child, li button, .more)")
+  ) else panic("the list has no rows")
+
+  if says_more_below(tab) {
+    expect words.y + words.height <= shown.y + shown.height + 1.0 and not words.overlaps(first_row)
+  } else {
+    expect last_button.y < shown.y + shown.height
   }
 }
 
@@ -207,7 +221,8 @@ test "on every screen, wherever it's scrolled to, a list shows a bunch and says 
   tab = open_after(weeks(14) + [:set_cut(imvuras, 14)], screen: screen)
   spare = F64(screen.height) - 60.0 - tab.bounding_box(css(".year-ahead")).height
   for top in [0.0, spare / 2.0 + 30.0, spare] {
-    pick_this_week(tab, screen, top)
+    scroll_calendar_to(tab, top)
+    pick_this_week(tab, screen)
     expect_a_plain_start(tab, screen)
     tab.press("escape")
   }
@@ -217,14 +232,14 @@ test "a list that covers the calendar starts each week at its top, and its steps
   set_time_limit(180s)
   (screen, top) = (touch(667, 330), each(20.0, 120.0))
   tab = open_after([], screen: screen)
-  pick_this_week(tab, screen, top)
+  scroll_calendar_to(tab, top)
+  pick_this_week(tab, screen)
   later = tab.bounding_box("Later week")
   for _ in 0..3 {
     tab.tap("Later week")
     expect_a_plain_start(tab, screen)
     expect (tab.bounding_box("Later week").y - later.y).abs() < 1.0
-    tab.scroll_by(css(".week-list ul"), 0.0, 1000.0)
-    expect shows_row(tab, screen, tab.count(css(".week-list li")))
-      and not tab.is_visible("More below")
+    tab.scroll_by(css(".week-list .rows"), 0.0, 1000.0)
+    expect shows_row(tab, screen, tab.count(css(".week-list li"))) and not says_more_below(tab)
   }
 }
