@@ -20,6 +20,11 @@ pub fn text_of(tab: BrowserTab, selector: Str) -> Text { tab.texts(css(selector)
 
 pub fn kezas_help() -> List<Move> { List.filled_by(11, id => Move.ask_keza(id, true)) }
 
+// Keza tends every clump for `helped` weeks, and then nobody does for `alone`.
+pub fn taken_back(helped: Size, alone: Size) -> List<Move> {
+  kezas_help() + weeks(helped) + List.filled_by(11, id => Move.ask_keza(id, false)) + weeks(alone)
+}
+
 pub data Screen { width: Int, height: Int, has_touch: Bool }
 
 pub fn touch(width: Int, height: Int) -> Screen { Screen { width, height, has_touch: true } }
