@@ -25,6 +25,19 @@ pub fn taken_back(helped: Size, alone: Size) -> List<Move> {
   kezas_help() + weeks(helped) + List.filled_by(11, id => Move.ask_keza(id, false)) + weeks(alone)
 }
 
+// The undecided shoots that could reach a market. It finds them by keeping them all, and cutting each
+// in the first week that the game lets it.
+pub fn could_be_cut_in_time(take garden: Garden) -> List<Int> {
+  shoots = garden.stem_ids().filter(id => tending.is_undecided(garden, id))
+  for id in shoots { _ = tending.play(edit garden, :keep(id)) }
+  loop {
+    for id in shoots { _ = tending.play(edit garden, :set_cut(id, garden.week)) }
+    if not tending.play(edit garden, :wait) { break }
+  }
+
+  shoots.filter(id => garden.family.bunches.any(bunch => bunch.stem == id))
+}
+
 pub data Screen { width: Int, height: Int, has_touch: Bool }
 
 pub fn touch(width: Int, height: Int) -> Screen { Screen { width, height, has_touch: true } }

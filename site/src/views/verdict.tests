@@ -1,6 +1,11 @@
 // What the cards say in the last year.
 import test_tabs { BrowserTab, css }
-import ../helpers { garden_after, go_to, open_after, saved_moves, taken_back, text_of, weeks }
+import ../helpers {
+  could_be_cut_in_time, garden_after, go_to, open_after, saved_moves, taken_back, text_of, weeks,
+}
+import ../rules/clump
+import ../rules/forecast
+import ../rules/garden { Garden }
 import ../rules/market
 import ../rules/tending { Move }
 
@@ -52,4 +57,33 @@ test "Ingoma's 15A says that it has to be cut green, and then it wins a load" {
   flowered = open_after(saved_moves(tab) + weeks(16))
   helpers.set_cut(flowered, "Ingoma", "15A", "9 Dec, year 5, six weeks early")
   expect final_score(saved_moves(flowered)) == 135
+}
+
+fn full_loads_ahead(garden: Garden) -> Int { market.totals(forecast.of(garden).loads).full }
+
+test "no card hides a load that's won or lost, or writes off a shoot that could be cut in time" {
+  set_time_limit(240s)
+  moves = taken_back(each(205, 214, 222), each(4, 20))
+  (garden, tab) = (garden_after(moves), open_after(moves))
+  (in_time, full) = (could_be_cut_in_time(garden), full_loads_ahead(garden))
+  for place in garden.living_clumps() {
+    go_to(tab, clump.name(place))
+    shoots = garden.family.living_in(place).filter(id => tending.is_undecided(garden, id))
+    verdicts = tab.texts(css(".shoot-card .verdict"))
+    expect verdicts.size == shoots.size
+    for at, id in shoots {
+      var chosen = copy garden
+      expect tending.play(edit chosen, :choose(id))
+      gain = full_loads_ahead(chosen) - full
+      if gain != 0 {
+        expect verdicts[at].starts_with("{if gain > 0 { "+" } else { "−" }}{gain.abs()} full load")
+      } else if not in_time.has(id) {
+        expect verdicts[at] == "after the end"
+      } else if garden.stem(id).due >= 260 {
+        expect verdicts[at] == "only if cut green"
+      } else {
+        expect ["no gain", "part of a load", "kg to beer"].any(it => verdicts[at].ends_with(it))
+      }
+    }
+  }
 }
