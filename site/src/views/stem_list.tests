@@ -89,7 +89,9 @@ test "a shoot that would fruit after the last market says so" {
   tab = open_after(moves + weeks(8))
 
   // The eldest of the three shoots has had time for one of its own.
-  expect tab.texts(css(".verdict")) == List.filled(4, Text("after the end"))
+  expect tab.texts(css(".harvest strong"))[0] == "4 Feb, year 6"
+  expect text_of(tab, ".verdict")
+    == "only if cut green | after the end | after the end | after the end"
   expect tab.count(css(".pin")) == 0
   expect text_of(tab, ".hint").contains("will fruit after the last market")
 }
