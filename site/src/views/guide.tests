@@ -1,5 +1,5 @@
 import test_tabs
-import ../helpers { garden_after, kezas_help, open_after, text_of, weeks }
+import ../helpers { garden_after, kezas_help, open_after, taken_back, text_of, weeks }
 import ../rules/tending { Move }
 
 with test_tabs
@@ -9,6 +9,20 @@ test "the hint doesn't call it too late to choose, beside a shoot that would fru
   tab = open_after(weeks(227))
   expect text_of(tab, ".harvest strong").starts_with("21 Oct, year 5")
   expect not text_of(tab, ".hint").contains("after the last market")
+}
+
+test "there's no hint beside Ingoma's 15A, which can be cut green for 9 Dec" {
+  set_time_limit(120s)
+  expect text_of(open_after(taken_back(224, 2)), ".hint") == ""
+}
+
+test "the hint waits until Keza has settled Inuma's 16A, which could be cut green" {
+  set_time_limit(120s)
+  tab = open_after(kezas_help() + weeks(226))
+  expect text_of(tab, ".hint") == ""
+  tab.click("One week")
+  expect text_of(tab, ".hint")
+    == "A shoot that's chosen now will fruit after the last market. Keza can see out the year for you."
 }
 
 test "it's too late just when no shoot that's undecided would then be harvested" {
