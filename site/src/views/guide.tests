@@ -1,5 +1,7 @@
 import test_tabs
-import ../helpers { garden_after, kezas_help, open_after, taken_back, text_of, weeks }
+import ../helpers {
+  could_be_cut_in_time, garden_after, kezas_help, open_after, taken_back, text_of, weeks,
+}
 import ../rules/tending { Move }
 
 with test_tabs
@@ -25,14 +27,12 @@ test "the hint waits until Keza has settled Inuma's 16A, which could be cut gree
     == "A shoot that's chosen now will fruit after the last market. Keza can see out the year for you."
 }
 
-test "it's too late just when no shoot that's undecided would then be harvested" {
+test "in its eight weeks, it's too late just when no undecided shoot could be cut in time" {
   set_time_limit(180s)
-  (week, neglected) = (each(226, 233), each(0, 14, 30))
-  taken_back = List.filled_by(11, id => Move.ask_keza(id, false))
-  moves = kezas_help() + weeks(week - neglected) + taken_back + weeks(neglected)
-  (garden, last) = (garden_after(moves), garden_after(moves + weeks(260 - week)))
-  still_counts = last.family.bunches.any(bunch => tending.is_undecided(garden, bunch.stem))
-  expect text_of(open_after(moves), ".hint").contains("after the last market") == not still_counts
+  (week, neglected) = (each(225, 226, 229, 233, 234), each(0, 4, 14, 30))
+  moves = taken_back(week - neglected, neglected)
+  is_too_late = 226 <= week <= 233 and could_be_cut_in_time(garden_after(moves)).is_empty()
+  expect text_of(open_after(moves), ".hint").contains("after the last market") == is_too_late
 }
 
 test "a hint teaches cutting in the first year, until a week has been set" {
