@@ -47,6 +47,8 @@ rule is under "How the garden works". It mostly touches thickets and packed hill
 - **Grow on** runs time until the next choice. The first eleven clumps are too few, so move some
   spare shoots to open ground.
 - Your niece **Keza** will tend any clump that you give her. Her score alone is the one to beat.
+- From 13 May to 1 Jul of year 5, a hint says that it's too late to choose, but not while any undecided
+  shoot could be cut in time for the last market.
 - If every clump dies, the page says so and gives no more hints. Time can still run, to sell the fruit
   in the shed. It points to Undo only if there's something to undo.
 - After the last market, the list of stems gives only their stages, and none is yellow.

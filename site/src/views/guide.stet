@@ -95,9 +95,9 @@ fn hint() -> Text? {
   }
 }
 
-// Whether a shoot that's undecided would fruit in time for the last market.
+// Whether a shoot that's undecided could be cut in time for the last market.
 fn can_still_choose() -> Bool {
   garden = game.garden
   garden.stem_ids()
-    .any(id => garden.stem(id).due < calendar.last_week and tending.is_undecided(garden, id))
+    .any(id => tending.is_undecided(garden, id) and tending.can_reach_market(garden, id))
 }
