@@ -1,5 +1,5 @@
-import test_tabs { css, open_tab }
-import ../helpers { garden_after, kezas_help, open_after, text_of, weeks }
+import test_tabs { css, open_tab, wait }
+import ../helpers { garden_after, kezas_help, open_after, text_of, touch, weeks }
 import ../rules/market
 
 with test_tabs
@@ -45,4 +45,32 @@ test "Move goes back to the hillside, and leaving that drops the move" {
   tab.click("Market loads")
   tab.click("Hillside")
   expect not tab.is_visible("Plant here")
+}
+
+fn ride(date: Str) -> Text { css(".ride[data-tip^='{date}']") }
+
+test "on a phone, a tap gives a week's words, and the steps go through the weeks that were played" {
+  set_time_limit(120s)
+  tab = open_after(kezas_help() + weeks(60), screen: touch(390, 800))
+  save = tab.stored(:local, "garden")
+  tab.tap("Market loads")
+  tab.tap(ride("21 Jan, year 1"))
+  wait(10s)
+  expect text_of(tab, ".picked-week p") == "21 Jan, year 1: 25 kg to market. Ingoma gives 41 kg."
+  tab.tap("Later week")
+  expect text_of(tab, ".picked-week p") == "28 Jan, year 1: 25 kg to market. Isaro gives 45 kg."
+  for _ in 0..2 { tab.tap("Earlier week") }
+  expect text_of(tab, ".picked-week p") == "14 Jan, year 1: 0 kg to market."
+
+  for _ in 0..2 { tab.press_in("Earlier week", "enter") }
+  expect text_of(tab, ".picked-week p").starts_with("7 Jan, year 1:")
+    and tab.is_disabled("Earlier week")
+  tab.tap(ride("18 Feb, year 2"))
+  for _ in 0..2 { tab.press_in("Later week", "enter") }
+  expect text_of(tab, ".picked-week p").starts_with("25 Feb, year 2:")
+    and tab.is_disabled("Later week")
+  expect tab.stored(:local, "garden") == save and tab.is_disabled("Undo")
+
+  for picture in ["Hillside", "Market loads"] { tab.tap(picture) }
+  expect tab.count(css(".picked-week, .ride[aria-current]")) == 0
 }
