@@ -58,6 +58,9 @@ rule is under "How the garden works". It mostly touches thickets and packed hill
   clump. On the map, a name goes on clear ground within about 2 m, or else where it hides the least.
 - The other tabs have the map of **Wanderings**, the calendar of **Market loads**, and each clump's
   **Families**. The game is saved in the browser, and "How to play" lists the keys.
+- In Market loads, a tap on a week that's been played marks its bar, and gives the words that a mouse or the
+  keyboard gets as a tooltip. They stay until you pick another week, leave the tab or undo that week.
+  **Earlier week** and **Later week** step through the weeks that have been played. None of that is a move.
 - On a phone, the question and its cards come straight after the hillside, and then the year ahead
   and the close-up. The page scrolls to them if it must: at the start, on a tap of a yellow name, and
   when a stem flowers.

@@ -25,8 +25,8 @@ pub fn taken_back(helped: Size, alone: Size) -> List<Move> {
   kezas_help() + weeks(helped) + List.filled_by(11, id => Move.ask_keza(id, false)) + weeks(alone)
 }
 
-// The undecided shoots that could reach a market. It finds them by keeping them all, and cutting each
-// in the first week that the game lets it.
+// The undecided shoots that could reach a market. It finds them by keeping them all, and cutting
+// each in the first week that the game lets it.
 pub fn could_be_cut_in_time(take garden: Garden) -> List<Int> {
   shoots = garden.stem_ids().filter(id => tending.is_undecided(garden, id))
   for id in shoots { _ = tending.play(edit garden, :keep(id)) }

@@ -76,13 +76,16 @@ pub fn cut_weeks(garden: Garden, id: Int) -> List<Int> {
     .filter(week => week >= garden.week and (week < calendar.last_week or week == stem.due))
 }
 
-// Whether a stem's bunch would be in time for the last market, if it were cut as green as it can be.
+// Whether a stem's bunch would be in time for the last market, if it were cut as green as it can
+// be.
 pub fn can_reach_market(garden: Garden, id: Int) -> Bool {
   claim result == any late in -6..=4 { garden.stem(id).due + late < 260 }
 
   // It never writes off a stem whose cut is, or could be set, in a week that has a market.
   claim every week: Int {
-    if week < 260 and (week == garden.stem(id).cut_week() or is_offered(garden, id, week)) { result }
+    if week < 260 and (week == garden.stem(id).cut_week() or is_offered(garden, id, week)) {
+      result
+    }
   }
 
   garden.stem(id).due - most_weeks_early < calendar.last_week

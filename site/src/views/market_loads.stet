@@ -4,12 +4,21 @@ import ../rules/calendar { weeks_in_year }
 import ../rules/market { Load, full_load_kg }
 import ./bar_keys
 import ./top_ups { TopUpList, TopUpMark }
+import ./week_steps { WeekSteps }
 import ./year_ahead { Legend }
 
 const column = 13
 const bar_height = 50
 
 pub view MarketLoads() {
+  var picked: Int? = none
+
+  fn pick(week: Int) {
+    @picked = week
+    Window.scroll_into_view("picked-week")
+    Window.scroll_into_view("ride-{week}")
+  }
+
   <section class="sheet market-loads">
     <dl class="totals">
       <div><dt>"Full loads"</dt><dd>"{game.totals.full} of {game.totals.weeks}"</dd></div>
@@ -25,14 +34,24 @@ pub view MarketLoads() {
           }
         }
       </svg>
-      for year in 0..calendar.years { <Year first={year * weeks_in_year}/> }
+      for year in 0..calendar.years {
+        <Year first={year * weeks_in_year} picked={@picked} on.pick={pick(value)}/>
+      }
     </div>
+
+    // A finger gets no tooltip. Undo can take back the week that was picked.
+    if @picked is some(week) and game.loads.get(week) is some(load) {
+      <div id="picked-week" class="picked-week" role="group" aria-label="The picked week">
+        <div><WeekSteps week={week} first={0} end={game.loads.size} on.step={pick(value)}/></div>
+        <p role="status">{year_ahead.describe(week, load)}</p>
+      </div>
+    }
     <Legend/>
     <TopUpList top_ups={game.garden.family.top_ups}/>
   </section>
 }
 
-view Year(first: Int) {
+view Year(first: Int, picked: Int?, on.pick: Int) {
   live played = game.loads.size
   live totals = market.totals(game.loads[min(first, @played)..min(first + weeks_in_year, @played)])
 
@@ -46,24 +65,35 @@ view Year(first: Int) {
     aria-label="The loads of year {calendar.year(first)}"
   >
     for at in 0..weeks_in_year {
+      week = first + at
       <g class="week" transform="translate({at * column + 1} 7)">
         <rect class="hollow" width={column - 2} height={bar_height} rx="2"/>
-        if game.loads.get(first + at) is some(load) { <Ride week={first + at} load={load}/> }
+        if game.loads.get(week) is some(load) {
+          <Ride week={week} load={load} is_picked={week == picked} on.pick={on.pick(week)}/>
+        }
       </g>
     }
   </svg>
 }
 
-view Ride(week: Int, load: Load) {
+view Ride(week: Int, load: Load, is_picked: Bool, on.pick) {
+  // It's noted at the press, since a click doesn't tell a finger from a mouse in every browser.
+  var is_mouse = false
   live height = load.carried * bar_height / full_load_kg
   live words = year_ahead.describe(week, load)
 
+  // allow(a11y): A tap shows the words that the mouse and the keyboard get from the tooltip.
   <g
+    id="ride-{week}"
     class="ride"
     role="img"
     aria-label={@words}
+    aria-current={if is_picked { "true" } else { none }}
     data-tip={@words}
+    data-allow-double-press=""
     tabindex={bar_keys.tab_index(week)}
+    on.pointerdown={@is_mouse = not (event.touch or event.pen)}
+    on.click={if not @is_mouse { on.pick() }}
     on.keydown={bar_keys.press(event, ".market-loads .ride", week, game.loads.size)}
   >
     <rect class="played" width={column - 2} height={bar_height} rx="2"/>
@@ -81,5 +111,6 @@ view Ride(week: Int, load: Load) {
       <circle class="cut" cx="5.5" cy={bar_height - 7} r="2.5"/>
     }
     if load.topped_up > 0 { <TopUpMark x={5.5} y={F64(bar_height - 18)}/> }
+    <rect class="column" x="-1" y="-1" width={column} height={bar_height + 2} rx="3"/>
   </g>
 }

@@ -81,7 +81,7 @@ test "every week that's been played can be stepped to, and has its mark and its 
   imvuras = garden_after(kezas_help() + weeks(42)).mother_of(2) else 0
   tab = open_after(kezas_help() + weeks(42) + [:top_up(imvuras)] + weeks(14))
   tab.click("Market loads")
-  tab.click(ride("7 Jan, year 1"))
+  tab.tap(ride("7 Jan, year 1"))
   for week in 0..56 {
     words = text_of(tab, ".picked-week p")
     expect words.starts_with("{calendar.date(week)}:")
@@ -91,17 +91,17 @@ test "every week that's been played can be stepped to, and has its mark and its 
   }
 }
 
-test "on every screen, a week that's picked is in view with its words and steps" {
+test "on every touch screen, a week that's picked is in view with its words and steps" {
   set_time_limit(240s)
-  screen = each(screens)
+  screen = each(screens.filter(it => it.has_touch))
   tab = open_after(kezas_help() + weeks(212), screen: screen)
-  screen.press(tab, "Market loads")
+  tab.tap("Market loads")
   for (target, date) in [
     (ride("21 Jan, year 1"), "21 Jan, year 1"),
     (ride("7 Jan, year 5"), "7 Jan, year 5"),
     ("Earlier week", "30 Dec, year 4"),
   ] {
-    screen.press(tab, target)
+    tab.tap(target)
     expect text_of(tab, ".picked-week p").starts_with(date)
     expect screen.shows(tab, css(".ride[aria-current] .played, .picked-week :is(p, button)"))
     expect not tab.bounding_box(css(".picked-week")).overlaps(tab.bounding_box(ride(date)))
@@ -110,18 +110,19 @@ test "on every screen, a week that's picked is in view with its words and steps"
 
 test "a pick outlasts a week, but isn't shown once Undo has taken its own week back" {
   tab = open_tab("/")
-  for target in ["Market loads", "One week", ride("7 Jan"), "One week"] { tab.click(target) }
+  for target in ["Market loads", "One week", ride("7 Jan"), "One week"] { tab.tap(target) }
   expect text_of(tab, ".picked-week p") == "7 Jan, year 1: 0 kg to market."
-  for target in ["Later week", "Undo"] { tab.click(target) }
+  for target in ["Later week", "Undo"] { tab.tap(target) }
   expect tab.count(css(".picked-week, .ride[aria-current]")) == 0
 }
 
-test "the mouse and the keyboard still get a week's tooltip, and pick nothing by looking" {
+test "the mouse and the keyboard still get a week's tooltip, and pick nothing" {
   tab = open_after(kezas_help() + weeks(5))
   tab.click("Market loads")
   if each(true, false) { tab.hover(ride("21 Jan")) } else { tab.press_in(ride("14 Jan"), "right") }
 
   wait(1s)
   expect text_of(tab, "[role=tooltip]") == "21 Jan, year 1: 25 kg to market. Ingoma gives 41 kg."
+  tab.click(ride("21 Jan"))
   expect tab.count(css(".picked-week")) == 0
 }

@@ -12,6 +12,7 @@ import ../rules/forecast { Prospect }
 import ../rules/market { Load, full_load_kg }
 import ../rules/tending { Move }
 import ./verdict { FullLoads }
+import ./week_steps { WeekSteps }
 
 // If there's room, it floats clear of the calendar, which shows what each cut would change. `end`
 // is the first week that the calendar doesn't have.
@@ -52,28 +53,17 @@ pub view WeekList(week: Int, load: Load, end: Int) {
           <p class="more" aria-hidden="true"><Icon name={icons.chevron_down}/>"More below"</p>
         </div>
       }
-
-      // A bar is narrower than a finger, so these put a near miss right.
       <footer>
-        <Step label="Earlier week" to={week - 1} end={end}/>
-        <Step label="Later week" to={week + 1} end={end}/>
+        <WeekSteps
+          week={week}
+          first={game.garden.week}
+          end={end}
+          on.step={cutting.pick_week(value)}
+        />
         <button class="small ghost end" on.click={cutting.go_back()}>"Close"</button>
       </footer>
     </div>
   </floating.Panel>
-}
-
-// It keeps the focus at either end of the calendar, which a disabled button wouldn't.
-view Step(label: Str, to: Int, end: Int) {
-  live is_coming = game.garden.week <= to < end
-
-  <button
-    class="small ghost"
-    aria-disabled={not @is_coming}
-    on.click={if @is_coming { cutting.pick_week(to) }}
-  >
-    {label}
-  </button>
 }
 
 view Row(cut: Prospect, week: Int) {
