@@ -12,12 +12,6 @@ tried only in Chromium. It's meant for any window that's at least 360 × 740, or
     stet test
     stet prove
 
-## An open question
-
-**May a top-up take more than a small bunch can spare?** The ticket for top-ups doesn't say. A bunch
-weighs at least 1 kg, and the market gets no kilo that a stem didn't bear, so for now it may not. The
-rule is under "How the garden works". It mostly touches thickets and packed hillsides.
-
 ## How to play
 
 - A yellow name is a clump whose stem has flowered. **Choose** one of its shoots, which mulches
@@ -117,6 +111,8 @@ These are a game's numbers, and real bananas are slower.
   packed hillside. Eleven top-ups add under a tenth.
 - **A name with no room anywhere near is left out,** on the hillside or the map. That takes far more than
   20 clumps. Its plant can still be tapped, and Tab shows its name.
+- **A finger gets no tooltips.** So it can't read a stem's own weight in the food bar, and it reads a past
+  week in Market loads and not in the year ahead.
 - **A game is saved as its moves,** so a change of rule alters the saved games that it touches. A page
   from before cuts or top-ups can't read a save that has one.
 
@@ -126,7 +122,7 @@ Each rule here is proved for every game, apart from what's called only tested. T
 of them:
 
 - The proofs are about the game's rules, and not the page. What the page shows, and that each button
-  makes the right move, are only tested.
+  makes the right move, are only tested. So is what fits in a window, at sixteen sizes.
 - They don't rule out a move that stops with an error, as it would if a number overflowed or a check
   in the code failed. Whole games of random moves test for that.
 - Whatever isn't listed is only tested, such as the dates, the stems' tags, and where and when shoots
@@ -190,6 +186,10 @@ the stems whose cut could be changed to it, and just the top-ups that are allowe
 and loads, the gains on cards and rows, and the rows' order are only tested. One week can send less than
 the forecast shows.
 
+**A shoot is judged too late for market only if six weeks early would still miss the last one.** So no
+stem is, if its cut is or can be set in a week that has a market. That the cards and the hint go by this
+judgment is only tested.
+
 **A save brings back the same garden.** A save holds the hillside and your moves, and playing those again
 gives exactly the garden that you had, as long as the rules haven't changed. That saves from before a
 change, such as top-ups, still play out as they did is only tested, with five games. Saving after each
@@ -216,4 +216,6 @@ look's alert, since it lasts as long as what it reports, and on a phone a toast 
 A week's list is a floating panel, since a dialog would dim the calendar that it previews, and a popover
 needs a button of its own. It isn't a data_table, since it's a few choices in a fixed order. A stem's
 week is a plain select, which a phone shows in its own picker.
+A tapped week's words are a box under Market loads, since a tooltip goes at the next press, and a floating
+panel would hide the bars around it.
 The top-ups that were made are a plain list and not a data_table, since each is one short phrase.
