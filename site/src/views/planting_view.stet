@@ -8,6 +8,8 @@ import ../rules/tending
 import ./camera
 import ./plant { Plant }
 
+const upright = "(orientation: portrait)"
+
 // It covers the whole picture, so that no clump can be picked through it.
 pub view PlantingLayer(plan: Plan) {
   var is_dragging = false
@@ -60,12 +62,12 @@ pub view PlantingBar(plan: Plan) {
   live ground = game.garden.ground(plan.spot, none)
   live due = game.garden.stem(plan.stem).due + moving_setback
 
-  // The height alone also changes when a swipe hides the browser's own bars.
+  // The window is also resized when a swipe hides the browser's own bars, and that mustn't scroll.
   task follow_a_turn_of_the_phone {
     loop {
-      width = Window.size().0
+      was_upright = Window.matches_media(upright)
       await Window.wait_for(["resize"])
-      if Window.size().0 != width { planting.scroll_to_hillside() }
+      if Window.matches_media(upright) != was_upright { planting.scroll_to_hillside() }
     }
   }
 
