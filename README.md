@@ -20,7 +20,7 @@ tried only in Chromium. It's meant for any window that's at least 360 × 740, or
   **Mulch the rest** is then Choose on that heir, and choosing a card keeps a second one.
 - Pointing at a shoot's card shows what choosing it would add to **the year ahead**, and what it
   would take from the other bunches. Aim for the gaps.
-- A card says how many full loads its choice would win or lose, whenever its shoot is ripe. If that's none,
+- A card says how many full loads its choice would win or lose, however late its shoot is. If that's none,
   a shoot that's ripe after the last market says "only if cut green" if an early cut could reach that
   market, and "after the end" if not.
 - A flowered stem's line has **Cut on**, to cut its bunch green or let it hang. Picking a week there
