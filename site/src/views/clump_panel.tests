@@ -35,6 +35,21 @@ test "the food bar says what each stem then eats" {
   expect tab.count(css(".food li")) == 4
 }
 
+test "a share of the food bar has a tooltip, and End and Home go to the last and the first" {
+  tab = open_tab("/")
+  tab.focus(css(".food li:first-child"))
+  wait(1s)
+  expect text_of(tab, "[role=tooltip]") == "5A weighs 11 kg and takes 58%"
+  for (key, words) in [
+    ("end", "6C weighs 0 kg and takes 12%"),
+    ("home", "5A weighs 11 kg and takes 58%"),
+  ] {
+    tab.press(key)
+    wait(1s)
+    expect text_of(tab, "[role=tooltip]") == words
+  }
+}
+
 test "Keza makes a waiting choice at once, for the best soil" {
   tab = open_tab("/")
   tab.click("Keza tends this clump")

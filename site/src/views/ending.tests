@@ -1,5 +1,5 @@
-import test_tabs { BrowserTab, css, wait }
-import ../helpers { garden_after, kezas_help, open_after, text_of, weeks }
+import test_tabs { BrowserTab, css, open_tab, wait }
+import ../helpers { garden_after, kezas_help, open_after, pass_weeks, text_of, weeks }
 import ../rules/market
 
 with test_tabs
@@ -24,6 +24,19 @@ test "the game stops after five years, gives its result, and can be played again
   tab.click("Play again")
   tab.click("The same hillside")
   expect text_of(tab, "#score") == "0 in 0 weeks" and tab.is_visible("Choose 6A")
+}
+
+test "five years of neglect fall far short of Keza, and the result leads to the loads and the map" {
+  set_time_limit(960s)
+  tab = open_tab("/")
+  pass_weeks(tab, 260)
+  expect text_of(tab, ".ending h2") == "You filled the bicycle in 17 of 260 weeks."
+  expect text_of(tab, ".ending p")
+    == "That's 117 fewer than Keza would have managed alone. Amahoro walked furthest, at 99.1 m."
+  tab.click("See the loads")
+  expect text_of(tab, ".market-loads .totals dd") == "17 of 260 | 134 | 1,577 kg | 0 kg"
+  tab.click("See the map")
+  expect text_of(tab, ".wanderings label") == "30 Dec, year 5"
 }
 
 test "after the last market, the panel gives only each stem's stage, in one color" {
