@@ -149,7 +149,7 @@ pub fn planted_up(count: Int, until_week: Int, is_helped: Bool) -> List<Move> {
     for id in garden.stem_ids() {
       if garden.clumps.size == count or not tending.can_transplant(garden, id) { continue }
       if tending.undecided_sisters(garden, id).is_empty() { continue }
-      move = Move.transplant(id, tending.best_open_spot(garden) else break)
+      move = Move.transplant(id, tending.best_free_spot(garden) else break)
       if tending.play(edit garden, move) { moves.push(move) }
     }
 

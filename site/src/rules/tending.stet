@@ -34,7 +34,7 @@ pub fn is_young(garden: Garden, id: Int) -> Bool {
 fn is_mother(garden: Garden, id: Int) -> Bool { garden.mother_of(garden.stem(id).clump) == id }
 
 // What claims call an undecided stem.
-spec fn is_open(garden: Garden, id: Int) -> Bool {
+spec fn is_unsettled(garden: Garden, id: Int) -> Bool {
   0 <= id < garden.family.stems.size
     and garden.family.stems[id].is_living()
     and not garden.is_settled(id)
@@ -42,7 +42,7 @@ spec fn is_open(garden: Garden, id: Int) -> Bool {
 
 // A stem is undecided until it's kept, or has made its own place by flowering or leading its clump.
 pub fn is_undecided(garden: Garden, id: Int) -> Bool {
-  claim result == is_open(garden, id)
+  claim result == is_unsettled(garden, id)
 
   is_young(garden, id) and not garden.stem(id).is_kept and not is_mother(garden, id)
 }
@@ -58,7 +58,7 @@ spec fn is_offered(garden: Garden, id: Int, week: Int) -> Bool {
   stems = garden.family.stems
   0 <= id < stems.size
     and stems[id].is_living()
-    and not is_under(garden, id, 32)
+    and not is_younger_than(garden, id, 32)
     and stems[id].due - 6 <= week <= stems[id].due + 4
     and garden.week <= week
     and (week < 260 or week == stems[id].due)
@@ -130,7 +130,7 @@ pub fn can_plant_at(garden: Garden, spot: Spot) -> Bool {
 }
 
 // It tries a spot in every second meter, and returns none if they're all taken.
-pub fn best_open_spot(garden: Garden) -> Spot? {
+pub fn best_free_spot(garden: Garden) -> Spot? {
   var spots = List<Spot>()
   for x in 100..plot.width by 200 {
     for y in 50..plot.depth by 200 { spots.push(Spot { x, y }) }
@@ -141,9 +141,9 @@ pub fn best_open_spot(garden: Garden) -> Spot? {
 
 // What claims call a waiting shoot: an undecided one whose parent has flowered or gone.
 spec fn is_waiting(garden: Garden, id: Int) -> Bool {
-  is_open(garden, id)
+  is_unsettled(garden, id)
     and garden.family.stems[id].parent is some(parent)
-    and not is_under(garden, parent, 32)
+    and not is_younger_than(garden, parent, 32)
 }
 
 // The undecided stems of a clump whose parents will have no more shoots, so that it's time to pick.
@@ -180,9 +180,12 @@ spec fn are_sisters(garden: Garden, id: Int, other: Int) -> Bool {
 }
 
 pub fn undecided_sisters(garden: Garden, id: Int) -> List<Int> {
-  claim every other in result { are_sisters(garden, id, other) and is_open(garden, other) }
+  claim every other in result {
+    are_sisters(garden, id, other) and is_unsettled(garden, other)
+  }
+
   claim every other in 0..garden.family.stems.size {
-    if are_sisters(garden, id, other) and is_open(garden, other) { result.has(other) }
+    if are_sisters(garden, id, other) and is_unsettled(garden, other) { result.has(other) }
   }
 
   stem = garden.stem(id)
@@ -192,7 +195,7 @@ pub fn undecided_sisters(garden: Garden, id: Int) -> List<Int> {
 }
 
 // Whether a stem is alive, and has grown for fewer than so many weeks.
-spec fn is_under(garden: Garden, id: Int, weeks: Int) -> Bool {
+spec fn is_younger_than(garden: Garden, id: Int, weeks: Int) -> Bool {
   0 <= id < garden.family.stems.size
     and garden.family.stems[id].is_living()
     and garden.week - (garden.family.stems[id].due - 52) < weeks
@@ -202,7 +205,7 @@ spec fn is_under(garden: Garden, id: Int, weeks: Int) -> Bool {
 // than three shoots or has one alive in that clump.
 spec fn carries_on(garden: Garden, id: Int) -> Bool {
   stems = garden.family.stems
-  is_under(garden, id, 32)
+  is_younger_than(garden, id, 32)
     and (stems[id].shoot_count < 3
       or any shoot in stems { shoot.parent == id and shoot.lives_in(stems[id].clump) })
 }
@@ -254,14 +257,14 @@ spec fn ends_no_clump(before: Garden, after: Garden) -> Bool {
 pub fn is_allowed(garden: Garden, move: Move) -> Bool {
   claim result
     == (garden.week < 260 and match move {
-      :choose(id) => is_open(garden, id)
-        or (is_under(garden, id, 32) and any other in 0..garden.family.stems.size {
-          are_sisters(garden, id, other) and is_open(garden, other)
+      :choose(id) => is_unsettled(garden, id)
+        or (is_younger_than(garden, id, 32) and any other in 0..garden.family.stems.size {
+          are_sisters(garden, id, other) and is_unsettled(garden, other)
         })
-      :keep(id) => is_open(garden, id)
-      :mulch(id) => is_under(garden, id, 32)
+      :keep(id) => is_unsettled(garden, id)
+      :mulch(id) => is_younger_than(garden, id, 32)
       :transplant(id, spot) =>
-        is_under(garden, id, 16) and not garden.leads(id) and can_plant_at(garden, spot)
+        is_younger_than(garden, id, 16) and not garden.leads(id) and can_plant_at(garden, spot)
       :ask_keza(clump, _) => garden.has_living(clump)
       :wait => true
       :set_cut(id, week) => is_offered(garden, id, week) and week != garden.stem(id).cut_week()
@@ -469,7 +472,7 @@ spec fn is_topped_up(before: Garden, after: Garden, id: Int, kg: Int) -> Bool {
 
 spec fn mulches_sisters(before: Garden, after: Garden, id: Int) -> Bool {
   every other in 0..before.family.stems.size {
-    if are_sisters(before, id, other) and is_open(before, other) {
+    if are_sisters(before, id, other) and is_unsettled(before, other) {
       after.family.stems.get(other)?.fate == :mulched(before.week)
     }
   }

@@ -92,7 +92,7 @@ test "a new clump still names its parent after its first stem has gone" {
 
 test "the spot that's offered for planting is free, and the best of those tried" {
   garden = after([:transplant(1, far_off)])
-  best = best_open_spot(garden) else panic("most of the hillside is free")
+  best = best_free_spot(garden) else panic("most of the hillside is free")
   expect can_plant_at(garden, best)
   for (x, y) in [(100, 50), (1500, 250), (1500, 1050), (300, 1050), (1900, 650)] {
     expect garden.ground(Spot { x, y }, none).worth() <= garden.ground(best, none).worth()
@@ -101,7 +101,7 @@ test "the spot that's offered for planting is free, and the best of those tried"
 
 test "no spot is offered on a hillside that's full" {
   spots = List.filled_by(11 * 7, at => Spot { x: 100 + at % 11 * 200, y: 50 + at / 11 * 200 })
-  expect best_open_spot(Garden(1, 0, spots)) is none
+  expect best_free_spot(Garden(1, 0, spots)) is none
 }
 
 test "a move that makes no sense changes nothing" {
