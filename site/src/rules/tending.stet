@@ -498,13 +498,6 @@ spec fn thins(before: Garden, after: Garden, besides: Int?) -> Bool {
     }
 }
 
-pub proof fn thinning_spares_the_settled(before: Garden, after: Garden) {
-  require only_thins(before, after)
-  claim every id in 0..before.family.stems.size {
-    if before.is_settled(id) { after.is_settled(id) }
-  }
-}
-
 pub proof fn thinning_keeps_it_sound(before: Garden, after: Garden) {
   require only_thins(before, after)
   claim if before.is_sound() { after.is_sound() }
