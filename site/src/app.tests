@@ -2,6 +2,7 @@ import json
 import test_tabs { BoundingBox, BrowserTab, css, open_blank_tab, open_tab, wait }
 import ./helpers { garden_after, is_inside, open_after, text_of, touch, weeks }
 import ./rules/clump
+import ./rules/deciding
 import ./rules/diary { Diary }
 import ./rules/tending { Move }
 
@@ -236,7 +237,7 @@ fn saved_game(moves: List<Move>) -> Text { json.encode(Diary { seed: game.first_
 
 test "a phone's first screen has the hillside, the question and the first card" {
   set_time_limit(180s)
-  heir = tending.candidates(garden_after([]), 2)[0]
+  heir = deciding.candidates(garden_after([]), 2)[0]
   saved: List<Text?> = [none, "oops", saved_game([:keep(heir)]), saved_game(weeks(110))]
   tab = open_phone(each(saved))
   expect_choice_in_view(tab)
@@ -248,7 +249,7 @@ test "on a phone, a tap on any yellow name shows that clump's choice" {
   set_time_limit(240s)
   moves = weeks(each(0, 9, 20, 35))
   tab = open_phone(saved_game(moves))
-  names = tending.waiting_clumps(garden_after(moves)).map(id => clump.name(id))
+  names = deciding.waiting_clumps(garden_after(moves)).map(id => clump.name(id))
   for name in names {
     tab.scroll_by(css("html"), 0.0, -2000.0)
     touch_name(tab, name)

@@ -3,7 +3,7 @@ import widgets/shortcuts { Command }
 import ./cutting
 import ./game
 import ./planting
-import ./rules/tending
+import ./rules/deciding
 import ./selection
 
 pub type Action = choose(stem: Int) | grow | one_week | next | previous | undo | cancel
@@ -19,14 +19,16 @@ pub live all = choices() + [
 
 // A shoot is chosen by the letter in its tag. A thicket's later letters have other uses.
 fn choices() -> List<Command<Action>> {
-  tending.candidates(game.garden, selection.clump).filter(id => game.tags[id].order < 6).map(id => {
-    tag = game.tags[id]
-    Command {
-      id: Action.choose(id),
-      label: "Choose {tag.text()}",
-      keys: tag.letter().lower_ascii(),
-    }
-  })
+  deciding.candidates(game.garden, selection.clump)
+    .filter(id => game.tags[id].order < 6)
+    .map(id => {
+      tag = game.tags[id]
+      Command {
+        id: Action.choose(id),
+        label: "Choose {tag.text()}",
+        keys: tag.letter().lower_ascii(),
+      }
+    })
 }
 
 // A key that's held down would otherwise go on to choose in the next clump too, or grow on past the

@@ -2,6 +2,7 @@
 import storage
 import extra/undo
 import ./rules/calendar
+import ./rules/deciding
 import ./rules/diary { Diary, Playthrough }
 import ./rules/market
 import ./rules/opening
@@ -31,7 +32,7 @@ pub live diary = @playthrough.diary
 pub live garden = @playthrough.garden
 pub live is_over = @garden.week >= calendar.last_week
 pub live has_died_out = @garden.living_clumps().is_empty()
-pub live waiting = if @is_over { List<Int>() } else { tending.waiting_clumps(@garden) }
+pub live waiting = if @is_over { List<Int>() } else { deciding.waiting_clumps(@garden) }
 pub live tags = tags.of(@garden.family)
 pub live loads = market.loads(@garden.family.bunches, @garden.family.top_ups, @garden.week)
 pub live totals = market.totals(@loads)
@@ -56,7 +57,7 @@ fn make(move: Move) {
   if not @playthrough.play(move) { return }
   save(@diary)
   match move {
-    :wait if tending.new_choices(@garden).first() is some(clump) => selection.visit(clump)
+    :wait if deciding.new_choices(@garden).first() is some(clump) => selection.visit(clump)
     :choose(_) | :ask_keza(_, true) => selection.go_to_work(looking_at)
     :set_cut(stem, _) | :top_up(stem) => selection.pick(@garden.stem(stem).clump)
     else => selection.pick(looking_at)
@@ -74,7 +75,7 @@ task grow_until_the_next_choice {
   @history.record(@diary)
   loop {
     make(:wait)
-    if @is_over or not tending.new_choices(@garden).is_empty() { break }
+    if @is_over or not deciding.new_choices(@garden).is_empty() { break }
     await sleep(time_per_week)
   }
 

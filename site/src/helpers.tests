@@ -1,6 +1,7 @@
 // What the page tests share.
 import json
 import test_tabs { BoundingBox, BrowserTab, css, open_blank_tab }
+import ./rules/deciding
 import ./rules/diary { Diary }
 import ./game
 import ./rules/garden { Garden }
@@ -28,7 +29,7 @@ pub fn taken_back(helped: Size, alone: Size) -> List<Move> {
 // The undecided shoots that could reach a market. It finds them by keeping them all, and cutting
 // each in the first week that the game lets it.
 pub fn could_be_cut_in_time(take garden: Garden) -> List<Int> {
-  shoots = garden.stem_ids().filter(id => tending.is_undecided(garden, id))
+  shoots = garden.stem_ids().filter(id => deciding.is_undecided(garden, id))
   for id in shoots { _ = tending.play(edit garden, :keep(id)) }
   loop {
     for id in shoots { _ = tending.play(edit garden, :set_cut(id, garden.week)) }
@@ -148,7 +149,7 @@ pub fn planted_up(count: Int, until_week: Int, is_helped: Bool) -> List<Move> {
   for _ in 0..until_week {
     for id in garden.stem_ids() {
       if garden.clumps.size == count or not tending.can_transplant(garden, id) { continue }
-      if tending.undecided_sisters(garden, id).is_empty() { continue }
+      if deciding.undecided_sisters(garden, id).is_empty() { continue }
       move = Move.transplant(id, tending.best_free_spot(garden) else break)
       if tending.play(edit garden, move) { moves.push(move) }
     }

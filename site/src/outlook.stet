@@ -2,6 +2,7 @@
 import ./cutting
 import ./game
 import ./planting
+import ./rules/deciding
 import ./rules/forecast { Prospect }
 import ./rules/tending
 import ./selection
@@ -11,7 +12,7 @@ pub live forecast = forecast.of(game.garden)
 // The selected clump's undecided stems, which the panel draws in yellow. There are none after the
 // end.
 pub live undecided = game.garden.family.living_in(selection.clump)
-  .filter(id => { not game.is_over and tending.is_undecided(game.garden, id) })
+  .filter(id => { not game.is_over and deciding.is_undecided(game.garden, id) })
 
 // Each of these plays a year ahead, so they wait until time stands still.
 pub live prospects = if game.is_growing {

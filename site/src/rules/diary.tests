@@ -1,4 +1,5 @@
 import random
+import ./deciding
 import ./forecast
 import ./market
 import ./plot { Spot }
@@ -8,8 +9,8 @@ test "a diary reads back, and replays to the same garden" {
   var garden = opening.open(5), diary = Diary { seed: 5 }
   for week in 0..80 {
     var moves: List<Move> = [:wait]
-    for clump in tending.waiting_clumps(garden) {
-      shoots = tending.candidates(garden, clump)
+    for clump in deciding.waiting_clumps(garden) {
+      shoots = deciding.candidates(garden, clump)
       moves += [:transplant(shoots[0], Spot { x: 1900, y: 100 + 10 * week }), :choose(shoots[1])]
     }
 
@@ -41,7 +42,7 @@ fn careless_game(seed: Int, cuts: Bool = false) -> Playthrough {
       id = living[rng.below(living.size)]
 
       // The page asks this of each undecided stem that it shows.
-      if tending.is_undecided(game.garden, id) and rng.below(20) == 0 {
+      if deciding.is_undecided(game.garden, id) and rng.below(20) == 0 {
         expect forecast.prospect(game.garden, id, forecast.of(game.garden)).kg > 0
       }
 

@@ -1,6 +1,7 @@
 // What the coming year holds, if nothing more is planted. It's found by playing a copy of the
 // garden forward, with Keza making the choices that are still open.
 import ./calendar
+import ./deciding
 import ./family { Bunch }
 import ./garden { Garden }
 import ./market { Load }
@@ -24,7 +25,7 @@ pub fn of(garden: Garden) -> Forecast {
   bunches = played_forward(garden).family.bunches.filter(bunch => {
     bunch.week >= garden.week
       and bunch.stem < garden.family.stems.size
-      and not tending.is_undecided(garden, bunch.stem)
+      and not deciding.is_undecided(garden, bunch.stem)
   })
 
   // The last bunch can take three market days to sell.
@@ -46,7 +47,7 @@ fn weeks_to_last_cut(garden: Garden) -> Int {
 
   var weeks = 0
   for id, stem in garden.family.stems {
-    if stem.is_living() and not tending.is_undecided(garden, id) {
+    if stem.is_living() and not deciding.is_undecided(garden, id) {
       weeks = max(weeks, stem.cut_week() + 1 - garden.week)
     }
   }

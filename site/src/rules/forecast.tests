@@ -10,14 +10,14 @@ fn with_kezas_help(take garden: Garden, weeks: Int) -> Garden {
 }
 
 fn first_choice(garden: Garden) -> List<Int> {
-  tending.candidates(garden, tending.waiting_clumps(garden)[0])
+  deciding.candidates(garden, deciding.waiting_clumps(garden)[0])
 }
 
 test "the forecast has a bunch for each settled stem, and none for an undecided one" {
   garden = opening.open(1)
   forecast = of(garden)
   for id, stem in garden.family.stems {
-    is_settled = stem.is_living() and not tending.is_undecided(garden, id)
+    is_settled = stem.is_living() and not deciding.is_undecided(garden, id)
     expect (forecast.kg_of(id) is not none) == is_settled
   }
 }
@@ -44,8 +44,8 @@ test "in mid-game, it counts what's in the shed, and no bunch twice" {
 test "a prospect's gain is what the whole calendar gains, at any time" {
   var garden = opening.open(1), tried = 0
   for _ in 0..30 {
-    for clump in tending.waiting_clumps(garden) {
-      shoot = tending.candidates(garden, clump)[0]
+    for clump in deciding.waiting_clumps(garden) {
+      shoot = deciding.candidates(garden, clump)[0]
       found = prospect(garden, shoot, of(garden))
       before = market.totals(of(garden).loads)
       expect tending.play(edit garden, :choose(shoot))
@@ -74,7 +74,7 @@ test "a shoot's prospect comes true once it's chosen" {
 
 test "a bunch from a clump with no neighbors fills two loads, and none of it is brewed" {
   var garden = Garden(7, 0, [Spot { x: 1000, y: 600 }])
-  while tending.waiting_clumps(garden).is_empty() { garden.grow() }
+  while deciding.waiting_clumps(garden).is_empty() { garden.grow() }
   found = prospect(garden, 3, of(garden))
   expect 50 <= found.kg <= 56 and found.more_full_loads == 2 and found.more_brewed == 0
 }
@@ -95,7 +95,7 @@ test "no load is forecast past the end of the game" {
 
 test "a bunch that lands in a glut fills nothing, and goes to beer" {
   var garden = Garden(7, 0, [Spot { x: 1000, y: 600 }])
-  while tending.waiting_clumps(garden).is_empty() { garden.grow() }
+  while deciding.waiting_clumps(garden).is_empty() { garden.grow() }
 
   // Four more clumps are given a stout stem each, due in the same week as the shoot.
   sprouted = garden.stem(3).sprouted
@@ -117,7 +117,7 @@ test "a prospect is the change that choosing it makes to the forecast" (seed: u8
 
   // Each shoot is kept after its turn, so the later ones are rivals of an heir.
   for shoot in garden.family.living_in(rng.below(11)) {
-    if not tending.is_undecided(garden, shoot) { continue }
+    if not deciding.is_undecided(garden, shoot) { continue }
     var chosen = copy garden
     expect tending.play(edit chosen, :choose(shoot))
     (before, after) = (market.totals(of(garden).loads), market.totals(of(chosen).loads))
@@ -131,7 +131,7 @@ test "a prospect is the change that choosing it makes to the forecast" (seed: u8
 
 test "it follows Keza when she keeps a sister of an heir that has no shoots left" {
   var garden = opening.open(2)
-  heir = tending.candidates(garden, 2)[0]
+  heir = deciding.candidates(garden, 2)[0]
   for move in [tending.Move.keep(heir)] + List.filled(16, tending.Move.wait) {
     expect tending.play(edit garden, move)
   }

@@ -2,12 +2,17 @@
 import json { Json }
 import ./calendar
 import ./clump { Clump, Step }
+import ./deciding {
+  are_sisters, candidates, is_mother, is_undecided, is_unsettled, is_waiting, is_young,
+  is_younger_than, undecided_sisters,
+}
 import ./family { TopUp, TopUpKg }
-import ./garden { Garden, a_top_up_spares_the_harvest, grown, shoots_per_stem }
+import ./garden { Garden, a_top_up_spares_the_harvest, grown }
 import ./market
 import ./plot { Spot }
 import ./soil { RootMap }
 import ./stem { Stem, most_weeks_early, most_weeks_late }
+import ./succession { can_carry_on, carries_on, ends_no_clump }
 
 // A new clump has to be this many centimeters from every other.
 pub const planting_gap = 200
@@ -23,29 +28,6 @@ pub type Move =
   | top_up(stem: Int)  // Slices off what this week's load is short of.
 
 pub Move is Json
-
-// Whether a stem is alive and has yet to flower.
-pub fn is_young(garden: Garden, id: Int) -> Bool {
-  0 <= id < garden.family.stems.size
-    and garden.stem(id).is_living()
-    and garden.stem(id).stage(garden.week) != :fruiting
-}
-
-fn is_mother(garden: Garden, id: Int) -> Bool { garden.mother_of(garden.stem(id).clump) == id }
-
-// What claims call an undecided stem.
-spec fn is_unsettled(garden: Garden, id: Int) -> Bool {
-  0 <= id < garden.family.stems.size
-    and garden.family.stems[id].is_living()
-    and not garden.is_settled(id)
-}
-
-// A stem is undecided until it's kept, or has made its own place by flowering or leading its clump.
-pub fn is_undecided(garden: Garden, id: Int) -> Bool {
-  claim result == is_unsettled(garden, id)
-
-  is_young(garden, id) and not garden.stem(id).is_kept and not is_mother(garden, id)
-}
 
 pub fn can_transplant(garden: Garden, id: Int) -> Bool {
   is_young(garden, id)
@@ -137,121 +119,6 @@ pub fn best_free_spot(garden: Garden) -> Spot? {
   }
 
   spots.filter(spot => can_plant_at(garden, spot)).max_by(spot => garden.ground(spot, none).worth())
-}
-
-// What claims call a waiting shoot: an undecided one whose parent has flowered or gone.
-spec fn is_waiting(garden: Garden, id: Int) -> Bool {
-  is_unsettled(garden, id)
-    and garden.family.stems[id].parent is some(parent)
-    and not is_younger_than(garden, parent, 32)
-}
-
-// The undecided stems of a clump whose parents will have no more shoots, so that it's time to pick.
-pub fn candidates(garden: Garden, clump: Int) -> List<Int> {
-  claim every id in result {
-    is_waiting(garden, id) and garden.family.stems[id].clump == clump
-  }
-
-  garden.family.living_in(clump).filter(id => {
-    parent = garden.stem(id).parent else return false
-    is_undecided(garden, id) and not is_young(garden, parent)
-  })
-}
-
-pub fn waiting_clumps(garden: Garden) -> List<Int> {
-  garden.living_clumps().filter(clump => not candidates(garden, clump).is_empty())
-}
-
-// The waiting clumps in which a stem has flowered this very week.
-pub fn new_choices(garden: Garden) -> List<Int> {
-  waiting_clumps(garden).filter(clump => {
-    garden.family.living_in(clump).any(id => garden.stem(id).flowering_week() == garden.week)
-  })
-}
-
-// Whether two stems have the same parent, and stand in the same clump.
-spec fn are_sisters(garden: Garden, id: Int, other: Int) -> Bool {
-  stems = garden.family.stems
-  0 <= id < stems.size
-    and 0 <= other < stems.size
-    and id != other
-    and stems[id].parent == stems[other].parent
-    and stems[id].clump == stems[other].clump
-}
-
-pub fn undecided_sisters(garden: Garden, id: Int) -> List<Int> {
-  claim every other in result {
-    are_sisters(garden, id, other) and is_unsettled(garden, other)
-  }
-
-  claim every other in 0..garden.family.stems.size {
-    if are_sisters(garden, id, other) and is_unsettled(garden, other) { result.has(other) }
-  }
-
-  stem = garden.stem(id)
-  garden.family.living_in(stem.clump).filter(other => {
-    other != id and garden.stem(other).parent == stem.parent and is_undecided(garden, other)
-  })
-}
-
-// Whether a stem is alive, and has grown for fewer than so many weeks.
-spec fn is_younger_than(garden: Garden, id: Int, weeks: Int) -> Bool {
-  0 <= id < garden.family.stems.size
-    and garden.family.stems[id].is_living()
-    and garden.week - (garden.family.stems[id].due - 52) < weeks
-}
-
-// What claims call a stem that can carry on its clump: it hasn't flowered, and it has had fewer
-// than three shoots or has one alive in that clump.
-spec fn carries_on(garden: Garden, id: Int) -> Bool {
-  stems = garden.family.stems
-  is_younger_than(garden, id, 32)
-    and (stems[id].shoot_count < 3
-      or any shoot in stems { shoot.parent == id and shoot.lives_in(stems[id].clump) })
-}
-
-fn can_carry_on(garden: Garden, id: Int) -> Bool {
-  claim result == carries_on(garden, id)
-
-  if not is_young(garden, id) { return false }
-  stem = garden.stem(id)
-  stem.shoot_count < shoots_per_stem
-    or garden.family.stems.any(shoot => shoot.parent == id and shoot.lives_in(stem.clump))
-}
-
-spec fn is_heir(garden: Garden, id: Int, waiting: [Int]) -> Bool {
-  garden.is_settled(id)
-    and carries_on(garden, id)
-    and waiting.size > 0
-    and every shoot in waiting { are_sisters(garden, id, shoot) }
-}
-
-// The settled sisters of a clump's waiting shoots that can carry it on. A thicket has none, since
-// its waiting shoots have several parents.
-pub fn heirs(garden: Garden, clump: Int) -> List<Int> {
-  claim every id in result { is_heir(garden, id, candidates(garden, clump)) }
-  claim every id in garden.family.living_in(clump) {
-    if is_heir(garden, id, candidates(garden, clump)) { result.has(id) }
-  }
-
-  shoots = candidates(garden, clump)
-  first = shoots.first() else return []
-  parent = garden.stem(first).parent
-  if shoots.any(id => garden.stem(id).parent != parent) { return [] }
-  garden.family.living_in(clump).filter(id => {
-    garden.stem(id).parent == parent and not is_undecided(garden, id) and can_carry_on(garden, id)
-  })
-}
-
-spec fn has_future(garden: Garden, clump: Int) -> Bool {
-  any id, stem in garden.family.stems { stem.clump == clump and carries_on(garden, id) }
-}
-
-// No clump has lost its last stem that can carry it on.
-spec fn ends_no_clump(before: Garden, after: Garden) -> Bool {
-  every clump: Int {
-    if has_future(before, clump) { has_future(after, clump) }
-  }
 }
 
 pub fn is_allowed(garden: Garden, move: Move) -> Bool {

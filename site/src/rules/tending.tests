@@ -1,28 +1,7 @@
 import random
+import ./deciding { new_choices, waiting_clumps }
+import ./helpers { after, at_flowering, far_off, middle }
 import ./opening
-
-const middle = Spot { x: 1000, y: 600 }
-const far_off = Spot { x: 400, y: 400 }
-
-// One clump, whose founder has just flowered. Its shoots are stems 1, 2 and 3.
-fn at_flowering() -> Garden {
-  var garden = Garden(7, 0, [middle])
-  while waiting_clumps(garden).is_empty() { garden.grow() }
-  garden
-}
-
-fn after(moves: [Move], weeks: Int = 0) -> Garden {
-  var garden = at_flowering()
-  for move in moves + List.filled(weeks, Move.wait) { expect play(edit garden, move) }
-  garden
-}
-
-test "a choice comes up when a stem flowers" {
-  garden = at_flowering()
-  expect garden.stem(0).age(garden.week) == 32
-  expect candidates(garden, 0) == [1, 2, 3]
-  expect new_choices(garden) == [0] and new_choices(after([:wait])).is_empty()
-}
 
 test "choosing a shoot mulches its undecided sisters, and spares one that was kept" {
   expect after([:choose(2)]).family.living_in(0) == [0, 2]

@@ -1,7 +1,7 @@
 import test_tabs { css, role }
 import ../helpers { garden_after, is_inside, kezas_help, open_after, text_of, weeks }
+import ../rules/deciding
 import ../rules/plot { Spot }
-import ../rules/tending
 
 with test_tabs
 
@@ -24,7 +24,7 @@ test "the table counts only the bunches that the player has cut" {
 }
 
 test "a moved shoot traces back through the clump that it came from" {
-  shoot = tending.candidates(garden_after([]), 2)[1]
+  shoot = deciding.candidates(garden_after([]), 2)[1]
   tab = open_after([:transplant(shoot, Spot { x: 2000, y: 1100 })])
   tab.click("Families")
   expect tab.has_text(css(".tree"), "moved to start Inyange")

@@ -4,6 +4,7 @@ import widgets/shortcuts
 import ../commands
 import ../game
 import ../rules/calendar
+import ../rules/deciding
 import ../rules/family { most_top_up_kg }
 import ../rules/market { full_load_kg }
 import ../rules/stem { moving_setback }
@@ -99,5 +100,5 @@ fn hint() -> Text? {
 fn can_still_choose() -> Bool {
   garden = game.garden
   garden.stem_ids()
-    .any(id => tending.is_undecided(garden, id) and tending.can_reach_market(garden, id))
+    .any(id => deciding.is_undecided(garden, id) and tending.can_reach_market(garden, id))
 }

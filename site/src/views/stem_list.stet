@@ -3,6 +3,8 @@ import ../game
 import ../outlook
 import ../planting
 import ../rules/calendar
+import ../rules/deciding
+import ../rules/succession
 import ../rules/tending
 import ../selection
 import ./cut_picker { CutPicker }
@@ -10,7 +12,7 @@ import ./verdict { ShootVerdict }
 
 pub view StemList(clump: Int) {
   live settled = game.garden.family.living_in(clump).filter(id => not outlook.undecided.has(id))
-  live heirs = if game.is_over { List<Int>() } else { tending.heirs(game.garden, clump) }
+  live heirs = if game.is_over { List<Int>() } else { succession.heirs(game.garden, clump) }
 
   <div id="question" tabindex="-1">
     <p role="status" class="prompt" class.waiting={game.waiting.has(clump)}>
@@ -33,7 +35,7 @@ pub view StemList(clump: Int) {
 fn prompt(clump: Int, heirs: [Int]) -> Text {
   garden = game.garden
   if game.is_over { return "These stems are still standing." }
-  parents = tending.candidates(garden, clump).filter_map(id => garden.stem(id).parent)
+  parents = deciding.candidates(garden, clump).filter_map(id => garden.stem(id).parent)
   if parents.first() is some(parent) {
     if parents.any(other => other != parent) {
       return "Which shoots of this thicket will you keep?"
@@ -47,7 +49,7 @@ fn prompt(clump: Int, heirs: [Int]) -> Text {
     }
   }
 
-  young = garden.family.living_in(clump).filter(id => tending.is_young(garden, id))
+  young = garden.family.living_in(clump).filter(id => deciding.is_young(garden, id))
   week = young.map(id => garden.stem(id).flowering_week()).min()
     else return "No shoots are left, so this clump will end with its harvest."
   "The next stem here flowers on {calendar.date(week)}."

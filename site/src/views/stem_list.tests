@@ -22,7 +22,7 @@ test "each card gives a date a year after its shoot sprouted, and the way that i
 
 test "a card's weight is that of the bunch that comes" {
   tab = open_tab("/")
-  shoot = tending.candidates(garden_after([]), 2)[1]
+  shoot = deciding.candidates(garden_after([]), 2)[1]
   later = garden_after([:choose(shoot)] + kezas_help() + weeks(50))
   bunch = later.family.bunches.first_where(it => it.stem == shoot) else panic("it never fruited")
   expect tab.texts(css(".harvest"))[1] == "11 Nov, year 1 · about {bunch.kg} kg"
@@ -71,8 +71,8 @@ test "mulching every shoot is warned of, and ends the clump at its harvest" {
 
 test "a card gives the crowding that a neighbor would bring" {
   garden = garden_after([])
-  shoot = tending.candidates(garden, 2)[0]
-  toward = garden.stem(tending.candidates(garden, 2)[1]).spot
+  shoot = deciding.candidates(garden, 2)[0]
+  toward = garden.stem(deciding.candidates(garden, 2)[1]).spot
   neighbor = Spot { x: toward.x + 160, y: toward.y }
   tab = open_after([:transplant(shoot, neighbor)])
 
@@ -131,7 +131,7 @@ test "a kept heir is named, and Mulch the rest does what Choose on it would have
   tab.click("Igicu")
   expect tab.texts(css(".stems .tag")) == ["5B", "6A"] and not tab.is_visible("Mulch the rest")
   expect tab.texts(css(".settled .weight"))[1] == "about 34 kg"
-  heir = tending.candidates(garden_after([]), 8)[0]
+  heir = deciding.candidates(garden_after([]), 8)[0]
   expect garden_after(saved_moves(tab)) == garden_after([:choose(heir)])
 
   tab.click("Undo")
@@ -156,7 +156,7 @@ test "two kept heirs are both named, and a sister that was moved away is neither
 
 test "Mulch the rest acts in only one clump, even if it's held down or clicked twice" {
   set_time_limit(120s)
-  tab = open_after([2, 8].map(id => Move.keep(tending.candidates(garden_after([]), id)[0])))
+  tab = open_after([2, 8].map(id => Move.keep(deciding.candidates(garden_after([]), id)[0])))
   if each(true, false) {
     tab.double_click("Mulch the rest")
   } else {
@@ -174,7 +174,7 @@ fn half_made_choices(seed: Int) -> List<Move> {
   var garden = garden_after([]), moves = List<Move>(), rng = random.new(seed)
   for _ in 0..8 * seed {
     var tried: List<Move> = [:wait]
-    for id in garden.stem_ids().filter(id => tending.is_undecided(garden, id)) {
+    for id in garden.stem_ids().filter(id => deciding.is_undecided(garden, id)) {
       tried.push(match rng.below(40) {
         0 | 1 => :keep(id)
         2 => :mulch(id)
@@ -196,10 +196,10 @@ test "the panel asks for a successor just when the parent has no heir that can c
   moves = half_made_choices(each(1..=5))
   (tab, garden) = (open_after(moves), garden_after(moves))
   tag_of = tags.of(garden.family).map(tag => tag.text())
-  for id in tending.waiting_clumps(garden) {
+  for id in deciding.waiting_clumps(garden) {
     tab.click("{clump.name(id)}, waiting for a choice")
     living = garden.family.living_in(id)
-    parents = tending.candidates(garden, id).filter_map(shoot => garden.stem(shoot).parent)
+    parents = deciding.candidates(garden, id).filter_map(shoot => garden.stem(shoot).parent)
     heirs = living.filter(heir => {
       stem = garden.stem(heir)
       parents.all(parent => stem.parent == parent)
@@ -220,7 +220,7 @@ test "the panel asks for a successor just when the parent has no heir that can c
       tab.click("Mulch the rest")
       thinned = garden_after(saved_moves(tab))
       expect thinned == garden_after(moves + [:choose(heir)])
-      expect tending.candidates(thinned, id).is_empty()
+      expect deciding.candidates(thinned, id).is_empty()
       tab.click("Undo")
     }
   }

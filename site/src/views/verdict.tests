@@ -4,6 +4,7 @@ import ../helpers {
   could_be_cut_in_time, garden_after, go_to, open_after, saved_moves, taken_back, text_of, weeks,
 }
 import ../rules/clump
+import ../rules/deciding
 import ../rules/forecast
 import ../rules/garden { Garden }
 import ../rules/market
@@ -68,7 +69,7 @@ test "no card hides a load that's won or lost, or writes off a shoot that could 
   (in_time, full) = (could_be_cut_in_time(garden), full_loads_ahead(garden))
   for place in garden.living_clumps() {
     go_to(tab, clump.name(place))
-    shoots = garden.family.living_in(place).filter(id => tending.is_undecided(garden, id))
+    shoots = garden.family.living_in(place).filter(id => deciding.is_undecided(garden, id))
     verdicts = tab.texts(css(".shoot-card .verdict"))
     expect verdicts.size == shoots.size
     for at, id in shoots {

@@ -1,5 +1,6 @@
 import test_tabs { BoundingBox, BrowserTab, css }
 import ../helpers { garden_after, is_inside, kezas_help, open_after, planted_up, text_of, weeks }
+import ../rules/deciding
 import ../rules/plot { Spot }
 import ../rules/tending
 
@@ -27,7 +28,7 @@ test "a trail joins the stems that fruited, and ends at the mother" {
 }
 
 test "winding the map back shortens the trails, and hides what wasn't planted yet" {
-  shoot = tending.candidates(garden_after([]), 2)[2]
+  shoot = deciding.candidates(garden_after([]), 2)[2]
   tab = open_after(weeks(2) + [:transplant(shoot, Spot { x: 2000, y: 1100 })] + weeks(30))
   tab.click("Wanderings")
   expect tab.count(css(".wanderings .trail")) == 12 and tab.count(css(".wanderings .carried")) == 1
