@@ -4,7 +4,7 @@ import ./game
 import ./planting
 import ./rules/deciding
 import ./rules/forecast { Prospect }
-import ./rules/tending
+import ./rules/topping_up
 import ./selection
 
 pub live forecast = forecast.of(game.garden)
@@ -32,7 +32,7 @@ pub live cuts = if cutting.picked_week is some(week) {
 
 // What One week would be short of, while this week's list is open. Later weeks can't be topped up.
 pub live missing_kg: Int? = if cutting.picked_week == game.garden.week {
-  tending.missing_kg(game.garden)
+  topping_up.missing_kg(game.garden)
 } else {
   none
 }

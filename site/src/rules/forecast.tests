@@ -2,6 +2,7 @@ import random
 import ./clump { Clump, Step }
 import ./opening
 import ./plot { Spot }
+import ./topping_up
 
 fn with_kezas_help(take garden: Garden, weeks: Int) -> Garden {
   for clump in garden.living_clumps() { _ = tending.play(edit garden, :ask_keza(clump, true)) }
@@ -208,7 +209,7 @@ test "a top-up gains this week's load, even if the forecast had it full" {
   }
 
   current = of(garden)
-  expect current.loads[19].is_full() and tending.missing_kg(garden) == 1
+  expect current.loads[19].is_full() and topping_up.missing_kg(garden) == 1
   found = top_ups(garden, current)[0]
   expect market.totals(found.forecast.loads).full == market.totals(current.loads).full
   expect found.more_full_loads == 1

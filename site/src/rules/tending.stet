@@ -6,13 +6,15 @@ import ./deciding {
   are_sisters, candidates, is_mother, is_undecided, is_unsettled, is_waiting, is_young,
   is_younger_than, undecided_sisters,
 }
-import ./family { TopUp, TopUpKg }
+import ./family
 import ./garden { Garden, a_top_up_spares_the_harvest, grown }
+import ./harvesting { can_set_cut, is_offered }
 import ./market
 import ./plot { Spot }
 import ./soil { RootMap }
-import ./stem { Stem, most_weeks_early, most_weeks_late }
+import ./stem { Stem }
 import ./succession { can_carry_on, carries_on, ends_no_clump }
+import ./topping_up { is_topped_up, missing_kg, top_up_kg }
 
 // A new clump has to be this many centimeters from every other.
 pub const planting_gap = 200
@@ -33,74 +35,6 @@ pub fn can_transplant(garden: Garden, id: Int) -> Bool {
   is_young(garden, id)
     and garden.stem(id).stage(garden.week) == :shoot
     and not is_mother(garden, id)
-}
-
-// What claims call a week that's offered for a stem's cut.
-spec fn is_offered(garden: Garden, id: Int, week: Int) -> Bool {
-  stems = garden.family.stems
-  0 <= id < stems.size
-    and stems[id].is_living()
-    and not is_younger_than(garden, id, 32)
-    and stems[id].due - 6 <= week <= stems[id].due + 4
-    and garden.week <= week
-    and (week < 260 or week == stems[id].due)
-    and garden.week < 260
-}
-
-// The weeks that are offered for a stem's cut, in order. The one that it has is among them.
-pub fn cut_weeks(garden: Garden, id: Int) -> List<Int> {
-  claim every week: Int { result.has(week) == is_offered(garden, id, week) }
-
-  stem = garden.family.stems.get(id) else return []
-  if not stem.is_living() or is_young(garden, id) or garden.week >= calendar.last_week { return [] }
-  List
-    .filled_by(most_weeks_early + 1 + most_weeks_late, at => stem.due - most_weeks_early + at)
-    .filter(week => week >= garden.week and (week < calendar.last_week or week == stem.due))
-}
-
-// Whether a stem's bunch would be in time for the last market, if it were cut as green as it can
-// be.
-pub fn can_reach_market(garden: Garden, id: Int) -> Bool {
-  claim result == any late in -6..=4 { garden.stem(id).due + late < 260 }
-
-  // It never writes off a stem whose cut is, or could be set, in a week that has a market.
-  claim every week: Int {
-    if week < 260 and (week == garden.stem(id).cut_week() or is_offered(garden, id, week)) {
-      result
-    }
-  }
-
-  garden.stem(id).due - most_weeks_early < calendar.last_week
-}
-
-fn can_set_cut(garden: Garden, id: Int, week: Int) -> Bool {
-  cut_weeks(garden, id).has(week) and week != garden.stem(id).cut_week()
-}
-
-// What this week's load would be short of, if the week were played now. The forecast can't tell,
-// since it counts on Keza to thin every clump first.
-pub fn missing_kg(garden: Garden) -> Int {
-  loads = market.loads(grown(garden).family.bunches, garden.family.top_ups, garden.week + 1)
-  market.full_load_kg - loads[garden.week].carried
-}
-
-// What a top-up from a stem would take. It's none if the stem offers none.
-pub fn top_up_kg(garden: Garden, id: Int) -> TopUpKg? {
-  if not can_set_cut(garden, id, garden.week) { return none }
-  kg = try TopUpKg.of(missing_kg(garden))
-  if can_spare(garden, id, kg) { kg } else { none }
-}
-
-// Whether a bunch would still have a kilo left, in whichever week it's cut. It doesn't count on
-// food that's yet to come, which a new neighbor could take.
-fn can_spare(garden: Garden, id: Int, kg: TopUpKg) -> Bool {
-  proved require is_offered(garden, id, garden.week)
-  claim result == garden.stem(id).covers(garden.stem(id).taken_kg + kg, garden.week)
-
-  stem = garden.stem(id)
-  cut_weeks(garden, id).all(week => {
-    Stem { ..stem, weeks_late: week - stem.due }.bunch_kg() > stem.taken_kg + kg
-  })
 }
 
 pub fn can_plant_at(garden: Garden, spot: Spot) -> Bool {
@@ -321,20 +255,6 @@ spec fn is_carried_out(move: Move, before: Garden, after: Garden) -> Bool {
     :set_cut(id, week) => after.is_settled(id) and stems[id].cut_week() == week
     :top_up(id) => after.is_settled(id)
   }
-}
-
-// All that has happened is that `kg` have been taken from one stem.
-spec fn is_topped_up(before: Garden, after: Garden, id: Int, kg: Int) -> Bool {
-  stems = before.family.stems
-  0 <= id < stems.size
-    and 1 <= kg <= 10
-    and after == Garden { ..before, family: after.family }
-    and after.family.bunches == before.family.bunches
-    and after.family.top_ups == before.family.top_ups + [TopUp { stem: id, week: before.week, kg }]
-    and family.changes_only(stems, after.family.stems, id, Stem {
-      ..stems[id],
-      taken_kg: stems[id].taken_kg + kg,
-    })
 }
 
 spec fn mulches_sisters(before: Garden, after: Garden, id: Int) -> Bool {

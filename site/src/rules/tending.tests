@@ -1,7 +1,6 @@
 import random
 import ./deciding { new_choices, waiting_clumps }
 import ./helpers { after, at_flowering, far_off, middle }
-import ./opening
 
 test "choosing a shoot mulches its undecided sisters, and spares one that was kept" {
   expect after([:choose(2)]).family.living_in(0) == [0, 2]
@@ -227,164 +226,4 @@ test "Keza counts only the stems that can carry on, unless there are none" (seed
     tend_like_keza(edit garden, 0)
     expect garden.family.living_in(0) == kezas_survivors(before)
   }
-}
-
-test "a stem offers its weeks from its flowering until its cut, but none that's been played" {
-  ripe = at_flowering().stem(0).due
-  expect cut_weeks(after([]), 0) == List.filled_by(11, at => ripe - 6 + at)
-  expect cut_weeks(after([:set_cut(0, ripe + 4)], weeks: 23), 0) == [ripe + 3, ripe + 4]
-  expect cut_weeks(after([], weeks: 21), 0).is_empty()
-  for id in [-1, 1, 99] { expect cut_weeks(after([]), id).is_empty() }
-}
-
-test "a week that's out of reach, or that the stem already has, is refused" {
-  ripe = at_flowering().stem(0).due
-  before = after([:set_cut(0, ripe + 1)])
-  for week in [ripe - 7, ripe + 1, ripe + 5, Int.max_value(), -Int.max_value()] {
-    var garden = copy before
-    expect not play(edit garden, :set_cut(0, week)) and garden == before
-  }
-
-  expect after([:set_cut(0, ripe + 1), :set_cut(0, ripe)]) == after([])
-}
-
-test "an early cut feeds the heir and walks the clump sooner, and a late one does the opposite" {
-  ripe = at_flowering().stem(0).due
-  gardens = [ripe - 6, ripe, ripe + 4].map(week => {
-    after([:choose(2), :set_cut(0, ripe + 1), :set_cut(0, week)], weeks: 26)
-  })
-
-  expect gardens.map(it => it.clumps[0].steps[0].week) == [ripe - 5, ripe + 1, ripe + 5]
-  expect gardens[0].stem(2).eaten > gardens[1].stem(2).eaten > gardens[2].stem(2).eaten
-}
-
-// The model notes what each stem has eaten as the weeks go by, and weighs by the ticket's words.
-test "each stem yields once, in the week last set for it, and weighs what it should" (seed: Int) {
-  set_time_limit(120s)
-  var garden = after([]), rng = random.new(seed)
-  var set_for = Map<Int, Int>(), filled = Map<Int, Int>()
-  for week in garden.week..110 {
-    if rng.below(20) == 0 { expect play(edit garden, :ask_keza(0, rng.below(2) == 0)) }
-    living = garden.family.living_in(0)
-    for id in living {
-      (ripe, wanted) = (garden.stem(id).due, garden.stem(id).due + rng.between(-8, 6))
-      if rng.below(3) > 0 { continue }
-      is_in_reach = week >= ripe - 20 and max(week, ripe - 6) <= wanted <= ripe + 4
-      is_new = wanted != (set_for.get(id) else ripe)
-      expect play(edit garden, :set_cut(id, wanted)) == (is_in_reach and is_new)
-      if is_in_reach { set_for[id] = wanted }
-    }
-
-    before = copy garden
-    expect play(edit garden, :wait)
-    var expected = List<(Int, Int, Int)>()
-    for id in living {
-      ripe = before.stem(id).due
-      expect garden.stem(id).eaten > before.stem(id).eaten
-      if week <= ripe { filled[id] = garden.stem(id).eaten / 1_000_000 }
-      if week != (set_for.get(id) else ripe) { continue }
-      size = filled.get(id) else panic("it was fed before it was ripe")
-      whole = max(size - 14, size / 4).clamp(1, 56)
-      expected.push(
-        (id, max((100 * whole - 3 * whole * (week - ripe).abs()) / 100, 1), week - ripe)
-      )
-    }
-
-    cut = garden.family.bunches[before.family.bunches.size..]
-    expect cut.map(it => (it.stem, Int(it.kg), Int(it.weeks_late))) == expected
-    expect cut.all(it => it.week == week and not garden.stem(it.stem).is_living())
-  }
-}
-
-// What the bicycle takes if One week is pressed.
-fn sent_by_one_week(take garden: Garden) -> Int {
-  expect play(edit garden, :wait)
-  family = garden.family
-  market.loads(family.bunches, family.top_ups, garden.week)[garden.week - 1].carried
-}
-
-// The ticket's weight for a bunch that's cut in `week`, from what its stem has eaten so far.
-fn weighed(stem: Stem, week: Int) -> Int {
-  size = (stem.eaten - stem.eaten_late) / 1_000_000
-  max(max(size - 14, size / 4).clamp(1, 56) * (100 - 3 * (week - stem.due).abs()) / 100, 1)
-}
-
-// One garden makes all the same moves as the other, except for the top-ups. Thickets have small
-// bunches, and a stem that's given a top-up often has its week changed, or gives another.
-test "a top-up fills the load, comes off its own bunch, and changes nothing else" (seed: Int) {
-  set_time_limit(120s)
-  var garden = opening.open(seed), plain = copy garden, rng = random.new(seed)
-  var taken = Map<Int, Int>()
-  for week in 0..80 {
-    for _ in 0..3 {
-      living = garden.stem_ids().filter(id => garden.stem(id).is_living())
-      near = living.filter(id => garden.stem(id).due <= week + 7)
-      if near.is_empty() { break }
-      id = near[rng.below(near.size)]
-      (stem, missing) = (copy garden.stem(id), 25 - sent_by_one_week(garden))
-      is_listed = stem.due - 6 <= week and stem.cut_week() != week
-      lightest = min(weighed(stem, week), weighed(stem, stem.due + 4))
-      is_offered = is_listed and 1 <= missing <= 10 and lightest - (taken.get(id) else 0) > missing
-      expect play(edit garden, :top_up(id)) == is_offered
-      if is_offered {
-        taken.get_or_insert(id, 0) += missing
-        expect sent_by_one_week(garden) == 25
-      }
-
-      move: Move = match rng.below(8) {
-        0 => :ask_keza(stem.clump, rng.below(2) == 0)
-        1 => :mulch(living[rng.below(living.size)])
-        else => :set_cut(id, week + rng.below(6))
-      }
-
-      expect play(edit garden, move) == play(edit plain, move)
-    }
-
-    expect play(edit garden, :wait) and play(edit plain, :wait)
-  }
-
-  expect garden.family.stems.map(stem => Stem { ..stem, taken_kg: 0 }) == plain.family.stems
-  expect garden.soil == plain.soil and garden.clumps == plain.clumps
-  expect garden.family.bunches.map(it => (it.stem, it.week, it.kg + (taken.get(it.stem) else 0)))
-    == plain.family.bunches.map(it => (it.stem, it.week, Int(it.kg)))
-}
-
-// Stem 0 is cut this week, and leaves the load 10 kg short. Stem 1 hangs at `kg`, and is ripe in
-// `weeks`.
-fn ten_short(kg: Int, weeks: Int) -> Garden {
-  var garden = Garden { ..Garden(1, 0, [middle, far_off]), family: family.Family() }
-  garden.family.plant_founder(0, middle, -53)
-  garden.family.plant_founder(1, far_off, weeks - 52)
-  garden.family.feed(0, -1, 30_000_000)
-  garden.family.feed(1, -1, (kg + 14) * 1_000_000)
-  garden.family.set_cut(0, 1)
-  expect missing_kg(garden) == 10
-  garden
-}
-
-test "a bunch gives a top-up only if it would have a kilo left at its lightest" {
-  // Six weeks early, 14 kg come to 11. Four weeks late, so do 13.
-  (least, weeks) = each((14, 6), (13, 1))
-  expect top_up_kg(ten_short(least - 1, weeks), 1) is none
-  for cut in cut_weeks(ten_short(least, weeks), 1) {
-    var garden = ten_short(least, weeks)
-    expect play(edit garden, :top_up(1))
-    _ = play(edit garden, :set_cut(1, cut))
-    for _ in 0..=cut { expect play(edit garden, :wait) }
-    expect garden.family.bunches[1].kg + 10 == weighed(garden.stem(1), cut)
-  }
-}
-
-test "no top-up comes from this week's own bunch, one that's out of reach, or a stem that isn't" {
-  before = ten_short(40, 7)
-  var garden = copy before
-  expect not play(edit garden, :top_up(each(0, 1, -1, 99))) and garden == before
-}
-
-test "a second top-up allows for the first, in the load and in the bunch" {
-  (kg, is_offered) = each((13, true), (12, false))
-  var garden = ten_short(kg, 3)
-  garden.family.top_up(1, 0, 4)
-  expect missing_kg(garden) == 6 and play(edit garden, :top_up(1)) == is_offered
-  expect not play(edit garden, :top_up(1))
 }

@@ -3,13 +3,13 @@ import ../cutting
 import ../game
 import ../outlook
 import ../rules/calendar
-import ../rules/tending
+import ../rules/harvesting
 import ./verdict { FullLoads }
 
 pub view CutPicker(id: Int) {
   live stem = game.garden.stem(id)
   live tag = game.tags[id].text()
-  live weeks = tending.cut_weeks(game.garden, id)
+  live weeks = harvesting.cut_weeks(game.garden, id)
   live planned = if cutting.plan?.stem == id { cutting.plan?.week } else { none }
 
   if @weeks.is_empty() { return }

@@ -6,9 +6,9 @@ import ../game
 import ../rules/calendar
 import ../rules/deciding
 import ../rules/family { most_top_up_kg }
+import ../rules/harvesting
 import ../rules/market { full_load_kg }
 import ../rules/stem { moving_setback }
-import ../rules/tending
 
 pub view Guide(on.close) {
   <dialog.Dialog class="guide" aria-label="How to play" on.close={on.close()}>
@@ -100,5 +100,5 @@ fn hint() -> Text? {
 fn can_still_choose() -> Bool {
   garden = game.garden
   garden.stem_ids()
-    .any(id => deciding.is_undecided(garden, id) and tending.can_reach_market(garden, id))
+    .any(id => deciding.is_undecided(garden, id) and harvesting.can_reach_market(garden, id))
 }

@@ -2,13 +2,13 @@
 import ../game
 import ../rules/calendar
 import ../rules/forecast { Prospect }
-import ../rules/tending
+import ../rules/harvesting
 
 pub view ShootVerdict(prospect: Prospect) {
   // Even a shoot that never reaches a market can win or lose a load, by what its clump eats.
   if prospect.more_full_loads != 0 {
     <FullLoads gain={prospect.more_full_loads}/>
-  } else if not tending.can_reach_market(game.garden, prospect.stem) {
+  } else if not harvesting.can_reach_market(game.garden, prospect.stem) {
     <span class="verdict">"after the end"</span>
   } else if game.garden.stem(prospect.stem).due >= calendar.last_week {
     <span class="verdict">"only if cut green"</span>
