@@ -7,6 +7,7 @@ import ./game
 import ./rules/garden { Garden }
 import ./rules/opening
 import ./rules/tending { Move }
+import ./rules/transplanting
 
 // The garden that the page should be showing after these moves.
 pub fn garden_after(moves: [Move]) -> Garden {
@@ -148,9 +149,9 @@ pub fn planted_up(count: Int, until_week: Int, is_helped: Bool) -> List<Move> {
   var garden = garden_after([]), moves = List<Move>()
   for _ in 0..until_week {
     for id in garden.stem_ids() {
-      if garden.clumps.size == count or not tending.can_transplant(garden, id) { continue }
+      if garden.clumps.size == count or not transplanting.can_transplant(garden, id) { continue }
       if deciding.undecided_sisters(garden, id).is_empty() { continue }
-      move = Move.transplant(id, tending.best_free_spot(garden) else break)
+      move = Move.transplant(id, transplanting.best_free_spot(garden) else break)
       if tending.play(edit garden, move) { moves.push(move) }
     }
 

@@ -2,21 +2,25 @@
 import ./cutting
 import ./game
 import ./rules/plot { Direction, Spot }
-import ./rules/tending
+import ./rules/transplanting
 import ./selection
 
 pub data Plan { stem: Int, spot: Spot }
 
 pub var plan: Plan? = none
 
-pub live is_spot_free = @plan is some(plan) and tending.can_plant_at(game.garden, plan.spot)
+pub live is_spot_free = @plan is some(plan) and transplanting.can_plant_at(game.garden, plan.spot)
 
 // The marker starts on the best free ground.
 pub fn begin(stem: Int) {
   game.pause()
   cutting.cancel()
   selection.show(:hillside)
-  @plan = Plan { stem, spot: tending.best_free_spot(game.garden) else game.garden.stem(stem).spot }
+  @plan = Plan {
+    stem,
+    spot: transplanting.best_free_spot(game.garden) else game.garden.stem(stem).spot,
+  }
+
   scroll_to_hillside()
 }
 

@@ -4,9 +4,11 @@ import ./calendar
 import ./deciding
 import ./family { Bunch }
 import ./garden { Garden }
+import ./keza
 import ./market { Load }
 import ./stem { harvest_age, moving_setback }
 import ./tending
+import ./thinning
 
 // No stem that's alive now is cut later than this many weeks ahead.
 pub const horizon = harvest_age + moving_setback + 1
@@ -78,7 +80,7 @@ fn played_forward(take garden: Garden) -> Garden {
       }
     }
 
-    tending.tend_all_like_keza(edit garden)
+    keza.tend_all_like_keza(edit garden)
     garden.grow()
   }
 
@@ -108,8 +110,8 @@ pub fn prospect(take garden: Garden, stem: Int, current: Forecast) -> Prospect {
     result.forecast.has_bunch(stem, garden.stem(stem).cut_week())
   }
 
-  tending.choose(edit garden, stem)
-  proof tending.thinning_keeps_it_sound(old garden, garden)
+  thinning.choose(edit garden, stem)
+  proof thinning.thinning_keeps_it_sound(old garden, garden)
   compared(garden, stem, current)
 }
 

@@ -2,6 +2,7 @@
 import random
 import ./calendar
 import ./garden { Garden }
+import ./keza
 import ./market { Load }
 import ./plot { Spot }
 import ./tending
@@ -29,7 +30,7 @@ pub fn open(seed: Int) -> Garden {
     invariant every stem in garden.family.stems { stem.parent is not none or stem.cut_week() < 0 }
 
     garden.grow()
-    if garden.week < -weeks_left_undone { tending.tend_all_like_keza(edit garden) }
+    if garden.week < -weeks_left_undone { keza.tend_all_like_keza(edit garden) }
   }
 
   garden

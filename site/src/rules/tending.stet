@@ -1,23 +1,21 @@
-// What the gardener can do, and when it's allowed.
+// The gardener's moves: when each is allowed, and all that it may change. Each kind's own rules are
+// in the files that this one imports.
 import json { Json }
 import ./calendar
-import ./clump { Clump, Step }
 import ./deciding {
-  are_sisters, candidates, is_mother, is_undecided, is_unsettled, is_waiting, is_young,
-  is_younger_than, undecided_sisters,
+  are_sisters, is_undecided, is_unsettled, is_young, is_younger_than, undecided_sisters,
 }
 import ./family
 import ./garden { Garden, a_top_up_spares_the_harvest, grown }
 import ./harvesting { can_set_cut, is_offered }
+import ./keza { let_keza_work }
 import ./market
 import ./plot { Spot }
 import ./soil { RootMap }
-import ./stem { Stem }
-import ./succession { can_carry_on, carries_on, ends_no_clump }
+import ./succession { ends_no_clump }
+import ./thinning { choose, mulch, mulches_sisters, thinning_keeps_it_sound }
 import ./topping_up { is_topped_up, missing_kg, top_up_kg }
-
-// A new clump has to be this many centimeters from every other.
-pub const planting_gap = 200
+import ./transplanting { can_plant_at, can_transplant, transplant }
 
 pub type Move =
   | choose(stem: Int)  // Keeps a stem, and mulches its undecided sisters.
@@ -30,30 +28,6 @@ pub type Move =
   | top_up(stem: Int)  // Slices off what this week's load is short of.
 
 pub Move is Json
-
-pub fn can_transplant(garden: Garden, id: Int) -> Bool {
-  is_young(garden, id)
-    and garden.stem(id).stage(garden.week) == :shoot
-    and not is_mother(garden, id)
-}
-
-pub fn can_plant_at(garden: Garden, spot: Spot) -> Bool {
-  claim result == every clump in garden.clumps {
-    clump.ended is not none or clump.center().squared_distance(spot) >= 200 * 200
-  }
-
-  not garden.centers().any(center => center.is_within(planting_gap, spot))
-}
-
-// It tries a spot in every second meter, and returns none if they're all taken.
-pub fn best_free_spot(garden: Garden) -> Spot? {
-  var spots = List<Spot>()
-  for x in 100..plot.width by 200 {
-    for y in 50..plot.depth by 200 { spots.push(Spot { x, y }) }
-  }
-
-  spots.filter(spot => can_plant_at(garden, spot)).max_by(spot => garden.ground(spot, none).worth())
-}
 
 pub fn is_allowed(garden: Garden, move: Move) -> Bool {
   claim result
@@ -86,6 +60,24 @@ pub fn is_allowed(garden: Garden, move: Move) -> Bool {
     :wait => true
     :set_cut(id, week) => can_set_cut(garden, id, week)
     :top_up(id) => top_up_kg(garden, id) is not none
+  }
+}
+
+// The player got what they asked for, even after Keza has had her turn.
+spec fn is_carried_out(move: Move, before: Garden, after: Garden) -> Bool {
+  stems = after.family.stems
+  match move {
+    :choose(id) => after.is_settled(id) and mulches_sisters(before, after, id)
+    :keep(id) => after.is_settled(id)
+    :mulch(id) => stems.get(id)?.fate == :mulched(before.week)
+    :transplant(id, spot) => after.leads(id)
+      and stems[id].spot == spot
+      and stems[id].clump == before.clumps.size
+      and before.family.stems.get(id)?.due == stems[id].due - 6
+    :ask_keza(clump, is_helped) => after.clumps.get(clump)?.is_helped == is_helped
+    :wait => after.week == before.week + 1
+    :set_cut(id, week) => after.is_settled(id) and stems[id].cut_week() == week
+    :top_up(id) => after.is_settled(id)
   }
 }
 
@@ -237,185 +229,4 @@ pub proof fn a_top_up_fills_the_load(garden: Garden, id: Int) {
       garden.week + 1,
     )
   }
-}
-
-// The player got what they asked for, even after Keza has had her turn.
-spec fn is_carried_out(move: Move, before: Garden, after: Garden) -> Bool {
-  stems = after.family.stems
-  match move {
-    :choose(id) => after.is_settled(id) and mulches_sisters(before, after, id)
-    :keep(id) => after.is_settled(id)
-    :mulch(id) => stems.get(id)?.fate == :mulched(before.week)
-    :transplant(id, spot) => after.leads(id)
-      and stems[id].spot == spot
-      and stems[id].clump == before.clumps.size
-      and before.family.stems.get(id)?.due == stems[id].due - 6
-    :ask_keza(clump, is_helped) => after.clumps.get(clump)?.is_helped == is_helped
-    :wait => after.week == before.week + 1
-    :set_cut(id, week) => after.is_settled(id) and stems[id].cut_week() == week
-    :top_up(id) => after.is_settled(id)
-  }
-}
-
-spec fn mulches_sisters(before: Garden, after: Garden, id: Int) -> Bool {
-  every other in 0..before.family.stems.size {
-    if are_sisters(before, id, other) and is_unsettled(before, other) {
-      after.family.stems.get(other)?.fate == :mulched(before.week)
-    }
-  }
-}
-
-// All that has happened is that stems were kept, and that undecided ones were mulched.
-pub spec fn only_thins(before: Garden, after: Garden) -> Bool { thins(before, after, none) }
-
-// The same, but the stem `besides` may have been mulched even if it was settled.
-spec fn thins(before: Garden, after: Garden, besides: Int?) -> Bool {
-  after == Garden { ..before, soil: after.soil, family: after.family }
-    and after.family.bunches == before.family.bunches
-    and after.family.top_ups == before.family.top_ups
-    and after.family.stems.size == before.family.stems.size
-    and every id, stem in before.family.stems {
-      now = after.family.stems[id]
-      may_go = stem.is_living() and (id == besides or not before.is_settled(id))
-      now == Stem {
-        ..stem,
-        is_kept: stem.is_kept or (stem.is_living() and now.is_kept),
-        fate: now.fate,
-      } and (now.fate == stem.fate or (may_go and now.fate == :mulched(before.week)))
-    }
-}
-
-pub proof fn thinning_keeps_it_sound(before: Garden, after: Garden) {
-  require only_thins(before, after)
-  claim if before.is_sound() { after.is_sound() }
-}
-
-pub fn choose(edit garden: Garden, id: Int) {
-  claim only_thins(old garden, garden)
-  claim garden.is_settled(id)
-  claim mulches_sisters(old garden, garden, id)
-
-  sisters = undecided_sisters(garden, id)
-  for done, sister in sisters {
-    invariant every gone in sisters[..done] {
-      garden.family.stems[gone].fate == :mulched(garden.week)
-    }
-
-    clear(edit garden, sister)
-  }
-
-  garden.family.keep(id)
-}
-
-// No stem has gone but some of `passed_over` and of their shoots, all in one clump.
-spec fn takes_only(before: Garden, after: Garden, clump: Int, passed_over: [Int]) -> Bool {
-  every id, stem in before.family.stems {
-    after.family.stems.get(id)?.fate == stem.fate
-      or (stem.clump == clump and any gone in passed_over { id == gone or stem.parent == gone })
-  }
-}
-
-// A stem that's passed over goes with any undecided shoots of its own, or they'd need choosing
-// next.
-fn clear(edit garden: Garden, id: Int) {
-  claim thins(old garden, garden, id)
-  claim takes_only(old garden, garden, old garden.stem(id).clump, [id])
-
-  for other in garden.family.living_in(garden.stem(id).clump) {
-    invariant only_thins(old garden, garden)
-    invariant takes_only(old garden, garden, old garden.stem(id).clump, [id])
-
-    if garden.stem(other).parent == id and is_undecided(garden, other) { mulch(edit garden, other) }
-  }
-
-  mulch(edit garden, id)
-}
-
-fn mulch(edit garden: Garden, id: Int) {
-  garden.soil.add_mulch(garden.stem(id).spot, garden.stem(id).eaten)
-  garden.family.mulch(id, garden.week)
-}
-
-fn transplant(edit garden: Garden, id: Int, spot: Spot) {
-  garden.family.transplant(id, garden.clumps.size, spot)
-  garden.clumps.push(Clump { planted: Step { week: garden.week, spot } })
-}
-
-fn let_keza_work(edit garden: Garden) {
-  claim only_thins(old garden, garden)
-  claim ends_no_clump(old garden, garden)
-
-  for clump in garden.living_clumps() {
-    if garden.clumps[clump].is_helped { tend_like_keza(edit garden, clump) }
-  }
-}
-
-// She tends every clump, whether or not it was given to her, as in the opening and the forecast.
-pub fn tend_all_like_keza(edit garden: Garden) {
-  claim only_thins(old garden, garden)
-  claim ends_no_clump(old garden, garden)
-
-  for clump in garden.living_clumps() { tend_like_keza(edit garden, clump) }
-}
-
-// Keza leaves each clump one successor that can carry it on, and picks the shoot on the best
-// ground. She never looks at the calendar, and never plants.
-pub fn tend_like_keza(edit garden: Garden, clump: Int) {
-  claim only_thins(old garden, garden)
-  claim ends_no_clump(old garden, garden)
-
-  shoots = candidates(garden, clump)
-  if shoots.is_empty() { return }
-  pick = kezas_pick(garden, clump, shoots)
-  passed_over = shoots.filter(id => id != pick)
-  for id in passed_over {
-    invariant only_thins(old garden, garden) and takes_only(old garden, garden, clump, passed_over)
-
-    clear(edit garden, id)
-  }
-
-  if pick is some(id) { garden.family.keep(id) }
-  proof passing_over_ends_no_clump(old garden, garden, clump, passed_over)
-}
-
-// A stem that's settled or waiting, and isn't passed over, keeps its shoots too. And a shoot that
-// goes with its parent had a parent that could carry on. So it's enough to spare one such stem.
-proof fn passing_over_ends_no_clump(before: Garden, after: Garden, clump: Int, passed_over: [Int]) {
-  spec stems = before.family.stems
-
-  require only_thins(before, after) and takes_only(before, after, clump, passed_over)
-  require every gone in passed_over { is_waiting(before, gone) and stems[gone].clump == clump }
-  require if any gone in passed_over { carries_on(before, gone) } {
-    any heir, stem in stems {
-      stem.clump == clump
-        and carries_on(before, heir)
-        and (before.is_settled(heir) or is_waiting(before, heir))
-        and not passed_over.has(heir)
-    }
-  }
-
-  claim ends_no_clump(before, after)
-}
-
-// Which of the waiting `shoots` she keeps. It's none if a settled stem is the successor already.
-fn kezas_pick(garden: Garden, clump: Int, shoots: [Int]) -> Int? {
-  claim if result is some(id) { shoots.has(id) }
-  claim if any id in shoots { carries_on(garden, id) } {
-    any id, stem in garden.family.stems {
-      carries_on(garden, id) and (id == result or (stem.clump == clump and garden.is_settled(id)))
-    }
-  }
-
-  settled = garden.family.living_in(clump)
-    .filter(id => is_young(garden, id) and not is_undecided(garden, id))
-  if settled.any(id => can_carry_on(garden, id)) { return none }
-  able = shoots.filter(id => can_carry_on(garden, id))
-  if not able.is_empty() { return on_best_ground(garden, clump, able) }
-
-  // The clump will end whatever she does, so any one stem will do for its last bunch.
-  if settled.is_empty() { on_best_ground(garden, clump, shoots) } else { none }
-}
-
-fn on_best_ground(garden: Garden, clump: Int, shoots: [Int]) -> Int? {
-  shoots.max_by(id => garden.ground(garden.stem(id).spot, clump).worth())
 }

@@ -4,7 +4,7 @@ import ../planting { Plan }
 import ../rules/calendar
 import ../rules/soil
 import ../rules/stem { moving_setback }
-import ../rules/tending
+import ../rules/transplanting
 import ./camera
 import ./plant { Plant }
 
@@ -41,7 +41,7 @@ pub view PlantingLayer(plan: Plan) {
     <g transform={camera.on_the_ground}>
       <g class="taken" clip-path="url(#plot-edge)">
         for at, center in game.garden.centers() key at {
-          <circle cx={center.x} cy={center.y} r={tending.planting_gap}/>
+          <circle cx={center.x} cy={center.y} r={transplanting.planting_gap}/>
         }
       </g>
       <circle
@@ -78,7 +78,7 @@ pub view PlantingBar(plan: Plan) {
         if planting.is_spot_free {
           "Soil {@ground.richness}%, crowding {@ground.crowding}%. It would fruit on {calendar.date(@due)}."
         } else {
-          "That's within {tending.planting_gap / 100} m of another clump."
+          "That's within {transplanting.planting_gap / 100} m of another clump."
         }
       </span>
     </p>

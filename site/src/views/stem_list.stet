@@ -6,6 +6,7 @@ import ../rules/calendar
 import ../rules/deciding
 import ../rules/succession
 import ../rules/tending
+import ../rules/transplanting
 import ../selection
 import ./cut_picker { CutPicker }
 import ./verdict { ShootVerdict }
@@ -139,7 +140,7 @@ view SettledStem(id: Int) {
 view Tools(id: Int) {
   live tag = game.tags[id].text()
 
-  if not game.is_over and tending.can_transplant(game.garden, id) {
+  if not game.is_over and transplanting.can_transplant(game.garden, id) {
     <button
       class="small ghost"
       aria-label="Move {@tag}"
