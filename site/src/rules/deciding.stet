@@ -1,11 +1,12 @@
 // Which stems are still to be decided, and when it's time to choose among them.
 import ./garden { Garden }
+import ./rulebook
 
 // Whether a stem is alive, and has grown for fewer than so many weeks.
 pub spec fn is_younger_than(garden: Garden, id: Int, weeks: Int) -> Bool {
   0 <= id < garden.family.stems.size
     and garden.family.stems[id].is_living()
-    and garden.week - (garden.family.stems[id].due - 52) < weeks
+    and garden.week - (garden.family.stems[id].due - rulebook.ripe_age) < weeks
 }
 
 // Whether a stem is alive and has yet to flower.
@@ -35,7 +36,7 @@ pub fn is_undecided(garden: Garden, id: Int) -> Bool {
 pub spec fn is_waiting(garden: Garden, id: Int) -> Bool {
   is_unsettled(garden, id)
     and garden.family.stems[id].parent is some(parent)
-    and not is_younger_than(garden, parent, 32)
+    and not is_younger_than(garden, parent, rulebook.flowering_age)
 }
 
 // The undecided stems of a clump whose parents will have no more shoots, so that it's time to pick.

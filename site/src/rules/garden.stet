@@ -8,8 +8,9 @@ import ./family {
 }
 import ./food { Food }
 import ./plot { Direction, Spot }
+import ./rulebook
 import ./soil { Ground, RootMap, Soil }
-import ./stem { Fate, Stem, flowering_age, grown_age, harvest_age, moving_setback }
+import ./stem { Fate, Stem, flowering_age, grown_age, harvest_age }
 
 pub const shoots_per_stem = 3
 
@@ -28,11 +29,12 @@ pub spec fn Garden.has_sound_stems(self) -> Bool {
     if stem.is_living() {
       @has_living(stem.clump)
         and @week <= stem.cut_week()
-        and (stem.weeks_late == 0 or (stem.flowering_week() <= @week and stem.cut_week() < 260))
+        and (stem.weeks_late == 0
+          or (stem.flowering_week() <= @week and stem.cut_week() < rulebook.weeks_in_game))
         and (stem.taken_kg == 0
           or (stem.flowering_week() <= @week and stem.covers(stem.taken_kg, @week)))
-        and stem.due <= @week + harvest_age + moving_setback
-        and (stem.due <= @week + harvest_age or @leads(id))
+        and stem.due <= @week + rulebook.ripe_age + rulebook.weeks_lost_by_moving
+        and (stem.due <= @week + rulebook.ripe_age or @leads(id))
     }
   }
 }
@@ -112,7 +114,7 @@ pub spec fn Garden.is_settled(self, id: Int) -> Bool {
   0 <= id < @family.stems.size
     and @family.stems[id].is_living()
     and (@family.stems[id].is_kept
-      or @family.stems[id].due - @week <= harvest_age - flowering_age
+      or @family.stems[id].due - @week <= rulebook.ripe_age - rulebook.flowering_age
       or @leads(id))
 }
 

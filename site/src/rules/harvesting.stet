@@ -2,6 +2,7 @@
 import ./calendar
 import ./deciding { is_young, is_younger_than }
 import ./garden { Garden }
+import ./rulebook
 import ./stem { most_weeks_early, most_weeks_late }
 
 // What claims call a week that's offered for a stem's cut.
@@ -9,11 +10,12 @@ pub spec fn is_offered(garden: Garden, id: Int, week: Int) -> Bool {
   stems = garden.family.stems
   0 <= id < stems.size
     and stems[id].is_living()
-    and not is_younger_than(garden, id, 32)
-    and stems[id].due - 6 <= week <= stems[id].due + 4
+    and not is_younger_than(garden, id, rulebook.flowering_age)
+    and week >= stems[id].due - rulebook.most_weeks_early
+    and week <= stems[id].due + rulebook.most_weeks_late
     and garden.week <= week
-    and (week < 260 or week == stems[id].due)
-    and garden.week < 260
+    and (week < rulebook.weeks_in_game or week == stems[id].due)
+    and garden.week < rulebook.weeks_in_game
 }
 
 // The weeks that are offered for a stem's cut, in order. The one that it has is among them.
@@ -34,11 +36,14 @@ pub fn can_set_cut(garden: Garden, id: Int, week: Int) -> Bool {
 // Whether a stem's bunch would be in time for the last market, if it were cut as green as it can
 // be.
 pub fn can_reach_market(garden: Garden, id: Int) -> Bool {
-  claim result == any late in -6..=4 { garden.stem(id).due + late < 260 }
+  claim result == any late in -rulebook.most_weeks_early..=rulebook.most_weeks_late {
+    garden.stem(id).due + late < rulebook.weeks_in_game
+  }
 
   // It never writes off a stem whose cut is, or could be set, in a week that has a market.
   claim every week: Int {
-    if week < 260 and (week == garden.stem(id).cut_week() or is_offered(garden, id, week)) {
+    if week < rulebook.weeks_in_game
+        and (week == garden.stem(id).cut_week() or is_offered(garden, id, week)) {
       result
     }
   }

@@ -2,6 +2,7 @@
 // weight.
 import ./food { Appetite, max_appetite, milligrams_per_kg, min_appetite }
 import ./plot { Spot }
+import ./rulebook
 
 // These ages are in weeks.
 pub const grown_age = 16
@@ -78,9 +79,16 @@ pub fn Stem.appetite(self, week: Int) -> Appetite {
 pub spec fn Stem.exact_appetite(self, week: Int) -> Int {
   claim min_appetite <= result <= max_appetite
 
-  weeks_to_harvest = @due - week
-  hunger = if weeks_to_harvest <= 20 { 4 } else if weeks_to_harvest <= 36 { 3 } else { 2 }
-  hunger * min(8 + @eaten / milligrams_per_kg, 100)
+  age = rulebook.ripe_age - (@due - week)
+  hunger = if age >= rulebook.flowering_age {
+    rulebook.fruiting_hunger
+  } else if age >= rulebook.grown_age {
+    rulebook.growing_hunger
+  } else {
+    rulebook.shoot_hunger
+  }
+
+  hunger * min(rulebook.appetite_extra_kg + @eaten / milligrams_per_kg, rulebook.appetite_most_kg)
 }
 
 // The bunch as it hangs, which stops filling once it's ripe. Even a starved stem puts a quarter of
@@ -91,7 +99,8 @@ pub fn Stem.hanging_kg(self) -> BunchKg {
 }
 
 pub fn Stem.bunch_kg(self) -> BunchKg {
-  claim result == max(@hanging_kg() * (100 - 3 * @weeks_late.abs()) / 100, 1)
+  claim result
+    == max(@hanging_kg() * (100 - rulebook.percent_lost_a_week * @weeks_late.abs()) / 100, 1)
 
   // Cutting early or late never adds to the bunch, and never takes more than a fifth and a kilo.
   claim @hanging_kg() * 4 / 5 <= result <= @hanging_kg()
@@ -106,9 +115,9 @@ pub fn Stem.left_kg(self) -> BunchKg { @bunch_kg() - @taken_kg }
 // Whether `kg` can be taken from its bunch and still leave a kilo, in whichever week it's cut from
 // `week` on. No week after the last market is offered, but for the ripe one.
 pub spec fn Stem.covers(self, kg: Int, week: Int) -> Bool {
-  every late in -6..=4 {
-    if week <= @due + late and (@due + late < 260 or late == 0) {
-      (kg + 1) * 100 <= @hanging_kg() * (100 - 3 * late.abs())
+  every late in -rulebook.most_weeks_early..=rulebook.most_weeks_late {
+    if week <= @due + late and (@due + late < rulebook.weeks_in_game or late == 0) {
+      (kg + 1) * 100 <= @hanging_kg() * (100 - rulebook.percent_lost_a_week * late.abs())
     }
   }
 }
@@ -118,7 +127,9 @@ pub spec fn Stem.covers(self, kg: Int, week: Int) -> Bool {
 pub proof fn appetite_follows_size_and_stage(small: Stem, large: Stem, week: Int) {
   require small.eaten <= large.eaten and small.due >= large.due
   claim small.appetite(week) <= large.appetite(week)
-  claim if small.stage(week) != large.stage(week) or small.size_kg() < large.size_kg() <= 92 {
+
+  spec limit_kg = rulebook.appetite_most_kg - rulebook.appetite_extra_kg
+  claim if small.stage(week) != large.stage(week) or small.size_kg() < large.size_kg() <= limit_kg {
     small.appetite(week) < large.appetite(week)
   }
 }

@@ -1,13 +1,14 @@
 // Which stems can carry on their clump, and which of those are heirs.
 import ./deciding { are_sisters, candidates, is_undecided, is_young, is_younger_than }
 import ./garden { Garden, shoots_per_stem }
+import ./rulebook
 
 // What claims call a stem that can carry on its clump: it hasn't flowered, and it has had fewer
 // than three shoots or has one alive in that clump.
 pub spec fn carries_on(garden: Garden, id: Int) -> Bool {
   stems = garden.family.stems
-  is_younger_than(garden, id, 32)
-    and (stems[id].shoot_count < 3
+  is_younger_than(garden, id, rulebook.flowering_age)
+    and (stems[id].shoot_count < rulebook.shoots_per_stem
       or any shoot in stems { shoot.parent == id and shoot.lives_in(stems[id].clump) })
 }
 

@@ -11,6 +11,7 @@ import ./harvesting { can_set_cut, is_offered }
 import ./keza { let_keza_work }
 import ./market
 import ./plot { Spot }
+import ./rulebook
 import ./soil { RootMap }
 import ./succession { ends_no_clump }
 import ./thinning { choose, mulch, mulches_sisters, thinning_keeps_it_sound }
@@ -31,21 +32,23 @@ pub Move is Json
 
 pub fn is_allowed(garden: Garden, move: Move) -> Bool {
   claim result
-    == (garden.week < 260 and match move {
+    == (garden.week < rulebook.weeks_in_game and match move {
       :choose(id) => is_unsettled(garden, id)
-        or (is_younger_than(garden, id, 32) and any other in 0..garden.family.stems.size {
-          are_sisters(garden, id, other) and is_unsettled(garden, other)
-        })
+        or (is_younger_than(garden, id, rulebook.flowering_age)
+          and any other in 0..garden.family.stems.size {
+            are_sisters(garden, id, other) and is_unsettled(garden, other)
+          })
       :keep(id) => is_unsettled(garden, id)
-      :mulch(id) => is_younger_than(garden, id, 32)
-      :transplant(id, spot) =>
-        is_younger_than(garden, id, 16) and not garden.leads(id) and can_plant_at(garden, spot)
+      :mulch(id) => is_younger_than(garden, id, rulebook.flowering_age)
+      :transplant(id, spot) => is_younger_than(garden, id, rulebook.grown_age)
+        and not garden.leads(id)
+        and can_plant_at(garden, spot)
       :ask_keza(clump, _) => garden.has_living(clump)
       :wait => true
       :set_cut(id, week) => is_offered(garden, id, week) and week != garden.stem(id).cut_week()
       :top_up(id) => is_offered(garden, id, garden.week)
         and garden.week != garden.stem(id).cut_week()
-        and 1 <= missing_kg(garden) <= 10
+        and 1 <= missing_kg(garden) <= rulebook.most_top_up_kg
         and garden.stem(id).covers(garden.stem(id).taken_kg + missing_kg(garden), garden.week)
     })
 
@@ -73,7 +76,7 @@ spec fn is_carried_out(move: Move, before: Garden, after: Garden) -> Bool {
     :transplant(id, spot) => after.leads(id)
       and stems[id].spot == spot
       and stems[id].clump == before.clumps.size
-      and before.family.stems.get(id)?.due == stems[id].due - 6
+      and before.family.stems.get(id)?.due == stems[id].due - rulebook.weeks_lost_by_moving
     :ask_keza(clump, is_helped) => after.clumps.get(clump)?.is_helped == is_helped
     :wait => after.week == before.week + 1
     :set_cut(id, week) => after.is_settled(id) and stems[id].cut_week() == week
@@ -192,10 +195,10 @@ fn played(take garden: Garden, move: Move) -> Garden {
 
 // The kilos that a top-up goes by are just those that One week would be short of.
 pub proof fn one_week_is_short_of_the_missing_kilos(garden: Garden) {
-  require 0 <= garden.week < 260
+  require 0 <= garden.week < rulebook.weeks_in_game
   claim if played(garden, :wait) returns next
       and market.loads(next.family.bunches, next.family.top_ups, next.week) returns loads {
-    missing_kg(garden) == 25 - loads[garden.week].carried
+    missing_kg(garden) == rulebook.full_load_kg - loads[garden.week].carried
   }
 }
 
@@ -205,7 +208,7 @@ pub proof fn a_top_up_fills_the_load(garden: Garden, id: Int) {
   claim if played(garden, :top_up(id)) returns topped
       and played(topped, :wait) returns next
       and market.loads(next.family.bunches, next.family.top_ups, next.week) returns loads {
-    loads[garden.week].carried == 25
+    loads[garden.week].carried == rulebook.full_load_kg
   }
 
   // The week cuts the same bunches that the missing kilos were found from, and the hands add to

@@ -4,6 +4,7 @@ import ./family { TopUp, TopUpKg }
 import ./garden { Garden, grown }
 import ./harvesting { can_set_cut, cut_weeks, is_offered }
 import ./market
+import ./rulebook
 import ./stem { Stem }
 
 // What this week's load would be short of, if the week were played now. The forecast can't tell,
@@ -36,7 +37,7 @@ pub fn top_up_kg(garden: Garden, id: Int) -> TopUpKg? {
 pub spec fn is_topped_up(before: Garden, after: Garden, id: Int, kg: Int) -> Bool {
   stems = before.family.stems
   0 <= id < stems.size
-    and 1 <= kg <= 10
+    and 1 <= kg <= rulebook.most_top_up_kg
     and after == Garden { ..before, family: after.family }
     and after.family.bunches == before.family.bunches
     and after.family.top_ups == before.family.top_ups + [TopUp { stem: id, week: before.week, kg }]

@@ -3,6 +3,7 @@ import ./clump { Clump, Step }
 import ./deciding { is_mother, is_young }
 import ./garden { Garden }
 import ./plot { Spot }
+import ./rulebook
 
 // A new clump has to be this many centimeters from every other.
 pub const planting_gap = 200
@@ -14,8 +15,9 @@ pub fn can_transplant(garden: Garden, id: Int) -> Bool {
 }
 
 pub fn can_plant_at(garden: Garden, spot: Spot) -> Bool {
+  spec gap = rulebook.planting_gap_cm
   claim result == every clump in garden.clumps {
-    clump.ended is not none or clump.center().squared_distance(spot) >= 200 * 200
+    clump.ended is not none or clump.center().squared_distance(spot) >= gap * gap
   }
 
   not garden.centers().any(center => center.is_within(planting_gap, spot))
