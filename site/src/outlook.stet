@@ -37,10 +37,10 @@ pub live missing_kg: Int? = if cutting.picked_week == game.garden.week {
   none
 }
 
-pub live top_ups = if @missing_kg is none {
+pub live offered_top_ups = if @missing_kg is none {
   List<Prospect>()
 } else {
-  forecast.top_ups(game.garden, @forecast)
+  forecast.offered_top_ups(game.garden, @forecast)
 }
 
 // The change that the year ahead shows. A cut comes first, since its field's list can close with
@@ -50,7 +50,7 @@ pub live preview: Prospect? = if @planned_cut is some(cut) {
 } else if cutting.pointed_move is some(:set_cut(id, _)) {
   @cuts.first_where(it => it.stem == id)
 } else if cutting.pointed_move is some(:top_up(id)) {
-  @top_ups.first_where(it => it.stem == id)
+  @offered_top_ups.first_where(it => it.stem == id)
 } else {
   // A shoot that's being moved wouldn't fruit where its card says.
   @prospects.first_where(it => it.stem == selection.stem and it.stem != planting.plan?.stem)

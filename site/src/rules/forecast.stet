@@ -141,7 +141,7 @@ pub fn cuts_for(garden: Garden, week: Int, current: Forecast) -> List<Prospect> 
 }
 
 // One prospect for each stem that offers a top-up. Its `kg` is what would be left for the cut.
-pub fn top_ups(garden: Garden, current: Forecast) -> List<Prospect> {
+pub fn offered_top_ups(garden: Garden, current: Forecast) -> List<Prospect> {
   claim every top_up in result { tending.is_allowed(garden, :top_up(top_up.stem)) }
   claim every id in 0..garden.family.stems.size {
     if tending.is_allowed(garden, :top_up(id)) {

@@ -185,7 +185,7 @@ test "a top-up's prospect comes true to the kilo, with Keza in charge" {
   set_time_limit(120s)
   var garden = with_kezas_help(opening.open(each(1..=3)), 0), tried = 0
   for week in 0..52 {
-    for found in top_ups(garden, of(garden)) {
+    for found in offered_top_ups(garden, of(garden)) {
       var topped = copy garden
       expect tending.play(edit topped, :top_up(found.stem))
       (before, after) = (with_kezas_help(garden, 28).family, with_kezas_help(topped, 28).family)
@@ -210,7 +210,7 @@ test "a top-up gains this week's load, even if the forecast had it full" {
 
   current = of(garden)
   expect current.loads[19].is_full() and topping_up.missing_kg(garden) == 1
-  found = top_ups(garden, current)[0]
+  found = offered_top_ups(garden, current)[0]
   expect market.totals(found.forecast.loads).full == market.totals(current.loads).full
   expect found.more_full_loads == 1
 }

@@ -82,7 +82,7 @@ view Row(cut: Prospect, week: Int) {
 view TopUpOffer(stem: Int, name: Str) {
   kg = TopUpKg.of(outlook.missing_kg else return) else return
 
-  if outlook.top_ups.first_where(it => it.stem == stem) is some(top_up) {
+  if outlook.offered_top_ups.first_where(it => it.stem == stem) is some(top_up) {
     <Offer move={:top_up(stem)} gain={top_up.more_full_loads} verb="Top up" object="from {name}">
       <small>"or take {kg} kg, leaving about {top_up.kg} kg"</small>
     </Offer>
