@@ -1,8 +1,7 @@
 // The keyboard's shortcuts.
 import widgets/shortcuts { Command }
-import ./cutting
+import ./considering
 import ./game
-import ./planting
 import ./rules/deciding
 import ./selection
 
@@ -41,9 +40,6 @@ pub fn run(action: Action, is_repeat: Bool) {
     :next => selection.step(true)
     :previous => selection.step(false)
     :undo => game.take_back()
-    :cancel => {
-      planting.cancel()
-      cutting.go_back()
-    }
+    :cancel => considering.go_back()
   }
 }

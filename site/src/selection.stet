@@ -1,7 +1,6 @@
 // What the player is looking at.
-import ./cutting
+import ./considering
 import ./game
-import ./planting
 
 pub table Picture | label: Str {
   hillside        | "Hillside"
@@ -21,15 +20,10 @@ pub live clump: Int = if @picked_clump is some(id) and id < game.garden.clumps.s
   game.waiting.first() else 0
 }
 
-// The undecided stem whose card has the pointer or the focus.
-pub var stem: Int? = none
-
 // Every move ends by picking a clump, so a half-made plan never outlives its stem or its week.
 pub fn pick(id: Int) {
   @picked_clump = id
-  @stem = none
-  planting.cancel()
-  cutting.cancel()
+  considering.drop_all()
 }
 
 // Picks a clump, and brings any choice that it has into view.
@@ -48,12 +42,11 @@ pub fn scroll_to_choice() {
 // Goes back to the first clump that needs a choice.
 pub fn reset() { pick(game.waiting.first() else @clump) }
 
+// Only a planting is drawn on a picture, so the other plans stay.
 pub fn show(next: Picture) {
   @picture = next
-  planting.cancel()
+  if considering.planting is not none { considering.drop_plan() }
 }
-
-pub fn point_at(id: Int?) { @stem = id }
 
 // Goes to the next living clump, or to the one before.
 pub fn step(is_forward: Bool) {

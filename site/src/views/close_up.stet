@@ -1,9 +1,9 @@
 // One clump from above, with the ground and the neighbors that its shoots would meet.
+import ../considering
 import ../game
 import ../outlook
 import ../rules/clump
 import ../rules/soil
-import ../selection
 import ./close_up_layout { Frame, Name, north_mark, tag_radius }
 import ./ground { SoilMap }
 import ./labels { Point }
@@ -91,7 +91,7 @@ view Pointer(stem: Point, tag: Point) {
 view Crown(id: Int, at: Point) {
   <g
     class="crown {game.garden.stem(id).stage(game.garden.week).name}"
-    class.lit={selection.stem == id}
+    class.lit={considering.card == id}
     class.undecided={outlook.undecided.has(id)}
     transform="translate({at.x} {at.y})"
   >

@@ -1,5 +1,5 @@
 // The part of a flowered stem's line where its week is picked, looked at and set.
-import ../cutting
+import ../considering
 import ../game
 import ../outlook
 import ../rules/calendar
@@ -10,7 +10,7 @@ pub view CutPicker(id: Int) {
   live stem = game.garden.stem(id)
   live tag = game.tags[id].text()
   live weeks = harvesting.cut_weeks(game.garden, id)
-  live planned = if cutting.plan?.stem == id { cutting.plan?.week } else { none }
+  live planned = if considering.cut?.stem == id { considering.cut?.week } else { none }
 
   if @weeks.is_empty() { return }
   <div id="cut-{id}" class="cut-picker" tabindex="-1">
@@ -20,7 +20,7 @@ pub view CutPicker(id: Int) {
         aria-label="Cut {@tag} on"
         value={@planned else @stem.cut_week()}
         on.change={
-          cutting.consider(id, value)
+          considering.plan_cut(id, value)
           Window.scroll_into_view("year-ahead")
           Window.scroll_into_view("cut-{id}")
         }
@@ -32,7 +32,7 @@ pub view CutPicker(id: Int) {
     </label>
     <div class="plan">
       <div role="status">
-        if @planned is not none and outlook.planned_cut is some(prospect) {
+        if @planned is some(week) and outlook.prospect_of(:set_cut(id, week)) is some(prospect) {
           "about {prospect.kg} kg · " <FullLoads gain={prospect.more_full_loads}/>
         }
       </div>
@@ -41,13 +41,13 @@ pub view CutPicker(id: Int) {
           class="small primary"
           aria-label="Set {@tag}"
           on.click={
-            cutting.go_back()
+            considering.go_back()
             game.play(:set_cut(id, week))
           }
         >
           "Set"
         </button>
-        <button class="small ghost" on.click={cutting.go_back()}>"Cancel"</button>
+        <button class="small ghost" on.click={considering.go_back()}>"Cancel"</button>
       }
     </div>
   </div>

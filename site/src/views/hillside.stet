@@ -1,6 +1,6 @@
 // The garden as it stands this week.
+import ../considering
 import ../game
-import ../planting
 import ../rules/calendar
 import ../rules/soil
 import ../selection
@@ -15,9 +15,9 @@ import ./scenery { Backdrop, Rain }
 
 pub view Hillside() {
   <div class="stage">
-    <div id="hillside-frame" class="frame" class.planting={planting.plan is not none}>
+    <div id="hillside-frame" class="frame" class.planting={considering.planting is not none}>
       <Scene/>
-      if planting.plan is some(plan) {
+      if considering.planting is some(plan) {
         <PlantingLayer plan={plan} key={plan.stem}/>
         <PlantingBar plan={plan}/>
       } else {
@@ -46,7 +46,7 @@ view Scene() {
           points={ground.points(game.garden.clumps[id].trail(game.garden.week))}
         />
       }
-      if @selected.is_living() and planting.plan is none {
+      if @selected.is_living() and considering.planting is none {
         <circle
           class="reach"
           cx={@selected.center().x}

@@ -1,6 +1,7 @@
 // What shows on and beside the hillside while a shoot is being moved.
+import ../considering { Planting }
 import ../game
-import ../planting { Plan }
+import ../planting
 import ../rules/calendar
 import ../rules/soil
 import ../rules/stem { moving_setback }
@@ -11,7 +12,7 @@ import ./plant { Plant }
 const upright = "(orientation: portrait)"
 
 // It covers the whole picture, so that no clump can be picked through it.
-pub view PlantingLayer(plan: Plan) {
+pub view PlantingLayer(plan: Planting) {
   var is_dragging = false
 
   fn aim(event: PointerEvent) {
@@ -58,7 +59,7 @@ pub view PlantingLayer(plan: Plan) {
   </svg>
 }
 
-pub view PlantingBar(plan: Plan) {
+pub view PlantingBar(plan: Planting) {
   live ground = game.garden.ground(plan.spot, none)
   live due = game.garden.stem(plan.stem).due + moving_setback
 
@@ -82,7 +83,7 @@ pub view PlantingBar(plan: Plan) {
         }
       </span>
     </p>
-    <button on.click={planting.cancel()}>"Cancel"</button>
+    <button on.click={considering.drop_plan()}>"Cancel"</button>
     <button class="primary" disabled={not planting.is_spot_free} on.click={planting.plant()}>
       "Plant here"
     </button>

@@ -1,4 +1,5 @@
 // The selected clump's stems: a card for each that's undecided, and a line for each other one.
+import ../considering
 import ../game
 import ../outlook
 import ../planting
@@ -7,7 +8,6 @@ import ../rules/deciding
 import ../rules/succession
 import ../rules/tending
 import ../rules/transplanting
-import ../selection
 import ./cut_picker { CutPicker }
 import ./verdict { ShootVerdict }
 
@@ -69,10 +69,10 @@ view ShootCard(id: Int, heirs: [Int]) {
   <li
     id={if id == outlook.undecided.first() { "first-card" } else { none }}
     class="shoot-card"
-    on.pointermove={selection.point_at(id)}
-    on.pointerleave={selection.point_at(none)}
-    on.focusin={selection.point_at(id)}
-    on.focusout={selection.point_at(none)}
+    on.pointermove={considering.point_at_card(id)}
+    on.pointerleave={considering.point_at_card(none)}
+    on.focusin={considering.point_at_card(id)}
+    on.focusout={considering.point_at_card(none)}
   >
     <b class="tag undecided">{@tag}</b>
     <div class="facts">
@@ -106,13 +106,13 @@ view ShootCard(id: Int, heirs: [Int]) {
         "Keep"
       </button>
       <Tools id={id}/>
-      if outlook.prospect_of(id) is some(prospect) { <ShootVerdict prospect={prospect}/> }
+      if outlook.prospect_of(:choose(id)) is some(prospect) { <ShootVerdict prospect={prospect}/> }
     </div>
   </li>
 }
 
 view Weight(id: Int) {
-  kg = outlook.forecast.kg_of(id) else (outlook.prospect_of(id) else return).kg
+  kg = outlook.forecast.kg_of(id) else (outlook.prospect_of(:choose(id)) else return).kg
   taken = game.garden.stem(id).taken_kg
 
   if taken > 0 { " · " <span class="weight">"{taken} kg taken"</span> }

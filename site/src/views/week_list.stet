@@ -2,7 +2,7 @@
 // week, they could also top up its load.
 import icons { Icon }
 import widgets/floating
-import ../cutting
+import ../considering
 import ../game
 import ../outlook
 import ../rules/calendar
@@ -21,7 +21,7 @@ pub view WeekList(week: Int, load: Load, end: Int) {
 
   task close_on_a_press_elsewhere {
     await Window.wait_for_press_outside(".year-ahead")
-    cutting.cancel()
+    considering.drop_plan()
   }
 
   <floating.Panel
@@ -58,9 +58,9 @@ pub view WeekList(week: Int, load: Load, end: Int) {
           week={week}
           first={game.garden.week}
           end={end}
-          on.step={cutting.pick_week(value)}
+          on.step={considering.pick_week(value)}
         />
-        <button class="small ghost end" on.click={cutting.go_back()}>"Close"</button>
+        <button class="small ghost end" on.click={considering.go_back()}>"Close"</button>
       </footer>
     </div>
   </floating.Panel>
@@ -82,7 +82,7 @@ view Row(cut: Prospect, week: Int) {
 view TopUpOffer(stem: Int, name: Str) {
   kg = TopUpKg.of(outlook.missing_kg else return) else return
 
-  if outlook.offered_top_ups.first_where(it => it.stem == stem) is some(top_up) {
+  if outlook.prospect_of(:top_up(stem)) is some(top_up) {
     <Offer move={:top_up(stem)} gain={top_up.more_full_loads} verb="Top up" object="from {name}">
       <small>"or take {kg} kg, leaving about {top_up.kg} kg"</small>
     </Offer>
@@ -97,10 +97,10 @@ view Offer(move: Move, gain: Int, verb: Str, object: Str, children: view()) {
   <div
     class="offer"
     tabindex="-1"
-    on.pointermove={cutting.point_at(move)}
-    on.pointerleave={cutting.point_at(none)}
-    on.focusin={cutting.point_at(move)}
-    on.focusout={cutting.point_at(none)}
+    on.pointermove={considering.point_at_offer(move)}
+    on.pointerleave={considering.point_at_offer(none)}
+    on.focusin={considering.point_at_offer(move)}
+    on.focusout={considering.point_at_offer(none)}
   >
     <div>children()</div>
     <FullLoads gain={gain}/>
@@ -109,7 +109,7 @@ view Offer(move: Move, gain: Int, verb: Str, object: Str, children: view()) {
       class.primary={gain > 0}
       aria-label="{verb} {object}"
       on.click={
-        cutting.go_back()
+        considering.go_back()
         game.play(move)
       }
     >

@@ -1,13 +1,11 @@
 // The bicycle's loads from a few weeks ago to a year ahead, with a pin at each shoot's harvest.
-import ../cutting
+import ../considering
 import ../game
 import ../outlook
-import ../planting
 import ../rules/calendar
 import ../rules/clump
 import ../rules/market { Load, full_load_kg }
 import ../rules/stem { moving_setback }
-import ../selection
 import ./bar_keys
 import ./top_ups { TopUpList, TopUpMark }
 import ./week_list { WeekList }
@@ -47,7 +45,7 @@ pub view YearAhead() {
       }
     </svg>
     <TopUpList top_ups={game.garden.family.top_ups.filter(it => it.week >= @first)}/>
-    if cutting.picked_week is some(week) { <WeekList week={week} load={@loads[week]} end={@end}/> }
+    if considering.week is some(week) { <WeekList week={week} load={@loads[week]} end={@end}/> }
   </section>
 }
 
@@ -67,7 +65,7 @@ view Week(week: Int, load: Load, ...g) {
   live is_past = week < game.garden.week
 
   fn pick() {
-    if not @is_past { cutting.pick_week(week) }
+    if not @is_past { considering.pick_week(week) }
   }
 
   // allow(a11y): A coming week is a button, and the caller gives it its tabindex.
@@ -78,7 +76,7 @@ view Week(week: Int, load: Load, ...g) {
     transform="translate({left_of(week)} 0)"
     role={if @is_past { "img" } else { "button" }}
     aria-label={@words}
-    aria-expanded={if @is_past { none } else { week == cutting.picked_week }}
+    aria-expanded={if @is_past { none } else { week == considering.week }}
     data-tip={@words}
     on.click={pick()}
     on.keydown.enter.prevent={if not event.repeat { pick() }}
@@ -145,7 +143,7 @@ pub fn describe(week: Int, load: Load) -> Text {
 }
 
 fn pinned_week(id: Int) -> Int {
-  game.garden.stem(id).due + if planting.plan?.stem == id { moving_setback } else { 0 }
+  game.garden.stem(id).due + if considering.planting?.stem == id { moving_setback } else { 0 }
 }
 
 // Sisters can be due only a week apart, so their pins take turns to stand taller.
@@ -156,7 +154,7 @@ view Pin(id: Int, is_raised: Bool) {
   if @due < calendar.last_week {
     <g
       class="pin"
-      class.lit={selection.stem == id}
+      class.lit={considering.card == id}
       transform="translate({left_of(@due) + column / 2} 0)"
     >
       <path d="M0 {@top}V{floor}"/>

@@ -1,6 +1,6 @@
 // Topping up, from the week's list to the market.
 import test_tabs { BoundingBox, BrowserTab, css }
-import ./helpers {
+import ../helpers {
   bar, garden_after, go_to, is_inside, kezas_help, open_after, pass_weeks, saved_moves, set_cut,
   text_of, weeks, year_ahead,
 }
