@@ -1,10 +1,9 @@
-import json
-import test_tabs { BoundingBox, BrowserTab, css, open_blank_tab, open_tab, wait }
-import ./helpers { garden_after, is_inside, open_after, text_of, touch, weeks }
+import test_tabs { BrowserTab, css, open_tab, wait }
+import ./helpers {
+  garden_after, is_inside, open_after, open_on, phone, saved_game, text_of, touch, weeks,
+}
 import ./rules/clump
 import ./rules/deciding
-import ./rules/diary { Diary }
-import ./rules/tending { Move }
 
 with test_tabs
 
@@ -186,73 +185,38 @@ test "each stem is drawn at its own spot, and the downhill ones in front" {
   }
 }
 
-fn open_phone(saved: Str? = none) -> BrowserTab {
-  tab = open_blank_tab()
-  tab.add_touch_screen()
-  tab.resize(390, 800)
-  if saved is some(text) { tab.store(:local, "garden", text) }
-  tab.visit("/")
-  tab
-}
-
-// Whether something is wholly on a phone's screen, and above the bar of buttons.
-fn is_in_view(tab: BrowserTab, selector: Str) -> Bool {
-  screen = BoundingBox {
-    x: 0.0,
-    y: 0.0,
-    width: 390.0,
-    height: tab.bounding_box(css(".controls")).y,
-  }
-
-  is_inside(tab.bounding_boxes(css(selector))[0], screen)
-}
-
-// Touches the very middle of a name. `tap` would look for a part of it that nothing covers.
-fn touch_name(tab: BrowserTab, name: Str) {
-  (hill, words) =
-    (tab.bounding_box(css(".hillside")), tab.bounding_box(css(".marker text", text: name)))
-  scale = 1200.0 / hill.width
-  tab.finger_down(
-    css(".hillside"),
-    (words.x + words.width / 2.0 - hill.x) * scale,
-    (words.y + words.height / 2.0 - hill.y) * scale,
-  )
-  tab.finger_up()
-}
-
 fn expect_choice_in_view(tab: BrowserTab) {
-  expect is_in_view(tab, ".prompt.waiting") and is_in_view(tab, ".shoot-card")
+  expect phone.shows(tab, css(".prompt.waiting"))
+  expect phone.shows(tab, css(".shoot-card:first-child"))
 }
 
 test "on a phone, tapping Igicu's name shows its question and first card" {
   set_time_limit(120s)
-  tab = open_phone()
-  touch_name(tab, "Igicu")
+  tab = open_on(none, screen: phone)
+  phone.press_name(tab, "Igicu")
   expect text_of(tab, "aside h2, .prompt") == "Igicu | Which shoot will succeed 5B?"
   expect tab.texts(css(".shoot-card .tag"))[0] == "6A"
   expect_choice_in_view(tab)
 }
 
-fn saved_game(moves: List<Move>) -> Text { json.encode(Diary { seed: game.first_seed, moves }) }
-
 test "a phone's first screen has the hillside, the question and the first card" {
   set_time_limit(180s)
   heir = deciding.candidates(garden_after([]), 2)[0]
   saved: List<Text?> = [none, "oops", saved_game([:keep(heir)]), saved_game(weeks(110))]
-  tab = open_phone(each(saved))
+  tab = open_on(each(saved), screen: phone)
   expect_choice_in_view(tab)
-  expect is_in_view(tab, ".hillside")
-  if tab.stored(:local, "garden") == "oops" { expect is_in_view(tab, ".alert") }
+  expect phone.shows(tab, css(".hillside"))
+  if tab.stored(:local, "garden") == "oops" { expect phone.shows(tab, css(".alert")) }
 }
 
 test "on a phone, a tap on any yellow name shows that clump's choice" {
   set_time_limit(240s)
   moves = weeks(each(0, 9, 20, 35))
-  tab = open_phone(saved_game(moves))
+  tab = open_after(moves, screen: phone)
   names = deciding.waiting_clumps(garden_after(moves)).map(id => clump.name(id))
   for name in names {
     tab.scroll_by(css("html"), 0.0, -2000.0)
-    touch_name(tab, name)
+    phone.press_name(tab, name)
     expect text_of(tab, "aside h2") == name
     expect_choice_in_view(tab)
   }
@@ -269,7 +233,7 @@ test "on a phone, time stops with the choice in view, from any picture and any p
   )
 
   // The next stem flowers in week 1.
-  tab = open_phone()
+  tab = open_on(none, screen: phone)
   tab.tap(picture)
   tab.scroll_by(css("html"), 0.0, scroll)
   tab.tap(button)
@@ -280,8 +244,8 @@ test "on a phone, time stops with the choice in view, from any picture and any p
 
 test "a tap on Ukwezi's name picks it, though Inuma's leaves reach up to there" {
   set_time_limit(120s)
-  tab = open_phone(saved_game(weeks(20)))
-  touch_name(tab, "Ukwezi")
+  tab = open_after(weeks(20), screen: phone)
+  phone.press_name(tab, "Ukwezi")
   expect text_of(tab, "aside h2") == "Ukwezi"
 }
 
@@ -293,14 +257,14 @@ test "a click on a plant picks its clump" {
 
 test "on a phone, the bicycle's words are no smaller than a clump's name" {
   set_time_limit(120s)
-  tab = open_phone()
+  tab = open_on(none, screen: phone)
   name = tab.bounding_box(css(".marker text", text: "Igicu"))
   expect tab.bounding_box(css(".bicycle text")).height >= name.height
 }
 
 test "on a phone, the bicycle's words are large, whole and beside it, all along the road" {
   set_time_limit(180s)
-  tab = open_phone()
+  tab = open_on(none, screen: phone)
   tab.set_reduced_motion(true)
   for _ in 0..13 {
     words = tab.bounding_box(css(".bicycle text"))

@@ -46,10 +46,16 @@ pub fn touch(width: Int, height: Int) -> Screen { Screen { width, height, has_to
 
 pub fn mouse(width: Int, height: Int) -> Screen { Screen { width, height, has_touch: false } }
 
+// A tab that's given no screen has this one.
+pub const desktop = mouse(1280, 800)
+
+pub const phone = touch(390, 800)
+pub const small_phone = touch(360, 740)
+
 // The smallest windows that README.md allows, some common ones, and both sides of each width at
 // which the layout changes. A finger gets larger words and buttons, so most have touch.
 pub const screens: List<Screen> = [
-  touch(360, 740),
+  small_phone,
   touch(575, 740),
   touch(576, 740),
   touch(667, 330),
@@ -67,18 +73,23 @@ pub const screens: List<Screen> = [
   mouse(1366, 330),
 ]
 
-// Opens the page on a saved game.
-pub fn open_after(moves: List<Move>, screen: Screen? = none) -> BrowserTab {
+pub fn saved_game(moves: List<Move>) -> Text { json.encode(Diary { seed: game.first_seed, moves }) }
+
+// Opens the page in a browser whose storage has this text for the garden, or has nothing.
+pub fn open_on(saved: Str?, screen: Screen? = none) -> BrowserTab {
   tab = open_blank_tab()
   if screen is some(it) {
     if it.has_touch { tab.add_touch_screen() }
     tab.resize(it.width, it.height)
   }
 
+  if saved is some(text) { tab.store(:local, "garden", text) }
   tab.visit("/")
-  tab.store(:local, "garden", json.encode(Diary { seed: game.first_seed, moves }))
-  tab.reload()
   tab
+}
+
+pub fn open_after(moves: List<Move>, screen: Screen? = none) -> BrowserTab {
+  open_on(saved_game(moves), screen: screen)
 }
 
 pub fn Screen.press(self, tab: BrowserTab, target: Str) {
@@ -95,6 +106,19 @@ pub fn Screen.press_at(self, tab: BrowserTab, target: Str, x: F64, y: F64) {
     tab.pointer_down()
     tab.pointer_up()
   }
+}
+
+// Presses the very middle of a clump's name. `press` would look for a part that nothing covers.
+pub fn Screen.press_name(self, tab: BrowserTab, name: Str) {
+  (hill, words) =
+    (tab.bounding_box(css(".hillside")), tab.bounding_box(css(".marker text", text: name)))
+  scale = 1200.0 / hill.width
+  @press_at(
+    tab,
+    css(".hillside"),
+    (words.x + words.width / 2.0 - hill.x) * scale,
+    (words.y + words.height / 2.0 - hill.y) * scale,
+  )
 }
 
 pub fn Screen.box(self) -> BoundingBox {

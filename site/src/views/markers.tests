@@ -1,5 +1,5 @@
 import test_tabs { BoundingBox, BrowserTab, css }
-import ../helpers { is_inside, open_after, planted_up, text_of, weeks }
+import ../helpers { Screen, desktop, is_inside, mouse, open_after, planted_up, text_of, weeks }
 
 with test_tabs
 
@@ -32,20 +32,10 @@ fn square(x: F64, y: F64, half: F64) -> BoundingBox {
   BoundingBox { x: x - half, y: y - half, width: 2.0 * half, height: 2.0 * half }
 }
 
-// It presses the very middle of each name, whatever may be there.
-fn expect_each_to_pick_its_clump(tab: BrowserTab) {
+fn expect_each_to_pick_its_clump(tab: BrowserTab, screen: Screen) {
   for name in tab.texts(css("{shown} text")) {
     tab.scroll_by(css("html"), 0.0, -2000.0)
-    (hill, words) =
-      (tab.bounding_box(css(".hillside")), tab.bounding_box(css(".marker text", text: name)))
-    scale = 1200.0 / hill.width
-    tab.point_at(
-      css(".hillside"),
-      (words.x + words.width / 2.0 - hill.x) * scale,
-      (words.y + words.height / 2.0 - hill.y) * scale,
-    )
-    tab.pointer_down()
-    tab.pointer_up()
+    screen.press_name(tab, name)
     expect text_of(tab, "aside h2") == name
   }
 }
@@ -53,10 +43,11 @@ fn expect_each_to_pick_its_clump(tab: BrowserTab) {
 test "after 110 weeks no name covers another, not even Isaro and Inuma, and each picks its clump" {
   set_time_limit(180s)
   tab = open_after(weeks(110))
-  tab.resize(each(1280, 390), 800)
+  screen = each(desktop, mouse(390, 800))
+  tab.resize(screen.width, screen.height)
   expect tab.count(css(shown)) == 11 and tab.count(css(".leader")) > 0
   expect_plain_names(tab)
-  expect_each_to_pick_its_clump(tab)
+  expect_each_to_pick_its_clump(tab, screen)
 }
 
 test "twenty clumps all have their names, on a phone too" {

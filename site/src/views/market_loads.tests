@@ -1,5 +1,5 @@
 import test_tabs { css, open_tab, wait }
-import ../helpers { garden_after, kezas_help, open_after, screens, text_of, touch, weeks }
+import ../helpers { garden_after, kezas_help, open_after, phone, screens, text_of, weeks }
 import ../rules/calendar
 import ../rules/market
 
@@ -52,7 +52,7 @@ fn ride(date: Str) -> Text { css(".ride[data-tip^='{date}']") }
 
 test "on a phone, a tap gives a week's words, and the steps go through the weeks that were played" {
   set_time_limit(120s)
-  tab = open_after(kezas_help() + weeks(60), screen: touch(390, 800))
+  tab = open_after(kezas_help() + weeks(60), screen: phone)
   save = tab.stored(:local, "garden")
   tab.tap("Market loads")
   tab.tap(ride("21 Jan, year 1"))

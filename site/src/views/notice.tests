@@ -1,17 +1,10 @@
-import test_tabs { BrowserTab, css, open_blank_tab, open_tab, wait }
-import ../helpers { garden_after, kezas_help, open_after, text_of, weeks }
+import test_tabs { css, open_tab, wait }
+import ../helpers { garden_after, kezas_help, open_after, open_on, text_of, weeks }
 import ../rules/tending { Move }
 
 with test_tabs
 
 const unreadable = "Your saved game couldn't be read, so this is a new garden."
-
-fn open_on(saved: Str) -> BrowserTab {
-  tab = open_blank_tab()
-  tab.store(:local, "garden", saved)
-  tab.visit("/")
-  tab
-}
 
 test "a save that can't be read is reported and kept, and the next game is saved" {
   expect not open_tab("/", browser: "first visit").is_visible(unreadable)

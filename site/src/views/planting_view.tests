@@ -1,16 +1,12 @@
 import test_tabs { BrowserTab, css, open_tab, role }
-import ../helpers { Screen, garden_after, mouse, open_after, screens, text_of, touch }
+import ../helpers {
+  Screen, desktop, garden_after, mouse, open_after, screens, small_phone, text_of, touch,
+}
 import ../rules/plot { Spot }
 
 with test_tabs
 
-// The place is in the picture's own units, of which there are 1200 by 700.
-fn press_at(tab: BrowserTab, x: F64, y: F64) {
-  tab.point_at(css("#planting"), x, y)
-  tab.pointer_down()
-  tab.pointer_up()
-}
-
+// Places are in the picture's own units, of which there are 1200 by 700.
 fn place_of(tab: BrowserTab, clump: Str) -> List<F64> {
   transform = tab.attribute(css(".marker", text: clump), "transform") else panic("no such clump")
   transform["translate(".size..transform.size - 1].words()
@@ -21,7 +17,7 @@ fn place_of(tab: BrowserTab, clump: Str) -> List<F64> {
 test "a shoot is planted where the player points, and fruits six weeks later" {
   tab = open_tab("/")
   tab.click("Move 6B")
-  press_at(tab, 1050.0, 400.0)
+  desktop.press_at(tab, css("#planting"), 1050.0, 400.0)
   ground = garden_after([]).ground(Spot { x: 2000, y: 663 }, none)
   expect text_of(tab, ".planting-bar span")
     == "Soil {ground.richness}%, crowding {ground.crowding}%. It would fruit on 23 Dec, year 1."
@@ -38,7 +34,7 @@ test "a spot beside another clump is refused" {
   tab = open_tab("/")
   place = place_of(tab, "Ubuki")
   tab.click("Move 6B")
-  press_at(tab, place[0] + 60.0, place[1])
+  desktop.press_at(tab, css("#planting"), place[0] + 60.0, place[1])
   expect tab.is_visible("That's within 2 m of another clump.") and tab.is_disabled("Plant here")
   tab.press("enter")
   expect tab.count(css(".marker")) == 11 and tab.is_visible("Plant here")
@@ -114,9 +110,9 @@ test "on every screen, the whole of a move is in view, whichever card and pictur
 
 test "a move stays in view when the phone is turned" {
   set_time_limit(120s)
-  tab = open_after([], screen: touch(360, 740))
+  tab = open_after([], screen: small_phone)
   tab.tap("Move 6A")
-  for screen in [touch(740, 360), touch(360, 740)] {
+  for screen in [touch(740, 360), small_phone] {
     tab.resize(screen.width, screen.height)
     expect_whole_plot_in_reach(tab, screen)
   }

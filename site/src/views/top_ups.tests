@@ -1,8 +1,8 @@
 // Topping up, from the week's list to the market.
-import test_tabs { BoundingBox, BrowserTab, css }
+import test_tabs { BrowserTab, css }
 import ../helpers {
   bar, garden_after, go_to, is_inside, kezas_help, open_after, pass_weeks, saved_moves, set_cut,
-  text_of, weeks, year_ahead,
+  small_phone, text_of, weeks, year_ahead,
 }
 
 with test_tabs
@@ -196,10 +196,10 @@ test "the keyboard can look at a top-up and make it, and comes back to that week
 
 test "on a phone, a tap previews a top-up, and another makes it" {
   set_time_limit(120s)
-  tab = open_after(kezas_help() + weeks(42), screen: helpers.touch(360, 740))
+  tab = open_after(kezas_help() + weeks(42), screen: small_phone)
   tab.tap(bar("28 Oct"))
   list = tab.bounding_box(css(".week-list"))
-  expect is_inside(list, BoundingBox { x: 0.0, y: 0.0, width: 360.0, height: 740.0 })
+  expect is_inside(list, small_phone.box())
   expect not list.overlaps(tab.bounding_box(css(".year-ahead > svg")))
   expect not tab.overflows_horizontally(css(".week-list ul"))
   tab.tap(css("small", text: "or take 5 kg, leaving about 40 kg"))

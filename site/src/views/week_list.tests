@@ -1,7 +1,7 @@
-import test_tabs { BoundingBox, BrowserTab, css, open_blank_tab, open_tab, wait }
+import test_tabs { BoundingBox, BrowserTab, css, open_tab, wait }
 import ../helpers {
-  Screen, bar, garden_after, is_inside, kezas_help, mouse, open_after, planted_up, saved_moves,
-  screens, text_of, touch, weeks, year_ahead,
+  Screen, bar, garden_after, is_inside, kezas_help, mouse, open_after, open_on, planted_up,
+  saved_moves, screens, small_phone, text_of, touch, weeks, year_ahead,
 }
 
 with test_tabs
@@ -98,14 +98,9 @@ test "the keyboard can pick a week and set a cut, and comes back to that week" {
   expect tab.is_focused(bar("18 Feb")) and tab.count(css(".week-list")) == 0
 }
 
-const screen_of_phone = BoundingBox { x: 0.0, y: 0.0, width: 360.0, height: 740.0 }
-
 test "on a phone, the list is whole and clear of the calendar, and a near miss can be put right" {
   set_time_limit(120s)
-  tab = open_blank_tab()
-  tab.add_touch_screen()
-  tab.resize(360, 740)
-  tab.visit("/")
+  tab = open_on(none, screen: small_phone)
   tab.tap(bar("4 Feb"))
   (later, count) = (tab.bounding_box("Later week"), tab.count(css(".week-list li")))
   tab.tap("Later week")
@@ -114,16 +109,14 @@ test "on a phone, the list is whole and clear of the calendar, and a near miss c
   // The list's place is rounded to a whole pixel.
   expect (tab.bounding_box("Later week").y - later.y).abs() < 1.0
   list = tab.bounding_box(css(".week-list"))
-  expect is_inside(list, screen_of_phone)
+  expect is_inside(list, small_phone.box())
   expect not list.overlaps(tab.bounding_box(css(".year-ahead > svg")))
   tab.tap("Set Amahoro's 4C")
   expect text_of(tab, ".settled p").starts_with("Fruiting, due 11 Feb, year 1, one week early")
 
   tab.type("Cut 4C on", "18 Mar, year 1, four weeks late")
   expect not tab.overflows_horizontally(css("html"))
-  screen = BoundingBox { ..screen_of_phone, height: tab.bounding_box(css(".controls")).y }
-  expect is_inside(tab.bounding_box("Set 4C"), screen)
-  expect is_inside(tab.bounding_box(css(".year-ahead > svg")), screen)
+  expect small_phone.shows(tab, "Set 4C") and small_phone.shows(tab, css(".year-ahead > svg"))
   tab.tap("Set 4C")
   expect saved_moves(tab).size == 2
 }
