@@ -83,18 +83,6 @@ test "a card gives the crowding that a neighbor would bring" {
     .ends_with("east · soil 75% · crowding {crowding}%")
 }
 
-test "a shoot that would fruit after the last market says so" {
-  set_time_limit(120s)
-  tab = open_after(helpers.taken_back(225, 8))
-
-  // The eldest of the three shoots has had time for one of its own.
-  expect tab.texts(css(".harvest strong"))[0] == "4 Feb, year 6"
-  expect text_of(tab, ".verdict")
-    == "only if cut green | after the end | after the end | after the end"
-  expect tab.count(css(".pin")) == 0
-  expect text_of(tab, ".hint") == ""
-}
-
 // In week 3, Isaro's 4C still stands, and its daughter 5A has flowered to the north-west of it.
 test "a shoot's direction is from its own parent, even while its grandmother leads the clump" {
   tab = open_after(weeks(3))

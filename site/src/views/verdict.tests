@@ -19,6 +19,18 @@ fn final_score(moves: List<Move>) -> Int {
   market.totals(market.loads(family.bunches, family.top_ups, 260)).full
 }
 
+test "a shoot that would fruit after the last market says so" {
+  set_time_limit(120s)
+  tab = open_after(taken_back(225, 8))
+
+  // The eldest of the three shoots has had time for one of its own.
+  expect tab.texts(css(".harvest strong"))[0] == "4 Feb, year 6"
+  expect text_of(tab, ".verdict")
+    == "only if cut green | after the end | after the end | after the end"
+  expect tab.count(css(".pin")) == 0
+  expect text_of(tab, ".hint") == ""
+}
+
 test "a shoot that's ripe after the end still says that it would lose a load" {
   set_time_limit(120s)
   tab = open_after(weeks(234))
