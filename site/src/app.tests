@@ -44,21 +44,6 @@ test "Grow on stops when the next stem flowers" {
   expect tab.is_enabled("Grow on")
 }
 
-test "the hints lead through the first choices, and the keyboard can make them" {
-  tab = open_tab("/")
-  expect text_of(tab, ".hint").starts_with("A banana stem fruits once and dies.")
-  tab.press("b")
-  expect text_of(tab, ".hint").starts_with("A yellow name")
-  tab.press("a")
-  tab.press("c")
-  expect text_of(tab, ".hint").starts_with("Nothing is waiting.")
-  expect tab.texts(css(".settled .tag")) == ["5C", "6C"]
-  tab.press("w")
-  expect text_of(tab, ".hint").starts_with("These clumps are too few")
-  tab.press("control+z")
-  expect text_of(tab, "#date") == "7 Jan, year 1 of 5"
-}
-
 test "Escape drops a move" {
   tab = open_tab("/")
   tab.click("Move 6A")

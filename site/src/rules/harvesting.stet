@@ -1,6 +1,6 @@
 // The weeks in which a stem's bunch can be cut.
 import ./calendar
-import ./deciding { is_young, is_younger_than }
+import ./deciding { is_undecided, is_unsettled, is_young, is_younger_than }
 import ./garden { Garden }
 import ./rulebook
 import ./stem { most_weeks_early, most_weeks_late }
@@ -49,4 +49,13 @@ pub fn can_reach_market(garden: Garden, id: Int) -> Bool {
   }
 
   garden.stem(id).due - most_weeks_early < calendar.last_week
+}
+
+// Whether any shoot that's undecided could be cut in time for the last market.
+pub fn can_still_choose(garden: Garden) -> Bool {
+  claim result == any id in 0..garden.family.stems.size {
+    is_unsettled(garden, id) and can_reach_market(garden, id)
+  }
+
+  garden.stem_ids().any(id => is_undecided(garden, id) and can_reach_market(garden, id))
 }

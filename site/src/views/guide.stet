@@ -1,12 +1,8 @@
-// What the page tells a new player.
+// The How to play dialog.
 import widgets/dialog
 import widgets/shortcuts
 import ../commands
-import ../game
-import ../rules/calendar
-import ../rules/deciding
 import ../rules/family { most_top_up_kg }
-import ../rules/harvesting
 import ../rules/market { full_load_kg }
 import ../rules/stem { moving_setback }
 
@@ -63,42 +59,4 @@ pub view Guide(on.close) {
     </details>
     <button class="primary" on.click={on.close()}>"Back to the garden"</button>
   </dialog.Dialog>
-}
-
-// A line in the sky, which leads the player through the first months and the last.
-pub view Hint() {
-  if hint() is some(words) { <p class="hint">{words}</p> }
-}
-
-fn hint() -> Text? {
-  if game.has_died_out { return none }
-  garden = game.garden
-  has_planted = garden.clumps.any(clump => clump.planted.week >= 0)
-  should_plant = garden.week < 26 and not has_planted
-  is_new_to_cuts = garden.week < 52 and not game.diary.moves.any(move => move is :set_cut(_, _))
-  if game.diary.moves.is_empty() and not game.waiting.is_empty() {
-    "A banana stem fruits once and dies. Choose the shoot that takes its place, and try to fill "
-      + "the bicycle with {full_load_kg} kg every week."
-  } else if garden.week == 0 and game.waiting.is_empty() {
-    "Nothing is waiting. Press Grow on, and time will run until the next stem flowers."
-  } else if garden.week == 0 {
-    "A yellow name is a clump that's waiting. Look for a shoot that fills a gap in the year ahead."
-  } else if is_new_to_cuts and (game.waiting.is_empty() or not should_plant) {
-    "A bunch can be cut green, or left to hang. Pick a short week in the year ahead to see which "
-      + "could fill it."
-  } else if should_plant {
-    "These clumps are too few to fill every load. Before you choose, move a spare shoot to open ground."
-  } else if calendar.last_week - 34 <= garden.week < calendar.last_week - 26
-      and not can_still_choose() {
-    "A shoot that's chosen now will fruit after the last market. Keza can see out the year for you."
-  } else {
-    none
-  }
-}
-
-// Whether a shoot that's undecided could be cut in time for the last market.
-fn can_still_choose() -> Bool {
-  garden = game.garden
-  garden.stem_ids()
-    .any(id => deciding.is_undecided(garden, id) and harvesting.can_reach_market(garden, id))
 }

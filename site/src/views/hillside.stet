@@ -7,7 +7,7 @@ import ../selection
 import ./bicycle { Bicycle }
 import ./camera
 import ./ground { SoilMap }
-import ./guide { Hint }
+import ./hint { Hint }
 import ./markers { Markers }
 import ./plant { Plant, Remains }
 import ./planting_view { PlantingBar, PlantingLayer }
