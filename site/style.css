@@ -45,15 +45,6 @@ main > * { min-width: 0 }
   border-radius: 12px;
 }
 
-/* Both calendars of loads use these colors, and so does their legend. */
-.hollow { fill: var(--hollow) }
-:is(rect, i).full { fill: var(--leaf); background: var(--leaf) }
-:is(rect, i).short { fill: var(--short); background: var(--short) }
-.beer { fill: var(--beer); background: var(--beer) }
-.cut { fill: #fff }
-g[data-tip]:focus { outline: none }
-g[data-tip]:focus-visible > rect:first-child { stroke: var(--foreground); stroke-width: 4 }
-
 /* A narrow window gets one column, which scrolls. */
 @media (width < 60rem) {
   .game {

@@ -8,12 +8,8 @@ dd { margin: 0; font: 650 1.45rem var(--font-heading) }
 .year { margin: 0; line-height: 1.25 }
 .year span { display: block; font-size: 0.8rem; color: var(--muted-foreground) }
 text { font-size: 11px; fill: var(--muted-foreground) }
-.hollow { opacity: 0.35 }
-.played { fill: var(--hollow) }
-
-/* It takes a tap in the gap beside its bar too. */
-.column { fill: transparent; stroke-width: 1.5; vector-effect: non-scaling-stroke }
-[aria-current] .column { stroke: var(--foreground) }
+.faint { opacity: 0.35 }
+.ride :global(.outline) { stroke-width: 1.5; vector-effect: non-scaling-stroke }
 
 /* The words stay in sight if the calendar is taller than the window, and their bar scrolls clear of them. */
 .picked-week {

@@ -3,12 +3,21 @@ import ../game
 import ../rules/calendar { weeks_in_year }
 import ../rules/market { Load, full_load_kg }
 import ./bar_keys
-import ./top_ups { TopUpList, TopUpMark }
+import ./load_bar { Bar, Legend, LoadBar, Shape, full_height }
+import ./top_ups { TopUpList }
 import ./week_steps { WeekSteps }
-import ./year_ahead { Legend }
 
 const column = 13
-const bar_height = 50
+
+// The rows are close together, so the beer's mark is always thin.
+const shape = Shape {
+  column,
+  floor: full_height,
+  room_above: 1,
+  room_below: 1,
+  thinnest_beer: 4,
+  thickest_beer: 4,
+}
 
 pub view MarketLoads() {
   var picked: Int? = none
@@ -43,7 +52,7 @@ pub view MarketLoads() {
     if @picked is some(week) and game.loads.get(week) is some(load) {
       <div id="picked-week" class="picked-week" role="group" aria-label="The picked week">
         <div><WeekSteps week={week} first={0} end={game.loads.size} on.step={pick(value)}/></div>
-        <p role="status">{year_ahead.describe(week, load)}</p>
+        <p role="status">{load_bar.describe(week, load)}</p>
       </div>
     }
     <Legend/>
@@ -60,14 +69,14 @@ view Year(first: Int, picked: Int?, on.pick: Int) {
     if @totals.weeks > 0 { <span>" {@totals.full} full"</span> }
   </p>
   <svg
-    viewBox="0 0 {weeks_in_year * column} {bar_height + 7}"
+    viewBox="0 0 {weeks_in_year * column} {full_height + 7}"
     role="group"
     aria-label="The loads of year {calendar.year(first)}"
   >
     for at in 0..weeks_in_year {
       week = first + at
-      <g class="week" transform="translate({at * column + 1} 7)">
-        <rect class="hollow" width={column - 2} height={bar_height} rx="2"/>
+      <g class="week" transform="translate({at * column} 7)">
+        <Bar class="hollow faint" shape={shape} kg={full_load_kg}/>
         if game.loads.get(week) is some(load) {
           <Ride week={week} load={load} is_picked={week == picked} on.pick={on.pick(week)}/>
         }
@@ -76,41 +85,24 @@ view Year(first: Int, picked: Int?, on.pick: Int) {
   </svg>
 }
 
+// A tap picks it, to show the words that the mouse and the keyboard get from its tooltip.
 view Ride(week: Int, load: Load, is_picked: Bool, on.pick) {
   // It's noted at the press, since a click doesn't tell a finger from a mouse in every browser.
   var is_mouse = false
-  live height = load.carried * bar_height / full_load_kg
-  live words = year_ahead.describe(week, load)
 
-  // allow(a11y): A tap shows the words that the mouse and the keyboard get from the tooltip.
-  <g
+  <LoadBar
+    week={week}
+    load={load}
+    shape={shape}
+    is_picked={is_picked}
     id="ride-{week}"
     class="ride"
     role="img"
-    aria-label={@words}
     aria-current={if is_picked { "true" } else { none }}
-    data-tip={@words}
     data-allow-double-press=""
     tabindex={bar_keys.tab_index(week)}
     on.pointerdown={@is_mouse = not (event.touch or event.pen)}
     on.click={if not @is_mouse { on.pick() }}
     on.keydown={bar_keys.press(event, ".market-loads .ride", week, game.loads.size)}
-  >
-    <rect class="played" width={column - 2} height={bar_height} rx="2"/>
-    <rect
-      class={if load.is_full() { "carried full" } else { "carried short" }}
-      y={bar_height - @height}
-      width={column - 2}
-      height={@height}
-      rx="2"
-    />
-    if load.brewed > 0 {
-      <rect class="beer" y="-6" width={column - 2} height="4" rx="2"/>
-    }
-    if load.cut > 0 {
-      <circle class="cut" cx="5.5" cy={bar_height - 7} r="2.5"/>
-    }
-    if load.topped_up > 0 { <TopUpMark x={5.5} y={F64(bar_height - 18)}/> }
-    <rect class="column" x="-1" y="-1" width={column} height={bar_height + 2} rx="3"/>
-  </g>
+  />
 }

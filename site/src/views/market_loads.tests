@@ -103,7 +103,7 @@ test "on every touch screen, a week that's picked is in view with its words and 
   ] {
     tab.tap(target)
     expect text_of(tab, ".picked-week p").starts_with(date)
-    expect screen.shows(tab, css(".ride[aria-current] .played, .picked-week :is(p, button)"))
+    expect screen.shows(tab, css(".ride[aria-current] .hollow, .picked-week :is(p, button)"))
     expect not tab.bounding_box(css(".picked-week")).overlaps(tab.bounding_box(ride(date)))
   }
 }

@@ -9,17 +9,9 @@ h2 { margin: 0; font: 650 1.05rem var(--font-heading) }
 header p { flex: 1 0 auto; margin: 0; font-size: 0.75rem; color: var(--muted-foreground) }
 svg { display: block; width: 100%; overflow: visible }
 
-.legend { display: flex; flex-wrap: wrap; gap: 0 1rem; margin: 0; padding: 0; list-style: none }
-.legend li { margin: 0; font-size: 0.75rem; color: var(--muted-foreground) }
-.legend i { display: inline-block; width: 0.7em; height: 0.9em; margin-inline-end: 0.4em; border-radius: 2px }
-
-.gained { fill: var(--banana) }
-.lost { fill: var(--card); stroke: var(--beer); stroke-dasharray: 2 1.5 }
-.legend .dot { height: 0.7em; border: 2px solid var(--leaf); border-radius: 50%; background: #fff }
 .past { opacity: 0.45 }
 .week:not(.past) { cursor: pointer }
-.column { fill: transparent; stroke-width: 2 }
-[aria-expanded="true"] .column { stroke: var(--foreground) }
+.week :global(.outline) { stroke-width: 2 }
 
 /* A month's name reaches under the next weeks. */
 .week text { pointer-events: none }
