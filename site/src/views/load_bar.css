@@ -8,10 +8,11 @@
 
 /* It takes a press in the gap beside its bar too. Each calendar sets the width of its stroke. */
 .outline { fill: transparent }
-.picked .outline { stroke: var(--foreground) }
+.outline.picked { stroke: var(--foreground) }
 
-.load-bar:focus { outline: none }
-.load-bar:focus-visible .hollow { stroke: var(--foreground); stroke-width: 4 }
+/* The focus shows on the bar, and not on the group around it. */
+:global(g[data-tip]:focus) { outline: none }
+:global(g:focus-visible) > .hollow { stroke: var(--foreground); stroke-width: 4 }
 
 .legend { display: flex; flex-wrap: wrap; gap: 0 1rem; margin: 0; padding: 0; list-style: none }
 .legend li { margin: 0; font-size: 0.75rem; color: var(--muted-foreground) }

@@ -21,48 +21,43 @@ pub data Shape {
   thickest_beer: Int,
 }
 
-// `previewed` is the load as it would be after a move that's being considered. `children` are the
-// calendar's own marks, which go under the outline.
+// The calendar puts these marks in a group of its own, which takes the focus and the presses.
+// `would_carry` and `would_brew` are the load's kilos after any move that's being previewed.
+// `children` are the calendar's own marks, which go under the outline.
 pub view LoadBar(
-  week: Int,
   load: Load,
-  previewed: Load? = none,
+  would_carry: Int,
+  would_brew: Int,
   shape: Shape,
   is_picked: Bool,
   children: view(),
-  ...g,
 ) {
-  live words = describe(week, load)
-  live would_carry = previewed?.carried else load.carried
-  live would_brew = previewed?.brewed else load.brewed
   live middle = F64(shape.column) / 2.0
 
-  // allow(a11y): Each calendar gives its bars a role, a tabindex and keys.
-  <g class="load-bar" class.picked={is_picked} aria-label={@words} data-tip={@words} ...>
-    <Bar class="hollow" shape={shape} kg={full_load_kg}/>
-    if @would_carry > load.carried { <Bar class="gained" shape={shape} kg={@would_carry}/> }
-    <Bar
-      class={if load.is_full() { "carried full" } else { "carried short" }}
-      shape={shape}
-      kg={load.carried}
-    />
-    if @would_carry < load.carried {
-      <Bar class="lost" shape={shape} kg={load.carried - @would_carry} above={@would_carry}/>
-    }
-    if @would_brew > 0 { <Beer shape={shape} kg={@would_brew}/> }
-    if load.cut > 0 {
-      <circle class="cut" cx={@middle} cy={shape.floor - 7} r="2.5"/>
-    }
-    if load.topped_up > 0 { <TopUpMark x={@middle} y={F64(shape.floor - 18)}/> }
-    children()
-    <rect
-      class="outline"
-      y={shape.floor - full_height - shape.room_above}
-      width={shape.column}
-      height={shape.room_above + full_height + shape.room_below}
-      rx="3"
-    />
-  </g>
+  <Bar class="hollow" shape={shape} kg={full_load_kg}/>
+  if would_carry > load.carried { <Bar class="gained" shape={shape} kg={would_carry}/> }
+  <Bar
+    class={if load.is_full() { "carried full" } else { "carried short" }}
+    shape={shape}
+    kg={load.carried}
+  />
+  if would_carry < load.carried {
+    <Bar class="lost" shape={shape} kg={load.carried - would_carry} above={would_carry}/>
+  }
+  if would_brew > 0 { <Beer shape={shape} kg={would_brew}/> }
+  if load.cut > 0 {
+    <circle class="cut" cx={@middle} cy={shape.floor - 7} r="2.5"/>
+  }
+  if load.topped_up > 0 { <TopUpMark x={@middle} y={F64(shape.floor - 18)}/> }
+  children()
+  <rect
+    class="outline"
+    class.picked={is_picked}
+    y={shape.floor - full_height - shape.room_above}
+    width={shape.column}
+    height={shape.room_above + full_height + shape.room_below}
+    rx="3"
+  />
 }
 
 pub view Bar(shape: Shape, kg: Int, above: Int = 0, ...rect) {

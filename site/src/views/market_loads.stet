@@ -85,24 +85,31 @@ view Year(first: Int, picked: Int?, on.pick: Int) {
   </svg>
 }
 
-// A tap picks it, to show the words that the mouse and the keyboard get from its tooltip.
 view Ride(week: Int, load: Load, is_picked: Bool, on.pick) {
   // It's noted at the press, since a click doesn't tell a finger from a mouse in every browser.
   var is_mouse = false
+  live words = load_bar.describe(week, load)
 
-  <LoadBar
-    week={week}
-    load={load}
-    shape={shape}
-    is_picked={is_picked}
+  // allow(a11y): A tap shows the words that the mouse and the keyboard get from the tooltip.
+  <g
     id="ride-{week}"
     class="ride"
     role="img"
+    aria-label={@words}
     aria-current={if is_picked { "true" } else { none }}
+    data-tip={@words}
     data-allow-double-press=""
     tabindex={bar_keys.tab_index(week)}
     on.pointerdown={@is_mouse = not (event.touch or event.pen)}
     on.click={if not @is_mouse { on.pick() }}
     on.keydown={bar_keys.press(event, ".market-loads .ride", week, game.loads.size)}
-  />
+  >
+    <LoadBar
+      load={load}
+      would_carry={load.carried}
+      would_brew={load.brewed}
+      shape={shape}
+      is_picked={is_picked}
+    />
+  </g>
 }

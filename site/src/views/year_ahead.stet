@@ -59,36 +59,45 @@ pub view YearAhead() {
 }
 
 view Week(week: Int, load: Load, ...g) {
+  live words = load_bar.describe(week, load)
+  live would_carry = outlook.preview?.forecast.loads[week].carried else load.carried
+  live would_brew = outlook.preview?.forecast.loads[week].brewed else load.brewed
   live is_past = week < game.garden.week
 
   fn pick() {
     if not @is_past { considering.pick_week(week) }
   }
 
-  <LoadBar
-    week={week}
-    load={load}
-    previewed={outlook.preview?.forecast.loads[week]}
-    shape={shape}
-    is_picked={week == considering.week}
+  // allow(a11y): A coming week is a button, and the caller gives it its tabindex.
+  <g
     id="week-{week}"
     class="week"
     class.past={@is_past}
     transform="translate({left_of(week)} 0)"
     role={if @is_past { "img" } else { "button" }}
+    aria-label={@words}
     aria-expanded={if @is_past { none } else { week == considering.week }}
+    data-tip={@words}
     on.click={pick()}
     on.keydown.enter.prevent={if not event.repeat { pick() }}
     on.keydown.space.prevent={if not event.repeat { pick() }}
     ...
   >
-    <rect class="season {calendar.season(week).name}" y={floor + 3} width={column} height="4"/>
+    <LoadBar
+      load={load}
+      would_carry={@would_carry}
+      would_brew={@would_brew}
+      shape={shape}
+      is_picked={week == considering.week}
+    >
+      <rect class="season {calendar.season(week).name}" y={floor + 3} width={column} height="4"/>
+    </LoadBar>
 
     // A name in the last two columns would be cut off.
     if calendar.starts_month(week) and left_of(week) < (weeks_shown - 2) * column {
       <text x="1" y={floor + 22}>{calendar.month(week).label}</text>
     }
-  </LoadBar>
+  </g>
 }
 
 fn pinned_week(id: Int) -> Int {
