@@ -51,13 +51,16 @@ main > * { min-width: 0 }
     grid-template: "header" "main" "side" / minmax(0, 1fr);
     height: auto;
     min-height: 0;
-    padding: 0.6rem 0.6rem 4.5rem;
+    padding: 0.6rem 0.6rem var(--room-for-buttons);
   }
   main, .pictures { grid-template-rows: auto auto }
   .sheet { height: auto; padding-inline: 0.6rem }
 
-  /* Scrolling to a choice leaves room for its clump's name above, and the bar of buttons below. */
-  :root { scroll-padding-block: 3.5rem 4.5rem }
+  /* Scrolling to a choice leaves room for its clump's name above, and header.css's buttons below. */
+  :root {
+    --room-for-name: 3.5rem;
+    scroll-padding-block: var(--room-for-name) var(--room-for-buttons);
+  }
 }
 
 /* On a phone, the choice comes straight after the hillside, and then what helps in making it. */

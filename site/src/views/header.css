@@ -21,6 +21,9 @@ dd { margin: 0; font-weight: 650; font-variant-numeric: tabular-nums; white-spac
 
 /* On a phone, the buttons that move time stay under the thumb. */
 @media (width < 60rem) {
+  /* The rest of the page keeps this far from the window's foot, to be clear of their bar. */
+  :global(:root) { --room-for-buttons: 4.5rem }
+
   header { gap: 0.3rem 1rem }
   dl { flex: 1; justify-content: space-between; gap: 1rem }
   .menu { margin-inline: -0.75rem 0 }

@@ -29,7 +29,7 @@ text { font-size: 11px; fill: var(--muted-foreground) }
 
 @media (width < 60rem) {
   .market-loads { overflow: visible }
-  .picked-week { bottom: 4.5rem }
+  .picked-week { bottom: var(--room-for-buttons) }
 }
 
 @media (width < 36rem) {

@@ -4,6 +4,9 @@
 :global(.week-list) {
   --least-height: 17.5em;
   --shortfall: max(0px, var(--least-height) - var(--available-height));
+
+  /* This is an "if". With no shortfall it comes to 0, and the list is as tall as its rows. Times 1000,
+     even a fraction of a pixel is over the least height, so any shortfall gives just that height. */
   min-height: min(var(--least-height), 1000 * var(--shortfall));
 }
 :global(.week-list[data-side="bottom"]) { translate: 0 calc(-1 * var(--shortfall)) }
