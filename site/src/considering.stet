@@ -1,20 +1,18 @@
 // What the player is considering, and hasn't yet done. None of it is a move, or is saved.
 import ./game
-import ./rules/plot { Spot }
 import ./rules/tending { Move }
 
-pub data Planting { stem: Int, spot: Spot }
 pub data Cut { stem: Int, week: Int }
 
 // Only one of these can be under way, so starting one drops any other.
 type Plan =
-  | planting(Planting)       // A shoot is being moved.
+  | planting(stem: Int)      // A shoot is being moved, to planting.spot.
   | cut(Cut)                 // A week has been picked on a stem's line.
   | week(Int, offer: Move?)  // A week's list is open, and one of its offers may be pointed at.
 
 var plan: Plan? = none
 
-pub live planting: Planting? = if @plan is some(:planting(it)) { it } else { none }
+pub live moved_shoot: Int? = if @plan is some(:planting(it)) { it } else { none }
 pub live cut: Cut? = if @plan is some(:cut(it)) { it } else { none }
 pub live week: Int? = if @plan is some(:week(it, _)) { it } else { none }
 
@@ -28,7 +26,7 @@ pub live move: Move? = match @plan {
   some(:week(_, some(offer))) => offer
 
   // A shoot that's being moved wouldn't fruit where its card says.
-  some(:planting(it)) if it.stem == @card => none
+  some(:planting(stem)) if stem == @card => none
   else => @card.map(stem => Move.choose(stem))
 }
 
@@ -38,7 +36,7 @@ fn start(next: Plan?) {
   @plan = next
 }
 
-pub fn plan_planting(stem: Int, spot: Spot) { start(:planting(Planting { stem, spot })) }
+pub fn plan_planting(stem: Int) { start(:planting(stem)) }
 
 // Picking the week that the stem already has drops the plan.
 pub fn plan_cut(stem: Int, week: Int) {

@@ -5,30 +5,28 @@ import ./rules/plot { Direction, Spot }
 import ./rules/transplanting
 import ./selection
 
-pub live is_spot_free =
-  considering.planting is some(plan) and transplanting.can_plant_at(game.garden, plan.spot)
+// Where the marker is, while a shoot is being moved. It isn't part of the plan, since it changes
+// all through a drag, and the whole year ahead follows the plan.
+pub var spot = Spot.nearest(0, 0)
+
+pub live is_spot_free = transplanting.can_plant_at(game.garden, @spot)
 
 // The marker starts on the best free ground.
 pub fn begin(stem: Int) {
   selection.show(:hillside)
-  spot = transplanting.best_free_spot(game.garden) else game.garden.stem(stem).spot
-  considering.plan_planting(stem, spot)
+  considering.plan_planting(stem)
+  @spot = transplanting.best_free_spot(game.garden) else game.garden.stem(stem).spot
   scroll_to_hillside()
 }
 
 pub fn scroll_to_hillside() { Window.scroll_into_view("hillside-frame") }
 
-pub fn aim_at(spot: Spot) {
-  if considering.planting is some(plan) { considering.plan_planting(plan.stem, spot) }
-}
+pub fn aim_at(spot: Spot) { @spot = spot }
 
 pub fn nudge(way: Direction) {
-  from = considering.planting?.spot else return
-  aim_at(Spot.nearest(from.x + way.dx / 3, from.y + way.dy / 3))
+  aim_at(Spot.nearest(@spot.x + way.dx / 3, @spot.y + way.dy / 3))
 }
 
 pub fn plant() {
-  if considering.planting is some(plan) and @is_spot_free {
-    game.play(:transplant(plan.stem, plan.spot))
-  }
+  if considering.moved_shoot is some(stem) and @is_spot_free { game.play(:transplant(stem, @spot)) }
 }

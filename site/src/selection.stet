@@ -45,7 +45,7 @@ pub fn reset() { pick(game.waiting.first() else @clump) }
 // Only a planting is drawn on a picture, so the other plans stay.
 pub fn show(next: Picture) {
   @picture = next
-  if considering.planting is not none { considering.drop_plan() }
+  if considering.moved_shoot is not none { considering.drop_plan() }
 }
 
 // Goes to the next living clump, or to the one before.

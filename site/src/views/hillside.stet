@@ -15,11 +15,11 @@ import ./scenery { Backdrop, Rain }
 
 pub view Hillside() {
   <div class="stage">
-    <div id="hillside-frame" class="frame" class.planting={considering.planting is not none}>
+    <div id="hillside-frame" class="frame" class.planting={considering.moved_shoot is not none}>
       <Scene/>
-      if considering.planting is some(plan) {
-        <PlantingLayer plan={plan} key={plan.stem}/>
-        <PlantingBar plan={plan}/>
+      if considering.moved_shoot is some(id) {
+        <PlantingLayer id={id} key={id}/>
+        <PlantingBar id={id}/>
       } else {
         <Hint/>
       }
@@ -46,7 +46,7 @@ view Scene() {
           points={ground.points(game.garden.clumps[id].trail(game.garden.week))}
         />
       }
-      if @selected.is_living() and considering.planting is none {
+      if @selected.is_living() and considering.moved_shoot is none {
         <circle
           class="reach"
           cx={@selected.center().x}

@@ -1,5 +1,5 @@
 // What shows on and beside the hillside while a shoot is being moved.
-import ../considering { Planting }
+import ../considering
 import ../game
 import ../planting
 import ../rules/calendar
@@ -12,7 +12,7 @@ import ./plant { Plant }
 const upright = "(orientation: portrait)"
 
 // It covers the whole picture, so that no clump can be picked through it.
-pub view PlantingLayer(plan: Planting) {
+pub view PlantingLayer(id: Int) {
   var is_dragging = false
 
   fn aim(event: PointerEvent) {
@@ -48,20 +48,20 @@ pub view PlantingLayer(plan: Planting) {
       <circle
         class="reach"
         class.free={planting.is_spot_free}
-        cx={plan.spot.x}
-        cy={plan.spot.y}
+        cx={planting.spot.x}
+        cy={planting.spot.y}
         r={soil.root_reach}
       />
     </g>
-    <g transform={camera.standing_at(plan.spot)}>
-      <Plant stem={game.garden.stem(plan.stem)} week={game.garden.week}/>
+    <g transform={camera.standing_at(planting.spot)}>
+      <Plant stem={game.garden.stem(id)} week={game.garden.week}/>
     </g>
   </svg>
 }
 
-pub view PlantingBar(plan: Planting) {
-  live ground = game.garden.ground(plan.spot, none)
-  live due = game.garden.stem(plan.stem).due + moving_setback
+pub view PlantingBar(id: Int) {
+  live ground = game.garden.ground(planting.spot, none)
+  live due = game.garden.stem(id).due + moving_setback
 
   // The window is also resized when a swipe hides the browser's own bars, and that mustn't scroll.
   task follow_a_turn_of_the_phone {
@@ -74,7 +74,7 @@ pub view PlantingBar(plan: Planting) {
 
   <div class="planting-bar">
     <p>
-      <strong>"Point to a new home for {game.tags[plan.stem].text()}."</strong>
+      <strong>"Point to a new home for {game.tags[id].text()}."</strong>
       <span role="status">
         if planting.is_spot_free {
           "Soil {@ground.richness}%, crowding {@ground.crowding}%. It would fruit on {calendar.date(@due)}."

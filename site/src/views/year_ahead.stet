@@ -101,7 +101,7 @@ view Week(week: Int, load: Load, ...g) {
 }
 
 fn pinned_week(id: Int) -> Int {
-  game.garden.stem(id).due + if considering.planting?.stem == id { moving_setback } else { 0 }
+  game.garden.stem(id).due + if considering.moved_shoot == id { moving_setback } else { 0 }
 }
 
 // Sisters can be due only a week apart, so their pins take turns to stand taller.
