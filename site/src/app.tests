@@ -7,6 +7,32 @@ import ./rules/deciding
 
 with test_tabs
 
+test "README.md's first game runs as shown" {
+  set_time_limit(120s)
+  tab = open_tab("/")
+  heading = "#date, aside h2, .prompt"
+  expect text_of(tab, heading) == "7 Jan, year 1 of 5 | Imvura | Which shoot will succeed 5A?"
+  expect text_of(tab, ".shoot-card:nth-child(2) :is(.tag, .harvest, .verdict)")
+    == "6B | 11 Nov, year 1 · about 45 kg | +1 full load"
+  tab.click("Choose 6B")
+
+  expect text_of(tab, "aside h2") == "Igicu"
+  tab.click("Move 6C")
+  expect tab.is_visible("Soil 83%, crowding 0%. It would fruit on 7 Jan, year 2.")
+  for button in ["Plant here", "Choose 6A"] { tab.click(button) }
+
+  expect text_of(tab, "aside h2, #first-card :is(.tag, .verdict)") == "Umuseke | 6A | +2 full loads"
+  tab.click("Choose 6A")
+  expect text_of(tab, ".hint")
+    == "Nothing is waiting. Press Grow on, and time will run until the next stem flowers."
+
+  tab.click("Grow on")
+  wait(2s)
+  expect text_of(tab, heading) == "14 Jan, year 1 of 5 | Izuba | Which shoot will succeed 5C?"
+  for button in ["Choose 6B", "One week", "One week"] { tab.click(button) }
+  expect text_of(tab, "#score, .bicycle text") == "1 in 3 weeks | Full load"
+}
+
 test "the hillside shows each living stem, and a bud on each that has flowered" {
   tab = open_tab("/")
   living = garden_after([]).family.stems.filter(stem => stem.is_living())
